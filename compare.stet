@@ -1,0 +1,54 @@
+// Finds the differences within one region of the two copies.
+
+import diff
+import ./regions { Region }
+
+// Returns the parts of a region that differ, in order, with at least one equal item between them.
+pub fn differences<T: Key>(saved: [T], current: [T], region: Region) -> List<Region> {
+  changed = trimmed(saved, current, region)
+  if changed.size() == 0 { return [] }
+
+  // Typing within a line, or adding or removing lines, leaves nothing to search for.
+  if changed.saved.is_empty() or changed.current.is_empty() or changed.size() == 2 {
+    return [changed]
+  }
+
+  search(saved, current, changed)
+}
+
+// Drops the items that are equal at the start of a region, and then those at its end.
+fn trimmed<T: Equal>(saved: [T], current: [T], region: Region) -> Region {
+  before = saved[region.saved.start..region.saved.end]
+  after = current[region.current.start..region.current.end]
+  head = before.common_prefix(after).size
+  tail = before[head..].common_suffix(after[head..]).size
+  Region.of(
+    region.saved.start + head,
+    region.saved.end - tail,
+    region.current.start + head,
+    region.current.end - tail,
+  )
+}
+
+// The diff library says where the copies meet again after each difference. From there, the equal
+// run is followed as far as it goes. That never makes the answer longer, and it means that among
+// repeated items a difference always comes as late as it can.
+fn search<T: Key>(saved: [T], current: [T], region: Region) -> List<Region> {
+  before = saved[region.saved.start..region.saved.end]
+  after = current[region.current.start..region.current.end]
+  var found = List<Region>(), rest = region
+  for change in diff.items(before, after) {
+    :same(before_index, after_index) = change else continue
+    saved_at = region.saved.start + before_index
+    current_at = region.current.start + after_index
+    if saved_at < rest.saved.start or current_at < rest.current.start { continue }
+
+    run = before[before_index..].common_prefix(after[after_index..]).size
+    if run == 0 { panic("the diff library only pairs equal items") }
+    found.push(Region.of(rest.saved.start, saved_at, rest.current.start, current_at))
+    rest = Region.of(saved_at + run, region.saved.end, current_at + run, region.current.end)
+  }
+
+  if rest.size() > 0 { found.push(rest) }
+  found
+}
