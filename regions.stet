@@ -9,6 +9,10 @@ pub fn Span.size(self) -> Size { @end - @start }
 
 pub fn Span.is_empty(self) -> Bool { @start == @end }
 
+pub fn Span.shift(edit self, distance: Int) {
+  self = Span { start: @start + distance, end: @end + distance }
+}
+
 // A span of each copy, where one stands in place of the other.
 pub data Region { saved: Span, current: Span }
 
@@ -28,3 +32,10 @@ pub fn Region.of(
 
 // The number of items in both spans together.
 pub fn Region.size(self) -> Int { @saved.size() + @current.size() }
+
+pub fn Region.on(self, side: Side) -> edit Span {
+  match side {
+    :saved => @saved
+    :current => @current
+  }
+}

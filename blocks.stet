@@ -1,0 +1,59 @@
+// The list of changed blocks, and how an edit's position maps onto it. Nothing here reads an item.
+//
+// The blocks are in order, and there's at least one unchanged item between any two of them.
+
+import ./regions { Region, Side, Span }
+
+// The items at `current` stand where the saved copy has those at `saved`. For added items `saved`
+// is empty, and for removed ones `current` is.
+pub data Block { saved: Span, current: Span }
+
+pub fn Block.on(self, side: Side) -> edit Span {
+  match side {
+    :saved => @saved
+    :current => @current
+  }
+}
+
+// A region whose two ends are anchored in unchanged items, or are the ends of the copies. It holds
+// the blocks whose indexes are in `blocks`, and touches no others.
+pub data Stretch { region: Region, blocks: Span }
+
+// Returns the indexes of the blocks that overlap a span, or have no item between them and it.
+pub fn touching(blocks: [Block], side: Side, span: Span) -> Span {
+  first = blocks.partition_point(block => block.on(side).end < span.start)
+  count = blocks[first..].partition_point(block => block.on(side).start <= span.end)
+  Span { start: first, end: first + count }
+}
+
+// Returns the smallest stretch that holds a span of one copy.
+pub fn stretch_around(blocks: [Block], side: Side, span: Span) -> Stretch {
+  touched = touching(blocks, side, span)
+  var start = span.start, end = span.end
+  if not touched.is_empty() {
+    start = min(start, blocks[touched.start].on(side).start)
+    end = max(end, blocks[touched.end - 1].on(side).end)
+  }
+
+  lead_before = lead_after(blocks, touched.start)
+  lead = lead_after(blocks, touched.end)
+  region = match side {
+    :saved => Region.of(start, end, start + lead_before, end + lead)
+    :current => Region.of(start - lead_before, end - lead, start, end)
+  }
+
+  Stretch { region, blocks: touched }
+}
+
+// How much further on an unchanged item is in the current copy than in the saved one, if `count`
+// blocks come before it.
+fn lead_after(blocks: [Block], count: Size) -> Int {
+  if count == 0 { 0 } else { blocks[count - 1].current.end - blocks[count - 1].saved.end }
+}
+
+// Makes room for an edit inside a stretch that added `growth` items to one copy.
+pub fn make_room(edit blocks: List<Block>, edit stretch: Stretch, side: Side, growth: Int) {
+  if growth == 0 { return }
+  stretch.region.on(side).end += growth
+  for index in stretch.blocks.end..blocks.size { blocks[index].on(side).shift(growth) }
+}
