@@ -4,9 +4,18 @@
 
 import ./regions { Region, Side, Span }
 
+// Names a block for as long as it lasts. A diff never uses an id for a second block.
+pub data BlockId { number: Size }
+
 // The items at `current` stand where the saved copy has those at `saved`. For added items `saved`
 // is empty, and for removed ones `current` is.
-pub data Block { saved: Span, current: Span }
+pub data Block { id: BlockId, saved: Span, current: Span }
+
+pub fn Block.of(id: BlockId, region: Region) -> Block {
+  Block { id, saved: region.saved, current: region.current }
+}
+
+pub fn Block.region(self) -> Region { Region { saved: @saved, current: @current } }
 
 pub fn Block.on(self, side: Side) -> edit Span {
   match side {

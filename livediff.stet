@@ -5,15 +5,22 @@ pub module
 
 import ./blocks { Stretch }
 import ./compare
+import ./identity
 import ./regions
 
 pub type Side = regions.Side
 pub type Span = regions.Span
 pub type Region = regions.Region
 pub type Block = blocks.Block
+pub type BlockId = blocks.BlockId
+pub type Event = identity.Event
 
 // Replaces the items of one copy from `start` up to but not including `end` with `items`.
 pub data Edit<T: Owned> { side: Side = :current, start: Int, end: Int, items: List<T> }
+
+// What a recomparison did. There's one event for each block that was or is in the stretch. Every
+// other block is as it was, except that those after the stretch have moved along with their items.
+pub data Report { stretch: Region, events: List<Event> }
 
 // An edit named items that its copy doesn't have. `size` is that copy's size.
 pub data OutOfRange { start: Int, end: Int, size: Size }
@@ -27,12 +34,15 @@ pub type Diff<T: Key + Owned> {
   pub readonly saved: List<T>,
   pub readonly current: List<T>,
   pub readonly blocks: List<Block>,  // These are in order, and never touch.
+  next_id: BlockId,
 }
 
 // Compares the two copies in full.
 pub fn Diff.new(take saved: List<T>, take current: List<T>) -> Diff<T> {
   found = compare.differences(saved, current, Region.of(0, saved.size, 0, current.size))
-  Diff { saved, current, blocks: found.map(block_for) }
+  var next_id = BlockId { number: 0 }
+  first = identity.succeed([], found, :saved, edit next_id)
+  Diff { saved, current, blocks: first.blocks, next_id }
 }
 
 pub fn Diff.items(self, side: Side) -> [T] {
@@ -43,7 +53,7 @@ pub fn Diff.items(self, side: Side) -> [T] {
 }
 
 // Makes an edit to either copy, and recompares the stretch around it.
-pub fn Diff.apply(edit self, take change: Edit<T>) fails OutOfRange {
+pub fn Diff.apply(edit self, take change: Edit<T>) -> ignorable Report fails OutOfRange {
   Edit { side, start, end, items } = take change
   size = @items(side).size
   if not 0 <= start <= end <= size { fail OutOfRange { start, end, size } }
@@ -56,7 +66,19 @@ pub fn Diff.apply(edit self, take change: Edit<T>) fails OutOfRange {
   }
 
   found = compare.differences(@saved, @current, stretch.region)
-  @blocks.replace_range(stretch.blocks.start, stretch.blocks.end, found.map(block_for))
+  install(edit @blocks, edit @next_id, stretch, found, side.other())
 }
 
-fn block_for(region: Region) -> Block { Block { saved: region.saved, current: region.current } }
+// Puts the regions that were found in a stretch in place of its blocks.
+fn install(
+  edit all: List<Block>,
+  edit next_id: BlockId,
+  stretch: Stretch,
+  found: [Region],
+  steady: Side,
+) -> Report {
+  Span { start, end } = stretch.blocks
+  next = identity.succeed(all[start..end], found, steady, edit next_id)
+  all.replace_range(start, end, next.blocks)
+  Report { stretch: stretch.region, events: next.events }
+}

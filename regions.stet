@@ -2,6 +2,10 @@
 
 pub type Side = saved | current
 
+pub fn Side.other(self) -> Side {
+  if self == :saved { :current } else { :saved }
+}
+
 // The items from `start` up to but not including `end`. An empty span is a place between items.
 pub data Span { start: Size, end: Size } where start <= end
 

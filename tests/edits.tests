@@ -34,7 +34,7 @@ test "an edit outside its copy is refused, and changes nothing" {
   var diff = diff_of("abcd", "aXc")
   (start, end) = each((-1, 0), (2, 1), (3, 4), (4, 4), (Int.min_value(), Int.max_value()))
   refusal = OutOfRange { start, end, size: 3 }
-  diff.apply(typed(start, end, "Z")) catch e {
+  _ = diff.apply(typed(start, end, "Z")) catch e {
     expect e == refusal and "{e}" == "can't replace {start}..{end} in a copy of size 3"
   }
 

@@ -1,6 +1,6 @@
 // Helpers for tests that use the package as a caller would.
 
-import livediff { Diff, Edit, Region, Side }
+import livediff { Diff, Edit, Region, Report, Side }
 import ../helpers { Letter }
 
 // A diff whose items are the bytes of two strings.
@@ -21,6 +21,21 @@ pub fn marks(diff: Diff<u8>) -> Text {
   })
 
   parts.join(" ")
+}
+
+// Writes a report's events with the numbers of their ids, as in "shrank 0, split 1 from 0".
+pub fn story(report: Report) -> Text {
+  parts = report.events.map(event => match event {
+    :appeared(block) => "appeared {block.id.number}"
+    :vanished(id) => "vanished {id.number}"
+    :grew(block) => "grew {block.id.number}"
+    :shrank(block) => "shrank {block.id.number}"
+    :updated(block) => "updated {block.id.number}"
+    :split(piece, origin) => "split {piece.id.number} from {origin.number}"
+    :merged(gone, into) => "merged {gone.number} into {into.number}"
+  })
+
+  parts.join(", ")
 }
 
 pub type Few = List<Letter> where it.size <= 4

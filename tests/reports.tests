@@ -1,0 +1,91 @@
+import livediff { Block, BlockId, Diff, Region, Report }
+import ../helpers { Letter }
+import ./sessions { Step, diff_of, marks, story, typed }
+
+test "a block keeps its id from when it appears until it vanishes" {
+  var diff = diff_of("abcde", "abcde")
+  expect story(diff.apply(typed(1, 2, "X"))) == "appeared 0"
+  expect story(diff.apply(typed(1, 2, "Y"))) == "updated 0"
+  expect story(diff.apply(typed(2, 2, "Z"))) == "grew 0"
+  expect story(diff.apply(typed(1, 2, ""))) == "shrank 0"
+  expect story(diff.apply(typed(1, 2, "b"))) == "vanished 0"
+  expect story(diff.apply(typed(1, 2, "X"))) == "appeared 1"
+}
+
+test "an edit that changes nothing reports nothing" {
+  var diff = diff_of("abcde", "Xbcde")
+  expect story(diff.apply(each(typed(3, 3, ""), typed(2, 4, "cd")))) == ""
+}
+
+test "restoring the middle of a block splits it, and changing that again merges the pieces" {
+  var diff = diff_of("abcde", "VWXYZ")
+  expect story(diff.apply(typed(1, 4, "bXd"))) == "shrank 0, split 1 from 0, split 2 from 0"
+  expect marks(diff) == "0:a>V 2:c>X 4:e>Z"
+  expect story(diff.apply(typed(3, 4, "Y"))) == "grew 1, merged 2 into 1"
+  expect marks(diff) == "0:a>V 2:cde>XYZ"
+}
+
+test "replacing a whole copy keeps the ids of the blocks that are still there" {
+  var diff = diff_of("abcdefg", "XbcdYfg")
+  expect story(diff.apply(typed(0, 7, "abZZdYfg"))) == "vanished 0, appeared 2, updated 1"
+}
+
+test "saving clears every block" {
+  var diff = diff_of("abcde", "XbcdY")
+  expect story(diff.apply(typed(0, 5, "XbcdY", :saved))) == "vanished 0, vanished 1"
+}
+
+test "the stretch ends at the nearest unchanged items" {
+  var diff = diff_of("abcdefgh", "XXbcYYYfgZ")
+  expect diff.apply(typed(5, 6, "Q")).stretch == Region.of(3, 5, 4, 7)
+  expect diff.apply(typed(2, 4, "")).stretch == Region.of(0, 5, 0, 5)
+}
+
+fn size_of(block: Block) -> Int { block.saved.size() + block.current.size() }
+
+// Follows a report as an editor would, with no look at the diff's own blocks.
+fn follow(edit known: Map<BlockId, Block>, edit used: Set<BlockId>, report: Report) {
+  for event in report.events {
+    match event {
+      :appeared(block) | :split(block, _) => {
+        expect not used.has(block.id)
+        if event is :split(_, origin) { expect known.has(origin) }
+        used.add(block.id)
+        known[block.id] = block
+      }
+      :vanished(gone) | :merged(gone, _) => {
+        expect known.swap_remove(gone) is not none
+        if event is :merged(_, into) { expect known.has(into) }
+      }
+      :grew(block) | :shrank(block) | :updated(block) => {
+        before = known.get(block.id) else panic("an event for a block that isn't there")
+        expect (event is :grew(_)) == (size_of(block) > size_of(before))
+        expect (event is :shrank(_)) == (size_of(block) < size_of(before))
+        known[block.id] = block
+      }
+    }
+  }
+}
+
+test "a caller that only follows the reports has the same blocks" (
+  saved: List<Letter>,
+  current: List<Letter>,
+  steps: List<Step>,
+) {
+  var diff = Diff.new(saved, current)
+  var known = Map.of(diff.blocks, block => (block.id, block)), used = Set.of(known.keys())
+  for step in steps {
+    change = step.within(diff)
+    growth = change.items.size - (change.end - change.start)
+    report = diff.apply(change)
+
+    old_end = report.stretch.on(step.side).end - growth
+    for _, edit block in known {
+      if block.on(step.side).start > old_end { block.on(step.side).shift(growth) }
+    }
+
+    follow(edit known, edit used, report)
+    expect known.size == diff.blocks.size
+    expect diff.blocks.all(block => known.get(block.id) == block)
+  }
+}
