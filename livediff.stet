@@ -69,6 +69,17 @@ pub fn Diff.apply(edit self, take change: Edit<T>) -> ignorable Report fails Out
   install(edit @blocks, edit @next_id, stretch, found, side.other())
 }
 
+// Returns the block that has an id, or none if it has vanished or merged into another.
+pub fn Diff.block(self, id: BlockId) -> Block? { @blocks.first_where(block => block.id == id) }
+
+// Returns the edit that puts a block's saved items back, or none if there's no such block. Its
+// positions are for the copies as they are now, so apply it before any edit that would move them.
+pub fn Diff.revert_edit<T: Key + Owned + Copy>(self, id: BlockId) -> Edit<T>? {
+  block = try @block(id)
+  items = copy @saved[block.saved.start..block.saved.end]
+  Edit { side: :current, start: block.current.start, end: block.current.end, items }
+}
+
 // Puts the regions that were found in a stretch in place of its blocks.
 fn install(
   edit all: List<Block>,

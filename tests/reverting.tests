@@ -1,0 +1,39 @@
+import livediff { Diff }
+import sim
+import ../helpers { Letter }
+import ./sessions { Step, diff_of, marks, story, typed }
+
+test "a block's revert edit puts back its saved items, and only those" {
+  var diff = diff_of("abcdef", "XXabdeY")
+  edits = diff.blocks.filter_map(block => diff.revert_edit(block.id))
+  expect edits == [typed(0, 2, ""), typed(4, 4, "c"), typed(6, 7, "f")]
+  expect story(diff.apply(edits[1])) == "vanished 1"
+  expect marks(diff) == "0:>XX 5:f>Y"
+}
+
+test "an id finds its block after it has moved, and nothing once it has vanished" {
+  var diff = diff_of("abc", "abX")
+  id = diff.blocks[0].id
+  diff.apply(typed(0, 0, "YY"))
+  expect diff.block(id)?.current.start == 4
+  diff.apply(try diff.revert_edit(id))
+  expect diff.block(id) is none and diff.revert_edit(id) is none
+}
+
+test "reverting every block, in any order, gives the saved copy" (
+  saved: List<Letter>,
+  current: List<Letter>,
+  steps: List<Step>,
+) {
+  var diff = Diff.new(saved, current)
+  for step in steps { diff.apply(step.within(diff)) }
+
+  wanted = copy diff.saved
+  var ids = diff.blocks.map(block => block.id)
+  while not ids.is_empty() {
+    id = ids.remove(Sim.below(ids.size))
+    expect diff.apply(try diff.revert_edit(id)).events == [:vanished(id)]
+  }
+
+  expect diff.current == wanted and diff.saved == wanted and diff.blocks.is_empty()
+}
