@@ -69,6 +69,26 @@ pub fn Diff.apply(edit self, take change: Edit<T>) -> ignorable Report fails Out
   install(edit @blocks, edit @next_id, stretch, found, side.other())
 }
 
+// Returns the first block that starts after a line, which can be any number. A block that has no
+// items on this side starts at the line that follows it.
+pub fn Diff.next_change(self, line: Int, side: Side = :current) -> Block? {
+  @blocks.get(@blocks.partition_point(block => block.on(side).start <= line))
+}
+
+// Returns the last block that starts before a line.
+pub fn Diff.previous_change(self, line: Int, side: Side = :current) -> Block? {
+  @blocks.get(@blocks.partition_point(block => block.on(side).start < line) - 1)
+}
+
+// Returns the blocks to draw beside the lines from `start` up to but not including `end`. They
+// include any that only touch those lines, such as a removal just after the last one.
+pub fn Diff.blocks_touching(self, start: Size, end: Size, side: Side = :current) -> [Block] {
+  require start <= end
+
+  found = blocks.touching(@blocks, side, Span { start, end })
+  @blocks[found.start..found.end]
+}
+
 // Returns the block that has an id, or none if it has vanished or merged into another.
 pub fn Diff.block(self, id: BlockId) -> Block? { @blocks.first_where(block => block.id == id) }
 
