@@ -9,10 +9,12 @@ pub data BlockId { number: Size }
 
 // The items at `current` stand where the saved copy has those at `saved`. For added items `saved`
 // is empty, and for removed ones `current` is.
-pub data Block { id: BlockId, saved: Span, current: Span }
+//
+// A coarse block was too large to compare, so it may include items that haven't changed.
+pub data Block { id: BlockId, saved: Span, current: Span, is_coarse: Bool }
 
-pub fn Block.of(id: BlockId, region: Region) -> Block {
-  Block { id, saved: region.saved, current: region.current }
+pub fn Block.of(id: BlockId, region: Region, is_coarse: Bool) -> Block {
+  Block { id, saved: region.saved, current: region.current, is_coarse }
 }
 
 pub fn Block.region(self) -> Region { Region { saved: @saved, current: @current } }

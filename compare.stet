@@ -5,7 +5,7 @@ import ./regions { Region }
 
 // Returns the parts of a region that differ, in order, with at least one equal item between them.
 pub fn differences<T: Key>(saved: [T], current: [T], region: Region) -> List<Region> {
-  changed = trimmed(saved, current, region)
+  changed = trimmed(saved, current, region, region.size())
   if changed.size() == 0 { return [] }
 
   // Typing within a line, or adding or removing lines, leaves nothing to search for.
@@ -16,12 +16,15 @@ pub fn differences<T: Key>(saved: [T], current: [T], region: Region) -> List<Reg
   search(saved, current, changed)
 }
 
-// Drops the items that are equal at the start of a region, and then those at its end.
-fn trimmed<T: Equal>(saved: [T], current: [T], region: Region) -> Region {
+// Drops the items that are equal at the start of a region, and then those at its end. It drops no
+// more than `limit` pairs at each.
+pub fn trimmed<T: Equal>(saved: [T], current: [T], region: Region, limit: Int) -> Region {
+  require limit >= 0
+
   before = saved[region.saved.start..region.saved.end]
   after = current[region.current.start..region.current.end]
-  head = before.common_prefix(after).size
-  tail = before[head..].common_suffix(after[head..]).size
+  head = before.first_items(limit).common_prefix(after).size
+  tail = before[head..].last_items(limit).common_suffix(after[head..]).size
   Region.of(
     region.saved.start + head,
     region.saved.end - tail,

@@ -1,7 +1,8 @@
 // Decides which of a stretch's new blocks carry on its old ones, and says what became of each.
 
 import ./blocks { Block, BlockId }
-import ./regions { Region, Side }
+import ./recompare { Outcome }
+import ./regions { Side }
 
 // What happened to one block. A block's size is the number of its items in both copies together.
 pub type Event =
@@ -9,7 +10,7 @@ pub type Event =
   | vanished(BlockId)
   | grew(Block)
   | shrank(Block)
-  | updated(Block)  // It has the same size, though its items or its position may have changed.
+  | updated(Block)  // It has the same size, but its items, place or coarseness may have changed.
   | split(piece: Block, origin: BlockId)  // `piece` is new. The first piece is still `origin`.
   | merged(gone: BlockId, into: BlockId)
 
@@ -20,14 +21,14 @@ pub data Succession { blocks: List<Block> = [], events: List<Event> = [] }
 // spans on the `steady` side, which has to be one that wasn't edited in between.
 pub fn succeed(
   previous: [Block],
-  found: [Region],
+  outcome: Outcome,
   steady: Side,
   edit next_id: BlockId,
 ) -> Succession {
   var next = Succession {}
   var at: Size = 0           // The previous blocks before this one have had their events.
   var heir: BlockId? = none  // The latest id that was carried on.
-  for region in found {
+  for region in outcome.found {
     span = region.on(steady)
     while at < previous.size and previous[at].on(steady).end < span.start {
       next.events.push(:vanished(previous[at].id))
@@ -35,7 +36,7 @@ pub fn succeed(
     }
 
     if at < previous.size and previous[at].on(steady).start <= span.end {
-      block = Block.of(previous[at].id, region)
+      block = Block.of(previous[at].id, region, outcome.is_coarse)
       next.blocks.push(block)
       next.events.push(resized(previous[at], block))
       heir = block.id
@@ -45,7 +46,7 @@ pub fn succeed(
         at += 1
       }
     } else {
-      block = Block.of(next_id, region)
+      block = Block.of(next_id, region, outcome.is_coarse)
       next_id.number += 1
       next.blocks.push(block)
       if heir is some(origin) and previous[at - 1].on(steady).end >= span.start {

@@ -4,8 +4,8 @@
 pub module
 
 import ./blocks { Stretch }
-import ./compare
 import ./identity
+import ./recompare { Outcome }
 import ./regions
 
 pub type Side = regions.Side
@@ -14,6 +14,9 @@ pub type Region = regions.Region
 pub type Block = blocks.Block
 pub type BlockId = blocks.BlockId
 pub type Event = identity.Event
+
+// Searching this many lines of source code takes about 2 ms at worst.
+pub const default_budget = 2000
 
 // Replaces the items of one copy from `start` up to but not including `end` with `items`.
 pub data Edit<T: Owned> { side: Side = :current, start: Int, end: Int, items: List<T> }
@@ -34,15 +37,19 @@ pub type Diff<T: Key + Owned> {
   pub readonly saved: List<T>,
   pub readonly current: List<T>,
   pub readonly blocks: List<Block>,  // These are in order, and never touch.
+  pub budget: Size,  // The most items that an edit may search, in both copies together.
   next_id: BlockId,
 }
 
-// Compares the two copies in full.
-pub fn Diff.new(take saved: List<T>, take current: List<T>) -> Diff<T> {
-  found = compare.differences(saved, current, Region.of(0, saved.size, 0, current.size))
-  var next_id = BlockId { number: 0 }
-  first = identity.succeed([], found, :saved, edit next_id)
-  Diff { saved, current, blocks: first.blocks, next_id }
+// Compares the two copies in full. The budget only applies to the edits that follow.
+pub fn Diff.new(
+  take saved: List<T>,
+  take current: List<T>,
+  budget: Size = default_budget,
+) -> Diff<T> {
+  var all = List<Block>(), next_id = BlockId { number: 0 }
+  _ = install(edit all, edit next_id, recompare.in_full(saved, current, 0), :saved)
+  Diff { saved, current, blocks: all, budget, next_id }
 }
 
 pub fn Diff.items(self, side: Side) -> [T] {
@@ -58,15 +65,32 @@ pub fn Diff.apply(edit self, take change: Edit<T>) -> ignorable Report fails Out
   size = @items(side).size
   if not 0 <= start <= end <= size { fail OutOfRange { start, end, size } }
 
+  inserted = items.size
   var stretch = blocks.stretch_around(@blocks, side, Span { start, end })
-  blocks.make_room(edit @blocks, edit stretch, side, items.size - (end - start))
+  blocks.make_room(edit @blocks, edit stretch, side, inserted - (end - start))
   match side {
     :saved => @saved.replace_range(start, end, items)
     :current => @current.replace_range(start, end, items)
   }
 
-  found = compare.differences(@saved, @current, stretch.region)
-  install(edit @blocks, edit @next_id, stretch, found, side.other())
+  outcome = recompare.within_budget(@saved, @current, stretch, @budget, inserted)
+  install(edit @blocks, edit @next_id, outcome, side.other())
+}
+
+// Compares one block in full, whatever its size, so that it's no longer coarse. Returns none if
+// there's no such block.
+pub fn Diff.refine(edit self, id: BlockId) -> ignorable Report? {
+  index = try @blocks.find_where(block => block.id == id)
+  region = @blocks[index].region()
+  stretch = Stretch { region, blocks: Span { start: index, end: index + 1 } }
+  outcome = recompare.within_budget(@saved, @current, stretch, region.size(), 0)
+  install(edit @blocks, edit @next_id, outcome, :saved)
+}
+
+// Compares the two copies in full again, as `new` does. Blocks that are still there keep their ids.
+pub fn Diff.recompare_all(edit self) -> ignorable Report {
+  outcome = recompare.in_full(@saved, @current, @blocks.size)
+  install(edit @blocks, edit @next_id, outcome, :saved)
 }
 
 // Returns the first block that starts after a line, which can be any number. A block that has no
@@ -101,15 +125,9 @@ pub fn Diff.revert_edit<T: Key + Owned + Copy>(self, id: BlockId) -> Edit<T>? {
 }
 
 // Puts the regions that were found in a stretch in place of its blocks.
-fn install(
-  edit all: List<Block>,
-  edit next_id: BlockId,
-  stretch: Stretch,
-  found: [Region],
-  steady: Side,
-) -> Report {
-  Span { start, end } = stretch.blocks
-  next = identity.succeed(all[start..end], found, steady, edit next_id)
+fn install(edit all: List<Block>, edit next_id: BlockId, outcome: Outcome, steady: Side) -> Report {
+  Span { start, end } = outcome.stretch.blocks
+  next = identity.succeed(all[start..end], outcome, steady, edit next_id)
   all.replace_range(start, end, next.blocks)
-  Report { stretch: stretch.region, events: next.events }
+  Report { stretch: outcome.stretch.region, events: next.events }
 }

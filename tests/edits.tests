@@ -1,6 +1,6 @@
 import livediff { Diff, OutOfRange }
 import ../helpers { Letter, restored }
-import ./sessions { Step, diff_of, marks, regions_of, typed }
+import ./sessions { Budget, Step, diff_of, marks, regions_of, typed }
 
 test "a new diff has the blocks of a full comparison" {
   expect marks(diff_of("", "")) == ""
@@ -45,8 +45,9 @@ test "the blocks always account for every difference" (
   original: List<Letter>,
   opened: List<Letter>,
   steps: List<Step>,
+  budget: Budget,
 ) {
-  var diff = Diff.new(original, opened), saved = original, current = opened
+  var diff = Diff.new(original, opened, budget.size), saved = original, current = opened
   for step in steps {
     change = step.within(diff)
     edit model = if change.side == :saved { saved } else { current }

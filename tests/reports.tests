@@ -1,6 +1,6 @@
 import livediff { Block, BlockId, Diff, Region, Report }
 import ../helpers { Letter }
-import ./sessions { Step, diff_of, marks, story, typed }
+import ./sessions { Budget, Step, diff_of, marks, story, typed }
 
 test "a block keeps its id from when it appears until it vanishes" {
   var diff = diff_of("abcde", "abcde")
@@ -71,8 +71,9 @@ test "a caller that only follows the reports has the same blocks" (
   saved: List<Letter>,
   current: List<Letter>,
   steps: List<Step>,
+  budget: Budget,
 ) {
-  var diff = Diff.new(saved, current)
+  var diff = Diff.new(saved, current, budget.size)
   var known = Map.of(diff.blocks, block => (block.id, block)), used = Set.of(known.keys())
   for step in steps {
     change = step.within(diff)
@@ -88,4 +89,9 @@ test "a caller that only follows the reports has the same blocks" (
     expect known.size == diff.blocks.size
     expect diff.blocks.all(block => known.get(block.id) == block)
   }
+
+  if diff.blocks.first() is some(first) { follow(edit known, edit used, try diff.refine(first.id)) }
+  expect known == Map.of(diff.blocks, block => (block.id, block))
+  follow(edit known, edit used, diff.recompare_all())
+  expect known == Map.of(diff.blocks, block => (block.id, block))
 }

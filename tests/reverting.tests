@@ -1,7 +1,7 @@
 import livediff { Diff }
 import sim
 import ../helpers { Letter }
-import ./sessions { Step, diff_of, marks, story, typed }
+import ./sessions { Budget, Step, diff_of, marks, story, typed }
 
 test "a block's revert edit puts back its saved items, and only those" {
   var diff = diff_of("abcdef", "XXabdeY")
@@ -24,8 +24,9 @@ test "reverting every block, in any order, gives the saved copy" (
   saved: List<Letter>,
   current: List<Letter>,
   steps: List<Step>,
+  budget: Budget,
 ) {
-  var diff = Diff.new(saved, current)
+  var diff = Diff.new(saved, current, budget.size)
   for step in steps { diff.apply(step.within(diff)) }
 
   wanted = copy diff.saved

@@ -4,8 +4,8 @@ import livediff { Diff, Edit, Region, Report, Side }
 import ../helpers { Letter }
 
 // A diff whose items are the bytes of two strings.
-pub fn diff_of(saved: Str, current: Str) -> Diff<u8> {
-  Diff.new(copy saved.bytes, copy current.bytes)
+pub fn diff_of(saved: Str, current: Str, budget: Size = livediff.default_budget) -> Diff<u8> {
+  Diff.new(copy saved.bytes, copy current.bytes, budget)
 }
 
 pub fn typed(start: Int, end: Int, text: Str, side: Side = :current) -> Edit<u8> {
@@ -13,11 +13,12 @@ pub fn typed(start: Int, end: Int, text: Str, side: Side = :current) -> Edit<u8>
 }
 
 // Writes each block as its saved position, its saved text and its current text, as in "1:b>XY".
+// A coarse one ends with "?".
 pub fn marks(diff: Diff<u8>) -> Text {
   parts = diff.blocks.map(block => {
     before = diff.saved[block.saved.start..block.saved.end].utf8_lossy()
     after = diff.current[block.current.start..block.current.end].utf8_lossy()
-    "{block.saved.start}:{before}>{after}"
+    "{block.saved.start}:{before}>{after}{if block.is_coarse { "?" } else { "" }}"
   })
 
   parts.join(" ")
@@ -36,6 +37,14 @@ pub fn story(report: Report) -> Text {
   })
 
   parts.join(", ")
+}
+
+// A generated budget. Small ones make many blocks coarse, and `ample` makes none.
+pub table Budget | size: Size {
+  zero           | 0
+  tiny           | 3
+  small          | 8
+  ample          | 1_000_000
 }
 
 pub type Few = List<Letter> where it.size <= 4

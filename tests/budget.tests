@@ -1,0 +1,74 @@
+import livediff { Diff }
+import ../helpers { Letter, edit_distance, restored }
+import ./sessions { Budget, Step, diff_of, marks, regions_of, story, typed }
+
+test "a stretch is searched if it just fits the budget, and is coarse if it doesn't" {
+  (budget, expected) = each((6, "1:b>X 3:d>Y"), (5, "1:bcd>XcY?"))
+  var diff = diff_of("abcde", "abcde", budget)
+  diff.apply(typed(0, 5, "aXcYe"))
+  expect marks(diff) == expected
+}
+
+test "refining a coarse block splits it, and leaves the other blocks alone" {
+  var diff = diff_of("abcdefg", "abcdefZ", 2)
+  expect story(diff.apply(typed(1, 4, "XcY"))) == "appeared 1"
+  expect story(diff.apply(typed(1, 2, "W"))) == "updated 1"
+  expect marks(diff) == "1:bcd>WcY? 6:g>Z"
+  expect story(try diff.refine(diff.blocks[0].id)) == "shrank 1, split 2 from 1"
+  expect marks(diff) == "1:b>W 3:d>Y 6:g>Z" and diff.blocks[2].id.number == 0
+}
+
+test "a coarse block may hold no difference, and then vanishes when it's refined" {
+  var diff = diff_of("abcdefg", "abcdefg", 0)
+  diff.apply(typed(0, 7, "XbcdefY"))
+  diff.apply(typed(0, 1, "a"))
+  diff.apply(typed(6, 7, "g"))
+  expect marks(diff) == "2:cdef>cdef?"
+  id = diff.blocks[0].id
+  expect story(try diff.refine(id)) == "vanished 0"
+  expect diff.refine(id) is none
+}
+
+test "adding, removing, reverting and saving need no budget" {
+  var diff = diff_of("abcdefgh", "abcdefgh", 0)
+  diff.apply(typed(1, 5, ""))
+  diff.apply(typed(4, 4, "WXYZ"))
+  expect marks(diff) == "1:bcde> 8:>WXYZ"
+  diff.apply(try diff.revert_edit(diff.blocks[0].id))
+  expect marks(diff) == "8:>WXYZ"
+  diff.apply(typed(0, 8, "abcdefghWXYZ", :saved))
+  expect marks(diff) == ""
+}
+
+test "a full recomparison finds a shorter answer than the edits did, and keeps the other ids" {
+  var diff = diff_of("abcd-ef", "abcd-eZ")
+  diff.apply(typed(0, 3, ""))
+  diff.apply(typed(1, 1, "abc"))
+  expect marks(diff) == "0:abc> 4:>abc 6:f>Z"
+  diff.recompare_all()
+  expect marks(diff) == "0:>d 3:d> 6:f>Z" and diff.blocks[2].id.number == 0
+}
+
+test "only a stretch over the budget is coarse, and refining ends that" (
+  saved: List<Letter>,
+  current: List<Letter>,
+  steps: List<Step>,
+  budget: Budget,
+) {
+  var diff = Diff.new(saved, current, budget.size)
+  for step in steps {
+    report = diff.apply(step.within(diff))
+    within = diff.blocks_touching(report.stretch.current.start, report.stretch.current.end)
+    if within.any(block => block.is_coarse) {
+      expect within.size == 1 and within[0].region().size() > budget.size
+    }
+  }
+
+  for id in diff.blocks.filter(block => block.is_coarse).map(block => block.id) { diff.refine(id) }
+  expect not diff.blocks.any(block => block.is_coarse)
+  expect restored(diff.saved, diff.current, regions_of(diff)) == diff.saved
+
+  diff.recompare_all()
+  expect restored(diff.saved, diff.current, regions_of(diff)) == diff.saved
+  expect regions_of(diff).sum(region => region.size()) == edit_distance(diff.saved, diff.current)
+}
