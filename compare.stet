@@ -5,6 +5,8 @@ import ./regions { Region }
 
 // Returns the parts of a region that differ, in order, with at least one equal item between them.
 pub fn differences<T: Key>(saved: [T], current: [T], region: Region) -> List<Region> {
+  require region.saved.end <= saved.size, region.current.end <= current.size
+
   changed = trimmed(saved, current, region, region.size())
   if changed.size() == 0 { return [] }
 
@@ -19,7 +21,7 @@ pub fn differences<T: Key>(saved: [T], current: [T], region: Region) -> List<Reg
 // Drops the items that are equal at the start of a region, and then those at its end. It drops no
 // more than `limit` pairs at each.
 pub fn trimmed<T: Equal>(saved: [T], current: [T], region: Region, limit: Int) -> Region {
-  require limit >= 0
+  require region.saved.end <= saved.size, region.current.end <= current.size, limit >= 0
 
   before = saved[region.saved.start..region.saved.end]
   after = current[region.current.start..region.current.end]
