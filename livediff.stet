@@ -73,7 +73,7 @@ pub fn Diff.apply(edit self, take change: Edit<T>) -> ignorable Report fails Out
     :current => @current.replace_range(start, end, items)
   }
 
-  outcome = recompare.within_budget(@saved, @current, stretch, @budget, inserted)
+  outcome = recompare.within_budget(@saved, @current, @blocks, stretch, @budget, inserted)
   install(edit @blocks, edit @next_id, outcome, side.other())
 }
 
@@ -83,7 +83,10 @@ pub fn Diff.refine(edit self, id: BlockId) -> ignorable Report? {
   index = try @blocks.find_where(block => block.id == id)
   region = @blocks[index].region()
   stretch = Stretch { region, blocks: Span { start: index, end: index + 1 } }
-  outcome = recompare.within_budget(@saved, @current, stretch, region.size(), 0)
+
+  // This is enough to compare the block, and then to compare it again along with a neighbor.
+  budget = 2 * region.size() + @budget
+  outcome = recompare.within_budget(@saved, @current, @blocks, stretch, budget, 0)
   install(edit @blocks, edit @next_id, outcome, :saved)
 }
 

@@ -1,6 +1,6 @@
 // Recompares a stretch, without going over a budget.
 
-import ./blocks { Stretch }
+import ./blocks { Block, Stretch }
 import ./compare
 import ./regions { Region, Span }
 
@@ -20,6 +20,7 @@ pub fn in_full<T: Key>(saved: [T], current: [T], block_count: Size) -> Outcome {
 pub fn within_budget<T: Key>(
   saved: [T],
   current: [T],
+  blocks: [Block],
   stretch: Stretch,
   budget: Int,
   inserted: Size,
@@ -31,10 +32,54 @@ pub fn within_budget<T: Key>(
     return Outcome { stretch, found: [changed], is_coarse: true }
   }
 
-  Outcome { stretch, found: compare.differences(saved, current, changed) }
+  var outcome = Outcome { stretch, found: compare.differences(saved, current, changed) }
+  var left = budget - cost(changed)
+  while widened(saved, current, blocks, outcome, left) is some(wider) {
+    left -= wider.region.size()
+    outcome = Outcome { stretch: wider, found: compare.differences(saved, current, wider.region) }
+  }
+
+  outcome
 }
 
 // Items that were only added, or only removed, have nothing to be compared with.
 fn cost(region: Region) -> Int {
   if region.saved.is_empty() or region.current.is_empty() { 0 } else { region.size() }
+}
+
+// Returns the stretch with one of its neighbors taken in, if what lies between them is no real
+// anchor, and the wider stretch has at most `room` items. Without this, removing one blank line
+// and adding another would leave two marks on copies that are equal.
+fn widened<T: Equal>(
+  saved: [T],
+  current: [T],
+  blocks: [Block],
+  outcome: Outcome,
+  room: Int,
+) -> Stretch? {
+  first = try outcome.found.first()
+  last = try outcome.found.last()
+  Stretch { region, blocks: held } = outcome.stretch
+  if blocks.get(held.start - 1) is some(block) {
+    wider = block.region().through(region)
+    if wider.size() <= room and can_meet(saved, current, block.region(), first) {
+      return Stretch { region: wider, blocks: Span { start: held.start - 1, end: held.end } }
+    }
+  }
+
+  if blocks.get(held.end) is some(block) {
+    wider = region.through(block.region())
+    if wider.size() <= room and can_meet(saved, current, last, block.region()) {
+      return Stretch { region: wider, blocks: Span { start: held.start, end: held.end + 1 } }
+    }
+  }
+
+  none
+}
+
+// Whether either of two changes could just as well be on the far side of the items between them.
+fn can_meet<T: Equal>(saved: [T], current: [T], earlier: Region, later: Region) -> Bool {
+  gap = later.saved.start - earlier.saved.end
+  saved[earlier.saved.start..][..gap] == current[earlier.current.start..][..gap]
+    or saved[..later.saved.end].last_items(gap) == current[..later.current.end].last_items(gap)
 }

@@ -1,0 +1,62 @@
+// Among repeated items, such as blank lines, a change could be marked in more than one place.
+
+import livediff { Diff, Edit }
+import ../helpers { Letter }
+import ./sessions { Step, diff_of, marks, story, typed }
+
+test "removing one of several equal lines and adding another leaves no mark" {
+  var diff = diff_of("a___b", "a___b")
+  (removed_at, added_at) = each((1, 3), (3, 1))
+  diff.apply(typed(removed_at, removed_at + 1, ""))
+  expect story(diff.apply(typed(added_at, added_at, "_"))) == "vanished 0"
+}
+
+test "typing on a blank line uses up the one that was marked as added" {
+  var diff = diff_of("a___b", "a____b")
+  expect marks(diff) == "4:>_"
+  diff.apply(typed(1, 2, "X"))
+  expect marks(diff) == "1:>X"
+}
+
+test "a run of repeats that's over the budget stays an anchor" {
+  var diff = diff_of("______", "______", 4)
+  diff.apply(typed(0, 1, ""))
+  diff.apply(typed(5, 5, "_"))
+  expect marks(diff) == "0:_> 6:>_"
+  diff.recompare_all()
+  expect marks(diff) == ""
+}
+
+test "undoing every edit leaves no mark" (saved: List<Letter>, steps: List<Step>) {
+  var diff = Diff.new(saved, saved, 1_000_000), undo = List<Edit<Letter>>()
+  for step in steps {
+    change = step.within(diff)
+    removed = copy diff.items(change.side)[change.start..change.end]
+    undo.push(Edit { ..change, end: change.start + change.items.size, items: removed })
+    diff.apply(change)
+  }
+
+  for change in reverse undo { diff.apply(change) }
+  expect diff.current == saved and diff.blocks.is_empty()
+}
+
+// Tries every way to add or remove one item, `depth` times over.
+fn explore(diff: Diff<u8>, depth: Int) {
+  expect diff.blocks.is_empty() == (diff.saved == diff.current)
+  if depth == 0 { return }
+  for at in 0..=diff.current.size {
+    var changes: List<Edit<u8>> = [typed(at, at, "a"), typed(at, at, "b")]
+    if at < diff.current.size { changes.push(typed(at, at + 1, "")) }
+    for change in changes {
+      var next = copy diff
+      next.apply(change)
+      explore(next, depth - 1)
+    }
+  }
+}
+
+test "there are marks exactly when the copies differ, after any four small edits" {
+  set_time_limit(120s)
+  saved = each("aaa", "aaba", "abab", "abba")
+  explore(diff_of(saved, saved), 4)
+}
