@@ -1,11 +1,13 @@
 // Finds the differences within one region of the two copies.
 
 import diff
+import ./coverage { covers, is_before, is_inside, is_trimmed }
 import ./regions { Region }
 
 // Returns the parts of a region that differ, in order, with at least one equal item between them.
 pub fn differences<T: Key>(saved: [T], current: [T], region: Region) -> List<Region> {
   require region.saved.end <= saved.size, region.current.end <= current.size
+  claim covers(saved, current, region, result)
 
   changed = trimmed(saved, current, region, region.size())
   if changed.size() == 0 { return [] }
@@ -22,6 +24,7 @@ pub fn differences<T: Key>(saved: [T], current: [T], region: Region) -> List<Reg
 // more than `limit` pairs at each.
 pub fn trimmed<T: Equal>(saved: [T], current: [T], region: Region, limit: Int) -> Region {
   require region.saved.end <= saved.size, region.current.end <= current.size, limit >= 0
+  claim is_trimmed(saved, current, region, result)
 
   before = saved[region.saved.start..region.saved.end]
   after = current[region.current.start..region.current.end]
@@ -39,10 +42,24 @@ pub fn trimmed<T: Equal>(saved: [T], current: [T], region: Region, limit: Int) -
 // run is followed as far as it goes. That never makes the answer longer, and it means that among
 // repeated items a difference always comes as late as it can.
 fn search<T: Key>(saved: [T], current: [T], region: Region) -> List<Region> {
+  proved require region.saved.end <= saved.size, region.current.end <= current.size
+  claim covers(saved, current, region, result)
+
   before = saved[region.saved.start..region.saved.end]
   after = current[region.current.start..region.current.end]
   var found = List<Region>(), rest = region
   for change in diff.items(before, after) {
+    invariant is_inside(rest, region)
+      and rest.saved.end == region.saved.end
+      and rest.current.end == region.current.end
+    invariant every part in found { is_before(part, rest) }
+    invariant covers(
+      saved,
+      current,
+      Region.of(region.saved.start, rest.saved.start, region.current.start, rest.current.start),
+      found,
+    )
+
     :same(before_index, after_index) = change else continue
     saved_at = region.saved.start + before_index
     current_at = region.current.start + after_index
@@ -50,7 +67,8 @@ fn search<T: Key>(saved: [T], current: [T], region: Region) -> List<Region> {
 
     run = before[before_index..].common_prefix(after[after_index..]).size
     if run == 0 { panic("the diff library only pairs equal items") }
-    found.push(Region.of(rest.saved.start, saved_at, rest.current.start, current_at))
+    skipped = Region.of(rest.saved.start, saved_at, rest.current.start, current_at)
+    if skipped.size() > 0 { found.push(skipped) }
     rest = Region.of(saved_at + run, region.saved.end, current_at + run, region.current.end)
   }
 

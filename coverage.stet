@@ -1,0 +1,73 @@
+// What it means for some regions to account for every difference. The claims in the other modules
+// are written in these terms, which are never compiled.
+
+import ./regions { Region }
+
+// Whether both copies have the same items from one pair of positions up to another.
+pub spec fn is_unchanged<T: Exact + Equal>(
+  saved: [T],
+  current: [T],
+  saved_start: Int,
+  current_start: Int,
+  saved_end: Int,
+  current_end: Int,
+) -> Bool {
+  0 <= saved_start <= saved_end <= saved.size
+    and 0 <= current_start <= current_end <= current.size
+    and saved_end - saved_start == current_end - current_start
+    and saved[saved_start..saved_end] == current[current_start..current_end]
+}
+
+pub spec fn is_inside(part: Region, whole: Region) -> Bool {
+  whole.saved.start <= part.saved.start
+    and part.saved.end <= whole.saved.end
+    and whole.current.start <= part.current.start
+    and part.current.end <= whole.current.end
+}
+
+// Whether one region comes before another in both copies, with at least one item between them.
+pub spec fn is_before(earlier: Region, later: Region) -> Bool {
+  earlier.saved.end < later.saved.start and earlier.current.end < later.current.start
+}
+
+pub spec fn has_items(region: Region) -> Bool {
+  region.saved.start < region.saved.end or region.current.start < region.current.end
+}
+
+// Whether all that's in `whole`, apart from the `parts`, is unchanged.
+pub spec fn covers<T: Exact + Equal>(
+  saved: [T],
+  current: [T],
+  whole: Region,
+  parts: [Region],
+) -> Bool {
+  (every part in parts { is_inside(part, whole) and has_items(part) })
+    and (every j in 0..parts.size {
+      every i in 0..j { is_before(parts[i], parts[j]) }
+    })
+    and every i in 0..=parts.size {
+      is_unchanged(
+        saved,
+        current,
+        if i == 0 { whole.saved.start } else { parts[i - 1].saved.end },
+        if i == 0 { whole.current.start } else { parts[i - 1].current.end },
+        if i == parts.size { whole.saved.end } else { parts[i].saved.start },
+        if i == parts.size { whole.current.end } else { parts[i].current.start },
+      )
+    }
+}
+
+// Whether `part` is what's left of `whole` without some unchanged items at each end.
+pub spec fn is_trimmed<T: Exact + Equal>(
+  saved: [T],
+  current: [T],
+  whole: Region,
+  part: Region,
+) -> Bool {
+  is_unchanged(
+    saved, current, whole.saved.start, whole.current.start, part.saved.start, part.current.start,
+  )
+    and is_unchanged(
+      saved, current, part.saved.end, part.current.end, whole.saved.end, whole.current.end,
+    )
+}
