@@ -2,6 +2,7 @@
 //
 // The blocks are in order, and there's at least one unchanged item between any two of them.
 
+import ./coverage { is_ordered }
 import ./regions { Region, Side, Span }
 
 // Names a block for as long as it lasts. A diff never uses an id for a second block.
@@ -32,6 +33,13 @@ pub data Stretch { region: Region, blocks: Span }
 
 // Returns the indexes of the blocks that overlap a span, or have no item between them and it.
 pub fn touching(blocks: [Block], side: Side, span: Span) -> Span {
+  proved require is_ordered(blocks)
+  claim result.end <= blocks.size
+  claim every i, block in blocks {
+    (i < result.start) == (block.on(side).end < span.start)
+      and (i >= result.end) == (block.on(side).start > span.end)
+  }
+
   first = blocks.partition_point(block => block.on(side).end < span.start)
   count = blocks[first..].partition_point(block => block.on(side).start <= span.end)
   Span { start: first, end: first + count }
@@ -39,6 +47,8 @@ pub fn touching(blocks: [Block], side: Side, span: Span) -> Span {
 
 // Returns the smallest stretch that holds a span of one copy.
 pub fn stretch_around(blocks: [Block], side: Side, span: Span) -> Stretch {
+  proved require is_ordered(blocks)
+
   touched = touching(blocks, side, span)
   var start = span.start, end = span.end
   if not touched.is_empty() {
@@ -64,7 +74,26 @@ fn lead_after(blocks: [Block], count: Size) -> Int {
 
 // Makes room for an edit inside a stretch that added `growth` items to one copy.
 pub fn make_room(edit blocks: List<Block>, edit stretch: Stretch, side: Side, growth: Int) {
+  proved require stretch.blocks.end <= blocks.size
+  claim stretch.blocks == old stretch.blocks
+  claim stretch.region.on(side.other()) == (old stretch).region.on(side.other())
+  claim stretch.region.on(side).start == (old stretch).region.on(side).start
+  claim stretch.region.on(side).end == (old stretch).region.on(side).end + growth
+  claim blocks.size == old blocks.size
+  claim every i, block in blocks {
+    is_moved((old blocks)[i], block, side, if i < stretch.blocks.end { 0 } else { growth })
+  }
+
   if growth == 0 { return }
   stretch.region.on(side).end += growth
   for index in stretch.blocks.end..blocks.size { blocks[index].on(side).shift(growth) }
+}
+
+// Whether a block is the same as another, but for being `distance` further on in one copy.
+pub spec fn is_moved(before: Block, after: Block, side: Side, distance: Int) -> Bool {
+  after.id == before.id
+    and after.is_coarse == before.is_coarse
+    and after.on(side.other()) == before.on(side.other())
+    and after.on(side).start == before.on(side).start + distance
+    and after.on(side).end == before.on(side).end + distance
 }

@@ -1,7 +1,8 @@
 // What it means for some regions to account for every difference. The claims in the other modules
 // are written in these terms, which are never compiled.
 
-import ./regions { Region }
+import ./blocks { Block, Stretch }
+import ./regions { Region, Span }
 
 // Whether both copies have the same items from one pair of positions up to another.
 pub spec fn is_unchanged<T: Exact + Equal>(
@@ -70,4 +71,73 @@ pub spec fn is_trimmed<T: Exact + Equal>(
     and is_unchanged(
       saved, current, part.saved.end, part.current.end, whole.saved.end, whole.current.end,
     )
+}
+
+// Whether all that's between two pairs of positions, apart from some blocks, is unchanged.
+pub spec fn blocks_cover<T: Exact + Equal>(
+  saved: [T],
+  current: [T],
+  blocks: [Block],
+  saved_start: Int,
+  current_start: Int,
+  saved_end: Int,
+  current_end: Int,
+) -> Bool {
+  (every block in blocks {
+    saved_start <= block.saved.start
+      and block.saved.end <= saved_end
+      and current_start <= block.current.start
+      and block.current.end <= current_end
+  })
+    and every i in 0..=blocks.size {
+      is_unchanged(
+        saved,
+        current,
+        if i == 0 { saved_start } else { blocks[i - 1].saved.end },
+        if i == 0 { current_start } else { blocks[i - 1].current.end },
+        if i == blocks.size { saved_end } else { blocks[i].saved.start },
+        if i == blocks.size { current_end } else { blocks[i].current.start },
+      )
+    }
+}
+
+pub spec fn is_ordered(blocks: [Block]) -> Bool {
+  (every block in blocks { has_items(block.region()) }) and every j in 0..blocks.size {
+    every i in 0..j { is_before(blocks[i].region(), blocks[j].region()) }
+  }
+}
+
+// Whether the blocks are in order and apart, and the copies are the same everywhere else.
+pub spec fn describes<T: Exact + Equal>(saved: [T], current: [T], blocks: [Block]) -> Bool {
+  is_ordered(blocks) and blocks_cover(saved, current, blocks, 0, 0, saved.size, current.size)
+}
+
+// The same, but only of what's outside a stretch. This is what still holds after an edit.
+pub spec fn describes_outside<T: Exact + Equal>(
+  saved: [T],
+  current: [T],
+  blocks: [Block],
+  stretch: Stretch,
+) -> Bool {
+  region = stretch.region
+  if stretch.blocks.end > blocks.size { return false }
+  earlier = blocks[..stretch.blocks.start]
+  later = blocks[stretch.blocks.end..]
+  is_ordered(earlier)
+    and is_ordered(later)
+    and (every block in earlier { is_before(block.region(), region) })
+    and (every block in later { is_before(region, block.region()) })
+    and blocks_cover(saved, current, earlier, 0, 0, region.saved.start, region.current.start)
+    and blocks_cover(
+      saved, current, later, region.saved.end, region.current.end, saved.size, current.size,
+    )
+}
+
+// Whether `after` is `before` with blocks for the regions in `found`, in place of those in `held`.
+pub spec fn is_installed(before: [Block], held: Span, found: [Region], after: [Block]) -> Bool {
+  held.end <= before.size
+    and after.size == before.size - (held.end - held.start) + found.size
+    and after[..held.start] == before[..held.start]
+    and after[held.start + found.size..] == before[held.end..]
+    and every i, region in found { after[held.start + i].region() == region }
 }

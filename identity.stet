@@ -25,10 +25,16 @@ pub fn succeed(
   steady: Side,
   edit next_id: BlockId,
 ) -> Succession {
+  claim result.blocks.size == outcome.found.size
+  claim every i, block in result.blocks { block.region() == outcome.found[i] }
+
   var next = Succession {}
   var at: Size = 0           // The previous blocks before this one have had their events.
   var heir: BlockId? = none  // The latest id that was carried on.
-  for region in outcome.found {
+  for index, region in outcome.found {
+    invariant next.blocks.size == index
+    invariant every i, block in next.blocks { block.region() == outcome.found[i] }
+
     span = region.on(steady)
     while at < previous.size and previous[at].on(steady).end < span.start {
       next.events.push(:vanished(previous[at].id))

@@ -4,7 +4,9 @@
 pub module
 
 import ./blocks { Stretch }
+import ./coverage { describes, is_installed }
 import ./identity
+import ./lemmas
 import ./recompare { Outcome }
 import ./regions
 
@@ -40,6 +42,8 @@ pub type Diff<T: Key + Owned> {
   pub budget: Size,  // The most items that an edit may search, in both copies together.
   next_id: BlockId,
 }
+  // No difference is ever hidden.
+  claim describes(@saved, @current, @blocks)
 
 // Compares the two copies in full. The budget only applies to the edits that follow.
 pub fn Diff.new(
@@ -61,20 +65,45 @@ pub fn Diff.items(self, side: Side) -> [T] {
 
 // Makes an edit to either copy, and recompares the stretch around it.
 pub fn Diff.apply(edit self, take change: Edit<T>) -> ignorable Report fails OutOfRange {
+  spec asked = old change
+  spec before = (old self).items(asked.side)
+  claim fails == not 0 <= asked.start <= asked.end <= before.size
+  claim if fails { identical(self, old self) }
+  claim if succeeds {
+    @items(asked.side) == before[..asked.start] + asked.items + before[asked.end..]
+  }
+
+  claim @items(asked.side.other()) == (old self).items(asked.side.other())
+
   Edit { side, start, end, items } = take change
   size = @items(side).size
   if not 0 <= start <= end <= size { fail OutOfRange { start, end, size } }
 
   inserted = items.size
   var stretch = blocks.stretch_around(@blocks, side, Span { start, end })
+  spec opened = stretch
+  proof lemmas.opened(@saved, @current, @blocks, side, Span { start, end })
   blocks.make_room(edit @blocks, edit stretch, side, inserted - (end - start))
   match side {
     :saved => @saved.replace_range(start, end, items)
     :current => @current.replace_range(start, end, items)
   }
 
+  proof lemmas.edited(
+    old @saved,
+    old @current,
+    old @blocks,
+    opened,
+    @saved,
+    @current,
+    @blocks,
+    stretch,
+  )
   outcome = recompare.within_budget(@saved, @current, @blocks, stretch, @budget, inserted)
-  install(edit @blocks, edit @next_id, outcome, side.other())
+  spec moved = @blocks
+  report = install(edit @blocks, edit @next_id, outcome, side.other())
+  proof lemmas.closed(@saved, @current, moved, outcome.stretch, outcome.found, @blocks)
+  report
 }
 
 // Compares one block in full, whatever its size, so that it's no longer coarse. Returns none if
@@ -87,13 +116,17 @@ pub fn Diff.refine(edit self, id: BlockId) -> ignorable Report? {
   // This is enough to compare the block, and then to compare it again along with a neighbor.
   budget = 2 * region.size() + @budget
   outcome = recompare.within_budget(@saved, @current, @blocks, stretch, budget, 0)
-  install(edit @blocks, edit @next_id, outcome, :saved)
+  report = install(edit @blocks, edit @next_id, outcome, :saved)
+  proof lemmas.closed(@saved, @current, old @blocks, outcome.stretch, outcome.found, @blocks)
+  report
 }
 
 // Compares the two copies in full again, as `new` does. Blocks that are still there keep their ids.
 pub fn Diff.recompare_all(edit self) -> ignorable Report {
   outcome = recompare.in_full(@saved, @current, @blocks.size)
-  install(edit @blocks, edit @next_id, outcome, :saved)
+  report = install(edit @blocks, edit @next_id, outcome, :saved)
+  proof lemmas.closed(@saved, @current, old @blocks, outcome.stretch, outcome.found, @blocks)
+  report
 }
 
 // Returns the first block that starts after a line, which can be any number. A block that has no
@@ -129,6 +162,9 @@ pub fn Diff.revert_edit<T: Key + Owned + Copy>(self, id: BlockId) -> Edit<T>? {
 
 // Puts the regions that were found in a stretch in place of its blocks.
 fn install(edit all: List<Block>, edit next_id: BlockId, outcome: Outcome, steady: Side) -> Report {
+  proved require outcome.stretch.blocks.end <= all.size
+  claim is_installed(old all, outcome.stretch.blocks, outcome.found, all)
+
   Span { start, end } = outcome.stretch.blocks
   next = identity.succeed(all[start..end], outcome, steady, edit next_id)
   all.replace_range(start, end, next.blocks)

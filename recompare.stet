@@ -2,6 +2,7 @@
 
 import ./blocks { Block, Stretch }
 import ./compare
+import ./coverage { covers, describes_outside }
 import ./regions { Region, Span }
 
 // The regions that differ in a stretch. If it's coarse there's just one, which wasn't searched.
@@ -26,6 +27,9 @@ pub fn within_budget<T: Key>(
   inserted: Size,
 ) -> Outcome {
   require budget >= 0
+  proved require describes_outside(saved, current, blocks, stretch)
+  claim describes_outside(saved, current, blocks, result.stretch)
+  claim covers(saved, current, result.stretch.region, result.found)
 
   changed = compare.trimmed(saved, current, stretch.region, budget + inserted)
   if cost(changed) > budget {
@@ -35,6 +39,9 @@ pub fn within_budget<T: Key>(
   var outcome = Outcome { stretch, found: compare.differences(saved, current, changed) }
   var left = budget - cost(changed)
   while widened(saved, current, blocks, outcome, left) is some(wider) {
+    invariant describes_outside(saved, current, blocks, outcome.stretch)
+    invariant covers(saved, current, outcome.stretch.region, outcome.found)
+
     left -= wider.region.size()
     outcome = Outcome { stretch: wider, found: compare.differences(saved, current, wider.region) }
   }
@@ -57,6 +64,9 @@ fn widened<T: Equal>(
   outcome: Outcome,
   room: Int,
 ) -> Stretch? {
+  proved require describes_outside(saved, current, blocks, outcome.stretch)
+  claim if result is some(wider) { describes_outside(saved, current, blocks, wider) }
+
   first = try outcome.found.first()
   last = try outcome.found.last()
   Stretch { region, blocks: held } = outcome.stretch

@@ -1,0 +1,96 @@
+// The three steps by which an edit keeps the blocks true: a stretch is opened, its items are
+// edited, and it's closed again around new blocks.
+
+import ./blocks { Block, Stretch, stretch_around }
+import ./coverage { blocks_cover, covers, describes, describes_outside, is_installed, is_ordered }
+import ./regions { Region, Side, Span }
+
+pub proof fn opened<T: Exact + Equal>(
+  saved: [T],
+  current: [T],
+  blocks: [Block],
+  side: Side,
+  span: Span,
+) {
+  spec stretch = stretch_around(blocks, side, span)
+
+  require describes(saved, current, blocks)
+  require span.end <= if side == :saved { saved.size } else { current.size }
+
+  claim describes_outside(saved, current, blocks, stretch)
+  claim stretch.region.on(side).start <= span.start and span.end <= stretch.region.on(side).end
+
+  cases side
+}
+
+// The copies after an edit have the same items before and after the stretch as they had.
+pub proof fn edited<T: Exact + Equal>(
+  saved: [T],
+  current: [T],
+  blocks: [Block],
+  stretch: Stretch,
+  new_saved: [T],
+  new_current: [T],
+  moved: [Block],
+  new_stretch: Stretch,
+) {
+  spec was = stretch.region
+  spec now = new_stretch.region
+  spec held = stretch.blocks
+
+  require describes_outside(saved, current, blocks, stretch)
+  require new_stretch.blocks == held, moved.size == blocks.size
+  require now.saved.start == was.saved.start, now.current.start == was.current.start
+  require now.saved.end <= new_saved.size, now.current.end <= new_current.size
+  require new_saved[..now.saved.start] == saved[..was.saved.start]
+  require new_current[..now.current.start] == current[..was.current.start]
+  require new_saved[now.saved.end..] == saved[was.saved.end..]
+  require new_current[now.current.end..] == current[was.current.end..]
+  require moved[..held.start] == blocks[..held.start]
+  require every i in held.end..blocks.size {
+    moved[i].saved.start - blocks[i].saved.start == now.saved.end - was.saved.end
+      and moved[i].saved.end - blocks[i].saved.end == now.saved.end - was.saved.end
+      and moved[i].current.start - blocks[i].current.start == now.current.end - was.current.end
+      and moved[i].current.end - blocks[i].current.end == now.current.end - was.current.end
+  }
+
+  claim describes_outside(new_saved, new_current, moved, new_stretch)
+
+  prove blocks_cover(
+    new_saved,
+    new_current,
+    moved[..held.start],
+    0,
+    0,
+    now.saved.start,
+    now.current.start,
+  )
+  prove blocks_cover(
+    new_saved,
+    new_current,
+    moved[held.end..],
+    now.saved.end,
+    now.current.end,
+    new_saved.size,
+    new_current.size,
+  )
+}
+
+pub proof fn closed<T: Exact + Equal>(
+  saved: [T],
+  current: [T],
+  blocks: [Block],
+  stretch: Stretch,
+  found: [Region],
+  installed: [Block],
+) {
+  spec held = stretch.blocks
+
+  require describes_outside(saved, current, blocks, stretch)
+  require covers(saved, current, stretch.region, found)
+  require is_installed(blocks, held, found, installed)
+
+  claim describes(saved, current, installed)
+
+  prove is_ordered(installed)
+}
