@@ -34,11 +34,7 @@ pub data Stretch { region: Region, blocks: Span }
 // Returns the indexes of the blocks that overlap a span, or have no item between them and it.
 pub fn touching(blocks: [Block], side: Side, span: Span) -> Span {
   proved require is_ordered(blocks)
-  claim result.end <= blocks.size
-  claim every i, block in blocks {
-    (i < result.start) == (block.on(side).end < span.start)
-      and (i >= result.end) == (block.on(side).start > span.end)
-  }
+  claim are_those_touching(blocks, result, side, span)
 
   first = blocks.partition_point(block => block.on(side).end < span.start)
   count = blocks[first..].partition_point(block => block.on(side).start <= span.end)
@@ -48,6 +44,7 @@ pub fn touching(blocks: [Block], side: Side, span: Span) -> Span {
 // Returns the smallest stretch that holds a span of one copy.
 pub fn stretch_around(blocks: [Block], side: Side, span: Span) -> Stretch {
   proved require is_ordered(blocks)
+  claim are_those_touching(blocks, result.blocks, side, span)
 
   touched = touching(blocks, side, span)
   var start = span.start, end = span.end
@@ -96,4 +93,13 @@ pub spec fn is_moved(before: Block, after: Block, side: Side, distance: Int) -> 
     and after.on(side.other()) == before.on(side.other())
     and after.on(side).start == before.on(side).start + distance
     and after.on(side).end == before.on(side).end + distance
+}
+
+// Whether the blocks before those in `indexes` are just the ones that end before a span, and the
+// blocks after them are just the ones that start after it.
+spec fn are_those_touching(blocks: [Block], indexes: Span, side: Side, span: Span) -> Bool {
+  indexes.end <= blocks.size and every i, block in blocks {
+    (i < indexes.start) == (block.on(side).end < span.start)
+      and (i >= indexes.end) == (block.on(side).start > span.end)
+  }
 }

@@ -141,3 +141,15 @@ pub spec fn is_installed(before: [Block], held: Span, found: [Region], after: [B
     and after[held.start + found.size..] == before[held.end..]
     and every i, region in found { after[held.start + i].region() == region }
 }
+
+// Whether a stretch has all of a narrower one, and all of each block that it has gained.
+pub spec fn is_widening(blocks: [Block], narrow: Stretch, wide: Stretch) -> Bool {
+  is_inside(narrow.region, wide.region)
+    and wide.blocks.start <= narrow.blocks.start
+    and narrow.blocks.end <= wide.blocks.end
+    and every i, block in blocks {
+      if wide.blocks.start <= i < narrow.blocks.start or narrow.blocks.end <= i < wide.blocks.end {
+        is_inside(block.region(), wide.region)
+      }
+    }
+}

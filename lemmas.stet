@@ -2,7 +2,9 @@
 // edited, and it's closed again around new blocks.
 
 import ./blocks { Block, Stretch, stretch_around }
-import ./coverage { blocks_cover, covers, describes, describes_outside, is_installed, is_ordered }
+import ./coverage {
+  blocks_cover, covers, describes, describes_outside, is_inside, is_installed, is_ordered,
+}
 import ./regions { Region, Side, Span }
 
 pub proof fn opened<T: Exact + Equal>(
@@ -19,6 +21,9 @@ pub proof fn opened<T: Exact + Equal>(
 
   claim describes_outside(saved, current, blocks, stretch)
   claim stretch.region.on(side).start <= span.start and span.end <= stretch.region.on(side).end
+  claim every i in stretch.blocks.start..stretch.blocks.end {
+    is_inside(blocks[i].region(), stretch.region)
+  }
 
   cases side
 }

@@ -5,7 +5,7 @@ pub module
 
 import ./blocks { Stretch }
 import ./coverage { describes, is_installed }
-import ./identity
+import ./identity { has_own_ids, keeps_blocks_outside, reuses_no_id }
 import ./lemmas
 import ./recompare { Outcome }
 import ./regions
@@ -45,12 +45,17 @@ pub type Diff<T: Key + Owned> {
   // No difference is ever hidden.
   claim describes(@saved, @current, @blocks)
 
+  // No two blocks share an id, and the next id is one that none has had.
+  claim has_own_ids(@blocks, @next_id)
+
 // Compares the two copies in full. The budget only applies to the edits that follow.
 pub fn Diff.new(
   take saved: List<T>,
   take current: List<T>,
   budget: Size = default_budget,
 ) -> Diff<T> {
+  claim result.saved == old saved and result.current == old current
+
   var all = List<Block>(), next_id = BlockId { number: 0 }
   _ = install(edit all, edit next_id, recompare.in_full(saved, current, 0), :saved)
   Diff { saved, current, blocks: all, budget, next_id }
@@ -74,6 +79,17 @@ pub fn Diff.apply(edit self, take change: Edit<T>) -> ignorable Report fails Out
   }
 
   claim @items(asked.side.other()) == (old self).items(asked.side.other())
+  claim if succeeds {
+    keeps_blocks_outside(
+      old @blocks,
+      @blocks,
+      result.stretch,
+      asked.side,
+      @items(asked.side).size - before.size,
+    )
+  }
+
+  claim reuses_no_id(old @blocks, old @next_id, @blocks, @next_id)
 
   Edit { side, start, end, items } = take change
   size = @items(side).size
@@ -109,6 +125,14 @@ pub fn Diff.apply(edit self, take change: Edit<T>) -> ignorable Report fails Out
 // Compares one block in full, whatever its size, so that it's no longer coarse. Returns none if
 // there's no such block.
 pub fn Diff.refine(edit self, id: BlockId) -> ignorable Report? {
+  claim @saved == old @saved and @current == old @current
+  claim (result is none) == (old @blocks).all(block => block.id != id)
+  claim if result is some(report) {
+    keeps_blocks_outside(old @blocks, @blocks, report.stretch, :current, 0)
+  }
+
+  claim reuses_no_id(old @blocks, old @next_id, @blocks, @next_id)
+
   index = try @blocks.find_where(block => block.id == id)
   region = @blocks[index].region()
   stretch = Stretch { region, blocks: Span { start: index, end: index + 1 } }
@@ -123,6 +147,9 @@ pub fn Diff.refine(edit self, id: BlockId) -> ignorable Report? {
 
 // Compares the two copies in full again, as `new` does. Blocks that are still there keep their ids.
 pub fn Diff.recompare_all(edit self) -> ignorable Report {
+  claim @saved == old @saved and @current == old @current
+  claim reuses_no_id(old @blocks, old @next_id, @blocks, @next_id)
+
   outcome = recompare.in_full(@saved, @current, @blocks.size)
   report = install(edit @blocks, edit @next_id, outcome, :saved)
   proof lemmas.closed(@saved, @current, old @blocks, outcome.stretch, outcome.found, @blocks)
@@ -162,8 +189,10 @@ pub fn Diff.revert_edit<T: Key + Owned + Copy>(self, id: BlockId) -> Edit<T>? {
 
 // Puts the regions that were found in a stretch in place of its blocks.
 fn install(edit all: List<Block>, edit next_id: BlockId, outcome: Outcome, steady: Side) -> Report {
-  proved require outcome.stretch.blocks.end <= all.size
+  proved require outcome.stretch.blocks.end <= all.size, has_own_ids(all, next_id)
   claim is_installed(old all, outcome.stretch.blocks, outcome.found, all)
+  claim has_own_ids(all, next_id) and reuses_no_id(old all, old next_id, all, next_id)
+  claim result.stretch == outcome.stretch.region
 
   Span { start, end } = outcome.stretch.blocks
   next = identity.succeed(all[start..end], outcome, steady, edit next_id)

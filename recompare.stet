@@ -2,7 +2,7 @@
 
 import ./blocks { Block, Stretch }
 import ./compare
-import ./coverage { covers, describes_outside }
+import ./coverage { covers, describes_outside, is_widening }
 import ./regions { Region, Span }
 
 // The regions that differ in a stretch. If it's coarse there's just one, which wasn't searched.
@@ -29,6 +29,7 @@ pub fn within_budget<T: Key>(
   require budget >= 0
   proved require describes_outside(saved, current, blocks, stretch)
   claim describes_outside(saved, current, blocks, result.stretch)
+  claim is_widening(blocks, stretch, result.stretch)
   claim covers(saved, current, result.stretch.region, result.found)
 
   changed = compare.trimmed(saved, current, stretch.region, budget + inserted)
@@ -40,6 +41,7 @@ pub fn within_budget<T: Key>(
   var left = budget - cost(changed)
   while widened(saved, current, blocks, outcome, left) is some(wider) {
     invariant describes_outside(saved, current, blocks, outcome.stretch)
+    invariant is_widening(blocks, stretch, outcome.stretch)
     invariant covers(saved, current, outcome.stretch.region, outcome.found)
 
     left -= wider.region.size()
@@ -66,6 +68,7 @@ fn widened<T: Equal>(
 ) -> Stretch? {
   proved require describes_outside(saved, current, blocks, outcome.stretch)
   claim if result is some(wider) { describes_outside(saved, current, blocks, wider) }
+  claim if result is some(wider) { is_widening(blocks, outcome.stretch, wider) }
 
   first = try outcome.found.first()
   last = try outcome.found.last()
