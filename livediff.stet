@@ -159,11 +159,25 @@ pub fn Diff.recompare_all(edit self) -> ignorable Report {
 // Returns the first block that starts after a line, which can be any number. A block that has no
 // items on this side starts at the line that follows it.
 pub fn Diff.next_change(self, line: Int, side: Side = :current) -> Block? {
+  claim if result is some(found) { @blocks.has(found) and found.on(side).start > line }
+  claim every block in @blocks {
+    if block.on(side).start > line {
+      result is some(found) and found.on(side).start <= block.on(side).start
+    }
+  }
+
   @blocks.get(@blocks.partition_point(block => block.on(side).start <= line))
 }
 
 // Returns the last block that starts before a line.
 pub fn Diff.previous_change(self, line: Int, side: Side = :current) -> Block? {
+  claim if result is some(found) { @blocks.has(found) and found.on(side).start < line }
+  claim every block in @blocks {
+    if block.on(side).start < line {
+      result is some(found) and found.on(side).start >= block.on(side).start
+    }
+  }
+
   @blocks.get(@blocks.partition_point(block => block.on(side).start < line) - 1)
 }
 
@@ -171,6 +185,9 @@ pub fn Diff.previous_change(self, line: Int, side: Side = :current) -> Block? {
 // include any that only touch those lines, such as a removal just after the last one.
 pub fn Diff.blocks_touching(self, start: Size, end: Size, side: Side = :current) -> [Block] {
   require start <= end
+  claim every block in @blocks {
+    result.has(block) == (block.on(side).end >= start and block.on(side).start <= end)
+  }
 
   found = blocks.touching(@blocks, side, Span { start, end })
   @blocks[found.start..found.end]
@@ -182,6 +199,17 @@ pub fn Diff.block(self, id: BlockId) -> Block? { @blocks.first_where(block => bl
 // Returns the edit that puts a block's saved items back, or none if there's no such block. Its
 // positions are for the copies as they are now, so apply it before any edit that would move them.
 pub fn Diff.revert_edit<T: Key + Owned + Copy>(self, id: BlockId) -> Edit<T>? {
+  claim (result is none) == @blocks.all(block => block.id != id)
+  claim every block in @blocks {
+    if block.id == id {
+      result is some(change)
+        and change.side == :current
+        and change.start == block.current.start
+        and change.end == block.current.end
+        and change.items == @saved[block.saved.start..block.saved.end]
+    }
+  }
+
   block = try @block(id)
   items = copy @saved[block.saved.start..block.saved.end]
   Edit { side: :current, start: block.current.start, end: block.current.end, items }
