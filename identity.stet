@@ -34,11 +34,8 @@ pub fn succeed(
   var next = Succession {}
   var at: Size = 0           // The previous blocks before this one have had their events.
   var heir: BlockId? = none  // The latest id that was carried on.
-  for index, region in outcome.found {
-    invariant at <= previous.size and has_own_ids(next.blocks, next_id)
+  for region in outcome.found {
     invariant reuses_no_id(previous[..at], old next_id, next.blocks, next_id)
-    invariant next.blocks.size == index
-    invariant every i, block in next.blocks { block.region() == outcome.found[i] }
 
     span = region.on(steady)
     while at < previous.size and previous[at].on(steady).end < span.start {

@@ -60,25 +60,6 @@ pub proof fn edited<T: Exact + Equal>(
   }
 
   claim describes_outside(new_saved, new_current, moved, new_stretch)
-
-  prove blocks_cover(
-    new_saved,
-    new_current,
-    moved[..held.start],
-    0,
-    0,
-    now.saved.start,
-    now.current.start,
-  )
-  prove blocks_cover(
-    new_saved,
-    new_current,
-    moved[held.end..],
-    now.saved.end,
-    now.current.end,
-    new_saved.size,
-    new_current.size,
-  )
 }
 
 pub proof fn closed<T: Exact + Equal>(

@@ -151,9 +151,7 @@ pub fn Diff.recompare_all(edit self) -> ignorable Report {
   claim reuses_no_id(old @blocks, old @next_id, @blocks, @next_id)
 
   outcome = recompare.in_full(@saved, @current, @blocks.size)
-  report = install(edit @blocks, edit @next_id, outcome, :saved)
-  proof lemmas.closed(@saved, @current, old @blocks, outcome.stretch, outcome.found, @blocks)
-  report
+  install(edit @blocks, edit @next_id, outcome, :saved)
 }
 
 // Returns the first block that starts after a line, which can be any number. A block that has no

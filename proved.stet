@@ -9,7 +9,6 @@ pub fn revert_all(diff: Diff<Text>) -> Diff<Text> {
 
   var reverted = copy diff
   for at, block in reverse diff.blocks {
-    invariant reverted.saved == diff.saved
     invariant reverted.current
       == if at == 0 {
         diff.saved

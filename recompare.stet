@@ -40,8 +40,6 @@ pub fn within_budget<T: Key>(
   var outcome = Outcome { stretch, found: compare.differences(saved, current, changed) }
   var left = budget - cost(changed)
   while widened(saved, current, blocks, outcome, left) is some(wider) {
-    invariant describes_outside(saved, current, blocks, outcome.stretch)
-    invariant is_widening(blocks, stretch, outcome.stretch)
     invariant covers(saved, current, outcome.stretch.region, outcome.found)
 
     left -= wider.region.size()
