@@ -14,7 +14,7 @@ pub data BlockId { number: Size }
 // A coarse block was too large to compare, so it may include items that haven't changed.
 pub data Block { id: BlockId, saved: Span, current: Span, is_coarse: Bool }
 
-pub fn Block.of(id: BlockId, region: Region, is_coarse: Bool) -> Block {
+internal fn Block.of(id: BlockId, region: Region, is_coarse: Bool) -> Block {
   Block { id, saved: region.saved, current: region.current, is_coarse }
 }
 

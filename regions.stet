@@ -45,6 +45,6 @@ pub fn Region.on(self, side: Side) -> edit Span {
 }
 
 // The region from this one's start to the end of a later one.
-pub fn Region.through(self, later: Region) -> Region {
+internal fn Region.through(self, later: Region) -> Region {
   Region.of(@saved.start, later.saved.end, @current.start, later.current.end)
 }
