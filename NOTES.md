@@ -13,3 +13,13 @@
 5. The report tells me of every block that came or went, so my own list of marks never goes stale.
 6. A keystroke compares only the lines near it, and a stretch that's over the budget is one coarse block until I refine it.
 7. Going to the next change never skips one.
+
+## Other rules that a user would notice
+- A stretch takes in every block that the edit overlaps or touches.
+- It also takes in a neighboring block if only repeated lines lie between them, so that either change could be on their far side, and if the budget has room. Beyond the budget, two blocks that cancel out can stay until `recompare_all`.
+- Among repeated lines in a stretch, an added or removed line is marked as late as it can be.
+- A block keeps its id if its new span overlaps or touches its old one in the copy that wasn't edited. Otherwise it's reported as one that vanished and one that appeared.
+- At each end of a stretch, an edit drops at most as many equal lines as the budget and its own new lines add up to. So reverting a block or saving never leaves a coarse one.
+- Editing a block that's larger than the budget makes it coarse again, even if it had been refined, unless it's only added lines or only removed ones.
+- `new`, `refine` and `recompare_all` have no budget, and take time in proportion to the lines that they compare.
+- A block with no lines on one side, such as a removal, starts at the line that follows it there. At the end of the copy, that's one past the last line.
