@@ -41,6 +41,7 @@ pub fn within_budget<T: Key>(
   var left = budget - cost(changed)
   while widened(saved, current, blocks, outcome, left) is some(wider) {
     invariant covers(saved, current, outcome.stretch.region, outcome.found)
+    decreases left
 
     left -= wider.region.size()
     outcome = Outcome { stretch: wider, found: compare.differences(saved, current, wider.region) }
@@ -67,6 +68,7 @@ fn widened<T: Equal>(
   proved require describes_outside(saved, current, blocks, outcome.stretch)
   claim if result is some(wider) { describes_outside(saved, current, blocks, wider) }
   claim if result is some(wider) { is_widening(blocks, outcome.stretch, wider) }
+  claim if result is some(wider) { 0 < wider.region.size() <= room }
 
   first = try outcome.found.first()
   last = try outcome.found.last()
