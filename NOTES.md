@@ -23,3 +23,4 @@
 - Editing a block that's larger than the budget makes it coarse again, even if it had been refined, unless it's only added lines or only removed ones.
 - `new`, `refine` and `recompare_all` have no budget, and take time in proportion to the lines that they compare.
 - A block with no lines on one side, such as a removal, starts at the line that follows it there. At the end of the copy, that's one past the last line.
+- A comparison marks the fewest lines that it can if at most 500 differ. Beyond that it may mark more.

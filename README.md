@@ -85,5 +85,5 @@ The search inside a stretch is Stet's `diff` library, which the proofs don't tru
 - That reverting works in any order, and leaves the other blocks alone.
 - That the events are enough to keep your own list of blocks, and which block inside a stretch keeps which id.
 - That the stretch is small, that only one over the budget is coarse, and that refining ends that.
-- That a full comparison of short copies is as small as can be, and that undoing every edit leaves no block if the budget is large enough.
+- That a full comparison is as small as can be if at most 500 lines differ, and that undoing every edit leaves no block if the budget is large enough.
 - That no call panics. Indexes and sums are checked at run time.

@@ -1,4 +1,4 @@
-import ./helpers { Letter, edit_distance, restored }
+import ./helpers { Letter, is_short_enough, restored }
 
 fn all_differences<T: Key>(saved: [T], current: [T]) -> List<Region> {
   differences(saved, current, Region.of(0, saved.size, 0, current.size))
@@ -27,7 +27,7 @@ test "the differences are complete, apart and as few as can be" (
 ) {
   found = all_differences(saved, current)
   expect restored(saved, current, found) == saved
-  expect found.sum(region => region.size()) == edit_distance(saved, current)
+  expect is_short_enough(saved, current, found)
   for i, region in found {
     expect region.size() > 0
     if i > 0 { expect found[i - 1].saved.end < region.saved.start }

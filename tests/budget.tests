@@ -1,5 +1,5 @@
 import livediff { Diff }
-import ../helpers { Letter, edit_distance, restored }
+import ../helpers { Letter, is_short_enough, restored }
 import ./sessions { Budget, Step, diff_of, marks, regions_of, story, typed }
 
 test "a stretch is searched if it just fits the budget, and is coarse if it doesn't" {
@@ -70,5 +70,16 @@ test "only a stretch over the budget is coarse, and refining ends that" (
 
   diff.recompare_all()
   expect restored(diff.saved, diff.current, regions_of(diff)) == diff.saved
-  expect regions_of(diff).sum(region => region.size()) == edit_distance(diff.saved, diff.current)
+  expect is_short_enough(diff.saved, diff.current, regions_of(diff))
+}
+
+test "a difference too large for the shortest answer is still complete" {
+  var diff = diff_of("cac", "aaaaaaaca", 8)
+  diff.apply(typed(6, 6, "aacc"))
+  for _ in 0..161 { diff.apply(typed(7, 8, "accc")) }
+  diff.apply(typed(7, 8, "aaaa"))
+  diff.apply(typed(0, 0, "aaaaaa"))
+  diff.recompare_all()
+  expect diff.current.size - diff.saved.size > 500
+  expect restored(diff.saved, diff.current, regions_of(diff)) == diff.saved
 }
