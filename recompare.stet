@@ -40,6 +40,7 @@ pub fn within_budget<T: Key>(
   var outcome = Outcome { stretch, found: compare.differences(saved, current, changed) }
   var left = budget - cost(changed)
   while widened(saved, current, blocks, outcome, left) is some(wider) {
+    // Each pass leaves a complete answer, so it is safe to stop whenever the budget runs out.
     invariant covers(saved, current, outcome.stretch.region, outcome.found)
     decreases left
 
