@@ -1,0 +1,114 @@
+// The tuned package gives exactly the plain one's reports and blocks.
+
+import livediff { Diff, Edit, Side }
+import random
+import ../helpers { Letter }
+import ./plain { PlainDiff }
+import ./sessions { Budget, Step }
+
+type Pair<T: Key + Owned + Copy> { tuned: Diff<T>, plain: PlainDiff<T> }
+
+fn Pair.new(saved: List<T>, current: List<T>, budget: Size) -> Pair<T> {
+  pair = Pair {
+    tuned: Diff.new(saved, current, budget),
+    plain: PlainDiff.new(saved, current, budget),
+  }
+
+  expect pair.tuned.blocks == pair.plain.blocks
+  pair
+}
+
+fn Pair.apply(edit self, change: Edit<T>) {
+  expect @tuned.apply(change) == @plain.apply(change)
+  expect @tuned.blocks == @plain.blocks
+}
+
+fn Pair.refine_all(edit self) {
+  while @tuned.blocks.first_where(block => block.is_coarse) is some(coarse) {
+    expect @tuned.refine(coarse.id) == @plain.refine(coarse.id)
+    expect @tuned.blocks == @plain.blocks
+  }
+}
+
+fn Pair.finish(edit self) {
+  expect @tuned.saved == @plain.saved and @tuned.current == @plain.current
+  @refine_all()
+  expect @tuned.recompare_all() == @plain.recompare_all()
+  expect @tuned.blocks == @plain.blocks
+}
+
+test "any short session has the plain answers" (
+  saved: List<Letter>,
+  current: List<Letter>,
+  steps: List<Step>,
+  budget: Budget,
+) {
+  var pair = Pair.new(saved, current, budget.size)
+  for step in steps { pair.apply(step.within(pair.tuned)) }
+  pair.finish()
+}
+
+// A quarter of the lines are blank or a brace, and the rest are one of `kinds` others.
+fn source_lines(edit rng: random.Rng, count: Int, kinds: Int) -> List<Text> {
+  List.filled_by(count, _ => match rng.below(8) {
+    0 => ""
+    1 => "}"
+    else => "total += {rng.below(kinds)}"
+  })
+}
+
+// Types, pastes, reverts and saves around a drifting cursor, with a formatter now and then.
+fn play(seed: Int, lines: Int, edits: Int, kinds: Int, budget: Size) {
+  var rng = random.new(seed), cursor = 0
+  saved = source_lines(edit rng, lines, kinds)
+  opened = saved.map(line => if rng.chance(0.02) { "// {line}" } else { line })
+  var pair = Pair.new(saved, opened, budget)
+  for step in 0..edits {
+    size = pair.tuned.current.size
+    cursor = if step % 50 == 0 { rng.below(size + 1) } else { cursor + rng.below(3) - 1 }
+    cursor = cursor.clamp(0, size)
+    kind = rng.below(100)
+    if kind < 96 {
+      (removed, added) = match kind {
+        0..=69 => (1, 1)
+        70..=79 => (0, 1)
+        80..=89 => (1, 0)
+        else => (rng.below(50), rng.below(50))
+      }
+
+      items = source_lines(edit rng, added, kinds)
+      pair.apply(Edit { start: cursor, end: min(cursor + removed, size), items })
+    } else if pair.tuned.next_change(cursor) is some(block) {
+      side: Side = if kind < 98 { :saved } else { :current }
+      source = block.on(side.other())
+      items = copy pair.tuned.items(side.other())[source.start..source.end]
+      pair.apply(Edit { side, start: block.on(side).start, end: block.on(side).end, items })
+    }
+
+    if step % 400 == 399 {
+      count = pair.tuned.current.size / 2
+      share = rng.float() / 4.0
+      items =
+        pair.tuned.current[..count].map(line => if rng.chance(share) { " {line}" } else { line })
+      pair.apply(Edit { start: 0, end: count, items })
+      pair.refine_all()
+    }
+
+    if step % 900 == 899 {
+      end = pair.tuned.saved.size
+      pair.apply(Edit { side: :saved, start: 0, end, items: pair.tuned.current })
+    }
+  }
+
+  pair.finish()
+}
+
+test "a long session in source code has the plain answers" {
+  set_time_limit(120s)
+  kinds = each(3, 300, 1_000_000)
+  play(kinds, 5000, 2000, kinds, each(40, livediff.default_budget))
+}
+
+test "a generated session in source code has the plain answers" (seed: u32, lines: u8, kinds: u8) {
+  play(seed, lines, 120, 1 + Int(kinds).pow(2), livediff.default_budget)
+}

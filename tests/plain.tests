@@ -1,0 +1,205 @@
+// The package as it was before it was tuned. It has to give the same answers as the real one, so
+// it shares only the types with it. Keep it plain.
+
+import diff
+import livediff { Block, BlockId, Edit, Event, Region, Report, Side, Span }
+
+pub data PlainDiff<T: Key + Owned> {
+  saved: List<T>,
+  current: List<T>,
+  blocks: List<Block> = [],
+  budget: Size,
+  next_id: Size = 0,
+}
+
+// The regions that differ in a stretch, which holds the blocks from `first` up to `end`.
+data Outcome { stretch: Region, first: Int, end: Int, found: List<Region>, is_coarse: Bool = false }
+
+pub fn PlainDiff.new(take saved: List<T>, take current: List<T>, budget: Size) -> PlainDiff<T> {
+  var plain = PlainDiff { saved, current, budget }
+  _ = plain.recompare_all()
+  plain
+}
+
+pub fn PlainDiff.apply(edit self, take change: Edit<T>) -> Report {
+  Edit { side, start, end, items } = take change
+  first = @blocks.count(block => block.on(side).end < start)
+  after = @blocks.count(block => block.on(side).start <= end)
+  var low = start, high = end
+  for block in @blocks[first..after] {
+    low = min(low, block.on(side).start)
+    high = max(high, block.on(side).end)
+  }
+
+  var stretch = match side {
+    :saved => Region.of(low, high, low + @lead(first), high + @lead(after))
+    :current => Region.of(low - @lead(first), high - @lead(after), low, high)
+  }
+
+  inserted = items.size
+  growth = inserted - (end - start)
+  stretch.on(side).end += growth
+  for edit block in @blocks[after..] { block.on(side).shift(growth) }
+  match side {
+    :saved => @saved.replace_range(start, end, items)
+    :current => @current.replace_range(start, end, items)
+  }
+
+  @install(@within_budget(stretch, first, after, @budget, inserted), side.other())
+}
+
+pub fn PlainDiff.refine(edit self, id: BlockId) -> Report? {
+  index = try @blocks.find_where(block => block.id == id)
+  region = @blocks[index].region()
+  @install(@within_budget(region, index, index + 1, 2 * region.size() + @budget, 0), :saved)
+}
+
+pub fn PlainDiff.recompare_all(edit self) -> Report {
+  stretch = Region.of(0, @saved.size, 0, @current.size)
+  found = plain_differences(@saved, @current, stretch)
+  @install(Outcome { stretch, first: 0, end: @blocks.size, found }, :saved)
+}
+
+fn PlainDiff.lead(self, count: Int) -> Int {
+  if count == 0 {
+    0
+  } else {
+    @blocks[count - 1].current.end - @blocks[count - 1].saved.end
+  }
+}
+
+fn PlainDiff.within_budget(
+  self,
+  stretch: Region,
+  first: Int,
+  end: Int,
+  budget: Int,
+  inserted: Int,
+) -> Outcome {
+  changed = trimmed(@saved, @current, stretch, budget + inserted)
+  cost = if changed.saved.is_empty() or changed.current.is_empty() { 0 } else { changed.size() }
+  if cost > budget {
+    return Outcome { stretch, first, end, found: [changed], is_coarse: true }
+  }
+
+  var outcome = Outcome { stretch, first, end, found: plain_differences(@saved, @current, changed) }
+  var left = budget - cost
+  while @widened(outcome, left) is some(wider) {
+    left -= wider.stretch.size()
+    outcome = Outcome { ..wider, found: plain_differences(@saved, @current, wider.stretch) }
+  }
+
+  outcome
+}
+
+fn PlainDiff.widened(self, outcome: Outcome, room: Int) -> Outcome? {
+  first = try outcome.found.first()
+  last = try outcome.found.last()
+  if @blocks.get(outcome.first - 1) is some(block) {
+    stretch = joined(block.region(), outcome.stretch)
+    if stretch.size() <= room and @can_meet(block.region(), first) {
+      return Outcome { ..outcome, stretch, first: outcome.first - 1 }
+    }
+  }
+
+  if @blocks.get(outcome.end) is some(block) {
+    stretch = joined(outcome.stretch, block.region())
+    if stretch.size() <= room and @can_meet(last, block.region()) {
+      return Outcome { ..outcome, stretch, end: outcome.end + 1 }
+    }
+  }
+
+  none
+}
+
+fn PlainDiff.can_meet(self, earlier: Region, later: Region) -> Bool {
+  gap = later.saved.start - earlier.saved.end
+  @saved[earlier.saved.start..][..gap] == @current[earlier.current.start..][..gap]
+    or @saved[..later.saved.end].last_items(gap) == @current[..later.current.end].last_items(gap)
+}
+
+fn PlainDiff.install(edit self, outcome: Outcome, steady: Side) -> Report {
+  previous = copy @blocks[outcome.first..outcome.end]
+  var blocks = List<Block>(), events = List<Event>(), at = 0
+  var heir: BlockId? = none
+  for region in outcome.found {
+    span = region.on(steady)
+    while at < previous.size and previous[at].on(steady).end < span.start {
+      events.push(:vanished(previous[at].id))
+      at += 1
+    }
+
+    Region { saved, current } = region
+    var block = Block {
+      id: BlockId { number: @next_id },
+      saved,
+      current,
+      is_coarse: outcome.is_coarse,
+    }
+
+    if at < previous.size and previous[at].on(steady).start <= span.end {
+      block.id = previous[at].id
+      heir = block.id
+      events.push(match (region.size() - previous[at].region().size()).sign() {
+        1 => :grew(block)
+        -1 => :shrank(block)
+        else => :updated(block)
+      })
+
+      at += 1
+      while at < previous.size and previous[at].on(steady).start <= span.end {
+        events.push(:merged(previous[at].id, block.id))
+        at += 1
+      }
+    } else {
+      @next_id += 1
+      if heir is some(origin) and previous[at - 1].on(steady).end >= span.start {
+        events.push(:split(block, origin))
+      } else {
+        events.push(:appeared(block))
+      }
+    }
+
+    blocks.push(block)
+  }
+
+  for block in previous[at..] { events.push(:vanished(block.id)) }
+  @blocks.replace_range(outcome.first, outcome.end, blocks)
+  Report { stretch: outcome.stretch, events }
+}
+
+fn joined(earlier: Region, later: Region) -> Region {
+  Region.of(earlier.saved.start, later.saved.end, earlier.current.start, later.current.end)
+}
+
+fn trimmed<T: Equal>(saved: [T], current: [T], region: Region, limit: Int) -> Region {
+  before = saved[region.saved.start..region.saved.end]
+  after = current[region.current.start..region.current.end]
+  head = before.first_items(limit).common_prefix(after).size
+  tail = before[head..].last_items(limit).common_suffix(after[head..]).size
+  Region {
+    saved: Span { start: region.saved.start + head, end: region.saved.end - tail },
+    current: Span { start: region.current.start + head, end: region.current.end - tail },
+  }
+}
+
+pub fn plain_differences<T: Key>(saved: [T], current: [T], whole: Region) -> List<Region> {
+  region = trimmed(saved, current, whole, whole.size())
+  before = saved[region.saved.start..region.saved.end]
+  after = current[region.current.start..region.current.end]
+  var found = List<Region>(), rest = region
+  for change in diff.items(before, after) {
+    :same(before_index, after_index) = change else continue
+    saved_at = region.saved.start + before_index
+    current_at = region.current.start + after_index
+    if saved_at < rest.saved.start or current_at < rest.current.start { continue }
+
+    run = before[before_index..].common_prefix(after[after_index..]).size
+    skipped = Region.of(rest.saved.start, saved_at, rest.current.start, current_at)
+    if skipped.size() > 0 { found.push(skipped) }
+    rest = Region.of(saved_at + run, region.saved.end, current_at + run, region.current.end)
+  }
+
+  if rest.size() > 0 { found.push(rest) }
+  found
+}
