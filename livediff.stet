@@ -9,6 +9,7 @@ import ./identity { has_own_ids, keeps_blocks_outside, reuses_no_id }
 import ./lemmas
 import ./recompare { Outcome }
 import ./regions
+import ./splice
 
 pub type Side = regions.Side
 pub type Span = regions.Span
@@ -72,14 +73,14 @@ pub fn Diff.items(self, side: Side) -> [T] {
 pub fn Diff.apply(edit self, take change: Edit<T>) -> ignorable Report fails OutOfRange {
   spec asked = old change
   spec before = (old self).items(asked.side)
-  claim fails == not 0 <= asked.start <= asked.end <= before.size
-  claim if fails { identical(self, old self) }
-  claim if succeeds {
+  tested claim fails == not 0 <= asked.start <= asked.end <= before.size
+  tested claim if fails { identical(self, old self) }
+  tested claim if succeeds {
     @items(asked.side) == before[..asked.start] + asked.items + before[asked.end..]
   }
 
-  claim @items(asked.side.other()) == (old self).items(asked.side.other())
-  claim if succeeds {
+  tested claim @items(asked.side.other()) == (old self).items(asked.side.other())
+  tested claim if succeeds {
     keeps_blocks_outside(
       old @blocks,
       @blocks,
@@ -89,7 +90,7 @@ pub fn Diff.apply(edit self, take change: Edit<T>) -> ignorable Report fails Out
     )
   }
 
-  claim reuses_no_id(old @blocks, old @next_id, @blocks, @next_id)
+  tested claim reuses_no_id(old @blocks, old @next_id, @blocks, @next_id)
 
   Edit { side, start, end, items } = take change
   size = @items(side).size
@@ -101,8 +102,8 @@ pub fn Diff.apply(edit self, take change: Edit<T>) -> ignorable Report fails Out
   proof lemmas.opened(@saved, @current, @blocks, side, Span { start, end })
   blocks.make_room(edit @blocks, edit stretch, side, inserted - (end - start))
   match side {
-    :saved => @saved.replace_range(start, end, items)
-    :current => @current.replace_range(start, end, items)
+    :saved => splice.replace_range(edit @saved, start, end, items)
+    :current => splice.replace_range(edit @current, start, end, items)
   }
 
   proof lemmas.edited(

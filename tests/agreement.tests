@@ -112,3 +112,8 @@ test "a long session in source code has the plain answers" {
 test "a generated session in source code has the plain answers" (seed: u32, lines: u8, kinds: u8) {
   play(seed, lines, 120, 1 + Int(kinds).pow(2), livediff.default_budget)
 }
+
+test "a session in a file whose moves are shared among cores has the plain answers" {
+  set_time_limit(120s)
+  play(1, 40_000, 300, 1_000_000, livediff.default_budget)
+}
