@@ -17,7 +17,39 @@ pub fn differences<T: Key>(saved: [T], current: [T], region: Region) -> List<Reg
     return [changed]
   }
 
+  if is_small(changed) and only_answer(saved, current, changed) is some(found) { return found }
   search(saved, current, changed)
+}
+
+// Whether it's quicker to compare every pair of a region's items than to hash them. The diff
+// library gives a shortest answer for up to 500 items, so where there's only one, `only_answer`
+// agrees.
+fn is_small(region: Region) -> Bool {
+  region.size() <= 500 and region.saved.size() * region.current.size() <= 12 * region.size()
+}
+
+// Compares every pair of items. If the equal pairs come in the same order in both copies, and no
+// item is in two of them, the shortest answer keeps them all. Otherwise there's a choice to make,
+// and this returns none. While a block is typed in, there's seldom more than one such pair.
+fn only_answer<T: Equal>(saved: [T], current: [T], region: Region) -> List<Region>? {
+  proved require region.saved.end <= saved.size, region.current.end <= current.size
+  tested claim if result is some(found) { covers(saved, current, region, found) }
+
+  var found = List<Region>(), rest = region
+  for saved_at in region.saved.start..region.saved.end {
+    item = saved[saved_at]
+    for current_at in region.current.start..region.current.end {
+      if current[current_at] != item { continue }
+      if saved_at < rest.saved.start or current_at < rest.current.start { return none }
+
+      skipped = Region.of(rest.saved.start, saved_at, rest.current.start, current_at)
+      if skipped.size() > 0 { found.push(skipped) }
+      rest = Region.of(saved_at + 1, region.saved.end, current_at + 1, region.current.end)
+    }
+  }
+
+  if rest.size() > 0 { found.push(rest) }
+  found
 }
 
 // Drops the items that are equal at the start of a region, and then those at its end. It drops no

@@ -117,3 +117,16 @@ test "a session in a file whose moves are shared among cores has the plain answe
   set_time_limit(120s)
   play(1, 40_000, 300, 1_000_000, livediff.default_budget)
 }
+
+// Every list of `size` items that are each 0, 1 or 2.
+fn all_lists(size: Int) -> List<List<Int>> {
+  List.filled_by(3.pow(size), number => List.filled_by(size, i => number / 3.pow(i) % 3))
+}
+
+test "any two tiny copies have the plain blocks" {
+  set_time_limit(120s)
+  currents = all_lists(each(0..=5))
+  for saved in all_lists(each(0..=5)) {
+    for current in currents { _ = Pair.new(saved, current, 0) }
+  }
+}
