@@ -31,13 +31,19 @@ pub fn Block.on(self, side: Side) -> edit Span {
 // the blocks whose indexes are in `blocks`, and touches no others.
 pub data Stretch { region: Region, blocks: Span }
 
+const few_blocks = 7
+
 // Returns the indexes of the blocks that overlap a span, or have no item between them and it.
 pub fn touching(blocks: [Block], side: Side, span: Span) -> Span {
   proved require is_ordered(blocks)
   claim are_those_touching(blocks, result, side, span)
 
   first = blocks.partition_point(block => block.on(side).end < span.start)
-  count = blocks[first..].partition_point(block => block.on(side).start <= span.end)
+
+  // An edit or a screen seldom touches many blocks, which spares most of a second search.
+  is_few = blocks.get(first + few_blocks) is some(block) and block.on(side).start > span.end
+  candidates = if is_few { blocks[first..first + few_blocks] } else { blocks[first..] }
+  count = candidates.partition_point(block => block.on(side).start <= span.end)
   Span { start: first, end: first + count }
 }
 
@@ -83,7 +89,27 @@ pub fn make_room(edit blocks: List<Block>, edit stretch: Stretch, side: Side, gr
 
   if growth == 0 { return }
   stretch.region.on(side).end += growth
-  for index in stretch.blocks.end..blocks.size { blocks[index].on(side).shift(growth) }
+  match side {
+    :saved => shift_all(edit blocks[stretch.blocks.end..], :saved, growth)
+    :current => shift_all(edit blocks[stretch.blocks.end..], :current, growth)
+  }
+}
+
+// With a loop for each direction, only one end of a span has to be tested.
+inline fn shift_all(edit blocks: [Block], side: Side, distance: Int) {
+  if distance > 0 {
+    lines: Size = distance
+    for edit block in blocks {
+      block.on(side).end += lines
+      block.on(side).start += lines
+    }
+  } else {
+    lines: Size = -distance
+    for edit block in blocks {
+      block.on(side).start -= lines
+      block.on(side).end -= lines
+    }
+  }
 }
 
 // Whether a block is the same as another, but for being `distance` further on in one copy.

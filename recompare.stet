@@ -94,6 +94,8 @@ fn widened<T: Equal>(
 // Whether either of two changes could just as well be on the far side of the items between them.
 fn can_meet<T: Equal>(saved: [T], current: [T], earlier: Region, later: Region) -> Bool {
   gap = later.saved.start - earlier.saved.end
-  saved[earlier.saved.start..][..gap] == current[earlier.current.start..][..gap]
-    or saved[..later.saved.end].last_items(gap) == current[..later.current.end].last_items(gap)
+  if saved[earlier.saved.start..][..gap] == current[earlier.current.start..][..gap] { return true }
+
+  // Going backward starts inside the later change, and so nearly always stops at once.
+  saved[..later.saved.end].last_items(gap).common_suffix(current[..later.current.end]).size == gap
 }

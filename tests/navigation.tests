@@ -32,3 +32,9 @@ test "the searches agree with a look at every block" (
     expect diff.blocks_touching(line, end, side) == in_view
   }
 }
+
+test "a view finds all its blocks, whether they're few or many" {
+  diff = diff_of("a-".repeat(20), "X-".repeat(20))
+  count = each(1..=15)
+  expect diff.blocks_touching(4, 4 + 2 * (count - 1)) == diff.blocks[2..2 + count]
+}
