@@ -9,10 +9,10 @@
 const min_shared_move = 24_000
 
 // With many more parts than cores, a core that's late or busy holds up little.
-const part_count = 64
+const part_count = 32
 
 // A carried item stays in registers for this many swaps.
-const run = 8
+const run = 16
 
 // How many items further on to ask memory for.
 const lookahead = 96
@@ -89,7 +89,7 @@ inline fn rotate_right<T>(edit part: [T], distance: Size) {
   rest = part.size - distance
   for start in 0..rest by run * distance {
     for i in 0..distance {
-      for step in 0..run by 4 {
+      for step in 0..run by 3 {
         part.prefetch(start + run * (distance + i) + step + lookahead)
       }
 
@@ -105,7 +105,7 @@ inline fn rotate_left<T>(edit part: [T], distance: Size) {
   while start > 0 {
     start -= run * distance
     for i in 0..distance {
-      for step in 0..run by 4 { part.prefetch(start - run * i - step - lookahead) }
+      for step in 0..run by 3 { part.prefetch(start - run * i - step - lookahead) }
       carry_down(edit part[distance..][start + i..], distance, edit part[..distance][i])
     }
   }

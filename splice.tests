@@ -3,7 +3,7 @@ fn numbers(start: Int, count: Int) -> List<Text> { List.filled_by(count, i => "{
 test "a move in parts does what the List's own does, wherever the parts end" {
   (removed, added) = each((0, 1), (1, 0), (2, 5), (5, 2), (0, 2), (7, 6))
   runs = each(1, 2)
-  for after in 0..160 {
+  for after in 0..320 {
     var list = numbers(0, 3 + removed + after), plain = copy list
     replace_in_parts(edit list, 3, 3 + removed, numbers(-10, added), runs)
     plain.replace_range(3, 3 + removed, numbers(-10, added))
