@@ -33,7 +33,7 @@ fn is_small(region: Region) -> Bool {
 // and this returns none. While a block is typed in, there's seldom more than one such pair.
 fn only_answer<T: Equal>(saved: [T], current: [T], region: Region) -> List<Region>? {
   proved require region.saved.end <= saved.size, region.current.end <= current.size
-  tested claim if result is some(found) { covers(saved, current, region, found) }
+  claim if result is some(found) { covers(saved, current, region, found) }
 
   var found = List<Region>(), rest = region
   for saved_at in region.saved.start..region.saved.end {

@@ -73,14 +73,14 @@ pub fn Diff.items(self, side: Side) -> [T] {
 pub fn Diff.apply(edit self, take change: Edit<T>) -> ignorable Report fails OutOfRange {
   spec asked = old change
   spec before = (old self).items(asked.side)
-  tested claim fails == not 0 <= asked.start <= asked.end <= before.size
-  tested claim if fails { identical(self, old self) }
-  tested claim if succeeds {
+  claim fails == not 0 <= asked.start <= asked.end <= before.size
+  claim if fails { identical(self, old self) }
+  claim if succeeds {
     @items(asked.side) == before[..asked.start] + asked.items + before[asked.end..]
   }
 
-  tested claim @items(asked.side.other()) == (old self).items(asked.side.other())
-  tested claim if succeeds {
+  claim @items(asked.side.other()) == (old self).items(asked.side.other())
+  claim if succeeds {
     keeps_blocks_outside(
       old @blocks,
       @blocks,
@@ -90,7 +90,7 @@ pub fn Diff.apply(edit self, take change: Edit<T>) -> ignorable Report fails Out
     )
   }
 
-  tested claim reuses_no_id(old @blocks, old @next_id, @blocks, @next_id)
+  claim reuses_no_id(old @blocks, old @next_id, @blocks, @next_id)
 
   Edit { side, start, end, items } = take change
   size = @items(side).size

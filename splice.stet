@@ -20,7 +20,7 @@ const lookahead = 96
 // Does what `List.replace_range` does.
 pub fn replace_range<T>(edit list: List<T>, start: Size, end: Size, take items: List<T>) {
   require start <= end <= list.size
-  tested claim identical(list, (old list)[..start] + old items + (old list)[end..])
+  claim identical(list, (old list)[..start] + old items + (old list)[end..])
 
   moved = list.size - end
   distance = (items.size - (end - start)).abs()
@@ -43,6 +43,7 @@ fn replace_in_parts<T>(
   runs: Size,
 ) {
   require start <= end <= list.size, items.size != end - start
+  claim identical(list, (old list)[..start] + old items + (old list)[end..])
 
   kept = min(items.size, end - start)
   distance = max(items.size, end - start) - kept
@@ -52,73 +53,277 @@ fn replace_in_parts<T>(
   part_size = distance * (run * runs + 1)
   to = list.size - (list.size - end) % part_size
   if added.is_empty() {
-    rotate_parts_left(edit list[end..to], part_size, distance)
-    for first in end..to by part_size {
-      for i in first - distance..first { list.swap(i, i + part_size) }
-    }
-
+    move_down(edit list[end - distance..to], part_size, distance)
     list.remove_range(to - distance, to)
   } else {
-    rotate_parts_right(edit list[end..to], part_size, distance)
-    for first in end..to by part_size {
-      for i in 0..distance { swap(edit list[first + i], edit added[i]) }
-    }
-
+    move_up(edit list[end..to], part_size, edit added)
     list.replace_range(to, to, added)
   }
 }
 
+// Puts the `carried` items in front of the others, and leaves as many from the end in their place.
+fn move_up<T>(edit items: [T], part_size: Size, edit carried: [T]) {
+  require 0 < carried.size <= part_size, items.size % part_size == 0
+  claim identical(items + carried, old carried + old items)
+
+  distance = carried.size
+  rotate_parts_right(edit items, part_size, distance)
+  spec rotated = items
+  var first: Size = 0
+  while first < items.size {
+    invariant first % part_size == 0 and first <= items.size
+    invariant identical(items[..first] + carried, old carried + (old items)[..first])
+    invariant identical(items[first..], rotated[first..])
+
+    proof next_multiple(first, items.size, part_size)
+    prove is_rotated(old items, rotated, first, part_size, part_size - distance)
+    trade(edit items[first..first + distance], edit carried)
+    first += part_size
+  }
+}
+
+// Moves the items down over the first `distance` of them, which are left at the end.
+fn move_down<T>(edit items: [T], part_size: Size, distance: Size) {
+  require 0 < distance <= min(part_size, items.size), (items.size - distance) % part_size == 0
+  claim identical(items[..items.size - distance], (old items)[distance..])
+
+  rotate_parts_left(edit items[distance..], part_size, distance)
+  spec rotated = items[distance..]
+  var first: Size = 0
+  while first < items.size - distance {
+    invariant first % part_size == 0 and first <= items.size - distance
+    invariant identical(items[..first], (old items)[distance..][..first])
+    invariant identical(items[first + distance..], rotated[first..])
+
+    proof next_multiple(first, items.size - distance, part_size)
+    prove is_rotated((old items)[distance..], rotated, first, part_size, distance)
+    next = first + part_size
+    trade(edit items[..next][first..first + distance], edit items[next..][..distance])
+    first = next
+  }
+}
+
+inline fn trade<T>(edit these: [T], edit those: [T]) {
+  require these.size == those.size
+  claim identical(these, old those) and identical(those, old these)
+
+  for i in 0..these.size { swap(edit these[i], edit those[i]) }
+}
+
 // One line is by far the commonest distance, and its loop is faster for knowing that.
 fn rotate_parts_right<T>(edit items: [T], part_size: Size, distance: Size) {
-  items.parallel_chunks(part_size, (_, edit part) => {
+  require 0 < distance <= part_size, items.size % part_size == 0
+  claim are_rotated(old items, items, items.size, part_size, part_size - distance)
+
+  items.parallel_chunks(part_size, (first, edit part) => {
+    invariant are_rotated(old items, items, first, part_size, part_size - distance)
+    invariant identical(items[first..], (old items)[first..])
+
     if distance == 1 { rotate_right(edit part, 1) } else { rotate_right(edit part, distance) }
   })
 }
 
 fn rotate_parts_left<T>(edit items: [T], part_size: Size, distance: Size) {
-  items.parallel_chunks(part_size, (_, edit part) => {
+  require 0 < distance <= part_size, items.size % part_size == 0
+  claim are_rotated(old items, items, items.size, part_size, distance)
+
+  items.parallel_chunks(part_size, (first, edit part) => {
+    invariant are_rotated(old items, items, first, part_size, distance)
+    invariant identical(items[first..], (old items)[first..])
+
     if distance == 1 { rotate_left(edit part, 1) } else { rotate_left(edit part, distance) }
   })
 }
 
 // This is twice as fast as a slice's own `rotate_right`. The last items are carried through the
-// rest, and each trades places with every item that it meets.
+// rest, and each trades places with every item that it meets. The rest has to be whole runs.
 inline fn rotate_right<T>(edit part: [T], distance: Size) {
-  require distance > 0, part.size % (run * distance) == distance
+  require 0 < distance <= part.size
+  claim identical(part, (old part)[part.size - distance..] + (old part)[..part.size - distance])
 
   rest = part.size - distance
-  for start in 0..rest by run * distance {
-    for i in 0..distance {
-      for step in 0..run by 3 {
-        part.prefetch(start + run * (distance + i) + step + lookahead)
-      }
+  var start: Size = 0
+  while start < rest {
+    invariant start <= rest and identical(part[start..rest], (old part)[start..rest])
+    invariant identical(part[..start] + part[rest..], (old part)[rest..] + (old part)[..start])
 
-      carry_up(edit part[..rest][start + i..], distance, edit part[rest..][i])
-    }
+    carry_up(edit part[..rest][start..start + run * distance], edit part[rest..][..distance])
+    start += run * distance
   }
 }
 
 inline fn rotate_left<T>(edit part: [T], distance: Size) {
-  require distance > 0, part.size % (run * distance) == distance
+  require 0 < distance <= part.size
+  claim identical(part, (old part)[distance..] + (old part)[..distance])
 
-  var start = part.size - distance
-  while start > 0 {
-    start -= run * distance
-    for i in 0..distance {
-      for step in 0..run by 3 { part.prefetch(start - run * i - step - lookahead) }
-      carry_down(edit part[distance..][start + i..], distance, edit part[..distance][i])
+  var end: Size = part.size - distance
+  while end > 0 {
+    invariant distance + end <= part.size
+    invariant identical(part[distance..distance + end], (old part)[distance..distance + end])
+    invariant identical(
+      part[..distance] + part[distance + end..],
+      (old part)[distance + end..] + (old part)[..distance],
+    )
+
+    carry_down(edit part[distance..][end - run * distance..end], edit part[..distance])
+    end -= run * distance
+  }
+}
+
+// The items are `run` rows, with a column for each carried item. Every row moves up by one.
+inline fn carry_up<T>(edit items: [T], edit carried: [T]) {
+  require carried.size > 0, items.size == run * carried.size
+  claim identical(items + carried, old carried + old items)
+
+  width = carried.size
+  for column in 0..width {
+    invariant every i in 0..items.size {
+      identical(
+        items[i],
+        if i % width < column { (old carried + old items)[i] } else { (old items)[i] },
+      )
+    }
+
+    invariant every i in 0..width {
+      identical(
+        carried[i],
+        if i < column { (old items)[(run - 1) * width + i] } else { (old carried)[i] },
+      )
+    }
+
+    for step in 0..run by 3 { items.prefetch(run * (width + column) + step + lookahead) }
+    carry_column_up(edit items, width, column, edit carried[column])
+  }
+}
+
+inline fn carry_down<T>(edit items: [T], edit carried: [T]) {
+  require carried.size > 0, items.size == run * carried.size
+  claim identical(carried + items, old items + old carried)
+
+  width = carried.size
+  for column in 0..width {
+    invariant every i in 0..items.size {
+      identical(
+        items[i],
+        if i % width < column { (old items + old carried)[i + width] } else { (old items)[i] },
+      )
+    }
+
+    invariant every i in 0..width {
+      identical(carried[i], if i < column { (old items)[i] } else { (old carried)[i] })
+    }
+
+    for step in 0..run by 3 { items.prefetch(-run * column - step - lookahead) }
+    carry_column_down(edit items, width, column, edit carried[column])
+  }
+}
+
+inline fn carry_column_up<T>(edit items: [T], width: Size, column: Size, edit carried: T) {
+  require column < width, items.size == run * width
+  claim identical(carried, (old items)[(run - 1) * width + column])
+  claim every i in 0..items.size {
+    identical(
+      items[i],
+      if i % width != column {
+        (old items)[i]
+      } else if i < width {
+        old carried
+      } else {
+        (old items)[i - width]
+      },
+    )
+  }
+
+  for row in 0..run {
+    invariant identical(
+      carried,
+      if row == 0 { old carried } else { (old items)[(row - 1) * width + column] },
+    )
+    invariant every i in 0..items.size {
+      identical(
+        items[i],
+        if i % width != column or i >= row * width {
+          (old items)[i]
+        } else if i < width {
+          old carried
+        } else {
+          (old items)[i - width]
+        },
+      )
+    }
+
+    proof columns_of_row(row, width)
+    swap(edit items[row * width + column], edit carried)
+  }
+}
+
+inline fn carry_column_down<T>(edit items: [T], width: Size, column: Size, edit carried: T) {
+  require column < width, items.size == run * width
+  claim identical(carried, (old items)[column])
+  claim every i in 0..items.size {
+    identical(
+      items[i],
+      if i % width != column {
+        (old items)[i]
+      } else if i + width >= items.size {
+        old carried
+      } else {
+        (old items)[i + width]
+      },
+    )
+  }
+
+  for row in reverse 0..run {
+    invariant identical(
+      carried,
+      if row == run { old carried } else { (old items)[row * width + column] },
+    )
+    invariant every i in 0..items.size {
+      identical(
+        items[i],
+        if i % width != column or i < row * width {
+          (old items)[i]
+        } else if i + width >= items.size {
+          old carried
+        } else {
+          (old items)[i + width]
+        },
+      )
+    }
+
+    proof columns_of_row(row, width)
+    swap(edit items[row * width + column], edit carried)
+  }
+}
+
+// Whether the `size` items from `first` on have had their first `count` moved to their end.
+spec fn is_rotated<T: Exact>(before: [T], after: [T], first: Int, size: Int, count: Int) -> Bool {
+  0 <= first
+    and 0 <= count <= size
+    and first + size <= before.size
+    and before.size == after.size
+    and identical(
+      after[first..first + size],
+      before[first + count..first + size] + before[first..first + count],
+    )
+}
+
+// Whether that's so of each part that starts before `end`.
+spec fn are_rotated<T: Exact>(before: [T], after: [T], end: Int, size: Int, count: Int) -> Bool {
+  size > 0 and every first in 0..end {
+    if first % size == 0 {
+      first + size <= end and is_rotated(before, after, first, size, count)
     }
   }
 }
 
-inline fn carry_up<T>(edit items: [T], stride: Size, edit carried: T) {
-  require (run - 1) * stride < items.size
-
-  for step in 0..run { swap(edit items[step * stride], edit carried) }
+proof fn next_multiple(first: Int, end: Int, size: Int) {
+  require 0 <= first < end, size > 0, first % size == 0, end % size == 0
+  claim first + size <= end and (first + size) % size == 0
+  claim every i in first + 1..first + size { i % size != 0 }
 }
 
-inline fn carry_down<T>(edit items: [T], stride: Size, edit carried: T) {
-  require (run - 1) * stride < items.size
-
-  for step in reverse 0..run { swap(edit items[step * stride], edit carried) }
+proof fn columns_of_row(row: Int, width: Int) {
+  require row >= 0, width > 0
+  claim every i in row * width..(row + 1) * width { i % width == i - row * width }
 }
