@@ -24,8 +24,6 @@ pub proof fn opened<T: Exact + Equal>(
   claim every i in stretch.blocks.start..stretch.blocks.end {
     is_inside(blocks[i].region(), stretch.region)
   }
-
-  cases side
 }
 
 // The copies after an edit have the same items before and after the stretch as they had.

@@ -75,8 +75,6 @@ fn move_up<T>(edit items: [T], part_size: Size, edit carried: [T]) {
     invariant identical(items[..first] + carried, old carried + (old items)[..first])
     invariant identical(items[first..], rotated[first..])
 
-    proof next_multiple(first, items.size, part_size)
-    prove is_rotated(old items, rotated, first, part_size, part_size - distance)
     trade(edit items[first..first + distance], edit carried)
     first += part_size
   }
@@ -96,7 +94,6 @@ fn move_down<T>(edit items: [T], part_size: Size, distance: Size) {
     invariant identical(items[first + distance..], rotated[first..])
 
     proof next_multiple(first, items.size - distance, part_size)
-    prove is_rotated((old items)[distance..], rotated, first, part_size, distance)
     next = first + part_size
     trade(edit items[..next][first..first + distance], edit items[next..][..distance])
     first = next
@@ -158,7 +155,6 @@ inline fn rotate_left<T>(edit part: [T], distance: Size) {
 
   var end: Size = part.size - distance
   while end > 0 {
-    invariant distance + end <= part.size
     invariant identical(part[distance..distance + end], (old part)[distance..distance + end])
     invariant identical(
       part[..distance] + part[distance + end..],
@@ -196,6 +192,7 @@ inline fn carry_up<T>(edit items: [T], edit carried: [T]) {
   }
 }
 
+// The same, but every row moves down.
 inline fn carry_down<T>(edit items: [T], edit carried: [T]) {
   require carried.size > 0, items.size == run * carried.size
   claim identical(carried + items, old items + old carried)
@@ -218,6 +215,7 @@ inline fn carry_down<T>(edit items: [T], edit carried: [T]) {
   }
 }
 
+// Moves one column up by a row. The carried item goes in at the start, and the last one comes out.
 inline fn carry_column_up<T>(edit items: [T], width: Size, column: Size, edit carried: T) {
   require column < width, items.size == run * width
   claim identical(carried, (old items)[(run - 1) * width + column])
@@ -239,20 +237,7 @@ inline fn carry_column_up<T>(edit items: [T], width: Size, column: Size, edit ca
       carried,
       if row == 0 { old carried } else { (old items)[(row - 1) * width + column] },
     )
-    invariant every i in 0..items.size {
-      identical(
-        items[i],
-        if i % width != column or i >= row * width {
-          (old items)[i]
-        } else if i < width {
-          old carried
-        } else {
-          (old items)[i - width]
-        },
-      )
-    }
 
-    proof columns_of_row(row, width)
     swap(edit items[row * width + column], edit carried)
   }
 }
@@ -278,20 +263,7 @@ inline fn carry_column_down<T>(edit items: [T], width: Size, column: Size, edit 
       carried,
       if row == run { old carried } else { (old items)[row * width + column] },
     )
-    invariant every i in 0..items.size {
-      identical(
-        items[i],
-        if i % width != column or i < row * width {
-          (old items)[i]
-        } else if i + width >= items.size {
-          old carried
-        } else {
-          (old items)[i + width]
-        },
-      )
-    }
 
-    proof columns_of_row(row, width)
     swap(edit items[row * width + column], edit carried)
   }
 }
@@ -321,9 +293,4 @@ proof fn next_multiple(first: Int, end: Int, size: Int) {
   require 0 <= first < end, size > 0, first % size == 0, end % size == 0
   claim first + size <= end and (first + size) % size == 0
   claim every i in first + 1..first + size { i % size != 0 }
-}
-
-proof fn columns_of_row(row: Int, width: Int) {
-  require row >= 0, width > 0
-  claim every i in row * width..(row + 1) * width { i % width == i - row * width }
 }
