@@ -1,6 +1,8 @@
 # Notes
 
 ## Open questions about the spec
+- **Must `saved`, `current` and `blocks` stay fields that are plain Lists?** They do here, so that callers still compile. But then adding or removing a line moves all the later ones, which is four fifths of a long session's time. With methods in their place, the copies could be kept in pieces, and that cost and the threads would go.
+- **May an edit use several cores?** It does here, since time comes first. README.md says what that costs on one core or a busy machine. To go back to one thread, have `Diff.apply` call the List's own `replace_range`.
 - **What is the work budget counted in?** Items here, and not time, so that the same edits always give the same blocks.
 - **Must the blocks be the ones that a full comparison would find?** Not here. Recomparing only near each edit can't promise that, so the blocks are always right but may be larger than they have to be.
 - **Does the next change wrap around at the end?** Not here. A caller that wants that falls back on the first block.

@@ -61,15 +61,27 @@ Edits and lines are those of the current copy, unless you add `side: :saved`. Wh
 Since only the stretch is recompared, the blocks can be larger than a full comparison would make them, as when a long passage is moved past a short one. `recompare_all` mends that.
 
 ## Speed
-These are mean times from bench/main.stet. Adding or removing a line compares no more than changing one does, but it moves the later lines in memory.
+These are mean times from bench/main.stet, on four cores.
 
 | | 10,000 lines, 1,000 blocks | 1,000,000 lines, 11,000 blocks |
 |-|-:|-:|
-| Change a line | 5 µs | 10 µs |
-| Add or remove a line | 6 µs | 0.8 ms |
+| Change a line | 1 µs | 4 µs |
+| Add or remove a line | 5 µs | 0.3 ms |
 | Paste over 900 lines | 0.2 ms | 0.2 ms |
 | Compare in full | 2 ms | 300 ms |
-| Refine a block as large as the file | 8 ms | 500 ms |
+| Refine a block as large as the file | 8 ms | 350 ms |
+
+Adding or removing a line compares no more than changing one does, but it moves the later lines in memory. If 24,000 or more follow it, a parallel loop shares that among the cores, which takes less time on the clock and more CPU time. `cores.at_most` or `STET_CORES` limits the threads.
+
+bench/session.stet plays a million mixed edits in a file of 200,000 lines. About four fifths of its time go on those moves. Its memory peaks at 58 MB, while the copies are first compared in full.
+
+| Cores | Time | CPU time |
+|-|-:|-:|
+| 4 | 16 s | 58 s |
+| 2 | 23 s | 43 s |
+| 1 | 34 s | 34 s |
+
+The shared move is made for lines of text and idle cores. A List's own move is faster on one core, by about a sixth, and when other programs keep every core busy, by up to two fifths. It's also faster for items as small as bytes, where adding one to 200,000 takes 12 µs and not 3.
 
 ## What's proved
 The proofs are checked for lines of Text, and cover every call that returns.
@@ -79,11 +91,12 @@ The proofs are checked for lines of Text, and cover every call that returns.
 - A block outside the reported stretch keeps its id, and only moves along with its lines. No two blocks share an id, and an id that's gone never comes back.
 - `next_change`, `previous_change` and `blocks_touching` never skip a block.
 
-The search inside a stretch is Stet's `diff` library, which the proofs don't trust: each pair of lines that it matches is checked on every call.
+A small stretch with only one shortest answer is compared directly. Any other is searched by Stet's `diff` library, which the proofs don't trust: each pair of lines that it matches is checked on every call.
 
 ## What's only tested
 - That reverting works in any order, and leaves the other blocks alone.
 - That the events are enough to keep your own list of blocks, and which block inside a stretch keeps which id.
 - That the stretch is small, that only one over the budget is coarse, and that refining ends that.
 - That a full comparison is as small as can be if at most 500 lines differ, and that undoing every edit leaves no block if the budget is large enough.
+- That every block and report is the one that the untuned package gave, which is kept in tests/plain.tests.
 - That no call panics. Indexes and sums are checked at run time.
