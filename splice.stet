@@ -21,6 +21,8 @@ const lookahead = 96
 pub fn replace_range<T>(edit list: List<T>, start: Size, end: Size, take items: List<T>) {
   require start <= end <= list.size
   claim identical(list, (old list)[..start] + old items + (old list)[end..])
+  claim never panics
+  claim terminates
 
   moved = list.size - end
   distance = (items.size - (end - start)).abs()
@@ -43,6 +45,7 @@ fn replace_in_parts<T>(
   runs: Size,
 ) {
   require start <= end <= list.size, items.size != end - start
+  proved require (items.size - (end - start)).abs() * run * runs <= list.size
   claim identical(list, (old list)[..start] + old items + (old list)[end..])
 
   kept = min(items.size, end - start)
@@ -64,6 +67,7 @@ fn replace_in_parts<T>(
 // Puts the `carried` items in front of the others, and leaves as many from the end in their place.
 fn move_up<T>(edit items: [T], part_size: Size, edit carried: [T]) {
   require 0 < carried.size <= part_size, items.size % part_size == 0
+  proved require has_whole_runs(part_size, carried.size)
   claim identical(items + carried, old carried + old items)
 
   distance = carried.size
@@ -83,6 +87,7 @@ fn move_up<T>(edit items: [T], part_size: Size, edit carried: [T]) {
 // Moves the items down over the first `distance` of them, which are left at the end.
 fn move_down<T>(edit items: [T], part_size: Size, distance: Size) {
   require 0 < distance <= min(part_size, items.size), (items.size - distance) % part_size == 0
+  proved require has_whole_runs(part_size, distance)
   claim identical(items[..items.size - distance], (old items)[distance..])
 
   rotate_parts_left(edit items[distance..], part_size, distance)
@@ -110,6 +115,7 @@ inline fn trade<T>(edit these: [T], edit those: [T]) {
 // One line is by far the commonest distance, and its loop is faster for knowing that.
 fn rotate_parts_right<T>(edit items: [T], part_size: Size, distance: Size) {
   require 0 < distance <= part_size, items.size % part_size == 0
+  proved require has_whole_runs(part_size, distance)
   claim are_rotated(old items, items, items.size, part_size, part_size - distance)
 
   items.parallel_chunks(part_size, (first, edit part) => {
@@ -122,6 +128,7 @@ fn rotate_parts_right<T>(edit items: [T], part_size: Size, distance: Size) {
 
 fn rotate_parts_left<T>(edit items: [T], part_size: Size, distance: Size) {
   require 0 < distance <= part_size, items.size % part_size == 0
+  proved require has_whole_runs(part_size, distance)
   claim are_rotated(old items, items, items.size, part_size, distance)
 
   items.parallel_chunks(part_size, (first, edit part) => {
@@ -133,14 +140,16 @@ fn rotate_parts_left<T>(edit items: [T], part_size: Size, distance: Size) {
 }
 
 // This is twice as fast as a slice's own `rotate_right`. The last items are carried through the
-// rest, and each trades places with every item that it meets. The rest has to be whole runs.
+// rest, and each trades places with every item that it meets.
 inline fn rotate_right<T>(edit part: [T], distance: Size) {
   require 0 < distance <= part.size
+  proved require has_whole_runs(part.size, distance)
   claim identical(part, (old part)[part.size - distance..] + (old part)[..part.size - distance])
 
   rest = part.size - distance
   var start: Size = 0
   while start < rest {
+    invariant start % (run * distance) == 0
     invariant start <= rest and identical(part[start..rest], (old part)[start..rest])
     invariant identical(part[..start] + part[rest..], (old part)[rest..] + (old part)[..start])
 
@@ -151,10 +160,12 @@ inline fn rotate_right<T>(edit part: [T], distance: Size) {
 
 inline fn rotate_left<T>(edit part: [T], distance: Size) {
   require 0 < distance <= part.size
+  proved require has_whole_runs(part.size, distance)
   claim identical(part, (old part)[distance..] + (old part)[..distance])
 
   var end: Size = part.size - distance
   while end > 0 {
+    invariant end % (run * distance) == 0
     invariant identical(part[distance..distance + end], (old part)[distance..distance + end])
     invariant identical(
       part[..distance] + part[distance + end..],
@@ -266,6 +277,11 @@ inline fn carry_column_down<T>(edit items: [T], width: Size, column: Size, edit 
 
     swap(edit items[row * width + column], edit carried)
   }
+}
+
+// Whether a part is whole runs, apart from the `distance` items that it carries.
+spec fn has_whole_runs(part_size: Int, distance: Int) -> Bool {
+  distance > 0 and (part_size - distance) % (run * distance) == 0
 }
 
 // Whether the `size` items from `first` on have had their first `count` moved to their end.
