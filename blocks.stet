@@ -2,7 +2,7 @@
 //
 // The blocks are in order, and there's at least one unchanged item between any two of them.
 
-import ./coverage { is_ordered }
+import ./coverage { are_aligned, is_ordered }
 import ./regions { Region, Side, Span }
 
 // Names a block for as long as it lasts. A diff never uses an id for a second block.
@@ -49,7 +49,7 @@ pub fn touching(blocks: [Block], side: Side, span: Span) -> Span {
 
 // Returns the smallest stretch that holds a span of one copy.
 pub fn stretch_around(blocks: [Block], side: Side, span: Span) -> Stretch {
-  proved require is_ordered(blocks)
+  proved require is_ordered(blocks), are_aligned(blocks), span.end <= Size.max_items()
   claim are_those_touching(blocks, result.blocks, side, span)
 
   touched = touching(blocks, side, span)
@@ -72,12 +72,20 @@ pub fn stretch_around(blocks: [Block], side: Side, span: Span) -> Stretch {
 // How much further on an unchanged item is in the current copy than in the saved one, if `count`
 // blocks come before it.
 fn lead_after(blocks: [Block], count: Size) -> Int {
+  proved require count <= blocks.size
+
   if count == 0 { 0 } else { blocks[count - 1].current.end - blocks[count - 1].saved.end }
 }
 
 // Makes room for an edit inside a stretch that added `growth` items to one copy.
 pub fn make_room(edit blocks: List<Block>, edit stretch: Stretch, side: Side, growth: Int) {
   proved require stretch.blocks.end <= blocks.size
+  proved require can_move(stretch.region.on(side).end, growth)
+  proved require stretch.region.on(side).start <= stretch.region.on(side).end + growth
+  proved require every block in blocks[stretch.blocks.end..] {
+    can_move(block.on(side).start, growth) and can_move(block.on(side).end, growth)
+  }
+
   claim stretch.blocks == old stretch.blocks
   claim stretch.region.on(side.other()) == (old stretch).region.on(side.other())
   claim stretch.region.on(side).start == (old stretch).region.on(side).start
@@ -110,6 +118,10 @@ inline fn shift_all(edit blocks: [Block], side: Side, distance: Int) {
       block.on(side).end -= lines
     }
   }
+}
+
+spec fn can_move(position: Int, distance: Int) -> Bool {
+  0 <= position + distance <= Size.largest()
 }
 
 // Whether a block is the same as another, but for being `distance` further on in one copy.

@@ -93,6 +93,10 @@ fn search<T: Key>(saved: [T], current: [T], region: Region) -> List<Region> {
     )
 
     :same(before_index, after_index) = change else continue
+    if before_index >= before.size or after_index >= after.size {
+      panic("the diff library only pairs items that are there")
+    }
+
     saved_at = region.saved.start + before_index
     current_at = region.current.start + after_index
     if saved_at < rest.saved.start or current_at < rest.current.start { continue }

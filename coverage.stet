@@ -107,6 +107,15 @@ pub spec fn is_ordered(blocks: [Block]) -> Bool {
   }
 }
 
+// Whether the blocks could be those of two lists, with as many items between them in each.
+pub spec fn are_aligned(blocks: [Block]) -> Bool {
+  every i, block in blocks {
+    lead = if i == 0 { 0 } else { blocks[i - 1].current.end - blocks[i - 1].saved.end }
+    block.current.start - block.saved.start == lead
+      and max(block.saved.end, block.current.end) <= Size.max_items()
+  }
+}
+
 // Whether the blocks are in order and apart, and the copies are the same everywhere else.
 pub spec fn describes<T: Exact + Equal>(saved: [T], current: [T], blocks: [Block]) -> Bool {
   is_ordered(blocks) and blocks_cover(saved, current, blocks, 0, 0, saved.size, current.size)
@@ -123,7 +132,9 @@ pub spec fn describes_outside<T: Exact + Equal>(
   if stretch.blocks.end > blocks.size { return false }
   earlier = blocks[..stretch.blocks.start]
   later = blocks[stretch.blocks.end..]
-  is_ordered(earlier)
+  region.saved.end <= saved.size
+    and region.current.end <= current.size
+    and is_ordered(earlier)
     and is_ordered(later)
     and (every block in earlier { is_before(block.region(), region) })
     and (every block in later { is_before(region, block.region()) })

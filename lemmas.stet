@@ -3,7 +3,8 @@
 
 import ./blocks { Block, Stretch, stretch_around }
 import ./coverage {
-  blocks_cover, covers, describes, describes_outside, is_inside, is_installed, is_ordered,
+  are_aligned, blocks_cover, covers, describes, describes_outside, is_before, is_inside,
+  is_installed, is_ordered,
 }
 import ./regions { Region, Side, Span }
 
@@ -24,6 +25,32 @@ pub proof fn opened<T: Exact + Equal>(
   claim every i in stretch.blocks.start..stretch.blocks.end {
     is_inside(blocks[i].region(), stretch.region)
   }
+
+  spec held = stretch.blocks
+  spec region = stretch.region
+  prove are_aligned(blocks)
+  prove held.end <= blocks.size
+  prove every block in blocks[..held.start] { is_before(block.region(), region) }
+  prove every block in blocks[held.end..] { is_before(region, block.region()) }
+  prove region.saved.end <= saved.size and region.current.end <= current.size
+  prove blocks_cover(
+    saved,
+    current,
+    blocks[..held.start],
+    0,
+    0,
+    region.saved.start,
+    region.current.start,
+  )
+  prove blocks_cover(
+    saved,
+    current,
+    blocks[held.end..],
+    region.saved.end,
+    region.current.end,
+    saved.size,
+    current.size,
+  )
 }
 
 // The copies after an edit have the same items before and after the stretch as they had.

@@ -3,6 +3,9 @@
 
 pub module
 
+// A panic would stop the caller's editor, so every index and sum has to be proved.
+must only panic explicitly
+
 import ./blocks { Stretch }
 import ./coverage { describes, is_installed }
 import ./identity { has_own_ids, keeps_blocks_outside, reuses_no_id }
@@ -56,6 +59,7 @@ pub fn Diff.new(
   budget: Size = default_budget,
 ) -> Diff<T> {
   claim result.saved == old saved and result.current == old current
+  claim terminates
 
   var all = List<Block>(), next_id = BlockId { number: 0 }
   _ = install(edit all, edit next_id, recompare.in_full(saved, current, 0), :saved)
@@ -91,6 +95,7 @@ pub fn Diff.apply(edit self, take change: Edit<T>) -> ignorable Report fails Out
   }
 
   claim reuses_no_id(old @blocks, old @next_id, @blocks, @next_id)
+  claim terminates
 
   Edit { side, start, end, items } = take change
   size = @items(side).size
@@ -133,6 +138,7 @@ pub fn Diff.refine(edit self, id: BlockId) -> ignorable Report? {
   }
 
   claim reuses_no_id(old @blocks, old @next_id, @blocks, @next_id)
+  claim terminates
 
   index = try @blocks.find_where(block => block.id == id)
   region = @blocks[index].region()
@@ -150,6 +156,7 @@ pub fn Diff.refine(edit self, id: BlockId) -> ignorable Report? {
 pub fn Diff.recompare_all(edit self) -> ignorable Report {
   claim @saved == old @saved and @current == old @current
   claim reuses_no_id(old @blocks, old @next_id, @blocks, @next_id)
+  claim terminates
 
   outcome = recompare.in_full(@saved, @current, @blocks.size)
   install(edit @blocks, edit @next_id, outcome, :saved)

@@ -2,7 +2,7 @@
 
 import ./blocks { Block, Stretch }
 import ./compare
-import ./coverage { covers, describes_outside, is_widening }
+import ./coverage { covers, describes_outside, is_before, is_widening }
 import ./regions { Region, Span }
 
 // The regions that differ in a stretch. If it's coarse there's just one, which wasn't searched.
@@ -27,6 +27,7 @@ pub fn within_budget<T: Key>(
   inserted: Size,
 ) -> Outcome {
   require budget >= 0
+  proved require budget + inserted <= Int.max_value()
   proved require describes_outside(saved, current, blocks, stretch)
   claim describes_outside(saved, current, blocks, result.stretch)
   claim is_widening(blocks, stretch, result.stretch)
@@ -67,6 +68,7 @@ fn widened<T: Equal>(
   room: Int,
 ) -> Stretch? {
   proved require describes_outside(saved, current, blocks, outcome.stretch)
+  proved require covers(saved, current, outcome.stretch.region, outcome.found)
   claim if result is some(wider) { describes_outside(saved, current, blocks, wider) }
   claim if result is some(wider) { is_widening(blocks, outcome.stretch, wider) }
   claim if result is some(wider) { 0 < wider.region.size() <= room }
@@ -93,6 +95,10 @@ fn widened<T: Equal>(
 
 // Whether either of two changes could just as well be on the far side of the items between them.
 fn can_meet<T: Equal>(saved: [T], current: [T], earlier: Region, later: Region) -> Bool {
+  proved require later.saved.end <= saved.size, later.current.end <= current.size
+  proved require is_before(earlier, later)
+  proved require later.saved.start - earlier.saved.end == later.current.start - earlier.current.end
+
   gap = later.saved.start - earlier.saved.end
   if saved[earlier.saved.start..][..gap] == current[earlier.current.start..][..gap] { return true }
 

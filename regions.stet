@@ -14,6 +14,8 @@ pub fn Span.size(self) -> Size { @end - @start }
 pub fn Span.is_empty(self) -> Bool { @start == @end }
 
 pub fn Span.shift(edit self, distance: Int) {
+  require -@start <= distance <= Size.largest() - @end
+
   self = Span { start: @start + distance, end: @end + distance }
 }
 
@@ -46,5 +48,7 @@ pub fn Region.on(self, side: Side) -> edit Span {
 
 // The region from this one's start to the end of a later one.
 internal fn Region.through(self, later: Region) -> Region {
+  proved require @saved.start <= later.saved.end, @current.start <= later.current.end
+
   Region.of(@saved.start, later.saved.end, @current.start, later.current.end)
 }

@@ -83,3 +83,12 @@ test "a difference too large for the shortest answer is still complete" {
   expect diff.current.size - diff.saved.size > 500
   expect restored(diff.saved, diff.current, regions_of(diff)) == diff.saved
 }
+
+test "the largest budget overflows nothing" {
+  var diff = diff_of("abcde", "abcde", 0)
+  diff.apply(typed(1, 4, "XcY"))
+  diff.budget = Size.largest()
+  diff.refine(diff.blocks[0].id)
+  diff.apply(typed(5, 5, "Z"))
+  expect marks(diff) == "1:b>X 3:d>Y 5:>Z"
+}
