@@ -1,13 +1,15 @@
 // Finds the differences within one region of the two copies.
 
 import diff
-import ./coverage { covers, is_before, is_inside, is_trimmed }
+import ./bounds { are_tight, ends_at_change, is_one_sided, starts_at_change }
+import ./coverage { covers, is_before, is_inside, is_same, is_trimmed }
 import ./regions { Region }
 
 // Returns the parts of a region that differ, in order, with at least one equal item between them.
 pub fn differences<T: Key>(saved: [T], current: [T], region: Region) -> List<Region> {
   require region.saved.end <= saved.size, region.current.end <= current.size
-  claim covers(saved, current, region, result)
+  claim covers(saved, current, region, result) and are_tight(saved, current, result)
+  claim if is_same(saved, current, region) { result.is_empty() }
 
   changed = trimmed(saved, current, region, region.size())
   if changed.size() == 0 { return [] }
@@ -33,12 +35,30 @@ fn is_small(region: Region) -> Bool {
 // and this returns none. While a block is typed in, there's seldom more than one such pair.
 fn only_answer<T: Equal>(saved: [T], current: [T], region: Region) -> List<Region>? {
   proved require region.saved.end <= saved.size, region.current.end <= current.size
+  proved require not is_one_sided(region), ends_at_change(saved, current, region)
   claim if result is some(found) { covers(saved, current, region, found) }
+  claim if result is some(found) { are_tight(saved, current, found) }
 
   var found = List<Region>(), rest = region
   for saved_at in region.saved.start..region.saved.end {
+    invariant every part in found { starts_at_change(saved, current, part) }
+    invariant rest.saved.start <= saved_at
+      and rest.saved.end == region.saved.end
+      and rest.current.end == region.current.end
+    invariant rest.size() > 0
+    invariant rest.saved.start == saved_at or starts_at_change(saved, current, rest)
+
     item = saved[saved_at]
     for current_at in region.current.start..region.current.end {
+      invariant every part in found { starts_at_change(saved, current, part) }
+      invariant rest.saved.start <= saved_at + 1
+        and rest.saved.end == region.saved.end
+        and rest.current.end == region.current.end
+      invariant rest.size() > 0
+      invariant rest.saved.start > saved_at
+        or (rest.saved.start == saved_at and rest.current.start >= current_at)
+        or starts_at_change(saved, current, rest)
+
       if current[current_at] != item { continue }
       if saved_at < rest.saved.start or current_at < rest.current.start { return none }
 
@@ -57,6 +77,10 @@ fn only_answer<T: Equal>(saved: [T], current: [T], region: Region) -> List<Regio
 pub fn trimmed<T: Equal>(saved: [T], current: [T], region: Region, limit: Int) -> Region {
   require region.saved.end <= saved.size, region.current.end <= current.size, limit >= 0
   claim is_trimmed(saved, current, region, result)
+  claim result.saved.start - region.saved.start <= limit
+  claim result.saved.start - region.saved.start == limit or starts_at_change(saved, current, result)
+  claim region.saved.end - result.saved.end <= limit
+  claim region.saved.end - result.saved.end == limit or ends_at_change(saved, current, result)
 
   before = saved[region.saved.start..region.saved.end]
   after = current[region.current.start..region.current.end]
@@ -75,7 +99,9 @@ pub fn trimmed<T: Equal>(saved: [T], current: [T], region: Region, limit: Int) -
 // repeated items a difference always comes as late as it can.
 fn search<T: Key>(saved: [T], current: [T], region: Region) -> List<Region> {
   proved require region.saved.end <= saved.size, region.current.end <= current.size
-  claim covers(saved, current, region, result)
+  proved require starts_at_change(saved, current, region), ends_at_change(saved, current, region)
+  proved require not is_one_sided(region)
+  claim covers(saved, current, region, result) and are_tight(saved, current, result)
 
   before = saved[region.saved.start..region.saved.end]
   after = current[region.current.start..region.current.end]
@@ -85,6 +111,8 @@ fn search<T: Key>(saved: [T], current: [T], region: Region) -> List<Region> {
       and rest.saved.end == region.saved.end
       and rest.current.end == region.current.end
     invariant every part in found { is_before(part, rest) }
+    invariant every part in found { starts_at_change(saved, current, part) }
+    invariant starts_at_change(saved, current, rest) and rest.size() > 0
     invariant covers(
       saved,
       current,

@@ -2,7 +2,8 @@
 // are written in these terms, which are never compiled.
 
 import ./blocks { Block, Stretch }
-import ./regions { Region, Span }
+import ./recompare { Outcome }
+import ./regions { Region }
 
 // Whether both copies have the same items from one pair of positions up to another.
 pub spec fn is_unchanged<T: Exact + Equal>(
@@ -17,6 +18,13 @@ pub spec fn is_unchanged<T: Exact + Equal>(
     and 0 <= current_start <= current_end <= current.size
     and saved_end - saved_start == current_end - current_start
     and saved[saved_start..saved_end] == current[current_start..current_end]
+}
+
+// Whether both copies have the same items in a region.
+pub spec fn is_same<T: Exact + Equal>(saved: [T], current: [T], region: Region) -> Bool {
+  is_unchanged(
+    saved, current, region.saved.start, region.current.start, region.saved.end, region.current.end,
+  )
 }
 
 pub spec fn is_inside(part: Region, whole: Region) -> Bool {
@@ -144,13 +152,19 @@ pub spec fn describes_outside<T: Exact + Equal>(
     )
 }
 
-// Whether `after` is `before` with blocks for the regions in `found`, in place of those in `held`.
-pub spec fn is_installed(before: [Block], held: Span, found: [Region], after: [Block]) -> Bool {
+// Whether `after` is `before` with blocks for the regions that were found in a stretch, in place of
+// those that it held.
+pub spec fn is_installed(before: [Block], outcome: Outcome, after: [Block]) -> Bool {
+  held = outcome.stretch.blocks
+  found = outcome.found
   held.end <= before.size
     and after.size == before.size - (held.end - held.start) + found.size
     and after[..held.start] == before[..held.start]
     and after[held.start + found.size..] == before[held.end..]
-    and every i, region in found { after[held.start + i].region() == region }
+    and every i, region in found {
+      block = after[held.start + i]
+      block.region() == region and block.is_coarse == outcome.is_coarse
+    }
 }
 
 // Whether a stretch has all of a narrower one, and all of each block that it has gained.

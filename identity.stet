@@ -30,6 +30,7 @@ pub fn succeed(
   claim reuses_no_id(previous, old next_id, result.blocks, next_id)
   claim result.blocks.size == outcome.found.size
   claim every i, block in result.blocks { block.region() == outcome.found[i] }
+  claim every block in result.blocks { block.is_coarse == outcome.is_coarse }
 
   var next = Succession {}
   var at: Size = 0           // The previous blocks before this one have had their events.

@@ -2,11 +2,13 @@
 // edited, and it's closed again around new blocks.
 
 import ./blocks { Block, Stretch, stretch_around }
+import ./bounds { are_tight, start_at_changes }
 import ./coverage {
   are_aligned, blocks_cover, covers, describes, describes_outside, is_before, is_inside,
   is_installed, is_ordered,
 }
-import ./regions { Region, Side, Span }
+import ./recompare { Outcome }
+import ./regions { Side, Span }
 
 pub proof fn opened<T: Exact + Equal>(
   saved: [T],
@@ -69,6 +71,7 @@ pub proof fn edited<T: Exact + Equal>(
   spec held = stretch.blocks
 
   require describes_outside(saved, current, blocks, stretch)
+  require start_at_changes(saved, current, blocks)
   require new_stretch.blocks == held, moved.size == blocks.size
   require now.saved.start == was.saved.start, now.current.start == was.current.start
   require now.saved.end <= new_saved.size, now.current.end <= new_current.size
@@ -78,30 +81,36 @@ pub proof fn edited<T: Exact + Equal>(
   require new_current[now.current.end..] == current[was.current.end..]
   require moved[..held.start] == blocks[..held.start]
   require every i in held.end..blocks.size {
-    moved[i].saved.start - blocks[i].saved.start == now.saved.end - was.saved.end
+    moved[i].is_coarse == blocks[i].is_coarse
+      and moved[i].saved.start - blocks[i].saved.start == now.saved.end - was.saved.end
       and moved[i].saved.end - blocks[i].saved.end == now.saved.end - was.saved.end
       and moved[i].current.start - blocks[i].current.start == now.current.end - was.current.end
       and moved[i].current.end - blocks[i].current.end == now.current.end - was.current.end
   }
 
   claim describes_outside(new_saved, new_current, moved, new_stretch)
+  claim start_at_changes(new_saved, new_current, moved[..held.start])
+  claim start_at_changes(new_saved, new_current, moved[held.end..])
 }
 
 pub proof fn closed<T: Exact + Equal>(
   saved: [T],
   current: [T],
   blocks: [Block],
-  stretch: Stretch,
-  found: [Region],
+  outcome: Outcome,
   installed: [Block],
 ) {
-  spec held = stretch.blocks
+  spec held = outcome.stretch.blocks
 
-  require describes_outside(saved, current, blocks, stretch)
-  require covers(saved, current, stretch.region, found)
-  require is_installed(blocks, held, found, installed)
+  require describes_outside(saved, current, blocks, outcome.stretch)
+  require start_at_changes(saved, current, blocks[..held.start])
+  require start_at_changes(saved, current, blocks[held.end..])
+  require covers(saved, current, outcome.stretch.region, outcome.found)
+  require outcome.is_coarse or are_tight(saved, current, outcome.found)
+  require is_installed(blocks, outcome, installed)
 
   claim describes(saved, current, installed)
+  claim start_at_changes(saved, current, installed)
 
   prove is_ordered(installed)
 }

@@ -7,6 +7,7 @@ pub module
 must only panic explicitly
 
 import ./blocks { Stretch }
+import ./bounds { is_full_comparison, start_at_changes }
 import ./coverage { describes, is_installed }
 import ./identity { has_own_ids, keeps_blocks_outside, reuses_no_id }
 import ./lemmas
@@ -49,6 +50,9 @@ pub type Diff<T: Key + Owned> {
   // No difference is ever hidden.
   claim describes(@saved, @current, @blocks)
 
+  // Only a coarse block can start with an item that hasn't changed.
+  claim start_at_changes(@saved, @current, @blocks)
+
   // No two blocks share an id, and the next id is one that none has had.
   claim has_own_ids(@blocks, @next_id)
 
@@ -58,7 +62,8 @@ pub fn Diff.new(
   take current: List<T>,
   budget: Size = default_budget,
 ) -> Diff<T> {
-  claim result.saved == old saved and result.current == old current
+  claim result.saved == old saved and result.current == old current and result.budget == budget
+  claim is_full_comparison(result.saved, result.current, result.blocks)
   claim terminates
 
   var all = List<Block>(), next_id = BlockId { number: 0 }
@@ -124,7 +129,7 @@ pub fn Diff.apply(edit self, take change: Edit<T>) -> ignorable Report fails Out
   outcome = recompare.within_budget(@saved, @current, @blocks, stretch, @budget, inserted)
   spec moved = @blocks
   report = install(edit @blocks, edit @next_id, outcome, side.other())
-  proof lemmas.closed(@saved, @current, moved, outcome.stretch, outcome.found, @blocks)
+  proof lemmas.closed(@saved, @current, moved, outcome, @blocks)
   report
 }
 
@@ -148,13 +153,14 @@ pub fn Diff.refine(edit self, id: BlockId) -> ignorable Report? {
   budget = 2 * region.size() + @budget
   outcome = recompare.within_budget(@saved, @current, @blocks, stretch, budget, 0)
   report = install(edit @blocks, edit @next_id, outcome, :saved)
-  proof lemmas.closed(@saved, @current, old @blocks, outcome.stretch, outcome.found, @blocks)
+  proof lemmas.closed(@saved, @current, old @blocks, outcome, @blocks)
   report
 }
 
 // Compares the two copies in full again, as `new` does. Blocks that are still there keep their ids.
 pub fn Diff.recompare_all(edit self) -> ignorable Report {
   claim @saved == old @saved and @current == old @current
+  claim is_full_comparison(@saved, @current, @blocks)
   claim reuses_no_id(old @blocks, old @next_id, @blocks, @next_id)
   claim terminates
 
@@ -224,7 +230,7 @@ pub fn Diff.revert_edit<T: Key + Owned + Copy>(self, id: BlockId) -> Edit<T>? {
 // Puts the regions that were found in a stretch in place of its blocks.
 fn install(edit all: List<Block>, edit next_id: BlockId, outcome: Outcome, steady: Side) -> Report {
   proved require outcome.stretch.blocks.end <= all.size, has_own_ids(all, next_id)
-  claim is_installed(old all, outcome.stretch.blocks, outcome.found, all)
+  claim is_installed(old all, outcome, all)
   claim has_own_ids(all, next_id) and reuses_no_id(old all, old next_id, all, next_id)
   claim result.stretch == outcome.stretch.region
 

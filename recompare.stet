@@ -1,6 +1,7 @@
 // Recompares a stretch, without going over a budget.
 
 import ./blocks { Block, Stretch }
+import ./bounds { are_tight }
 import ./compare
 import ./coverage { covers, describes_outside, is_before, is_widening }
 import ./regions { Region, Span }
@@ -32,6 +33,7 @@ pub fn within_budget<T: Key>(
   claim describes_outside(saved, current, blocks, result.stretch)
   claim is_widening(blocks, stretch, result.stretch)
   claim covers(saved, current, result.stretch.region, result.found)
+  claim result.is_coarse or are_tight(saved, current, result.found)
 
   changed = compare.trimmed(saved, current, stretch.region, budget + inserted)
   if cost(changed) > budget {
@@ -43,6 +45,7 @@ pub fn within_budget<T: Key>(
   while widened(saved, current, blocks, outcome, left) is some(wider) {
     // Each pass leaves a complete answer, so it is safe to stop whenever the budget runs out.
     invariant covers(saved, current, outcome.stretch.region, outcome.found)
+    invariant are_tight(saved, current, outcome.found)
     decreases left
 
     left -= wider.region.size()
