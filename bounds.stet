@@ -1,8 +1,14 @@
-// What it means for a block to be no larger than it should be. The terms in coverage.stet would
-// allow a single one that's the whole file. Like those, these are never compiled.
+// What it means for a block or a stretch to be no larger than it should be. The terms in
+// coverage.stet would allow one that's the whole file. Like those, these are never compiled.
 
 import ./blocks { Block }
-import ./regions { Region }
+import ./coverage { blocks_cover }
+import ./regions { Region, Side, Span }
+
+// The same as `Region.size`, which the claims don't share with the code that they judge.
+pub spec fn item_count(region: Region) -> Int {
+  region.saved.end - region.saved.start + region.current.end - region.current.start
+}
 
 // Whether a region's items were only added or only removed.
 pub spec fn is_one_sided(region: Region) -> Bool {
@@ -51,4 +57,55 @@ pub spec fn is_full_comparison<T: Exact + Equal>(
     } else {
       saved != current and ends_at_change(saved, current, blocks[blocks.size - 1].region())
     }
+}
+
+// Whether two spans overlap, or have no item between them.
+pub spec fn touches(one: Span, other: Span) -> Bool {
+  one.start <= other.end and other.start <= one.end
+}
+
+// The blocks that are in a stretch. The `steady` copy is one that wasn't edited, so its positions
+// serve for the blocks before a call and for those after it.
+pub spec fn blocks_in(blocks: [Block], stretch: Region, steady: Side) -> [Block] {
+  blocks.filter(block => touches(block.on(steady), stretch.on(steady)))
+}
+
+// Whether a stretch holds the `edited` span, and only goes beyond it to the far end of a block.
+// Unless the stretch fits the budget, that has to be a block that touches the span. The span and
+// the blocks are as they were before an edit that added `growth` items.
+pub spec fn stays_near(
+  stretch: Region,
+  blocks: [Block],
+  side: Side,
+  start: Int,
+  end: Int,
+  growth: Int,
+  budget: Int,
+) -> Bool {
+  low = stretch.on(side).start
+  high = stretch.on(side).end - growth
+  may_widen = item_count(stretch) <= budget
+  (low == start or any block in blocks {
+    block.on(side).start == low and low < start and (may_widen or block.on(side).end >= start)
+  })
+    and (high == end or any block in blocks {
+      block.on(side).end == high and high > end and (may_widen or block.on(side).start <= end)
+    })
+}
+
+// Whether a stretch has all of each block in it, and no block has come or gone anywhere else.
+pub spec fn is_confined<T: Exact + Equal>(
+  saved: [T],
+  current: [T],
+  before: [Block],
+  after: [Block],
+  stretch: Region,
+  steady: Side,
+) -> Bool {
+  now = blocks_in(after, stretch, steady)
+  after.size - now.size == before.size - blocks_in(before, stretch, steady).size
+    and blocks_cover(
+      saved, current, now, stretch.saved.start, stretch.current.start, stretch.saved.end,
+      stretch.current.end,
+    )
 }

@@ -167,14 +167,34 @@ pub spec fn is_installed(before: [Block], outcome: Outcome, after: [Block]) -> B
     }
 }
 
-// Whether a stretch has all of a narrower one, and all of each block that it has gained.
+// Whether a stretch has all of a narrower one, and reaches just far enough to have all of each
+// block that it has gained.
 pub spec fn is_widening(blocks: [Block], narrow: Stretch, wide: Stretch) -> Bool {
   is_inside(narrow.region, wide.region)
     and wide.blocks.start <= narrow.blocks.start
     and narrow.blocks.end <= wide.blocks.end
+    and wide.blocks.end <= blocks.size
+    and start_of(wide.region) == start_of(
+      if wide.blocks.start == narrow.blocks.start {
+        narrow.region
+      } else {
+        blocks[wide.blocks.start].region()
+      }
+    )
+    and end_of(wide.region) == end_of(
+      if wide.blocks.end == narrow.blocks.end {
+        narrow.region
+      } else {
+        blocks[wide.blocks.end - 1].region()
+      }
+    )
     and every i, block in blocks {
       if wide.blocks.start <= i < narrow.blocks.start or narrow.blocks.end <= i < wide.blocks.end {
         is_inside(block.region(), wide.region)
       }
     }
 }
+
+spec fn start_of(region: Region) -> (Size, Size) { (region.saved.start, region.current.start) }
+
+spec fn end_of(region: Region) -> (Size, Size) { (region.saved.end, region.current.end) }

@@ -2,13 +2,13 @@
 // edited, and it's closed again around new blocks.
 
 import ./blocks { Block, Stretch, stretch_around }
-import ./bounds { are_tight, start_at_changes }
+import ./bounds { are_tight, blocks_in, start_at_changes, touches }
 import ./coverage {
   are_aligned, blocks_cover, covers, describes, describes_outside, is_before, is_inside,
   is_installed, is_ordered,
 }
 import ./recompare { Outcome }
-import ./regions { Side, Span }
+import ./regions { Region, Side, Span }
 
 pub proof fn opened<T: Exact + Equal>(
   saved: [T],
@@ -99,8 +99,11 @@ pub proof fn closed<T: Exact + Equal>(
   blocks: [Block],
   outcome: Outcome,
   installed: [Block],
+  steady: Side,
 ) {
   spec held = outcome.stretch.blocks
+  spec region = outcome.stretch.region
+  spec now = installed[held.start..held.start + outcome.found.size]
 
   require describes_outside(saved, current, blocks, outcome.stretch)
   require start_at_changes(saved, current, blocks[..held.start])
@@ -111,6 +114,27 @@ pub proof fn closed<T: Exact + Equal>(
 
   claim describes(saved, current, installed)
   claim start_at_changes(saved, current, installed)
+  claim blocks_in(installed, region, steady) == now
+  claim blocks_cover(
+    saved, current, now, region.saved.start, region.current.start, region.saved.end,
+    region.current.end,
+  )
 
   prove is_ordered(installed)
+  held_blocks(installed, held.start, held.start + outcome.found.size, region, steady)
+}
+
+// The blocks that a report's stretch touches are those that the code found by their indexes.
+pub proof fn held_blocks(blocks: [Block], first: Int, end: Int, stretch: Region, steady: Side) {
+  require 0 <= first <= end <= blocks.size
+  require every i, block in blocks {
+    touches(block.on(steady), stretch.on(steady)) == (first <= i < end)
+  }
+
+  claim blocks_in(blocks, stretch, steady) == blocks[first..end]
+
+  prove blocks == blocks[..first] + blocks[first..end] + blocks[end..]
+  prove blocks_in(blocks[..first], stretch, steady) == []
+  prove blocks_in(blocks[first..end], stretch, steady) == blocks[first..end]
+  prove blocks_in(blocks[end..], stretch, steady) == []
 }

@@ -7,7 +7,7 @@ pub module
 must only panic explicitly
 
 import ./blocks { Stretch }
-import ./bounds { is_full_comparison, start_at_changes }
+import ./bounds { is_confined, is_full_comparison, item_count, start_at_changes, stays_near }
 import ./coverage { describes, is_installed }
 import ./identity { has_own_ids, keeps_blocks_outside, reuses_no_id }
 import ./lemmas
@@ -82,21 +82,23 @@ pub fn Diff.items(self, side: Side) -> [T] {
 pub fn Diff.apply(edit self, take change: Edit<T>) -> ignorable Report fails OutOfRange {
   spec asked = old change
   spec before = (old self).items(asked.side)
+  spec steady = asked.side.other()
+  spec growth = asked.items.size - (asked.end - asked.start)
   claim fails == not 0 <= asked.start <= asked.end <= before.size
   claim if fails { identical(self, old self) }
   claim if succeeds {
     @items(asked.side) == before[..asked.start] + asked.items + before[asked.end..]
   }
 
-  claim @items(asked.side.other()) == (old self).items(asked.side.other())
+  claim @items(steady) == (old self).items(steady)
+  claim @budget == old @budget
   claim if succeeds {
-    keeps_blocks_outside(
-      old @blocks,
-      @blocks,
-      result.stretch,
-      asked.side,
-      @items(asked.side).size - before.size,
-    )
+    stays_near(result.stretch, old @blocks, asked.side, asked.start, asked.end, growth, @budget)
+  }
+
+  claim if succeeds {
+    keeps_blocks_outside(old @blocks, @blocks, result.stretch, asked.side, growth)
+      and is_confined(@saved, @current, old @blocks, @blocks, result.stretch, steady)
   }
 
   claim reuses_no_id(old @blocks, old @next_id, @blocks, @next_id)
@@ -129,17 +131,28 @@ pub fn Diff.apply(edit self, take change: Edit<T>) -> ignorable Report fails Out
   outcome = recompare.within_budget(@saved, @current, @blocks, stretch, @budget, inserted)
   spec moved = @blocks
   report = install(edit @blocks, edit @next_id, outcome, side.other())
-  proof lemmas.closed(@saved, @current, moved, outcome, @blocks)
+  proof lemmas.closed(@saved, @current, moved, outcome, @blocks, steady)
+  spec held = outcome.stretch.blocks
+  proof lemmas.held_blocks(old @blocks, held.start, held.end, report.stretch, steady)
   report
 }
 
 // Compares one block in full, whatever its size, so that it's no longer coarse. Returns none if
 // there's no such block.
 pub fn Diff.refine(edit self, id: BlockId) -> ignorable Report? {
-  claim @saved == old @saved and @current == old @current
+  claim @saved == old @saved and @current == old @current and @budget == old @budget
   claim (result is none) == (old @blocks).all(block => block.id != id)
+  claim if result is none { identical(self, old self) }
+  claim every block in old @blocks {
+    if block.id == id and result is some(report) {
+      limit = 2 * item_count(block.region()) + @budget
+      stays_near(report.stretch, old @blocks, :saved, block.saved.start, block.saved.end, 0, limit)
+    }
+  }
+
   claim if result is some(report) {
     keeps_blocks_outside(old @blocks, @blocks, report.stretch, :current, 0)
+      and is_confined(@saved, @current, old @blocks, @blocks, report.stretch, :saved)
   }
 
   claim reuses_no_id(old @blocks, old @next_id, @blocks, @next_id)
@@ -153,13 +166,15 @@ pub fn Diff.refine(edit self, id: BlockId) -> ignorable Report? {
   budget = 2 * region.size() + @budget
   outcome = recompare.within_budget(@saved, @current, @blocks, stretch, budget, 0)
   report = install(edit @blocks, edit @next_id, outcome, :saved)
-  proof lemmas.closed(@saved, @current, old @blocks, outcome, @blocks)
+  proof lemmas.closed(@saved, @current, old @blocks, outcome, @blocks, :saved)
+  spec held = outcome.stretch.blocks
+  proof lemmas.held_blocks(old @blocks, held.start, held.end, report.stretch, :saved)
   report
 }
 
 // Compares the two copies in full again, as `new` does. Blocks that are still there keep their ids.
 pub fn Diff.recompare_all(edit self) -> ignorable Report {
-  claim @saved == old @saved and @current == old @current
+  claim @saved == old @saved and @current == old @current and @budget == old @budget
   claim is_full_comparison(@saved, @current, @blocks)
   claim reuses_no_id(old @blocks, old @next_id, @blocks, @next_id)
   claim terminates

@@ -1,7 +1,7 @@
 // Recompares a stretch, without going over a budget.
 
 import ./blocks { Block, Stretch }
-import ./bounds { are_tight }
+import ./bounds { are_tight, item_count }
 import ./compare
 import ./coverage { covers, describes_outside, is_before, is_widening }
 import ./regions { Region, Span }
@@ -32,6 +32,7 @@ pub fn within_budget<T: Key>(
   proved require describes_outside(saved, current, blocks, stretch)
   claim describes_outside(saved, current, blocks, result.stretch)
   claim is_widening(blocks, stretch, result.stretch)
+  claim result.stretch == stretch or item_count(result.stretch.region) <= budget
   claim covers(saved, current, result.stretch.region, result.found)
   claim result.is_coarse or are_tight(saved, current, result.found)
 
@@ -46,6 +47,8 @@ pub fn within_budget<T: Key>(
     // Each pass leaves a complete answer, so it is safe to stop whenever the budget runs out.
     invariant covers(saved, current, outcome.stretch.region, outcome.found)
     invariant are_tight(saved, current, outcome.found)
+    invariant left <= budget
+    invariant outcome.stretch == stretch or item_count(outcome.stretch.region) <= budget
     decreases left
 
     left -= wider.region.size()

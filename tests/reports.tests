@@ -1,4 +1,4 @@
-import livediff { Block, BlockId, Diff, Region, Report }
+import livediff { Block, BlockId, Diff, Edit, Region, Report, Span }
 import ../helpers { Letter }
 import ./sessions { Budget, Step, diff_of, marks, story, typed }
 
@@ -39,6 +39,31 @@ test "the stretch ends at the nearest unchanged items" {
   var diff = diff_of("abcdefgh", "XXbcYYYfgZ")
   expect diff.apply(typed(5, 6, "Q")).stretch == Region.of(3, 5, 4, 7)
   expect diff.apply(typed(2, 4, "")).stretch == Region.of(0, 5, 0, 5)
+}
+
+// The claims allow a wider stretch whenever it fits the budget, and here they all do.
+test "where no item is repeated, the stretch has just the edit and the blocks that it touches" (
+  size: u8,
+  steps: List<Step>,
+) {
+  saved = List.filled_by(size % 40, i => i)
+  var diff = Diff.new(saved, saved, Budget.ample.size), unused = saved.size
+  for step in steps {
+    Span { start, end } = step.span(diff.items(step.side).size)
+    var low = start, high = end
+    for block in diff.blocks {
+      span = block.on(step.side)
+      if span.end >= start and span.start <= end {
+        (low, high) = (min(low, span.start), max(high, span.end))
+      }
+    }
+
+    items = List.filled_by(step.items.size, i => unused + i)
+    unused += items.size
+    growth = items.size - (end - start)
+    report = diff.apply(Edit { side: step.side, start, end, items })
+    expect report.stretch.on(step.side) == Span { start: low, end: high + growth }
+  }
 }
 
 fn size_of(block: Block) -> Int { block.saved.size() + block.current.size() }

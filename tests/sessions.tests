@@ -1,6 +1,6 @@
 // Helpers for tests that use the package as a caller would.
 
-import livediff { Diff, Edit, Region, Report, Side }
+import livediff { Diff, Edit, Region, Report, Side, Span }
 import ../helpers { Letter }
 
 // A diff whose items are the bytes of two strings.
@@ -52,10 +52,14 @@ pub type Few = List<Letter> where it.size <= 4
 // A generated edit, which `within` fits to whatever size its copy has by then.
 pub data Step { side: Side, place: u8, removed: Int where 0 <= it <= 4, items: Few }
 
-pub fn Step.within(self, diff: Diff<Letter>) -> Edit<Letter> {
-  size = diff.items(@side).size
+pub fn Step.span(self, size: Size) -> Span {
   start = Int(@place) % (size + 1)
-  Edit { side: @side, start, end: min(start + @removed, size), items: @items }
+  Span { start, end: min(start + @removed, size) }
+}
+
+pub fn Step.within(self, diff: Diff<Letter>) -> Edit<Letter> {
+  Span { start, end } = @span(diff.items(@side).size)
+  Edit { side: @side, start, end, items: @items }
 }
 
 pub fn regions_of<T: Key + Owned>(diff: Diff<T>) -> List<Region> {
