@@ -15,6 +15,11 @@ pub spec fn is_one_sided(region: Region) -> Bool {
   region.saved.start == region.saved.end or region.current.start == region.current.end
 }
 
+// How many items have to be searched to compare a region.
+pub spec fn search_cost(region: Region) -> Int {
+  if is_one_sided(region) { 0 } else { item_count(region) }
+}
+
 // Whether a region doesn't begin with the same item in both copies.
 pub spec fn starts_at_change<T: Exact + Equal>(saved: [T], current: [T], region: Region) -> Bool {
   is_one_sided(region)
@@ -29,6 +34,20 @@ pub spec fn ends_at_change<T: Exact + Equal>(saved: [T], current: [T], region: R
     or (region.saved.end <= saved.size
       and region.current.end <= current.size
       and saved[region.saved.end - 1] != current[region.current.end - 1])
+}
+
+// Whether `part` leaves out the equal items at each end of `whole`, up to `limit` pairs at each.
+pub spec fn drops_equal_ends<T: Exact + Equal>(
+  saved: [T],
+  current: [T],
+  whole: Region,
+  part: Region,
+  limit: Int,
+) -> Bool {
+  head = part.saved.start - whole.saved.start
+  tail = whole.saved.end - part.saved.end
+  (head == limit or (head < limit and starts_at_change(saved, current, part)))
+    and (tail == limit or (tail < limit and ends_at_change(saved, current, part)))
 }
 
 // Whether each part starts at a change, and the last one ends at one. Where the others end is up to
@@ -109,3 +128,20 @@ pub spec fn is_confined<T: Exact + Equal>(
       stretch.current.end,
     )
 }
+
+// Whether searching from the start of one region to the end of another would go over a budget.
+pub spec fn is_over_budget(first: Region, last: Region, budget: Int) -> Bool {
+  saved_count = last.saved.end - first.saved.start
+  current_count = last.current.end - first.current.start
+  saved_count > 0 and current_count > 0 and saved_count + current_count > budget
+}
+
+// Whether a stretch has a single coarse block if it's over the budget, and otherwise has none.
+pub spec fn is_coarse_if_over(blocks: [Block], budget: Int) -> Bool {
+  every block in blocks {
+    is_over = is_over_budget(blocks[0].region(), blocks[blocks.size - 1].region(), budget)
+    block.is_coarse == is_over and (blocks.size == 1 or not is_over)
+  }
+}
+
+pub spec fn coarse_count(blocks: [Block]) -> Int { blocks.count(block => block.is_coarse) }

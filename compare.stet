@@ -1,7 +1,9 @@
 // Finds the differences within one region of the two copies.
 
 import diff
-import ./bounds { are_tight, ends_at_change, is_one_sided, starts_at_change }
+import ./bounds {
+  are_tight, drops_equal_ends, ends_at_change, is_one_sided, search_cost, starts_at_change,
+}
 import ./coverage { covers, is_before, is_inside, is_same, is_trimmed }
 import ./regions { Region }
 
@@ -10,6 +12,8 @@ pub fn differences<T: Key>(saved: [T], current: [T], region: Region) -> List<Reg
   require region.saved.end <= saved.size, region.current.end <= current.size
   claim covers(saved, current, region, result) and are_tight(saved, current, result)
   claim if is_same(saved, current, region) { result.is_empty() }
+  claim diff.items.calls.size <= 1
+  claim before diff.items<T>(removed, added) { removed.size + added.size <= search_cost(region) }
 
   changed = trimmed(saved, current, region, region.size())
   if changed.size() == 0 { return [] }
@@ -77,10 +81,7 @@ fn only_answer<T: Equal>(saved: [T], current: [T], region: Region) -> List<Regio
 pub fn trimmed<T: Equal>(saved: [T], current: [T], region: Region, limit: Int) -> Region {
   require region.saved.end <= saved.size, region.current.end <= current.size, limit >= 0
   claim is_trimmed(saved, current, region, result)
-  claim result.saved.start - region.saved.start <= limit
-  claim result.saved.start - region.saved.start == limit or starts_at_change(saved, current, result)
-  claim region.saved.end - result.saved.end <= limit
-  claim region.saved.end - result.saved.end == limit or ends_at_change(saved, current, result)
+  claim drops_equal_ends(saved, current, region, result, limit)
 
   before = saved[region.saved.start..region.saved.end]
   after = current[region.current.start..region.current.end]

@@ -2,7 +2,7 @@
 // edited, and it's closed again around new blocks.
 
 import ./blocks { Block, Stretch, stretch_around }
-import ./bounds { are_tight, blocks_in, start_at_changes, touches }
+import ./bounds { are_tight, blocks_in, coarse_count, start_at_changes, touches }
 import ./coverage {
   are_aligned, blocks_cover, covers, describes, describes_outside, is_before, is_inside,
   is_installed, is_ordered,
@@ -137,4 +137,20 @@ pub proof fn held_blocks(blocks: [Block], first: Int, end: Int, stretch: Region,
   prove blocks_in(blocks[..first], stretch, steady) == []
   prove blocks_in(blocks[first..end], stretch, steady) == blocks[first..end]
   prove blocks_in(blocks[end..], stretch, steady) == []
+}
+
+// Putting blocks that aren't coarse in place of one that was leaves fewer coarse ones.
+pub proof fn fewer_coarse(blocks: [Block], outcome: Outcome, installed: [Block], index: Int) {
+  spec held = outcome.stretch.blocks
+  spec end = held.start + outcome.found.size
+
+  require is_installed(blocks, outcome, installed), not outcome.is_coarse
+  require held.start <= index < held.end
+
+  claim if blocks[index].is_coarse { coarse_count(installed) < coarse_count(blocks) }
+
+  prove blocks == blocks[..held.start] + blocks[held.start..held.end] + blocks[held.end..]
+  prove installed == blocks[..held.start] + installed[held.start..end] + blocks[held.end..]
+  prove coarse_count(installed[held.start..end]) == 0
+  prove if blocks[index].is_coarse { coarse_count(blocks[held.start..held.end]) > 0 }
 }

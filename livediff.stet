@@ -6,8 +6,13 @@ pub module
 // A panic would stop the caller's editor, so every index and sum has to be proved.
 must only panic explicitly
 
+import diff
 import ./blocks { Stretch }
-import ./bounds { is_confined, is_full_comparison, item_count, start_at_changes, stays_near }
+import ./bounds {
+  blocks_in, coarse_count, drops_equal_ends, is_coarse_if_over, is_confined, is_full_comparison,
+  is_one_sided, item_count, search_cost, start_at_changes, stays_near,
+}
+import ./compare
 import ./coverage { describes, is_installed }
 import ./identity { has_own_ids, keeps_blocks_outside, reuses_no_id }
 import ./lemmas
@@ -101,6 +106,34 @@ pub fn Diff.apply(edit self, take change: Edit<T>) -> ignorable Report fails Out
       and is_confined(@saved, @current, old @blocks, @blocks, result.stretch, steady)
   }
 
+  // The budget limits what's searched, and what's dropped at each end. `within_budget` has the
+  // total.
+  claim recompare.within_budget.calls.size <= 1
+  claim before recompare.within_budget(_, _, _, _, limit, _) { limit == old @budget }
+  claim before compare.differences(_, _, region) { search_cost(region) <= old @budget }
+  claim before diff.items<T>(removed, added) { removed.size + added.size <= old @budget }
+  claim before compare.trimmed(_, _, region, limit) {
+    is_one_sided(region) or limit <= old @budget + asked.items.size
+  }
+
+  claim if succeeds {
+    is_coarse_if_over(blocks_in(@blocks, result.stretch, steady), @budget)
+  }
+
+  claim if succeeds {
+    every block in blocks_in(@blocks, result.stretch, steady) {
+      if block.is_coarse {
+        drops_equal_ends(
+          @saved,
+          @current,
+          result.stretch,
+          block.region(),
+          @budget + asked.items.size,
+        )
+      }
+    }
+  }
+
   claim reuses_no_id(old @blocks, old @next_id, @blocks, @next_id)
   claim terminates
 
@@ -153,6 +186,11 @@ pub fn Diff.refine(edit self, id: BlockId) -> ignorable Report? {
   claim if result is some(report) {
     keeps_blocks_outside(old @blocks, @blocks, report.stretch, :current, 0)
       and is_confined(@saved, @current, old @blocks, @blocks, report.stretch, :saved)
+      and every block in blocks_in(@blocks, report.stretch, :saved) { not block.is_coarse }
+  }
+
+  claim if any block in old @blocks { block.id == id and block.is_coarse } {
+    coarse_count(@blocks) < coarse_count(old @blocks)
   }
 
   claim reuses_no_id(old @blocks, old @next_id, @blocks, @next_id)
@@ -169,6 +207,7 @@ pub fn Diff.refine(edit self, id: BlockId) -> ignorable Report? {
   proof lemmas.closed(@saved, @current, old @blocks, outcome, @blocks, :saved)
   spec held = outcome.stretch.blocks
   proof lemmas.held_blocks(old @blocks, held.start, held.end, report.stretch, :saved)
+  proof lemmas.fewer_coarse(old @blocks, outcome, @blocks, index)
   report
 }
 

@@ -1,13 +1,18 @@
 // Recompares a stretch, without going over a budget.
 
 import ./blocks { Block, Stretch }
-import ./bounds { are_tight, item_count }
+import ./bounds { are_tight, drops_equal_ends, is_over_budget, item_count, search_cost }
 import ./compare
 import ./coverage { covers, describes_outside, is_before, is_widening }
 import ./regions { Region, Span }
 
 // The regions that differ in a stretch. If it's coarse there's just one, which wasn't searched.
-pub data Outcome { stretch: Stretch, found: List<Region>, is_coarse: Bool = false }
+pub data Outcome {
+  stretch: Stretch,
+  found: List<Region>,
+  is_coarse: Bool = false,
+  searched: ProofOnly<List<Region>> = proof_only([]),  // What was charged to the budget.
+}
 
 // Compares the whole of both copies, as one stretch that holds all `block_count` blocks.
 pub fn in_full<T: Key>(saved: [T], current: [T], block_count: Size) -> Outcome {
@@ -35,13 +40,38 @@ pub fn within_budget<T: Key>(
   claim result.stretch == stretch or item_count(result.stretch.region) <= budget
   claim covers(saved, current, result.stretch.region, result.found)
   claim result.is_coarse or are_tight(saved, current, result.found)
+  claim if result.is_coarse {
+    result.found.size == 1
+      and search_cost(result.found[0]) > budget
+      and drops_equal_ends(
+        saved,
+        current,
+        result.stretch.region,
+        result.found[0],
+        budget + inserted,
+      )
+      and search_cost(stretch.region) > budget
+  } else {
+    result.found.is_empty()
+      or not is_over_budget(result.found[0], result.found[result.found.size - 1], budget)
+  }
+
+  // All the searches together fit the budget.
+  claim result.searched.sum(region => search_cost(region)) <= budget
+  claim compare.differences.calls.size == result.searched.size
+  claim every compare.differences(_, _, region) returned _ { result.searched.has(region) }
 
   changed = compare.trimmed(saved, current, stretch.region, budget + inserted)
   if cost(changed) > budget {
     return Outcome { stretch, found: [changed], is_coarse: true }
   }
 
-  var outcome = Outcome { stretch, found: compare.differences(saved, current, changed) }
+  var outcome = Outcome {
+    stretch,
+    found: compare.differences(saved, current, changed),
+    searched: proof_only([changed]),
+  }
+
   var left = budget - cost(changed)
   while widened(saved, current, blocks, outcome, left) is some(wider) {
     // Each pass leaves a complete answer, so it is safe to stop whenever the budget runs out.
@@ -49,10 +79,19 @@ pub fn within_budget<T: Key>(
     invariant are_tight(saved, current, outcome.found)
     invariant left <= budget
     invariant outcome.stretch == stretch or item_count(outcome.stretch.region) <= budget
+    invariant outcome.found.is_empty()
+      or not is_over_budget(outcome.found[0], outcome.found[outcome.found.size - 1], budget)
+    invariant left >= 0 and outcome.searched.sum(region => search_cost(region)) <= budget - left
+    invariant compare.differences.calls.size == outcome.searched.size
+    invariant every compare.differences(_, _, region) returned _ { outcome.searched.has(region) }
     decreases left
 
     left -= wider.region.size()
-    outcome = Outcome { stretch: wider, found: compare.differences(saved, current, wider.region) }
+    outcome = Outcome {
+      stretch: wider,
+      found: compare.differences(saved, current, wider.region),
+      searched: proof_only(outcome.searched + [wider.region]),
+    }
   }
 
   outcome
