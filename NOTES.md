@@ -20,7 +20,7 @@
 - A stretch takes in every block that the edit overlaps or touches.
 - It also takes in a neighboring block if only repeated lines lie between them, so that either change could be on their far side, and if the budget has room. Beyond the budget, two blocks that cancel out can stay until `recompare_all`.
 - Among repeated lines in a stretch, an added or removed line is marked as late as it can be.
-- A block keeps its id if its new span overlaps or touches its old one in the copy that wasn't edited. Otherwise it's reported as one that vanished and one that appeared.
+- In a stretch, an old block passes into the first new one that it overlaps or touches in the copy that wasn't edited, and vanishes if there's none. A new block keeps the id of the first that passed into it, and any others are reported as merged. `refine` and `recompare_all` go by the saved copy.
 - At each end of a stretch, an edit drops at most as many equal lines as the budget and its own new lines add up to. So reverting a block or saving never leaves a coarse one.
 - Editing a block that's larger than the budget makes it coarse again, even if it had been refined, unless it's only added lines or only removed ones.
 - `new`, `refine` and `recompare_all` have no budget, and take time in proportion to the lines that they compare.

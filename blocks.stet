@@ -90,10 +90,7 @@ pub fn make_room(edit blocks: List<Block>, edit stretch: Stretch, side: Side, gr
   claim stretch.region.on(side.other()) == (old stretch).region.on(side.other())
   claim stretch.region.on(side).start == (old stretch).region.on(side).start
   claim stretch.region.on(side).end == (old stretch).region.on(side).end + growth
-  claim blocks.size == old blocks.size
-  claim every i, block in blocks {
-    is_moved((old blocks)[i], block, side, if i < stretch.blocks.end { 0 } else { growth })
-  }
+  claim are_moved(old blocks, blocks, stretch.blocks.end, side, growth)
 
   if growth == 0 { return }
   stretch.region.on(side).end += growth
@@ -133,9 +130,22 @@ pub spec fn is_moved(before: Block, after: Block, side: Side, distance: Int) -> 
     and after.on(side).end == before.on(side).end + distance
 }
 
+// Whether the blocks from `first` on have moved in that way, and the others are as they were.
+pub spec fn are_moved(
+  before: [Block],
+  after: [Block],
+  first: Int,
+  side: Side,
+  distance: Int,
+) -> Bool {
+  after.size == before.size and every i, block in after {
+    is_moved(before[i], block, side, if i < first { 0 } else { distance })
+  }
+}
+
 // Whether the blocks before those in `indexes` are just the ones that end before a span, and the
 // blocks after them are just the ones that start after it.
-spec fn are_those_touching(blocks: [Block], indexes: Span, side: Side, span: Span) -> Bool {
+pub spec fn are_those_touching(blocks: [Block], indexes: Span, side: Side, span: Span) -> Bool {
   indexes.end <= blocks.size and every i, block in blocks {
     (i < indexes.start) == (block.on(side).end < span.start)
       and (i >= indexes.end) == (block.on(side).start > span.end)

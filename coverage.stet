@@ -39,6 +39,12 @@ pub spec fn is_before(earlier: Region, later: Region) -> Bool {
   earlier.saved.end < later.saved.start and earlier.current.end < later.current.start
 }
 
+pub spec fn are_in_order(parts: [Region]) -> Bool {
+  every j in 0..parts.size {
+    every i in 0..j { is_before(parts[i], parts[j]) }
+  }
+}
+
 pub spec fn has_items(region: Region) -> Bool {
   region.saved.start < region.saved.end or region.current.start < region.current.end
 }
@@ -51,9 +57,7 @@ pub spec fn covers<T: Exact + Equal>(
   parts: [Region],
 ) -> Bool {
   (every part in parts { is_inside(part, whole) and has_items(part) })
-    and (every j in 0..parts.size {
-      every i in 0..j { is_before(parts[i], parts[j]) }
-    })
+    and are_in_order(parts)
     and every i in 0..=parts.size {
       is_unchanged(
         saved,

@@ -1,6 +1,8 @@
 // Decides which of a stretch's new blocks carry on its old ones, and says what became of each.
 
 import ./blocks { Block, BlockId, is_moved }
+import ./bounds { item_count, touches }
+import ./coverage { are_in_order }
 import ./recompare { Outcome }
 import ./regions { Region, Side }
 
@@ -17,7 +19,7 @@ pub type Event =
 pub data Succession { blocks: List<Block> = [], events: List<Event> = [] }
 
 // Gives an id to each region that was found in place of the `previous` blocks. A region takes the
-// id of the first block that it touches, unless an earlier region has. They're matched by their
+// id of the first block that it touches and no earlier region does. They're matched by their
 // spans on the `steady` side, which has to be one that wasn't edited in between.
 pub fn succeed(
   previous: [Block],
@@ -26,6 +28,8 @@ pub fn succeed(
   edit next_id: BlockId,
 ) -> Succession {
   proved require has_own_ids(previous, next_id)
+  proved require are_apart(previous, steady), are_in_order(outcome.found)
+  claim keeps_ids(previous, result.blocks, steady)
   claim has_own_ids(result.blocks, next_id)
   claim reuses_no_id(previous, old next_id, result.blocks, next_id)
   claim result.blocks.size == outcome.found.size
@@ -35,27 +39,47 @@ pub fn succeed(
   var next = Succession {}
   var at: Size = 0           // The previous blocks before this one have had their events.
   var heir: BlockId? = none  // The latest id that was carried on.
-  for region in outcome.found {
+  for done, region in outcome.found {
     invariant reuses_no_id(previous[..at], old next_id, next.blocks, next_id)
+    invariant keeps_ids(previous, next.blocks, steady)
+    invariant every i, block in previous {
+      (i < at) == (block.on(steady).start <= end_of_first(next.blocks, done, steady))
+    }
 
     span = region.on(steady)
+    spec floor = end_of_first(next.blocks, done, steady)
+    prove floor < span.start
     while at < previous.size and previous[at].on(steady).end < span.start {
+      invariant every i, block in previous {
+        if i < at {
+          block.on(steady).start <= floor or block.on(steady).end < span.start
+        } else {
+          block.on(steady).start > floor
+        }
+      }
+
       next.events.push(:vanished(previous[at].id))
       at += 1
     }
 
     if at < previous.size and previous[at].on(steady).start <= span.end {
       block = Block.of(previous[at].id, region, outcome.is_coarse)
+      prove has_right_id(previous, block, floor, steady)
+      proof one_more_id(previous, next.blocks, block, steady)
       next.blocks.push(block)
       next.events.push(resized(previous[at], block))
       heir = block.id
       at += 1
       while at < previous.size and previous[at].on(steady).start <= span.end {
+        invariant every i in 0..at { previous[i].on(steady).start <= span.end }
+
         next.events.push(:merged(previous[at].id, block.id))
         at += 1
       }
     } else {
       block = Block.of(next_id, region, outcome.is_coarse)
+      prove has_right_id(previous, block, floor, steady)
+      proof one_more_id(previous, next.blocks, block, steady)
       next_id.number += 1
       next.blocks.push(block)
       if heir is some(origin) and previous[at - 1].on(steady).end >= span.start {
@@ -64,6 +88,8 @@ pub fn succeed(
         next.events.push(:appeared(block))
       }
     }
+
+    prove end_of_first(next.blocks, done + 1, steady) == span.end
   }
 
   for block in previous[at..] { next.events.push(:vanished(block.id)) }
@@ -111,4 +137,67 @@ pub spec fn keeps_blocks_outside(
         i + added >= 0 and is_moved(block, after[i + added], edited, growth)
       }
   }
+}
+
+// Whether some blocks are in order in the `steady` copy, with an item between any two.
+pub spec fn are_apart(blocks: [Block], steady: Side) -> Bool {
+  every j in 0..blocks.size {
+    every i in 0..j { blocks[i].on(steady).end < blocks[j].on(steady).start }
+  }
+}
+
+// Whether two blocks overlap or touch in the `steady` copy.
+spec fn meet(one: Block, other: Block, steady: Side) -> Bool {
+  touches(one.on(steady), other.on(steady))
+}
+
+// Whether an old block passes into a new one, by meeting it and none before it. Those end at
+// `floor`.
+spec fn passes_into(was: Block, now: Block, floor: Int, steady: Side) -> Bool {
+  meet(was, now, steady) and was.on(steady).start > floor
+}
+
+// Where the first `count` blocks end. Any block starts after none of them.
+spec fn end_of_first(blocks: [Block], count: Int, steady: Side) -> Int {
+  if 0 < count <= blocks.size { blocks[count - 1].on(steady).end } else { -1 }
+}
+
+// Whether a block has the id of the first old one that passed into it, or else none of theirs.
+spec fn has_right_id(before: [Block], now: Block, floor: Int, steady: Side) -> Bool {
+  opaque
+  every i, was in before {
+    is_first = i == 0 or not passes_into(before[i - 1], now, floor, steady)
+    (was.id == now.id) == (passes_into(was, now, floor, steady) and is_first)
+  }
+}
+
+pub spec fn keeps_ids(before: [Block], after: [Block], steady: Side) -> Bool {
+  opaque
+
+  every j, now in after {
+    has_right_id(before, now, end_of_first(after, j, steady), steady)
+  }
+}
+
+// Whether two lists have the same blocks, but for where they are in the copy that was edited.
+pub spec fn are_alike(these: [Block], those: [Block], steady: Side) -> Bool {
+  these.size == those.size and every i, block in these {
+    block.id == those[i].id
+      and block.on(steady) == those[i].on(steady)
+      and item_count(block.region()) == item_count(those[i].region())
+  }
+}
+
+// It makes no difference that `succeed` is given the old blocks after they've moved.
+pub proof fn moving_is_ignored(before: [Block], moved: [Block], after: [Block], steady: Side) {
+  require are_alike(before, moved, steady), keeps_ids(moved, after, steady)
+
+  claim keeps_ids(before, after, steady)
+}
+
+proof fn one_more_id(before: [Block], after: [Block], block: Block, steady: Side) {
+  require keeps_ids(before, after, steady)
+  require has_right_id(before, block, end_of_first(after, after.size, steady), steady)
+
+  claim keeps_ids(before, after + [block], steady)
 }

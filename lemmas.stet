@@ -1,12 +1,13 @@
 // The three steps by which an edit keeps the blocks true: a stretch is opened, its items are
 // edited, and it's closed again around new blocks.
 
-import ./blocks { Block, Stretch, stretch_around }
+import ./blocks { Block, Stretch, are_moved, are_those_touching, stretch_around }
 import ./bounds { are_tight, blocks_in, coarse_count, start_at_changes, touches }
 import ./coverage {
   are_aligned, blocks_cover, covers, describes, describes_outside, is_before, is_inside,
-  is_installed, is_ordered,
+  is_installed, is_ordered, is_widening,
 }
+import ./identity { are_alike, are_apart, keeps_blocks_outside }
 import ./recompare { Outcome }
 import ./regions { Region, Side, Span }
 
@@ -153,4 +154,61 @@ pub proof fn fewer_coarse(blocks: [Block], outcome: Outcome, installed: [Block],
   prove installed == blocks[..held.start] + installed[held.start..end] + blocks[held.end..]
   prove coarse_count(installed[held.start..end]) == 0
   prove if blocks[index].is_coarse { coarse_count(blocks[held.start..held.end]) > 0 }
+}
+
+// The stretch that was opened for an edit, and then maybe widened, still holds just the blocks that
+// it touches in the copy that wasn't edited. Moving them has changed nothing that their ids rest
+// on.
+pub proof fn widened<T: Exact + Equal>(
+  saved: [T],
+  current: [T],
+  blocks: [Block],
+  opened: Stretch,
+  moved: [Block],
+  narrow: Stretch,
+  wide: Stretch,
+  side: Side,
+  growth: Int,
+) {
+  spec held = wide.blocks
+  spec steady = side.other()
+
+  require is_ordered(blocks), are_moved(blocks, moved, opened.blocks.end, side, growth)
+  require every i in opened.blocks.start..opened.blocks.end {
+    i < blocks.size and is_inside(blocks[i].region(), opened.region)
+  }
+
+  require narrow.blocks == opened.blocks, narrow.region.on(steady) == opened.region.on(steady)
+  require is_widening(moved, narrow, wide), describes_outside(saved, current, moved, wide)
+
+  claim are_those_touching(blocks, held, steady, wide.region.on(steady))
+  claim blocks_in(blocks, wide.region, steady) == blocks[held.start..held.end]
+  claim are_alike(blocks[held.start..held.end], moved[held.start..held.end], steady)
+  claim are_apart(moved[held.start..held.end], steady)
+
+  prove every i in 0..held.start { is_before(moved[i].region(), wide.region) }
+  prove every i in held.end..moved.size { is_before(wide.region, moved[i].region()) }
+  prove every i in 0..blocks.size { blocks[i].on(steady) == moved[i].on(steady) }
+  prove are_those_touching(blocks, held, steady, wide.region.on(steady))
+  held_blocks(blocks, held.start, held.end, wide.region, steady)
+}
+
+// The blocks that a stretch doesn't touch are those that `make_room` and `install` only moved.
+pub proof fn kept_outside(
+  blocks: [Block],
+  moved: [Block],
+  first_moved: Int,
+  outcome: Outcome,
+  installed: [Block],
+  side: Side,
+  growth: Int,
+) {
+  spec held = outcome.stretch.blocks
+  spec steady = side.other()
+
+  require are_moved(blocks, moved, first_moved, side, growth), held.start <= first_moved <= held.end
+  require is_installed(moved, outcome, installed)
+  require are_those_touching(blocks, held, steady, outcome.stretch.region.on(steady))
+
+  claim keeps_blocks_outside(blocks, installed, outcome.stretch.region, side, growth)
 }

@@ -13,8 +13,8 @@ import ./bounds {
   is_one_sided, item_count, search_cost, start_at_changes, stays_near,
 }
 import ./compare
-import ./coverage { describes, is_installed }
-import ./identity { has_own_ids, keeps_blocks_outside, reuses_no_id }
+import ./coverage { are_in_order, describes, is_installed }
+import ./identity { are_apart, has_own_ids, keeps_blocks_outside, keeps_ids, reuses_no_id }
 import ./lemmas
 import ./recompare { Outcome }
 import ./regions
@@ -106,6 +106,14 @@ pub fn Diff.apply(edit self, take change: Edit<T>) -> ignorable Report fails Out
       and is_confined(@saved, @current, old @blocks, @blocks, result.stretch, steady)
   }
 
+  claim if succeeds {
+    keeps_ids(
+      blocks_in(old @blocks, result.stretch, steady),
+      blocks_in(@blocks, result.stretch, steady),
+      steady,
+    )
+  }
+
   // The budget limits what's searched, and what's dropped at each end. `within_budget` has the
   // total.
   claim recompare.within_budget.calls.size <= 1
@@ -163,10 +171,27 @@ pub fn Diff.apply(edit self, take change: Edit<T>) -> ignorable Report fails Out
   )
   outcome = recompare.within_budget(@saved, @current, @blocks, stretch, @budget, inserted)
   spec moved = @blocks
+  proof lemmas.widened(
+    @saved,
+    @current,
+    old @blocks,
+    opened,
+    moved,
+    stretch,
+    outcome.stretch,
+    side,
+    growth,
+  )
   report = install(edit @blocks, edit @next_id, outcome, side.other())
   proof lemmas.closed(@saved, @current, moved, outcome, @blocks, steady)
   spec held = outcome.stretch.blocks
-  proof lemmas.held_blocks(old @blocks, held.start, held.end, report.stretch, steady)
+  proof lemmas.kept_outside(old @blocks, moved, opened.blocks.end, outcome, @blocks, side, growth)
+  proof identity.moving_is_ignored(
+    (old @blocks)[held.start..held.end],
+    moved[held.start..held.end],
+    @blocks[held.start..held.start + outcome.found.size],
+    steady,
+  )
   report
 }
 
@@ -187,6 +212,14 @@ pub fn Diff.refine(edit self, id: BlockId) -> ignorable Report? {
     keeps_blocks_outside(old @blocks, @blocks, report.stretch, :current, 0)
       and is_confined(@saved, @current, old @blocks, @blocks, report.stretch, :saved)
       and every block in blocks_in(@blocks, report.stretch, :saved) { not block.is_coarse }
+  }
+
+  claim if result is some(report) {
+    keeps_ids(
+      blocks_in(old @blocks, report.stretch, :saved),
+      blocks_in(@blocks, report.stretch, :saved),
+      :saved,
+    )
   }
 
   claim if any block in old @blocks { block.id == id and block.is_coarse } {
@@ -215,6 +248,14 @@ pub fn Diff.refine(edit self, id: BlockId) -> ignorable Report? {
 pub fn Diff.recompare_all(edit self) -> ignorable Report {
   claim @saved == old @saved and @current == old @current and @budget == old @budget
   claim is_full_comparison(@saved, @current, @blocks)
+  claim result.stretch == Region.of(0, @saved.size, 0, @current.size)
+  claim keeps_ids(old @blocks, @blocks, :saved)
+  claim every was in old @blocks {
+    every now in @blocks {
+      if now.saved == was.saved { now.id == was.id }
+    }
+  }
+
   claim reuses_no_id(old @blocks, old @next_id, @blocks, @next_id)
   claim terminates
 
@@ -260,7 +301,14 @@ pub fn Diff.blocks_touching(self, start: Size, end: Size, side: Side = :current)
 }
 
 // Returns the block that has an id, or none if it has vanished or merged into another.
-pub fn Diff.block(self, id: BlockId) -> Block? { @blocks.first_where(block => block.id == id) }
+pub fn Diff.block(self, id: BlockId) -> Block? {
+  claim if result is some(found) { found.id == id and @blocks.has(found) }
+  claim every block in @blocks {
+    if block.id == id { result == block }
+  }
+
+  @blocks.first_where(block => block.id == id)
+}
 
 // Returns the edit that puts a block's saved items back, or none if there's no such block. Its
 // positions are for the copies as they are now, so apply it before any edit that would move them.
@@ -283,10 +331,14 @@ pub fn Diff.revert_edit<T: Key + Owned + Copy>(self, id: BlockId) -> Edit<T>? {
 
 // Puts the regions that were found in a stretch in place of its blocks.
 fn install(edit all: List<Block>, edit next_id: BlockId, outcome: Outcome, steady: Side) -> Report {
-  proved require outcome.stretch.blocks.end <= all.size, has_own_ids(all, next_id)
+  spec held = outcome.stretch.blocks
+  spec was = (old all)[held.start..held.end]
+  proved require held.end <= all.size, has_own_ids(all, next_id)
+  proved require are_apart(was, steady), are_in_order(outcome.found)
   claim is_installed(old all, outcome, all)
   claim has_own_ids(all, next_id) and reuses_no_id(old all, old next_id, all, next_id)
   claim result.stretch == outcome.stretch.region
+  claim keeps_ids(was, all[held.start..held.start + outcome.found.size], steady)
 
   Span { start, end } = outcome.stretch.blocks
   next = identity.succeed(all[start..end], outcome, steady, edit next_id)

@@ -25,6 +25,12 @@ test "restoring the middle of a block splits it, and changing that again merges 
   expect marks(diff) == "0:a>V 2:cde>XYZ"
 }
 
+test "a block that joins the tail of an earlier one keeps its own id" {
+  var diff = diff_of("abcde", "XYZdW")
+  expect story(diff.apply(typed(1, 4, "bZQ"))) == "shrank 0, grew 1"
+  expect marks(diff) == "0:a>X 2:cde>ZQW"
+}
+
 test "replacing a whole copy keeps the ids of the blocks that are still there" {
   var diff = diff_of("abcdefg", "XbcdYfg")
   expect story(diff.apply(typed(0, 7, "abZZdYfg"))) == "vanished 0, appeared 2, updated 1"
