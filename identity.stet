@@ -3,6 +3,7 @@
 import ./blocks { Block, BlockId, is_moved }
 import ./bounds { item_count, touches }
 import ./coverage { are_in_order }
+import ./events { are_complete, are_true, is_true, tell_so_far, told }
 import ./recompare { Outcome }
 import ./regions { Region, Side }
 
@@ -30,6 +31,8 @@ pub fn succeed(
   proved require has_own_ids(previous, next_id)
   proved require are_apart(previous, steady), are_in_order(outcome.found)
   claim keeps_ids(previous, result.blocks, steady)
+  claim are_complete(result.events, previous, result.blocks)
+  claim are_true(result.events, previous, result.blocks, steady)
   claim has_own_ids(result.blocks, next_id)
   claim reuses_no_id(previous, old next_id, result.blocks, next_id)
   claim result.blocks.size == outcome.found.size
@@ -39,9 +42,16 @@ pub fn succeed(
   var next = Succession {}
   var at: Size = 0           // The previous blocks before this one have had their events.
   var heir: BlockId? = none  // The latest id that was carried on.
+  spec found = outcome.found
   for done, region in outcome.found {
     invariant reuses_no_id(previous[..at], old next_id, next.blocks, next_id)
     invariant keeps_ids(previous, next.blocks, steady)
+    invariant tell_so_far(next.events, previous, at, next.blocks, found, steady)
+    invariant if at > 0
+        and previous[at - 1].on(steady).end > end_of_first(next.blocks, done, steady) {
+      any now in next.blocks { heir == now.id and meet(previous[at - 1], now, steady) }
+    }
+
     invariant every i, block in previous {
       (i < at) == (block.on(steady).start <= end_of_first(next.blocks, done, steady))
     }
@@ -49,7 +59,10 @@ pub fn succeed(
     span = region.on(steady)
     spec floor = end_of_first(next.blocks, done, steady)
     prove floor < span.start
+    spec first = at
     while at < previous.size and previous[at].on(steady).end < span.start {
+      invariant tell_so_far(next.events, previous, at, next.blocks, found, steady)
+      invariant at == first or (at > first and previous[at - 1].on(steady).end < span.start)
       invariant every i, block in previous {
         if i < at {
           block.on(steady).start <= floor or block.on(steady).end < span.start
@@ -58,6 +71,7 @@ pub fn succeed(
         }
       }
 
+      proof told(next, :vanished(previous[at].id), previous, at, found, steady)
       next.events.push(:vanished(previous[at].id))
       at += 1
     }
@@ -66,13 +80,17 @@ pub fn succeed(
       block = Block.of(previous[at].id, region, outcome.is_coarse)
       prove has_right_id(previous, block, floor, steady)
       proof one_more_id(previous, next.blocks, block, steady)
+      proof told(next, resized(previous[at], block), previous, at, found, steady)
       next.blocks.push(block)
       next.events.push(resized(previous[at], block))
       heir = block.id
       at += 1
       while at < previous.size and previous[at].on(steady).start <= span.end {
         invariant every i in 0..at { previous[i].on(steady).start <= span.end }
+        invariant tell_so_far(next.events, previous, at, next.blocks, found, steady)
+        invariant at > 0 and meet(previous[at - 1], block, steady)
 
+        proof told(next, :merged(previous[at].id, block.id), previous, at, found, steady)
         next.events.push(:merged(previous[at].id, block.id))
         at += 1
       }
@@ -81,18 +99,27 @@ pub fn succeed(
       prove has_right_id(previous, block, floor, steady)
       proof one_more_id(previous, next.blocks, block, steady)
       next_id.number += 1
-      next.blocks.push(block)
-      if heir is some(origin) and previous[at - 1].on(steady).end >= span.start {
-        next.events.push(:split(block, origin))
+      event: Event = if heir is some(origin) and previous[at - 1].on(steady).end >= span.start {
+        :split(block, origin)
       } else {
-        next.events.push(:appeared(block))
+        :appeared(block)
       }
+
+      proof told(next, event, previous, at, found, steady)
+      next.blocks.push(block)
+      next.events.push(event)
     }
 
     prove end_of_first(next.blocks, done + 1, steady) == span.end
   }
 
-  for block in previous[at..] { next.events.push(:vanished(block.id)) }
+  for i in at..previous.size {
+    invariant tell_so_far(next.events, previous, i, next.blocks, found, steady)
+
+    proof told(next, :vanished(previous[i].id), previous, i, found, steady)
+    next.events.push(:vanished(previous[i].id))
+  }
+
   next
 }
 
@@ -147,7 +174,7 @@ pub spec fn are_apart(blocks: [Block], steady: Side) -> Bool {
 }
 
 // Whether two blocks overlap or touch in the `steady` copy.
-spec fn meet(one: Block, other: Block, steady: Side) -> Bool {
+pub spec fn meet(one: Block, other: Block, steady: Side) -> Bool {
   touches(one.on(steady), other.on(steady))
 }
 
@@ -189,10 +216,24 @@ pub spec fn are_alike(these: [Block], those: [Block], steady: Side) -> Bool {
 }
 
 // It makes no difference that `succeed` is given the old blocks after they've moved.
-pub proof fn moving_is_ignored(before: [Block], moved: [Block], after: [Block], steady: Side) {
+pub proof fn moving_is_ignored(
+  before: [Block],
+  moved: [Block],
+  after: [Block],
+  events: [Event],
+  steady: Side,
+) {
   require are_alike(before, moved, steady), keeps_ids(moved, after, steady)
+  require are_complete(events, moved, after), are_true(events, moved, after, steady)
 
   claim keeps_ids(before, after, steady)
+  claim are_complete(events, before, after) and are_true(events, before, after, steady)
+
+  prove before.map(block => block.id) == moved.map(block => block.id)
+  prove every event in events { is_true(event, before, after, steady) } by {
+    prove is_true(event, moved, after, steady)
+    cases event
+  }
 }
 
 proof fn one_more_id(before: [Block], after: [Block], block: Block, steady: Side) {

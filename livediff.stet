@@ -14,6 +14,7 @@ import ./bounds {
 }
 import ./compare
 import ./coverage { are_in_order, describes, is_installed }
+import ./events { are_complete, are_true, tell_of }
 import ./identity { are_apart, has_own_ids, keeps_blocks_outside, keeps_ids, reuses_no_id }
 import ./lemmas
 import ./recompare { Outcome }
@@ -114,6 +115,10 @@ pub fn Diff.apply(edit self, take change: Edit<T>) -> ignorable Report fails Out
     )
   }
 
+  claim if succeeds {
+    tell_of(result.events, result.stretch, old @blocks, @blocks, steady)
+  }
+
   // The budget limits what's searched, and what's dropped at each end. `within_budget` has the
   // total.
   claim recompare.within_budget.calls.size <= 1
@@ -190,6 +195,7 @@ pub fn Diff.apply(edit self, take change: Edit<T>) -> ignorable Report fails Out
     (old @blocks)[held.start..held.end],
     moved[held.start..held.end],
     @blocks[held.start..held.start + outcome.found.size],
+    report.events,
     steady,
   )
   report
@@ -222,6 +228,10 @@ pub fn Diff.refine(edit self, id: BlockId) -> ignorable Report? {
     )
   }
 
+  claim if result is some(report) {
+    tell_of(report.events, report.stretch, old @blocks, @blocks, :saved)
+  }
+
   claim if any block in old @blocks { block.id == id and block.is_coarse } {
     coarse_count(@blocks) < coarse_count(old @blocks)
   }
@@ -249,6 +259,8 @@ pub fn Diff.recompare_all(edit self) -> ignorable Report {
   claim @saved == old @saved and @current == old @current and @budget == old @budget
   claim is_full_comparison(@saved, @current, @blocks)
   claim result.stretch == Region.of(0, @saved.size, 0, @current.size)
+  claim are_complete(result.events, old @blocks, @blocks)
+  claim are_true(result.events, old @blocks, @blocks, :saved)
   claim keeps_ids(old @blocks, @blocks, :saved)
   claim every was in old @blocks {
     every now in @blocks {
@@ -333,12 +345,15 @@ pub fn Diff.revert_edit<T: Key + Owned + Copy>(self, id: BlockId) -> Edit<T>? {
 fn install(edit all: List<Block>, edit next_id: BlockId, outcome: Outcome, steady: Side) -> Report {
   spec held = outcome.stretch.blocks
   spec was = (old all)[held.start..held.end]
+  spec found_end = held.start + outcome.found.size
   proved require held.end <= all.size, has_own_ids(all, next_id)
   proved require are_apart(was, steady), are_in_order(outcome.found)
   claim is_installed(old all, outcome, all)
   claim has_own_ids(all, next_id) and reuses_no_id(old all, old next_id, all, next_id)
   claim result.stretch == outcome.stretch.region
-  claim keeps_ids(was, all[held.start..held.start + outcome.found.size], steady)
+  claim keeps_ids(was, all[held.start..found_end], steady)
+  claim are_complete(result.events, was, all[held.start..found_end])
+  claim are_true(result.events, was, all[held.start..found_end], steady)
 
   Span { start, end } = outcome.stretch.blocks
   next = identity.succeed(all[start..end], outcome, steady, edit next_id)
