@@ -147,8 +147,8 @@ pub spec fn reuses_no_id(
 }
 
 // Whether the blocks before a stretch are untouched, and those after it have only moved by the
-// `growth` of the `edited` copy. The other copy's positions say where they are, since it's the same
-// before and after.
+// `growth` of the `edited` copy, and no others are outside it. The other copy's positions say where
+// they are, since it's the same before and after.
 pub spec fn keeps_blocks_outside(
   before: [Block],
   after: [Block],
@@ -158,12 +158,19 @@ pub spec fn keeps_blocks_outside(
 ) -> Bool {
   steady = edited.other()
   added = after.size - before.size
-  every i, block in before {
-    (if block.on(steady).end < stretch.on(steady).start { i < after.size and after[i] == block })
-      and if block.on(steady).start > stretch.on(steady).end {
+  span = stretch.on(steady)
+  (every i, block in before {
+    (if block.on(steady).end < span.start { i < after.size and after[i] == block })
+      and if block.on(steady).start > span.end {
         i + added >= 0 and is_moved(block, after[i + added], edited, growth)
       }
-  }
+  })
+    and every i, block in after {
+      (if block.on(steady).end < span.start { i < before.size and before[i] == block })
+        and if block.on(steady).start > span.end {
+          i - added >= 0 and is_moved(before[i - added], block, edited, growth)
+        }
+    }
 }
 
 // Whether some blocks are in order in the `steady` copy, with an item between any two.

@@ -208,6 +208,7 @@ pub proof fn kept_outside(
 
   require are_moved(blocks, moved, first_moved, side, growth), held.start <= first_moved <= held.end
   require is_installed(moved, outcome, installed)
+  require every part in outcome.found { is_inside(part, outcome.stretch.region) }
   require are_those_touching(blocks, held, steady, outcome.stretch.region.on(steady))
 
   claim keeps_blocks_outside(blocks, installed, outcome.stretch.region, side, growth)

@@ -1,6 +1,7 @@
 // Laws about several calls. This file is only here for its proofs, and users can't import it.
 
 import ./bounds { coarse_count }
+import ./follower
 import ./livediff { Diff }
 
 // Reverting all the blocks gives exactly the saved copy. This goes from the last block to the

@@ -1,0 +1,12 @@
+fn lines(text: Str) -> List<Text> { text.words().map(word => "{word}") }
+
+test "the marks follow an edit, a refinement and a full recomparison" {
+  var diff = Diff.new(lines("a b c d e f g"), lines("a b c d e f Z"), budget: 2)
+  var marks = marks_of(diff)
+  apply(edit diff, Edit { start: 1, end: 4, items: lines("X X c Y") }, edit marks)
+  expect marks.size == 2 and marks == marks_of(diff)
+  refine(edit diff, diff.blocks[0].id, edit marks)
+  expect marks.size == 3 and marks == marks_of(diff)
+  recompare_all(edit diff, edit marks)
+  expect marks.size == 3 and marks == marks_of(diff)
+}
