@@ -51,6 +51,19 @@ pub fn touching(blocks: [Block], side: Side, span: Span) -> Span {
 pub fn stretch_around(blocks: [Block], side: Side, span: Span) -> Stretch {
   proved require is_ordered(blocks), are_aligned(blocks), span.end <= Size.max_items()
   claim are_those_touching(blocks, result.blocks, side, span)
+  claim result.region.on(side).start
+    == if result.blocks.is_empty() {
+      span.start
+    } else {
+      min(span.start, blocks[result.blocks.start].on(side).start)
+    }
+
+  claim result.region.on(side).end
+    == if result.blocks.is_empty() {
+      span.end
+    } else {
+      max(span.end, blocks[result.blocks.end - 1].on(side).end)
+    }
 
   touched = touching(blocks, side, span)
   var start = span.start, end = span.end

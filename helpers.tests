@@ -6,6 +6,9 @@ import ./regions { Region }
 // With only three letters, generated copies are full of repeats and chance matches.
 pub type Letter = a | b | c
 
+// A copy with a line for each word.
+pub fn lines(text: Str) -> List<Text> { text.words().map(word => "{word}") }
+
 // Builds the saved copy from the current one, by putting back what each region replaced.
 pub fn restored<T: Copy + Owned>(saved: [T], current: [T], regions: [Region]) -> List<T> {
   var items = copy current

@@ -29,6 +29,12 @@ pub proof fn opened<T: Exact + Equal>(
     is_inside(blocks[i].region(), stretch.region)
   }
 
+  claim every i, block in blocks {
+    if block.on(side) == span {
+      stretch.region == block.region() and stretch.blocks.start == i and stretch.blocks.end == i + 1
+    }
+  }
+
   spec held = stretch.blocks
   spec region = stretch.region
   prove are_aligned(blocks)

@@ -119,6 +119,21 @@ pub fn Diff.apply(edit self, take change: Edit<T>) -> ignorable Report fails Out
     tell_of(result.events, result.stretch, old @blocks, @blocks, steady)
   }
 
+  // Giving a block the other copy's items removes it, and doing so to a whole copy removes them
+  // all.
+  claim every block in old @blocks {
+    span = block.on(steady)
+    if asked.start == block.on(asked.side).start
+        and asked.end == block.on(asked.side).end
+        and asked.items == @items(steady)[span.start..span.end] {
+      succeeds and result.stretch.on(steady) == span and @blocks.size == old @blocks.size - 1
+    }
+  }
+
+  claim if asked.start == 0 and asked.end == before.size and asked.items == @items(steady) {
+    @blocks.is_empty()
+  }
+
   // The budget limits what's searched, and what's dropped at each end. `within_budget` has the
   // total.
   claim recompare.within_budget.calls.size <= 1

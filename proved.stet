@@ -1,8 +1,9 @@
 // Laws about several calls. This file is only here for its proofs, and users can't import it.
 
+import ./blocks { is_moved }
 import ./bounds { coarse_count }
 import ./follower
-import ./livediff { Diff }
+import ./livediff { BlockId, Diff }
 
 // Reverting all the blocks gives exactly the saved copy. This goes from the last block to the
 // first, so that no edit moves the items that a later one names.
@@ -24,6 +25,47 @@ pub fn revert_all(diff: Diff<Text>) -> Diff<Text> {
   }
 
   reverted
+}
+
+// Reverting a block removes it, and only moves the others along with their items.
+pub fn revert(edit diff: Diff<Text>, id: BlockId) {
+  claim succeeds and diff.saved == old diff.saved
+  claim every i, block in old diff.blocks {
+    if block.id == id {
+      growth = block.saved.size() - block.current.size()
+      diff.blocks.size == old diff.blocks.size - 1 and every j, other in diff.blocks {
+        if j < i {
+          other == (old diff.blocks)[j]
+        } else {
+          is_moved((old diff.blocks)[j + 1], other, :current, growth)
+        }
+      }
+    }
+  }
+
+  claim every block in diff.blocks {
+    block.id != id and any was in old diff.blocks { was.id == block.id }
+  }
+
+  change = diff.revert_edit(id) else return
+  diff.apply(change)
+}
+
+// Reverting all the blocks in any order gives the saved copy too. An id may be there twice, or be
+// that of no block.
+pub fn revert_in_order(edit diff: Diff<Text>, ids: [BlockId]) {
+  claim succeeds and diff.saved == old diff.saved
+  claim if every block in old diff.blocks { ids.has(block.id) } {
+    diff.current == diff.saved and diff.blocks.is_empty()
+  }
+
+  for done, id in ids {
+    invariant every block in diff.blocks {
+      not ids[..done].has(block.id) and any was in old diff.blocks { was.id == block.id }
+    }
+
+    revert(edit diff, id)
+  }
 }
 
 // If there are no blocks, the copies are equal.

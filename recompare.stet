@@ -3,7 +3,7 @@
 import ./blocks { Block, Stretch }
 import ./bounds { are_tight, drops_equal_ends, is_over_budget, item_count, search_cost }
 import ./compare
-import ./coverage { covers, describes_outside, is_before, is_widening }
+import ./coverage { covers, describes_outside, is_before, is_same, is_widening }
 import ./regions { Region, Span }
 
 // The regions that differ in a stretch. If it's coarse there's just one, which wasn't searched.
@@ -40,6 +40,11 @@ pub fn within_budget<T: Key>(
   claim result.stretch == stretch or item_count(result.stretch.region) <= budget
   claim covers(saved, current, result.stretch.region, result.found)
   claim result.is_coarse or are_tight(saved, current, result.found)
+  claim if is_same(saved, current, stretch.region)
+      and stretch.region.saved.size() <= budget + inserted {
+    result.stretch == stretch and result.found.is_empty()
+  }
+
   claim if result.is_coarse {
     result.found.size == 1
       and search_cost(result.found[0]) > budget
@@ -78,6 +83,7 @@ pub fn within_budget<T: Key>(
     invariant covers(saved, current, outcome.stretch.region, outcome.found)
     invariant are_tight(saved, current, outcome.found)
     invariant left <= budget
+    invariant if changed.size() == 0 { outcome.stretch == stretch and outcome.found.is_empty() }
     invariant outcome.stretch == stretch or item_count(outcome.stretch.region) <= budget
     invariant outcome.found.is_empty()
       or not is_over_budget(outcome.found[0], outcome.found[outcome.found.size - 1], budget)
