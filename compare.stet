@@ -45,20 +45,12 @@ fn only_answer<T: Equal>(saved: [T], current: [T], region: Region) -> List<Regio
 
   var found = List<Region>(), rest = region
   for saved_at in region.saved.start..region.saved.end {
-    invariant every part in found { starts_at_change(saved, current, part) }
-    invariant rest.saved.start <= saved_at
-      and rest.saved.end == region.saved.end
-      and rest.current.end == region.current.end
-    invariant rest.size() > 0
-    invariant rest.saved.start == saved_at or starts_at_change(saved, current, rest)
-
     item = saved[saved_at]
     for current_at in region.current.start..region.current.end {
       invariant every part in found { starts_at_change(saved, current, part) }
       invariant rest.saved.start <= saved_at + 1
         and rest.saved.end == region.saved.end
         and rest.current.end == region.current.end
-      invariant rest.size() > 0
       invariant rest.saved.start > saved_at
         or (rest.saved.start == saved_at and rest.current.start >= current_at)
         or starts_at_change(saved, current, rest)
@@ -112,7 +104,6 @@ fn search<T: Key>(saved: [T], current: [T], region: Region) -> List<Region> {
       and rest.saved.end == region.saved.end
       and rest.current.end == region.current.end
     invariant every part in found { is_before(part, rest) }
-    invariant every part in found { starts_at_change(saved, current, part) }
     invariant starts_at_change(saved, current, rest) and rest.size() > 0
     invariant covers(
       saved,

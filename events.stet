@@ -130,13 +130,4 @@ pub proof fn told(
   }
 
   claim tell_so_far(next.events + [event], before, next_at, after, found, steady)
-
-  prove before[..next_at].map(block => block.id)
-    == before[..at].map(block => block.id) + settled_by(event)
-  prove are_complete(next.events + [event], before[..next_at], after)
-  prove every earlier in next.events { is_true(earlier, before, after, steady) } by {
-    prove is_true(earlier, before, next.blocks, steady)
-      and is_final(earlier, before, at, found, steady)
-    cases earlier
-  }
 }

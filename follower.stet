@@ -94,9 +94,7 @@ fn move_marks(edit marks: Marks, stretch: Region, side: Side, growth: Int) {
 fn follow(edit marks: Marks, events: [Event]) {
   claim have_followed(old marks, marks, events)
 
-  for done, event in events {
-    invariant have_followed(old marks, marks, events[..done])
-
+  for event in events {
     match event {
       :appeared(block) | :grew(block) | :shrank(block) | :updated(block) | :split(block, _) => {
         marks[block.id] = block
@@ -158,22 +156,8 @@ proof fn every_block_is_told(events: [Event], before: [Block], after: [Block], s
     }
   }
 
-  spec settled = events.flat_map(event => settled_by(event))
-  spec given = events.flat_map(event => given_by(event))
-  prove settled == before.map(block => block.id) and given == after
-  prove every id in settled {
-    any event in events { subject(event) == id }
-  }
-
-  prove every block in given {
-    any event in events { subject(event) == block.id }
-  }
-
-  prove every event in events {
-    every block in given_by(event) { given.has(block) }
-  }
-
-  prove every event in events { is_true(event, before, after, steady) }
+  prove events.flat_map(event => settled_by(event)) == before.map(block => block.id)
+  prove events.flat_map(event => given_by(event)) == after
 }
 
 proof fn caught_up(

@@ -237,10 +237,7 @@ pub proof fn moving_is_ignored(
   claim are_complete(events, before, after) and are_true(events, before, after, steady)
 
   prove before.map(block => block.id) == moved.map(block => block.id)
-  prove every event in events { is_true(event, before, after, steady) } by {
-    prove is_true(event, moved, after, steady)
-    cases event
-  }
+  prove every event in events { is_true(event, before, after, steady) }
 }
 
 proof fn one_more_id(before: [Block], after: [Block], block: Block, steady: Side) {

@@ -140,9 +140,7 @@ pub proof fn held_blocks(blocks: [Block], first: Int, end: Int, stretch: Region,
 
   claim blocks_in(blocks, stretch, steady) == blocks[first..end]
 
-  prove blocks == blocks[..first] + blocks[first..end] + blocks[end..]
   prove blocks_in(blocks[..first], stretch, steady) == []
-  prove blocks_in(blocks[first..end], stretch, steady) == blocks[first..end]
   prove blocks_in(blocks[end..], stretch, steady) == []
 }
 
@@ -156,10 +154,7 @@ pub proof fn fewer_coarse(blocks: [Block], outcome: Outcome, installed: [Block],
 
   claim if blocks[index].is_coarse { coarse_count(installed) < coarse_count(blocks) }
 
-  prove blocks == blocks[..held.start] + blocks[held.start..held.end] + blocks[held.end..]
   prove installed == blocks[..held.start] + installed[held.start..end] + blocks[held.end..]
-  prove coarse_count(installed[held.start..end]) == 0
-  prove if blocks[index].is_coarse { coarse_count(blocks[held.start..held.end]) > 0 }
 }
 
 // The stretch that was opened for an edit, and then maybe widened, still holds just the blocks that
@@ -192,10 +187,6 @@ pub proof fn widened<T: Exact + Equal>(
   claim are_alike(blocks[held.start..held.end], moved[held.start..held.end], steady)
   claim are_apart(moved[held.start..held.end], steady)
 
-  prove every i in 0..held.start { is_before(moved[i].region(), wide.region) }
-  prove every i in held.end..moved.size { is_before(wide.region, moved[i].region()) }
-  prove every i in 0..blocks.size { blocks[i].on(steady) == moved[i].on(steady) }
-  prove are_those_touching(blocks, held, steady, wide.region.on(steady))
   held_blocks(blocks, held.start, held.end, wide.region, steady)
 }
 

@@ -81,15 +81,9 @@ pub fn within_budget<T: Key>(
   while widened(saved, current, blocks, outcome, left) is some(wider) {
     // Each pass leaves a complete answer, so it is safe to stop whenever the budget runs out.
     invariant covers(saved, current, outcome.stretch.region, outcome.found)
-    invariant are_tight(saved, current, outcome.found)
     invariant left <= budget
     invariant if changed.size() == 0 { outcome.stretch == stretch and outcome.found.is_empty() }
-    invariant outcome.stretch == stretch or item_count(outcome.stretch.region) <= budget
-    invariant outcome.found.is_empty()
-      or not is_over_budget(outcome.found[0], outcome.found[outcome.found.size - 1], budget)
     invariant left >= 0 and outcome.searched.sum(region => search_cost(region)) <= budget - left
-    invariant compare.differences.calls.size == outcome.searched.size
-    invariant every compare.differences(_, _, region) returned _ { outcome.searched.has(region) }
     decreases left
 
     left -= wider.region.size()

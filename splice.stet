@@ -119,6 +119,7 @@ fn rotate_parts_right<T>(edit items: [T], part_size: Size, distance: Size) {
   claim are_rotated(old items, items, items.size, part_size, part_size - distance)
 
   items.parallel_chunks(part_size, (first, edit part) => {
+    // The parts before this one are rotated, and the rest are untouched.
     invariant are_rotated(old items, items, first, part_size, part_size - distance)
     invariant identical(items[first..], (old items)[first..])
 
@@ -133,6 +134,8 @@ fn rotate_parts_left<T>(edit items: [T], part_size: Size, distance: Size) {
 
   items.parallel_chunks(part_size, (first, edit part) => {
     invariant are_rotated(old items, items, first, part_size, distance)
+
+    // No pass touches another's part.
     invariant identical(items[first..], (old items)[first..])
 
     if distance == 1 { rotate_left(edit part, 1) } else { rotate_left(edit part, distance) }
