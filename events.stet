@@ -111,6 +111,7 @@ spec fn is_final(event: Event, before: [Block], at: Int, found: [Region], steady
   }
 }
 
+// The step for each event that `succeed` adds.
 pub proof fn told(
   next: Succession,
   event: Event,

@@ -136,6 +136,7 @@ spec fn have_own_ids(blocks: [Block]) -> Bool {
   }
 }
 
+// Each old block and each new one has an event, and each event gives what its block is now.
 proof fn every_block_is_told(events: [Event], before: [Block], after: [Block], steady: Side) {
   require are_complete(events, before, after), are_true(events, before, after, steady)
 
@@ -160,6 +161,7 @@ proof fn every_block_is_told(events: [Event], before: [Block], after: [Block], s
   prove events.flat_map(event => given_by(event)) == after
 }
 
+// The blocks in the stretch are put right by their events, and the others by being moved.
 proof fn caught_up(
   stale: Marks,
   moved: Marks,

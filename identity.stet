@@ -1,7 +1,7 @@
 // Decides which of a stretch's new blocks carry on its old ones, and says what became of each.
 
 import ./blocks { Block, BlockId, is_moved }
-import ./bounds { item_count, touches }
+import ./bounds { blocks_in, item_count, touches }
 import ./coverage { are_in_order }
 import ./events { are_complete, are_true, is_true, tell_so_far, told }
 import ./recompare { Outcome }
@@ -191,7 +191,7 @@ spec fn passes_into(was: Block, now: Block, floor: Int, steady: Side) -> Bool {
   meet(was, now, steady) and was.on(steady).start > floor
 }
 
-// Where the first `count` blocks end. Any block starts after none of them.
+// Where the first `count` blocks end. If there are none, that's before any block's start.
 spec fn end_of_first(blocks: [Block], count: Int, steady: Side) -> Int {
   if 0 < count <= blocks.size { blocks[count - 1].on(steady).end } else { -1 }
 }
@@ -205,12 +205,18 @@ spec fn has_right_id(before: [Block], now: Block, floor: Int, steady: Side) -> B
   }
 }
 
+// Whether that's so of each of the new blocks.
 pub spec fn keeps_ids(before: [Block], after: [Block], steady: Side) -> Bool {
   opaque
 
   every j, now in after {
     has_right_id(before, now, end_of_first(after, j, steady), steady)
   }
+}
+
+// The same, of just the blocks in a stretch.
+pub spec fn keeps_ids_in(stretch: Region, before: [Block], after: [Block], steady: Side) -> Bool {
+  keeps_ids(blocks_in(before, stretch, steady), blocks_in(after, stretch, steady), steady)
 }
 
 // Whether two lists have the same blocks, but for where they are in the copy that was edited.

@@ -1,5 +1,5 @@
 // The three steps by which an edit keeps the blocks true: a stretch is opened, its items are
-// edited, and it's closed again around new blocks.
+// edited, and it's closed again around new blocks. The later lemmas tie that to the report.
 
 import ./blocks { Block, Stretch, are_moved, are_those_touching, stretch_around }
 import ./bounds { are_tight, blocks_in, coarse_count, start_at_changes, touches }

@@ -15,7 +15,9 @@ import ./bounds {
 import ./compare
 import ./coverage { are_in_order, describes, is_installed }
 import ./events { are_complete, are_true, tell_of }
-import ./identity { are_apart, has_own_ids, keeps_blocks_outside, keeps_ids, reuses_no_id }
+import ./identity {
+  are_apart, has_own_ids, keeps_blocks_outside, keeps_ids, keeps_ids_in, reuses_no_id,
+}
 import ./lemmas
 import ./recompare { Outcome }
 import ./regions
@@ -90,37 +92,33 @@ pub fn Diff.apply(edit self, take change: Edit<T>) -> ignorable Report fails Out
   spec before = (old self).items(asked.side)
   spec steady = asked.side.other()
   spec growth = asked.items.size - (asked.end - asked.start)
+  spec end_limit = old @budget + asked.items.size
+  claim terminates
+
+  // It changes just the items that it names, or else nothing.
   claim fails == not 0 <= asked.start <= asked.end <= before.size
   claim if fails { identical(self, old self) }
   claim if succeeds {
     @items(asked.side) == before[..asked.start] + asked.items + before[asked.end..]
   }
 
-  claim @items(steady) == (old self).items(steady)
-  claim @budget == old @budget
+  claim @items(steady) == (old self).items(steady) and @budget == old @budget
+
+  // The stretch is near the edit, and the blocks outside it only move.
   claim if succeeds {
     stays_near(result.stretch, old @blocks, asked.side, asked.start, asked.end, growth, @budget)
-  }
-
-  claim if succeeds {
-    keeps_blocks_outside(old @blocks, @blocks, result.stretch, asked.side, growth)
+      and keeps_blocks_outside(old @blocks, @blocks, result.stretch, asked.side, growth)
       and is_confined(@saved, @current, old @blocks, @blocks, result.stretch, steady)
   }
 
+  // Those inside it keep the right ids, and the events say what became of each.
+  claim reuses_no_id(old @blocks, old @next_id, @blocks, @next_id)
   claim if succeeds {
-    keeps_ids(
-      blocks_in(old @blocks, result.stretch, steady),
-      blocks_in(@blocks, result.stretch, steady),
-      steady,
-    )
+    keeps_ids_in(result.stretch, old @blocks, @blocks, steady)
+      and tell_of(result.events, result.stretch, old @blocks, @blocks, steady)
   }
 
-  claim if succeeds {
-    tell_of(result.events, result.stretch, old @blocks, @blocks, steady)
-  }
-
-  // Giving a block the other copy's items removes it, and doing so to a whole copy removes them
-  // all.
+  // Giving a block the other copy's items removes it, whatever the budget.
   claim every block in old @blocks {
     span = block.on(steady)
     if asked.start == block.on(asked.side).start
@@ -130,40 +128,27 @@ pub fn Diff.apply(edit self, take change: Edit<T>) -> ignorable Report fails Out
     }
   }
 
+  // Saving removes them all.
   claim if asked.start == 0 and asked.end == before.size and asked.items == @items(steady) {
     @blocks.is_empty()
   }
 
-  // The budget limits what's searched, and what's dropped at each end. `within_budget` has the
-  // total.
+  // The budget limits each search, and what's dropped at each end. `within_budget` adds them up.
   claim recompare.within_budget.calls.size <= 1
   claim before recompare.within_budget(_, _, _, _, limit, _) { limit == old @budget }
   claim before compare.differences(_, _, region) { search_cost(region) <= old @budget }
   claim before diff.items<T>(removed, added) { removed.size + added.size <= old @budget }
-  claim before compare.trimmed(_, _, region, limit) {
-    is_one_sided(region) or limit <= old @budget + asked.items.size
-  }
+  claim before compare.trimmed(_, _, region, limit) { is_one_sided(region) or limit <= end_limit }
 
+  // A stretch is coarse just when it's over the budget without its equal ends.
   claim if succeeds {
-    is_coarse_if_over(blocks_in(@blocks, result.stretch, steady), @budget)
-  }
-
-  claim if succeeds {
-    every block in blocks_in(@blocks, result.stretch, steady) {
+    found = blocks_in(@blocks, result.stretch, steady)
+    is_coarse_if_over(found, @budget) and every block in found {
       if block.is_coarse {
-        drops_equal_ends(
-          @saved,
-          @current,
-          result.stretch,
-          block.region(),
-          @budget + asked.items.size,
-        )
+        drops_equal_ends(@saved, @current, result.stretch, block.region(), end_limit)
       }
     }
   }
-
-  claim reuses_no_id(old @blocks, old @next_id, @blocks, @next_id)
-  claim terminates
 
   Edit { side, start, end, items } = take change
   size = @items(side).size
@@ -222,6 +207,9 @@ pub fn Diff.refine(edit self, id: BlockId) -> ignorable Report? {
   claim @saved == old @saved and @current == old @current and @budget == old @budget
   claim (result is none) == (old @blocks).all(block => block.id != id)
   claim if result is none { identical(self, old self) }
+  claim terminates
+
+  // The stretch is near the block, and the blocks outside it are as they were.
   claim every block in old @blocks {
     if block.id == id and result is some(report) {
       limit = 2 * item_count(block.region()) + @budget
@@ -232,27 +220,23 @@ pub fn Diff.refine(edit self, id: BlockId) -> ignorable Report? {
   claim if result is some(report) {
     keeps_blocks_outside(old @blocks, @blocks, report.stretch, :current, 0)
       and is_confined(@saved, @current, old @blocks, @blocks, report.stretch, :saved)
-      and every block in blocks_in(@blocks, report.stretch, :saved) { not block.is_coarse }
   }
 
+  // Those inside it keep the right ids, and the events say what became of each.
+  claim reuses_no_id(old @blocks, old @next_id, @blocks, @next_id)
   claim if result is some(report) {
-    keeps_ids(
-      blocks_in(old @blocks, report.stretch, :saved),
-      blocks_in(@blocks, report.stretch, :saved),
-      :saved,
-    )
+    keeps_ids_in(report.stretch, old @blocks, @blocks, :saved)
+      and tell_of(report.events, report.stretch, old @blocks, @blocks, :saved)
   }
 
+  // None of them is coarse.
   claim if result is some(report) {
-    tell_of(report.events, report.stretch, old @blocks, @blocks, :saved)
+    every block in blocks_in(@blocks, report.stretch, :saved) { not block.is_coarse }
   }
 
   claim if any block in old @blocks { block.id == id and block.is_coarse } {
     coarse_count(@blocks) < coarse_count(old @blocks)
   }
-
-  claim reuses_no_id(old @blocks, old @next_id, @blocks, @next_id)
-  claim terminates
 
   index = try @blocks.find_where(block => block.id == id)
   region = @blocks[index].region()
