@@ -133,12 +133,17 @@ pub fn Diff.apply(edit self, take change: Edit<T>) -> ignorable Report fails Out
     @blocks.is_empty()
   }
 
-  // The budget limits each search, and what's dropped at each end. `within_budget` adds them up.
+  // The budget limits each search, their total, and what's dropped at each end.
   claim recompare.within_budget.calls.size <= 1
   claim before recompare.within_budget(_, _, _, _, limit, _) { limit == old @budget }
   claim before compare.differences(_, _, region) { search_cost(region) <= old @budget }
   claim before diff.items<T>(removed, added) { removed.size + added.size <= old @budget }
   claim before compare.trimmed(_, _, region, limit) { is_one_sided(region) or limit <= end_limit }
+  claim if succeeds {
+    last recompare.within_budget returned outcome
+      and compare.differences.calls.size == outcome.searched.size
+      and outcome.searched.sum(region => search_cost(region)) <= @budget
+  }
 
   // A stretch is coarse just when it's over the budget without its equal ends.
   claim if succeeds {
