@@ -15,6 +15,7 @@
 5. The report tells me of every block that came or went, so my own list of marks never goes stale.
 6. A keystroke compares only the lines near it, and a stretch that's over the budget is one coarse block until I refine it.
 7. Going to the next change never skips one.
+8. No edit stops or hangs my editor.
 
 ## Other rules that a user would notice
 - A stretch takes in every block that the edit overlaps or touches.
@@ -22,6 +23,7 @@
 - Among repeated lines in a stretch, an added or removed line is marked as late as it can be.
 - In a stretch, an old block passes into the first new one that it overlaps or touches in the copy that wasn't edited, and vanishes if there's none. A new block keeps the id of the first that passed into it, and any others are reported as merged. `refine` and `recompare_all` go by the saved copy.
 - At each end of a stretch, an edit drops at most as many equal lines as the budget and its own new lines add up to. So reverting a block or saving never leaves a coarse one.
+- A coarse block also stops being coarse at `recompare_all`, or when a later edit's stretch takes it in and fits the budget.
 - Editing a block that's larger than the budget makes it coarse again, even if it had been refined, unless it's only added lines or only removed ones.
 - `new`, `refine` and `recompare_all` have no budget, and take time in proportion to the lines that they compare.
 - A block with no lines on one side, such as a removal, starts at the line that follows it there. At the end of the copy, that's one past the last line.

@@ -84,19 +84,38 @@ bench/session.stet plays a million mixed edits in a file of 200,000 lines. About
 The shared move is made for lines of text and idle cores. A List's own move is faster on one core, by about a sixth, and when other programs keep every core busy, by up to two fifths. It's also faster for items as small as bytes, where adding one to 200,000 takes 12 µs and not 3.
 
 ## What's proved
-The proofs are checked for lines of Text, and cover every call that returns.
-- No difference is ever hidden. After any calls, with any budget, the copies are the same outside the blocks.
-- Applying every block's revert edit, from the last to the first, gives exactly the saved copy.
-- An edit replaces just the lines that it names. It's refused only if they aren't there, and then nothing changes. Refining and recomparing change neither copy.
-- A block outside the reported stretch keeps its id, and only moves along with its lines. No two blocks share an id, and an id that's gone never comes back.
-- `next_change`, `previous_change` and `blocks_touching` never skip a block.
+The proofs are checked for lines of Text. They cover any calls in any order, with any budget.
 
-A small stretch with only one shortest answer is compared directly. Any other is searched by Stet's `diff` library, which the proofs don't trust: each pair of lines that it matches is checked on every call.
+**Differences**
+- No difference is ever hidden: the copies are the same outside the blocks.
+- A block that isn't coarse never starts with the same line in both copies. A full comparison gives no coarse block, and no block at all if the copies are equal.
+- An edit replaces just the lines that it names. It's refused only if they aren't there, and then nothing changes. Refining and recomparing change neither copy.
+- Reverting a block removes it, and only moves the others along with their lines. Reverting them all, in any order, gives exactly the saved copy. Saving leaves no block.
+
+**The stretch and the budget**
+- An edit's stretch has the edited lines, and reaches no further than the blocks that touch them. If it fits the budget, it may reach on to the far end of another block.
+- The regions that an edit searches add up to no more than the budget. At each end of the stretch it drops no more equal lines than the budget and its own new lines add up to.
+- A stretch is one coarse block exactly when what's left of it is over the budget.
+- `refine` leaves no coarse block in its stretch, and the example's loop ends with none anywhere.
+
+**Ids and reports**
+- A block outside the reported stretch keeps its id, and only moves along with its lines. None comes or goes there.
+- Inside the stretch, ids follow the rule in NOTES.md. After `recompare_all`, a block with the same saved span as before has the same id.
+- No two blocks share an id, and an id that's gone never comes back.
+- There's one event of the right kind for each block that was or is in the stretch. A caller that moves its later marks and follows the events has exactly the diff's blocks. follower.stet shows how.
+- `block` finds the block with an id whenever there is one. `next_change`, `previous_change` and `blocks_touching` never skip a block.
+
+**Panics**
+- No index, sum or conversion in this package can fail, if a call meets its `require`. That includes the shared move. The one exception is the count of ids, which would run out after 2^56 blocks.
+- `new`, `apply`, `refine` and `recompare_all` always come to an end.
+
+### Where the proofs stop
+- A small stretch with only one shortest answer is compared directly. Any other is searched by Stet's `diff` library, whose answers the proofs don't trust. Each pair of lines that it matches is checked on every call, and a wrong one is a panic. That the library doesn't panic itself is only tested, and that it ends rests on its own proofs.
+- The budget is proved as a count of lines, and not as a time. It leaves out moving the later lines and blocks, and looking for repeats between a stretch and its neighbors.
+- The proofs take a parallel loop to give a plain loop's result, and memory not to run out.
 
 ## What's only tested
-- That reverting works in any order, and leaves the other blocks alone.
-- That the events are enough to keep your own list of blocks, and which block inside a stretch keeps which id.
-- That the stretch is small, that only one over the budget is coarse, and that refining ends that.
-- That a full comparison is as small as can be if at most 500 lines differ, and that undoing every edit leaves no block if the budget is large enough.
-- That every block and report is the one that the untuned package gave, which is kept in tests/plain.tests.
-- That no call panics. Indexes and sums are checked at run time.
+- That unchanged lines between two changes are left unmarked, and that a full comparison is as small as can be if at most 500 lines differ.
+- That where no line is repeated, a stretch takes in only the blocks that the edit touches, and that undoing every edit leaves no block if the budget is large enough.
+- That every block and report is the one that the untuned package gave, which is kept in tests/plain.tests. test/session.sh checks that in a real build, with threads and without.
+- Items of other types than Text.
