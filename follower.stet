@@ -158,7 +158,6 @@ proof fn every_block_is_told(events: [Event], before: [Block], after: [Block], s
   }
 
   prove events.flat_map(event => settled_by(event)) == before.map(block => block.id)
-  prove events.flat_map(event => given_by(event)) == after
 }
 
 // The blocks in the stretch are put right by their events, and the others by being moved.

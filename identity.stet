@@ -242,7 +242,6 @@ pub proof fn moving_is_ignored(
   claim keeps_ids(before, after, steady)
   claim are_complete(events, before, after) and are_true(events, before, after, steady)
 
-  prove before.map(block => block.id) == moved.map(block => block.id)
   prove every event in events { is_true(event, before, after, steady) }
 }
 

@@ -147,14 +147,11 @@ pub proof fn held_blocks(blocks: [Block], first: Int, end: Int, stretch: Region,
 // Putting blocks that aren't coarse in place of one that was leaves fewer coarse ones.
 pub proof fn fewer_coarse(blocks: [Block], outcome: Outcome, installed: [Block], index: Int) {
   spec held = outcome.stretch.blocks
-  spec end = held.start + outcome.found.size
 
   require is_installed(blocks, outcome, installed), not outcome.is_coarse
   require held.start <= index < held.end
 
   claim if blocks[index].is_coarse { coarse_count(installed) < coarse_count(blocks) }
-
-  prove installed == blocks[..held.start] + installed[held.start..end] + blocks[held.end..]
 }
 
 // The stretch that was opened for an edit, and then maybe widened, still holds just the blocks that

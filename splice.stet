@@ -133,6 +133,7 @@ fn rotate_parts_left<T>(edit items: [T], part_size: Size, distance: Size) {
   claim are_rotated(old items, items, items.size, part_size, distance)
 
   items.parallel_chunks(part_size, (first, edit part) => {
+    // The parts before this one are rotated.
     invariant are_rotated(old items, items, first, part_size, distance)
 
     // No pass touches another's part.
