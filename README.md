@@ -95,7 +95,7 @@ The proofs are checked for lines of Text. They cover any calls in any order, wit
 **The stretch and the budget**
 - An edit's stretch has the edited lines, and reaches no further than the blocks that touch them. If it fits the budget, it may reach on to the far end of another block.
 - The regions that an edit searches add up to no more than the budget. At each end of the stretch it drops no more equal lines than the budget and its own new lines add up to.
-- A stretch is one coarse block exactly when what's left of it is over the budget.
+- An edit leaves a coarse block only if what's left is over the budget, and then that's the stretch's only block. Otherwise its blocks, from the first to the last, fit the budget or are only added or only removed lines.
 - `refine` leaves no coarse block in its stretch, and the example's loop ends with none anywhere.
 
 **Ids and reports**
