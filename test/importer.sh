@@ -24,3 +24,46 @@ release_prints() {
 sed -n '/^```stet$/,/^```$/{/^```/!p;}' "$package/README.md" > src/main.stet
 release_prints "mark lines 1..3
 bread, milk, eggs"
+
+# A release checks generic code again for each type that it's given, so this makes every call with
+# each kind of item.
+cat > src/main.stet <<'END'
+must only panic explicitly
+
+import local/livediff { Diff, Edit }
+
+type Token = word(Text) | space
+data Row { id: Int, cells: List<Text> }
+
+fn works<T: Key + Owned + Copy>(one: T, other: T) -> Bool {
+  var diff = Diff<T>.new([one, one, one], [one, one, one], budget: 0)
+  diff.apply(Edit { start: 0, end: 3, items: [other, one, other] })
+  diff.refine((diff.next_change(-1) else return false).id)
+  diff.recompare_all()
+  last = diff.previous_change(3) else return false
+  if diff.block(last.id) != last or diff.blocks_touching(0, 3) != diff.blocks { return false }
+
+  while diff.blocks.first() is some(block) and diff.revert_edit(block.id) is some(change) {
+    diff.apply(change)
+  }
+
+  diff.items(:current) == diff.saved
+}
+
+fn main() {
+  results = [
+    works<Text>("a", "b"),
+    works<Int>(1, 2),
+    works<u8>(1, 2),
+    works<Bool>(false, true),
+    works<Char>('a', 'é'),
+    works<List<u8>>([], [1]),
+    works<(Int, Text)>((1, "a"), (1, "b")),
+    works<Token>(:space, :word("a")),
+    works<Row>(Row { id: 1, cells: [] }, Row { id: 1, cells: ["a"] }),
+  ]
+
+  Console.print("{results.count(is_right => is_right)} kinds of item work")
+}
+END
+release_prints "9 kinds of item work"
