@@ -83,6 +83,12 @@ pub fn recompare_all(edit diff: Diff<Text>, edit marks: Marks) {
 
 // Moves the marks that are after a stretch along with their items.
 fn move_marks(edit marks: Marks, stretch: Region, side: Side, growth: Int) {
+  proved require every _, mark in marks {
+    if mark.on(side.other()).start > stretch.on(side.other()).end {
+      -mark.on(side).start <= growth <= Size.largest() - mark.on(side).end
+    }
+  }
+
   claim have_moved(old marks, marks, stretch, side, growth)
 
   steady = side.other()

@@ -3,9 +3,6 @@
 
 pub module
 
-// A panic would stop the caller's editor, so every index and sum has to be proved.
-must only panic explicitly
-
 import diff
 import ./blocks { Stretch }
 import ./bounds {

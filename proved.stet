@@ -1,5 +1,10 @@
 // Laws about several calls. This file is only here for its proofs, and users can't import it.
 
+// A panic would stop the caller's editor, so every index and sum has to be proved. This covers all
+// the modules that are imported. In livediff.stet it would also bind each importer's release, which
+// checks generic code again without the claims that these proofs need.
+must only panic explicitly
+
 import ./blocks { is_moved }
 import ./bounds { coarse_count }
 import ./follower
