@@ -34,7 +34,7 @@ pub data Stretch { region: Region, blocks: Span }
 const few_blocks = 7
 
 // Returns the indexes of the blocks that overlap a span, or have no item between them and it.
-pub fn touching(blocks: [Block], side: Side, span: Span) -> Span {
+internal fn touching(blocks: [Block], side: Side, span: Span) -> Span {
   proved require is_ordered(blocks)
   claim are_those_touching(blocks, result, side, span)
 
@@ -48,7 +48,7 @@ pub fn touching(blocks: [Block], side: Side, span: Span) -> Span {
 }
 
 // Returns the smallest stretch that holds a span of one copy.
-pub fn stretch_around(blocks: [Block], side: Side, span: Span) -> Stretch {
+internal fn stretch_around(blocks: [Block], side: Side, span: Span) -> Stretch {
   proved require is_ordered(blocks), are_aligned(blocks), span.end <= Size.max_items()
   claim are_those_touching(blocks, result.blocks, side, span)
   claim result.region.on(side).start
@@ -91,7 +91,7 @@ fn lead_after(blocks: [Block], count: Size) -> Int {
 }
 
 // Makes room for an edit inside a stretch that added `growth` items to one copy.
-pub fn make_room(edit blocks: List<Block>, edit stretch: Stretch, side: Side, growth: Int) {
+internal fn make_room(edit blocks: List<Block>, edit stretch: Stretch, side: Side, growth: Int) {
   proved require stretch.blocks.end <= blocks.size
   proved require can_move(stretch.region.on(side).end, growth)
   proved require stretch.region.on(side).start <= stretch.region.on(side).end + growth

@@ -22,7 +22,7 @@ pub data Succession { blocks: List<Block> = [], events: List<Event> = [] }
 // Gives an id to each region that was found in place of the `previous` blocks. A region takes the
 // id of the first block that it touches and no earlier region does. They're matched by their
 // spans on the `steady` side, which has to be one that wasn't edited in between.
-pub fn succeed(
+internal fn succeed(
   previous: [Block],
   outcome: Outcome,
   steady: Side,

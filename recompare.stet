@@ -24,7 +24,7 @@ pub fn in_full<T: Key>(saved: [T], current: [T], block_count: Size) -> Outcome {
 // Searches a stretch if it has at most `budget` items once its equal ends are dropped. Dropping
 // those is limited too, but the `inserted` items of the edit are free. Otherwise reverting a large
 // block, or saving a large file, would leave a coarse block where nothing differs.
-pub fn within_budget<T: Key>(
+internal fn within_budget<T: Key>(
   saved: [T],
   current: [T],
   blocks: [Block],
