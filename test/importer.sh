@@ -67,3 +67,21 @@ fn main() {
 }
 END
 release_prints "9 kinds of item work"
+
+# A program whose own claim rests on the package's has to prove those again, for its own items.
+cat > src/main.stet <<'END'
+import local/livediff { Diff, Edit }
+
+fn is_clean(diff: Diff<Bool>) -> Bool {
+  claim if result { diff.saved == diff.current }
+
+  diff.blocks.is_empty()
+}
+
+fn main() {
+  var diff = Diff<Bool>.new([true], [false])
+  diff.apply(Edit { start: 0, end: 1, items: [true] })
+  Console.print("clean: {is_clean(diff)}")
+}
+END
+release_prints "clean: true"
