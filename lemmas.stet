@@ -20,7 +20,7 @@ pub proof fn opened<T: Exact + Equal>(
 ) {
   spec stretch = stretch_around(blocks, side, span)
 
-  require describes(saved, current, blocks)
+  require describes(saved, current, blocks), max(saved.size, current.size) <= Size.max_items()
   require span.end <= if side == :saved { saved.size } else { current.size }
 
   claim describes_outside(saved, current, blocks, stretch)
