@@ -36,6 +36,21 @@ pub spec fn ends_at_change<T: Exact + Equal>(saved: [T], current: [T], region: R
       and saved[region.saved.end - 1] != current[region.current.end - 1])
 }
 
+// Whether a part of `whole` starts as late as it can. Added or removed items could just as well be
+// marked one further on, if the first of them were the same as the item that follows them.
+pub spec fn is_late<T: Exact + Equal>(
+  saved: [T],
+  current: [T],
+  whole: Region,
+  part: Region,
+) -> Bool {
+  part.saved.start == whole.saved.end
+    or part.current.start == whole.current.end
+    or (part.saved.start < saved.size
+      and part.current.start < current.size
+      and saved[part.saved.start] != current[part.current.start])
+}
+
 // Whether `part` leaves out the equal items at each end of `whole`, up to `limit` pairs at each.
 pub spec fn drops_equal_ends<T: Exact + Equal>(
   saved: [T],
@@ -70,7 +85,10 @@ pub spec fn is_full_comparison<T: Exact + Equal>(
   current: [T],
   blocks: [Block],
 ) -> Bool {
-  (every block in blocks { not block.is_coarse })
+  whole = Region.of(0, saved.size, 0, current.size)
+  (every block in blocks {
+    not block.is_coarse and is_late(saved, current, whole, block.region())
+  })
     and if blocks.size == 0 {
       saved == current
     } else {

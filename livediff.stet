@@ -7,7 +7,7 @@ import diff
 import ./blocks { Stretch }
 import ./bounds {
   blocks_in, coarse_count, drops_equal_ends, is_coarse_if_over, is_confined, is_full_comparison,
-  is_one_sided, item_count, search_cost, start_at_changes, stays_near,
+  is_late, is_one_sided, item_count, search_cost, start_at_changes, stays_near,
 }
 import ./compare
 import ./coverage { are_in_order, describes, is_installed }
@@ -152,6 +152,13 @@ pub fn Diff.apply(edit self, take change: Edit<T>) -> ignorable Report fails Out
     }
   }
 
+  // Among repeated items, its other blocks are marked as late as they can be.
+  claim if succeeds {
+    every block in blocks_in(@blocks, result.stretch, steady) {
+      block.is_coarse or is_late(@saved, @current, result.stretch, block.region())
+    }
+  }
+
   Edit { side, start, end, items } = take change
   size = @items(side).size
   if not 0 <= start <= end <= size { fail OutOfRange { start, end, size } }
@@ -231,9 +238,11 @@ pub fn Diff.refine(edit self, id: BlockId) -> ignorable Report? {
       and tell_of(report.events, report.stretch, old @blocks, @blocks, :saved)
   }
 
-  // None of them is coarse.
+  // None of them is coarse, and each is marked as late as it can be.
   claim if result is some(report) {
-    every block in blocks_in(@blocks, report.stretch, :saved) { not block.is_coarse }
+    every block in blocks_in(@blocks, report.stretch, :saved) {
+      not block.is_coarse and is_late(@saved, @current, report.stretch, block.region())
+    }
   }
 
   claim if any block in old @blocks { block.id == id and block.is_coarse } {
