@@ -20,7 +20,7 @@
 ## Other rules that a user would notice
 - A stretch takes in every block that the edit overlaps or touches.
 - It also takes in a neighboring block if only repeated lines lie between them, so that either change could be on their far side, and if the budget has room. Beyond the budget, two blocks that cancel out can stay until `recompare_all`.
-- Among repeated lines in a stretch, an added or removed line is marked as late as it can be.
+- Among repeated lines, a block of only added or only removed lines is marked as late in its stretch as it can be.
 - In a stretch, an old block passes into the first new one that it overlaps or touches in the copy that wasn't edited, and vanishes if there's none. A new block keeps the id of the first that passed into it, and any others are reported as merged. `refine` and `recompare_all` go by the saved copy.
 - At each end of a stretch, an edit drops at most as many equal lines as the budget and its own new lines add up to. So reverting a block or saving never leaves a coarse one.
 - A coarse block also stops being coarse at `recompare_all`, or when a later edit's stretch takes it in and fits the budget.

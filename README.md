@@ -89,13 +89,14 @@ The proofs are checked for lines of Text. They cover any calls in any order, wit
 **Differences**
 - No difference is ever hidden: the copies are the same outside the blocks.
 - A block that isn't coarse never starts with the same line in both copies. A full comparison gives no coarse block, and no block at all if the copies are equal.
+- Among repeated lines, a block of only added or only removed lines is marked as late in its stretch as it can be.
 - An edit replaces just the lines that it names. It's refused only if they aren't there, and then nothing changes. Refining and recomparing change neither copy.
 - Reverting a block removes it, and only moves the others along with their lines. Reverting them all, in any order, gives exactly the saved copy. Saving leaves no block.
 
 **The stretch and the budget**
 - An edit's stretch has the edited lines, and reaches no further than the blocks that touch them. If it fits the budget, it may reach on to the far end of another block.
 - The regions that an edit searches add up to no more than the budget. At each end of the stretch it drops no more equal lines than the budget and its own new lines add up to.
-- An edit leaves a coarse block only if what's left is over the budget, and then that's the stretch's only block. Otherwise its blocks, from the first to the last, fit the budget or are only added or only removed lines.
+- An edit leaves a coarse block only if what's left is over the budget, and then that's the stretch's only block. Otherwise its blocks, from the first to the last and without any equal lines at that end, fit the budget or are only added or only removed lines.
 - `refine` leaves no coarse block in its stretch, and the example's loop ends with none anywhere.
 
 **Ids and reports**

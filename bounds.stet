@@ -2,7 +2,7 @@
 // coverage.stet would allow one that's the whole file. Like those, these are never compiled.
 
 import ./blocks { Block }
-import ./coverage { blocks_cover }
+import ./coverage { blocks_cover, is_unchanged }
 import ./regions { Region, Side, Span }
 
 // The same as `Region.size`, which the claims don't share with the code that they judge.
@@ -20,12 +20,17 @@ pub spec fn search_cost(region: Region) -> Int {
   if is_one_sided(region) { 0 } else { item_count(region) }
 }
 
+// Whether the copies have different items where a region starts. Where its span is empty, that's
+// the item that follows it.
+pub spec fn differs_at_start<T: Exact + Equal>(saved: [T], current: [T], region: Region) -> Bool {
+  region.saved.start < saved.size
+    and region.current.start < current.size
+    and saved[region.saved.start] != current[region.current.start]
+}
+
 // Whether a region doesn't begin with the same item in both copies.
 pub spec fn starts_at_change<T: Exact + Equal>(saved: [T], current: [T], region: Region) -> Bool {
-  is_one_sided(region)
-    or (region.saved.start < saved.size
-      and region.current.start < current.size
-      and saved[region.saved.start] != current[region.current.start])
+  is_one_sided(region) or differs_at_start(saved, current, region)
 }
 
 // Whether it doesn't end with the same item in both.
@@ -46,9 +51,16 @@ pub spec fn is_late<T: Exact + Equal>(
 ) -> Bool {
   part.saved.start == whole.saved.end
     or part.current.start == whole.current.end
-    or (part.saved.start < saved.size
-      and part.current.start < current.size
-      and saved[part.saved.start] != current[part.current.start])
+    or differs_at_start(saved, current, part)
+}
+
+pub spec fn are_late<T: Exact + Equal>(
+  saved: [T],
+  current: [T],
+  whole: Region,
+  parts: [Region],
+) -> Bool {
+  every part in parts { is_late(saved, current, whole, part) }
 }
 
 // Whether `part` leaves out the equal items at each end of `whole`, up to `limit` pairs at each.
@@ -65,10 +77,11 @@ pub spec fn drops_equal_ends<T: Exact + Equal>(
     and (tail == limit or (tail < limit and ends_at_change(saved, current, part)))
 }
 
-// Whether each part starts at a change, and the last one ends at one. Where the others end is up to
-// the diff library.
+// Whether each part starts at a change, none but the last could start later, and the last one ends
+// at a change. Where the others end is up to the diff library.
 pub spec fn are_tight<T: Exact + Equal>(saved: [T], current: [T], parts: [Region]) -> Bool {
   (every part in parts { starts_at_change(saved, current, part) })
+    and (every i in 0..parts.size - 1 { differs_at_start(saved, current, parts[i]) })
     and (parts.size == 0 or ends_at_change(saved, current, parts[parts.size - 1]))
 }
 
@@ -147,18 +160,47 @@ pub spec fn is_confined<T: Exact + Equal>(
     )
 }
 
-// Whether searching from the start of one region to the end of another would go over a budget.
-pub spec fn is_over_budget(first: Region, last: Region, budget: Int) -> Bool {
-  saved_count = last.saved.end - first.saved.start
-  current_count = last.current.end - first.current.start
-  saved_count > 0 and current_count > 0 and saved_count + current_count > budget
+// Whether searching from the start of one region to the end of another fits a budget, once any
+// equal items at that end are dropped. The last region may have been moved on past those.
+pub spec fn fits_budget<T: Exact + Equal>(
+  saved: [T],
+  current: [T],
+  first: Region,
+  last: Region,
+  budget: Int,
+) -> Bool {
+  any dropped in 0..=last.saved.end { fits_without(saved, current, first, last, dropped, budget) }
 }
 
-// Whether a stretch has a single coarse block if it's over the budget, and otherwise has none.
-pub spec fn is_coarse_if_over(blocks: [Block], budget: Int) -> Bool {
+pub spec fn fits_without<T: Exact + Equal>(
+  saved: [T],
+  current: [T],
+  first: Region,
+  last: Region,
+  dropped: Int,
+  budget: Int,
+) -> Bool {
+  saved_end = last.saved.end - dropped
+  current_end = last.current.end - dropped
+  saved_count = saved_end - first.saved.start
+  current_count = current_end - first.current.start
+  is_unchanged(saved, current, saved_end, current_end, last.saved.end, last.current.end)
+    and (saved_count <= 0 or current_count <= 0 or saved_count + current_count <= budget)
+}
+
+// Whether a stretch has a single coarse block that's over the budget, or else blocks that fit it.
+pub spec fn is_coarse_if_over<T: Exact + Equal>(
+  saved: [T],
+  current: [T],
+  blocks: [Block],
+  budget: Int,
+) -> Bool {
   every block in blocks {
-    is_over = is_over_budget(blocks[0].region(), blocks[blocks.size - 1].region(), budget)
-    block.is_coarse == is_over and (blocks.size == 1 or not is_over)
+    if block.is_coarse {
+      blocks.size == 1 and search_cost(block.region()) > budget
+    } else {
+      fits_budget(saved, current, blocks[0].region(), blocks[blocks.size - 1].region(), budget)
+    }
   }
 }
 

@@ -2,7 +2,8 @@
 
 import diff
 import ./bounds {
-  are_tight, drops_equal_ends, ends_at_change, is_one_sided, search_cost, starts_at_change,
+  are_late, are_tight, differs_at_start, drops_equal_ends, ends_at_change, is_one_sided,
+  search_cost, starts_at_change,
 }
 import ./coverage { covers, is_before, is_inside, is_same, is_trimmed }
 import ./regions { Region }
@@ -11,6 +12,7 @@ import ./regions { Region }
 pub fn differences<T: Key>(saved: [T], current: [T], region: Region) -> List<Region> {
   require region.saved.end <= saved.size, region.current.end <= current.size
   claim covers(saved, current, region, result) and are_tight(saved, current, result)
+  claim are_late(saved, current, region, result)
   claim if is_same(saved, current, region) { result.is_empty() }
   claim diff.items.calls.size <= 1
   claim before diff.items<T>(removed, added) { removed.size + added.size <= search_cost(region) }
@@ -23,8 +25,30 @@ pub fn differences<T: Key>(saved: [T], current: [T], region: Region) -> List<Reg
     return [changed]
   }
 
-  if is_small(changed) and only_answer(saved, current, changed) is some(found) { return found }
-  search(saved, current, changed)
+  direct = if is_small(changed) { only_answer(saved, current, changed) } else { none }
+  var found = direct else search(saved, current, changed)
+  slide_last(saved, current, region, edit found)
+  found
+}
+
+// Moves the last part on past any items that repeat it. A comparison can't put it there, since the
+// equal items at the end of the `whole` were dropped first.
+internal fn slide_last<T: Equal>(
+  saved: [T],
+  current: [T],
+  whole: Region,
+  edit found: List<Region>,
+) {
+  proved require covers(saved, current, whole, found), are_tight(saved, current, found)
+  claim covers(saved, current, whole, found) and are_tight(saved, current, found)
+  claim are_late(saved, current, whole, found)
+
+  edit last = found.last() else return
+  before = saved[last.saved.start..whole.saved.end]
+  after = current[last.current.start..whole.current.end]
+  distance = before.common_prefix(after).size
+  last.saved.shift(distance)
+  last.current.shift(distance)
 }
 
 // Whether it's quicker to compare every pair of a region's items than to hash them. The diff
@@ -47,7 +71,7 @@ fn only_answer<T: Equal>(saved: [T], current: [T], region: Region) -> List<Regio
   for saved_at in region.saved.start..region.saved.end {
     item = saved[saved_at]
     for current_at in region.current.start..region.current.end {
-      invariant every part in found { starts_at_change(saved, current, part) }
+      invariant every part in found { differs_at_start(saved, current, part) }
       invariant rest.saved.start <= saved_at + 1
         and rest.saved.end == region.saved.end
         and rest.current.end == region.current.end
@@ -89,7 +113,7 @@ pub fn trimmed<T: Equal>(saved: [T], current: [T], region: Region, limit: Int) -
 
 // The diff library says where the copies meet again after each difference. From there, the equal
 // run is followed as far as it goes. That never makes the answer longer, and it means that among
-// repeated items a difference always comes as late as it can.
+// repeated items a difference comes as late in the region as it can.
 fn search<T: Key>(saved: [T], current: [T], region: Region) -> List<Region> {
   proved require region.saved.end <= saved.size, region.current.end <= current.size
   proved require starts_at_change(saved, current, region), ends_at_change(saved, current, region)
@@ -103,7 +127,10 @@ fn search<T: Key>(saved: [T], current: [T], region: Region) -> List<Region> {
     invariant is_inside(rest, region)
       and rest.saved.end == region.saved.end
       and rest.current.end == region.current.end
-    invariant every part in found { is_before(part, rest) }
+    invariant every part in found {
+      is_before(part, rest) and differs_at_start(saved, current, part)
+    }
+
     invariant starts_at_change(saved, current, rest) and rest.size() > 0
     invariant covers(
       saved,

@@ -145,7 +145,7 @@ pub fn Diff.apply(edit self, take change: Edit<T>) -> ignorable Report fails Out
   // A stretch is coarse just when it's over the budget without its equal ends.
   claim if succeeds {
     found = blocks_in(@blocks, result.stretch, steady)
-    is_coarse_if_over(found, @budget) and every block in found {
+    is_coarse_if_over(@saved, @current, found, @budget) and every block in found {
       if block.is_coarse {
         drops_equal_ends(@saved, @current, result.stretch, block.region(), end_limit)
       }

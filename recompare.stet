@@ -1,7 +1,9 @@
 // Recompares a stretch, without going over a budget.
 
 import ./blocks { Block, Stretch }
-import ./bounds { are_tight, drops_equal_ends, is_over_budget, item_count, search_cost }
+import ./bounds {
+  are_late, are_tight, drops_equal_ends, fits_budget, fits_without, item_count, search_cost,
+}
 import ./compare
 import ./coverage { covers, describes_outside, is_before, is_same, is_widening }
 import ./regions { Region, Span }
@@ -40,6 +42,7 @@ internal fn within_budget<T: Key>(
   claim result.stretch == stretch or item_count(result.stretch.region) <= budget
   claim covers(saved, current, result.stretch.region, result.found)
   claim result.is_coarse or are_tight(saved, current, result.found)
+  claim result.is_coarse or are_late(saved, current, result.stretch.region, result.found)
   claim if is_same(saved, current, stretch.region)
       and stretch.region.saved.size() <= budget + inserted {
     result.stretch == stretch and result.found.is_empty()
@@ -58,7 +61,7 @@ internal fn within_budget<T: Key>(
       and search_cost(stretch.region) > budget
   } else {
     result.found.is_empty()
-      or not is_over_budget(result.found[0], result.found[result.found.size - 1], budget)
+      or fits_budget(saved, current, result.found[0], result.found[result.found.size - 1], budget)
   }
 
   // All the searches together fit the budget.
@@ -71,16 +74,26 @@ internal fn within_budget<T: Key>(
     return Outcome { stretch, found: [changed], is_coarse: true }
   }
 
-  var outcome = Outcome {
-    stretch,
-    found: compare.differences(saved, current, changed),
-    searched: proof_only([changed]),
+  var found = compare.differences(saved, current, changed)
+  compare.slide_last(saved, current, stretch.region, edit found)
+  prove if found.last() is some(last) {
+    fits_without(saved, current, found[0], last, max(last.saved.end - changed.saved.end, 0), budget)
   }
 
+  var outcome = Outcome { stretch, found, searched: proof_only([changed]) }
   var left = budget - cost(changed)
   while widened(saved, current, blocks, outcome, left) is some(wider) {
     // Each pass leaves a complete answer, so it is safe to stop whenever the budget runs out.
     invariant covers(saved, current, outcome.stretch.region, outcome.found)
+    invariant are_late(saved, current, outcome.stretch.region, outcome.found)
+    invariant outcome.found.is_empty()
+      or fits_budget(
+        saved,
+        current,
+        outcome.found[0],
+        outcome.found[outcome.found.size - 1],
+        budget,
+      )
     invariant left <= budget
     invariant if changed.size() == 0 { outcome.stretch == stretch and outcome.found.is_empty() }
     invariant left >= 0 and outcome.searched.sum(region => search_cost(region)) <= budget - left
@@ -91,6 +104,10 @@ internal fn within_budget<T: Key>(
       stretch: wider,
       found: compare.differences(saved, current, wider.region),
       searched: proof_only(outcome.searched + [wider.region]),
+    }
+
+    prove if outcome.found.last() is some(last) {
+      fits_without(saved, current, outcome.found[0], last, 0, budget)
     }
   }
 

@@ -1,4 +1,4 @@
-// The package as it was before it was tuned. It has to give the same answers as the real one, so
+// The package without its tuning. It has to give the same answers as the real one, so
 // it shares only the types with it. Keep it plain.
 
 import diff
@@ -82,7 +82,8 @@ fn PlainDiff.within_budget(
     return Outcome { stretch, first, end, found: [changed], is_coarse: true }
   }
 
-  var outcome = Outcome { stretch, first, end, found: plain_differences(@saved, @current, changed) }
+  found = slid_late(@saved, @current, stretch, plain_differences(@saved, @current, changed))
+  var outcome = Outcome { stretch, first, end, found }
   var left = budget - cost
   while @widened(outcome, left) is some(wider) {
     left -= wider.stretch.size()
@@ -201,5 +202,25 @@ pub fn plain_differences<T: Key>(saved: [T], current: [T], whole: Region) -> Lis
   }
 
   if rest.size() > 0 { found.push(rest) }
-  found
+  slid_late(saved, current, whole, found)
+}
+
+// Moves each part on, an item at a time, for as long as it starts with the same item in both
+// copies.
+fn slid_late<T: Equal>(
+  saved: [T],
+  current: [T],
+  whole: Region,
+  take parts: List<Region>,
+) -> List<Region> {
+  for edit part in parts {
+    while part.saved.end < whole.saved.end
+        and part.current.end < whole.current.end
+        and saved[part.saved.start] == current[part.current.start] {
+      part.saved.shift(1)
+      part.current.shift(1)
+    }
+  }
+
+  parts
 }
