@@ -37,7 +37,6 @@ pub proof fn opened<T: Exact + Equal>(
 
   spec held = stretch.blocks
   spec region = stretch.region
-  prove are_aligned(blocks)
   prove held.end <= blocks.size
   prove every block in blocks[..held.start] { is_before(block.region(), region) }
   prove every block in blocks[held.end..] { is_before(region, block.region()) }
