@@ -1,6 +1,10 @@
 # Notes
 
 ## Open questions about the spec
+- **May a full comparison mark far more than changed?** It can here, if over 500 lines differ and few lines occur just once, as in a column of data. In 100,000 lines drawn from 5,000 values, cutting 600 and changing the first and last marks 604 lines, and `recompare_all` turns that into 146,000. `new` and `refine` use the same search. A shorter answer needs a slower search, or `recompare_all` could keep the old blocks when they mark fewer lines.
+- **Must undoing every edit clear every mark?** Not here. If a large edit leaves no budget to take in a neighbor, an added and a removed blank line can stay marked, and neither is coarse. With pastes of up to 1,500 lines, that happened in about 1 session in 150. Such blocks could be made coarse instead, so that refining clears them.
+- **Is a block still the same one if `recompare_all` moves it along repeated lines?** Not here. A blank line that's typed above another is marked where it was typed, and `recompare_all` reports that it vanished and that one appeared below. Keeping its id would mean matching blocks by their lines, and not just by their place.
+- **Must reverting or refining every block be quick when there are very many?** Each call takes time in proportion to the number of blocks, so doing all of 20,000 takes 0.3 s, and all of 100,000 takes 10 to 18 s. A quicker way needs `blocks` not to be a plain List.
 - **Must `saved`, `current` and `blocks` stay fields that are plain Lists?** They do here, so that callers still compile. But then adding or removing a line moves all the later ones, which is four fifths of a long session's time. With methods in their place, the copies could be kept in pieces, and that cost and the threads would go.
 - **May an edit use several cores?** It does here, since time comes first. README.md says what that costs on one core or a busy machine. To go back to one thread, have `Diff.apply` call the List's own `replace_range`.
 - **What is the work budget counted in?** Items here, and not time, so that the same edits always give the same blocks.
@@ -16,10 +20,11 @@
 6. A keystroke compares only the lines near it, and a stretch that's over the budget is one coarse block until I refine it.
 7. Going to the next change never skips one.
 8. No edit stops or hangs my editor.
+9. I can release a program that imports the package, whatever its items are.
 
 ## Other rules that a user would notice
 - A stretch takes in every block that the edit overlaps or touches.
-- It also takes in a neighboring block if only repeated lines lie between them, so that either change could be on their far side, and if the budget has room. Beyond the budget, two blocks that cancel out can stay until `recompare_all`.
+- It also takes in a neighboring block if only repeated lines lie between them, so that either change could be on their far side, and if the budget has room. If it has none, two blocks that cancel out can stay until `recompare_all`, however small they are.
 - Among repeated lines, a block of only added or only removed lines is marked as late in its stretch as it can be.
 - In a stretch, an old block passes into the first new one that it overlaps or touches in the copy that wasn't edited, and vanishes if there's none. A new block keeps the id of the first that passed into it, and any others are reported as merged. `refine` and `recompare_all` go by the saved copy.
 - At each end of a stretch, an edit drops at most as many equal lines as the budget and its own new lines add up to. So reverting a block or saving never leaves a coarse one.

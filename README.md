@@ -37,7 +37,7 @@ demo/main.stet draws a margin through a longer session. Build it with `stet buil
 | `saved`, `current`, `blocks`, `budget` | The two copies, the blocks in order, and the budget, which you can change. |
 | `apply(edit)` | Makes an edit and returns a report. It fails with `OutOfRange` if the copy has no such lines. |
 | `refine(id)` | Compares one block in full, so that it's no longer coarse. |
-| `recompare_all()` | Compares the copies in full again. Blocks that are still there keep their ids. |
+| `recompare_all()` | Compares the copies in full again. Blocks that are still in the same place keep their ids. |
 | `next_change(line)`, `previous_change(line)` | The nearest block that starts after a line, or before it. They don't wrap around. |
 | `blocks_touching(start, end)` | The blocks to draw beside those lines. It requires `0 <= start <= end`. |
 | `block(id)` | A block as it is now, or none if it's gone. |
@@ -58,7 +58,7 @@ Edits and lines are those of the current copy, unless you add `side: :saved`. Wh
 
 **The budget** is the most lines that an edit may search, counting both copies, and is 2,000 by default. Equal lines at the stretch's ends are dropped first, and lines that were only added or only removed need no search. A larger stretch becomes one block with `is_coarse` set, which may include unchanged lines. It can be reverted like any other.
 
-Since only the stretch is recompared, the blocks can be larger than a full comparison would make them, as when a long passage is moved past a short one. `recompare_all` mends that.
+Since only the stretch is recompared, the blocks can be larger than a full comparison would make them, as when a long passage is moved past a short one. Blocks can even be left on copies that are equal again, so compare `saved` with `current` to tell whether there's anything to save. `recompare_all` gives the fewest marks if at most 500 lines differ. Beyond that it may mark many more than the edits did, if few lines occur just once.
 
 ## Speed
 These are mean times from bench/main.stet, on four cores.
@@ -112,11 +112,11 @@ The proofs are checked for lines of Text. They cover any calls in any order, wit
 
 ### Where the proofs stop
 - A small stretch with only one shortest answer is compared directly. Any other is searched by Stet's `diff` library, whose answers the proofs don't trust. Each pair of lines that it matches is checked on every call, and a wrong one is a panic. That the library doesn't panic itself is only tested, and that it ends rests on its own proofs.
-- The budget is proved as a count of lines, and not as a time. It leaves out moving the later lines and blocks, and looking for repeats between a stretch and its neighbors.
+- The budget is proved as a count of lines, and not as a time. It leaves out moving the later lines and blocks, and looking for repeats after a stretch's last block or between it and its neighbors.
 - The proofs take a parallel loop to give a plain loop's result, and memory not to run out.
 
 ## What's only tested
 - That unchanged lines between two changes are left unmarked, and that a full comparison is as small as can be if at most 500 lines differ.
 - That where no line is repeated, a stretch takes in only the blocks that the edit touches, and that undoing every edit leaves no block if the budget is large enough.
-- That every block and report is the one that the untuned package gave, which is kept in tests/plain.tests. test/session.sh checks that in a real build, with threads and without.
-- Items of other types than Text.
+- That every block and report is the one that the plain version in tests/plain.tests gives. test/session.sh checks that in a real build, with threads and without.
+- Items of other types than Text, and that a program which imports the package can be released. test/importer.sh tries that with nine types.

@@ -264,7 +264,7 @@ pub fn Diff.refine(edit self, id: BlockId) -> ignorable Report? {
   report
 }
 
-// Compares the two copies in full again, as `new` does. Blocks that are still there keep their ids.
+// Compares the two copies in full again, as `new` does. Blocks that stay in place keep their ids.
 pub fn Diff.recompare_all(edit self) -> ignorable Report {
   claim @saved == old @saved and @current == old @current and @budget == old @budget
   claim is_full_comparison(@saved, @current, @blocks)
