@@ -4,12 +4,6 @@
 - **May a full comparison mark far more than changed?** It can here, if over 500 lines differ and few lines occur just once, as in a column of data. In 100,000 lines drawn from 5,000 values, cutting 600 and changing the first and last marks 604 lines, and `recompare_all` turns that into 146,000. `new` and `refine` use the same search. A shorter answer needs a slower search, or `recompare_all` could keep the old blocks when they mark fewer lines.
 - **Must undoing every edit clear every mark?** Not here. If a large edit leaves no budget to take in a neighbor, an added and a removed blank line can stay marked, and neither is coarse. With pastes of up to 1,500 lines, that happened in about 1 session in 150. Such blocks could be made coarse instead, so that refining clears them.
 - **Is a block still the same one if `recompare_all` moves it along repeated lines?** Not here. A blank line that's typed above another is marked where it was typed, and `recompare_all` reports that it vanished and that one appeared below. Keeping its id would mean matching blocks by their lines, and not just by their place.
-- **Must reverting or refining every block be quick when there are very many?** Each call takes time in proportion to the number of blocks, so doing all of 20,000 takes 0.3 s, and all of 100,000 takes 10 to 18 s. A quicker way needs `blocks` not to be a plain List.
-- **Must `saved`, `current` and `blocks` stay fields that are plain Lists?** They do here, so that callers still compile. But then adding or removing a line moves all the later ones, which is four fifths of a long session's time. With methods in their place, the copies could be kept in pieces, and that cost and the threads would go.
-- **May an edit use several cores?** It does here, since time comes first. README.md says what that costs on one core or a busy machine. To go back to one thread, have `Diff.apply` call the List's own `replace_range`.
-- **What is the work budget counted in?** Items here, and not time, so that the same edits always give the same blocks.
-- **Must the blocks be the ones that a full comparison would find?** Not here. Recomparing only near each edit can't promise that, so the blocks are always right but may be larger than they have to be.
-- **Does the next change wrap around at the end?** Not here. A caller that wants that falls back on the first block.
 
 ## Rules that must always hold
 1. Reverting all the blocks, in any order, gives me exactly what I saved.
@@ -21,6 +15,7 @@
 7. Going to the next change never skips one.
 8. No edit stops or hangs my editor.
 9. I can release a program that imports the package, whatever its items are.
+10. An edit uses one thread, and its time doesn't grow in proportion to the lines that follow it.
 
 ## Other rules that a user would notice
 - A stretch takes in every block that the edit overlaps or touches.
