@@ -24,7 +24,7 @@ fn main() {
     diff.apply(change)
   }
 
-  Console.print(diff.current.join(", "))  // bread, milk, eggs
+  Console.print(diff.current.list().join(", "))  // bread, milk, eggs
 }
 ```
 
@@ -43,7 +43,18 @@ demo/main.stet draws a margin through a longer session. Build it with `stet buil
 | `block(id)` | A block as it is now, or none if it's gone. |
 | `revert_edit(id)` | The edit that puts back a block's saved lines. Apply it before any edit that would move them. |
 
-Edits and lines are those of the current copy, unless you add `side: :saved`. When the user saves, apply `Edit { side: :saved, start: 0, end: diff.saved.size, items: diff.current }`.
+**A copy** isn't a List, so read `saved` or `current` like this. `items(side)` gives either one. A range requires `0 <= start <= end <= size`, and takes time in proportion to its own length.
+
+| To get | Write |
+|-|-|
+| Its size | `diff.current.size` |
+| One line, or none if it isn't there | `diff.current.get(line)` |
+| A List of copies of some lines | `diff.current.range(start, end)` |
+| A List that only borrows them | `diff.current.view(start, end)` |
+| A List of all its lines | `diff.current.list()` |
+| All its lines, in a claim | `diff.current.items()` |
+
+Edits and lines are those of the current copy, unless you add `side: :saved`. When the user saves, apply `Edit { side: :saved, start: 0, end: diff.saved.size, items: diff.current.list() }`.
 
 **A block** has an `id`, a `saved` span and a `current` span. For added lines the first span is empty, and for removed lines the second is. Two blocks always have an unchanged line between them.
 
@@ -58,30 +69,22 @@ Edits and lines are those of the current copy, unless you add `side: :saved`. Wh
 
 **The budget** is the most lines that an edit may search, counting both copies, and is 2,000 by default. Equal lines at the stretch's ends are dropped first, and lines that were only added or only removed need no search. A larger stretch becomes one block with `is_coarse` set, which may include unchanged lines. It can be reverted like any other.
 
-Since only the stretch is recompared, the blocks can be larger than a full comparison would make them, as when a long passage is moved past a short one. Blocks can even be left on copies that are equal again, so compare `saved` with `current` to tell whether there's anything to save. `recompare_all` gives the fewest marks if at most 500 lines differ. Beyond that it may mark many more than the edits did, if few lines occur just once.
+Since only the stretch is recompared, the blocks can be larger than a full comparison would make them, as when a long passage is moved past a short one. Blocks can even be left on copies that are equal again, so compare their lines to tell whether there's anything to save. `recompare_all` gives the fewest marks if at most 500 lines differ. Beyond that it may mark many more than the edits did, if few lines occur just once.
 
 ## Speed
-These are mean times from bench/main.stet, on four cores.
+These are mean times from bench/main.stet. Every call uses one thread.
 
 | | 10,000 lines, 1,000 blocks | 1,000,000 lines, 11,000 blocks |
 |-|-:|-:|
 | Change a line | 1 µs | 4 µs |
-| Add or remove a line | 5 µs | 0.3 ms |
+| Add or remove a line | 1.3 µs | 17 µs |
 | Paste over 900 lines | 0.2 ms | 0.2 ms |
-| Compare in full | 2 ms | 300 ms |
-| Refine a block as large as the file | 8 ms | 350 ms |
+| Compare in full | 1 ms | 250 ms |
+| Refine a block as large as the file | 7 ms | 350 ms |
 
-Adding or removing a line compares no more than changing one does, but it moves the later lines in memory. If 24,000 or more follow it, a parallel loop shares that among the cores, which takes less time on the clock and more CPU time. `cores.at_most` or `STET_CORES` limits the threads.
+Adding or removing a line moves the later blocks, which is most of its time here. Each copy is kept in pieces, so the rest only grows with the square root of its size. With few blocks it takes 0.3 µs in 10,000 lines, 1 µs in a million and 4 µs in ten million.
 
-bench/session.stet plays a million mixed edits in a file of 200,000 lines. About four fifths of its time go on those moves. Its memory peaks at 58 MB, while the copies are first compared in full.
-
-| Cores | Time | CPU time |
-|-|-:|-:|
-| 4 | 16 s | 58 s |
-| 2 | 23 s | 43 s |
-| 1 | 34 s | 34 s |
-
-The shared move is made for lines of text and idle cores. A List's own move is faster on one core, by about a sixth, and when other programs keep every core busy, by up to two fifths. It's also faster for items as small as bytes, where adding one to 200,000 takes 12 µs and not 3.
+bench/session.stet plays a million mixed edits in a file of 200,000 lines, in 3 s.
 
 ## What's proved
 The proofs are checked for lines of Text. They cover any calls in any order, with any budget.
@@ -90,7 +93,7 @@ The proofs are checked for lines of Text. They cover any calls in any order, wit
 - No difference is ever hidden: the copies are the same outside the blocks.
 - A block that isn't coarse never starts with the same line in both copies. A full comparison gives no coarse block, and no block at all if the copies are equal.
 - Among repeated lines, a block of only added or only removed lines is marked as late in its stretch as it can be.
-- An edit replaces just the lines that it names. It's refused only if they aren't there, and then nothing changes. Refining and recomparing change neither copy.
+- An edit replaces just the lines that it names. It's refused only if they aren't there, and then nothing changes. Refining and recomparing change neither copy. Reading a copy gives just the lines that were asked for.
 - Reverting a block removes it, and only moves the others along with their lines. Reverting them all, in any order, gives exactly the saved copy. Saving leaves no block.
 
 **The stretch and the budget**
@@ -107,16 +110,16 @@ The proofs are checked for lines of Text. They cover any calls in any order, wit
 - `block` finds the block with an id whenever there is one. `next_change`, `previous_change` and `blocks_touching` never skip a block.
 
 **Panics**
-- No index, sum or conversion in this package can fail, if a call meets its `require`. That includes the shared move. The one exception is the count of ids, which would run out after 2^56 blocks.
+- No index, sum or conversion in this package can fail, if a call meets its `require`. The exceptions are the count of ids, which would run out after 2^56 blocks, and a copy of over 2^48 lines.
 - `new`, `apply`, `refine` and `recompare_all` always come to an end.
 
 ### Where the proofs stop
 - A small stretch with only one shortest answer is compared directly. Any other is searched by Stet's `diff` library, whose answers the proofs don't trust. Each pair of lines that it matches is checked on every call, and a wrong one is a panic. That the library doesn't panic itself is only tested, and that it ends rests on its own proofs.
 - The budget is proved as a count of lines, and not as a time. It leaves out moving the later lines and blocks, and looking for repeats after a stretch's last block or between it and its neighbors.
-- The proofs take a parallel loop to give a plain loop's result, and memory not to run out.
+- The proofs take memory not to run out.
 
 ## What's only tested
 - That unchanged lines between two changes are left unmarked, and that a full comparison is as small as can be if at most 500 lines differ.
 - That where no line is repeated, a stretch takes in only the blocks that the edit touches, and that undoing every edit leaves no block if the budget is large enough.
-- That every block and report is the one that the plain version in tests/plain.tests gives. test/session.sh checks that in a real build, with threads and without.
-- Items of other types than Text, and that a program which imports the package can be released. test/importer.sh tries that with nine types.
+- That every block and report is the one that the plain version in tests/plain.tests gives. test/session.sh checks that in a real build.
+- Items of other types than Text, and that a program which imports the package can be released. test/importer.sh tries that with 13 types.

@@ -7,15 +7,23 @@ import ./bounds {
 }
 import ./coverage { covers, is_before, is_inside, is_same, is_trimmed }
 import ./regions { Region }
+import ./sequence { Sequence }
 
 // Returns the parts of a region that differ, in order, with at least one equal item between them.
-pub fn differences<T: Key>(saved: [T], current: [T], region: Region) -> List<Region> {
+pub fn differences<T: Key + Owned>(
+  saved: Sequence<T>,
+  current: Sequence<T>,
+  region: Region,
+) -> List<Region> {
   require region.saved.end <= saved.size, region.current.end <= current.size
-  claim covers(saved, current, region, result) and are_tight(saved, current, result)
-  claim are_late(saved, current, region, result)
-  claim if is_same(saved, current, region) { result.is_empty() }
+  claim covers(saved.items(), current.items(), region, result)
+    and are_tight(saved.items(), current.items(), result)
+  claim are_late(saved.items(), current.items(), region, result)
+  claim if is_same(saved.items(), current.items(), region) { result.is_empty() }
   claim diff.items.calls.size <= 1
-  claim before diff.items<T>(removed, added) { removed.size + added.size <= search_cost(region) }
+  claim before diff.items<read T>(removed, added) {
+    removed.size + added.size <= search_cost(region)
+  }
 
   changed = trimmed(saved, current, region, region.size())
   if changed.size() == 0 { return [] }
@@ -33,20 +41,21 @@ pub fn differences<T: Key>(saved: [T], current: [T], region: Region) -> List<Reg
 
 // Moves the last part on past any items that repeat it. A comparison can't put it there, since the
 // equal items at the end of the `whole` were dropped first.
-internal fn slide_last<T: Equal>(
-  saved: [T],
-  current: [T],
+internal fn slide_last<T: Equal + Owned>(
+  saved: Sequence<T>,
+  current: Sequence<T>,
   whole: Region,
   edit found: List<Region>,
 ) {
-  proved require covers(saved, current, whole, found), are_tight(saved, current, found)
-  claim covers(saved, current, whole, found) and are_tight(saved, current, found)
-  claim are_late(saved, current, whole, found)
+  proved require covers(saved.items(), current.items(), whole, found),
+    are_tight(saved.items(), current.items(), found)
+  claim covers(saved.items(), current.items(), whole, found)
+    and are_tight(saved.items(), current.items(), found)
+  claim are_late(saved.items(), current.items(), whole, found)
 
   edit last = found.last() else return
-  before = saved[last.saved.start..whole.saved.end]
-  after = current[last.current.start..whole.current.end]
-  distance = before.common_prefix(after).size
+  room = whole.saved.end - last.saved.end
+  distance = saved.equal_after(last.saved.start, current, last.current.start, room)
   last.saved.shift(distance)
   last.current.shift(distance)
 }
@@ -61,25 +70,31 @@ fn is_small(region: Region) -> Bool {
 // Compares every pair of items. If the equal pairs come in the same order in both copies, and no
 // item is in two of them, the shortest answer keeps them all. Otherwise there's a choice to make,
 // and this returns none. While a block is typed in, there's seldom more than one such pair.
-fn only_answer<T: Equal>(saved: [T], current: [T], region: Region) -> List<Region>? {
+fn only_answer<T: Equal + Owned>(
+  saved: Sequence<T>,
+  current: Sequence<T>,
+  region: Region,
+) -> List<Region>? {
   proved require region.saved.end <= saved.size, region.current.end <= current.size
-  proved require not is_one_sided(region), ends_at_change(saved, current, region)
-  claim if result is some(found) { covers(saved, current, region, found) }
-  claim if result is some(found) { are_tight(saved, current, found) }
+  proved require not is_one_sided(region), ends_at_change(saved.items(), current.items(), region)
+  claim if result is some(found) { covers(saved.items(), current.items(), region, found) }
+  claim if result is some(found) { are_tight(saved.items(), current.items(), found) }
 
+  before = saved.view(region.saved.start, region.saved.end)
+  after = current.view(region.current.start, region.current.end)
   var found = List<Region>(), rest = region
   for saved_at in region.saved.start..region.saved.end {
-    item = saved[saved_at]
+    item = before[saved_at - region.saved.start]
     for current_at in region.current.start..region.current.end {
-      invariant every part in found { differs_at_start(saved, current, part) }
+      invariant every part in found { differs_at_start(saved.items(), current.items(), part) }
       invariant rest.saved.start <= saved_at + 1
         and rest.saved.end == region.saved.end
         and rest.current.end == region.current.end
       invariant rest.saved.start > saved_at
         or (rest.saved.start == saved_at and rest.current.start >= current_at)
-        or starts_at_change(saved, current, rest)
+        or starts_at_change(saved.items(), current.items(), rest)
 
-      if current[current_at] != item { continue }
+      if after[current_at - region.current.start] != item { continue }
       if saved_at < rest.saved.start or current_at < rest.current.start { return none }
 
       skipped = Region.of(rest.saved.start, saved_at, rest.current.start, current_at)
@@ -94,15 +109,19 @@ fn only_answer<T: Equal>(saved: [T], current: [T], region: Region) -> List<Regio
 
 // Drops the items that are equal at the start of a region, and then those at its end. It drops no
 // more than `limit` pairs at each.
-pub fn trimmed<T: Equal>(saved: [T], current: [T], region: Region, limit: Int) -> Region {
+pub fn trimmed<T: Equal + Owned>(
+  saved: Sequence<T>,
+  current: Sequence<T>,
+  region: Region,
+  limit: Int,
+) -> Region {
   require region.saved.end <= saved.size, region.current.end <= current.size, limit >= 0
-  claim is_trimmed(saved, current, region, result)
-  claim drops_equal_ends(saved, current, region, result, limit)
+  claim is_trimmed(saved.items(), current.items(), region, result)
+  claim drops_equal_ends(saved.items(), current.items(), region, result, limit)
 
-  before = saved[region.saved.start..region.saved.end]
-  after = current[region.current.start..region.current.end]
-  head = before.first_items(limit).common_prefix(after).size
-  tail = before[head..].last_items(limit).common_suffix(after[head..]).size
+  pairs = min(region.saved.size(), region.current.size())
+  head = saved.equal_after(region.saved.start, current, region.current.start, min(pairs, limit))
+  tail = saved.equal_before(region.saved.end, current, region.current.end, min(pairs - head, limit))
   Region.of(
     region.saved.start + head,
     region.saved.end - tail,
@@ -114,27 +133,33 @@ pub fn trimmed<T: Equal>(saved: [T], current: [T], region: Region, limit: Int) -
 // The diff library says where the copies meet again after each difference. From there, the equal
 // run is followed as far as it goes. That never makes the answer longer, and it means that among
 // repeated items a difference comes as late in the region as it can.
-fn search<T: Key>(saved: [T], current: [T], region: Region) -> List<Region> {
+fn search<T: Key + Owned>(
+  saved: Sequence<T>,
+  current: Sequence<T>,
+  region: Region,
+) -> List<Region> {
   proved require region.saved.end <= saved.size, region.current.end <= current.size
-  proved require starts_at_change(saved, current, region), ends_at_change(saved, current, region)
+  proved require starts_at_change(saved.items(), current.items(), region),
+    ends_at_change(saved.items(), current.items(), region)
   proved require not is_one_sided(region)
-  claim covers(saved, current, region, result) and are_tight(saved, current, result)
+  claim covers(saved.items(), current.items(), region, result)
+    and are_tight(saved.items(), current.items(), result)
 
-  before = saved[region.saved.start..region.saved.end]
-  after = current[region.current.start..region.current.end]
+  before = saved.view(region.saved.start, region.saved.end)
+  after = current.view(region.current.start, region.current.end)
   var found = List<Region>(), rest = region
   for change in diff.items(before, after) {
     invariant is_inside(rest, region)
       and rest.saved.end == region.saved.end
       and rest.current.end == region.current.end
     invariant every part in found {
-      is_before(part, rest) and differs_at_start(saved, current, part)
+      is_before(part, rest) and differs_at_start(saved.items(), current.items(), part)
     }
 
-    invariant starts_at_change(saved, current, rest) and rest.size() > 0
+    invariant starts_at_change(saved.items(), current.items(), rest) and rest.size() > 0
     invariant covers(
-      saved,
-      current,
+      saved.items(),
+      current.items(),
       Region.of(region.saved.start, rest.saved.start, region.current.start, rest.current.start),
       found,
     )

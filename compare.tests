@@ -1,7 +1,8 @@
 import ./helpers { Letter, is_short_enough, restored }
 
-fn all_differences<T: Key>(saved: [T], current: [T]) -> List<Region> {
-  differences(saved, current, Region.of(0, saved.size, 0, current.size))
+fn all_differences<T: Key + Owned + Copy>(saved: [T], current: [T]) -> List<Region> {
+  whole = Region.of(0, saved.size, 0, current.size)
+  differences(Sequence.of(saved.list()), Sequence.of(current.list()), whole)
 }
 
 fn between(saved: Str, current: Str) -> List<Region> { all_differences(saved.bytes, current.bytes) }
@@ -17,8 +18,9 @@ test between {
 }
 
 test "only the given region is compared" {
-  expect differences("XabcY".bytes, "ZZaQcW".bytes, Region.of(1, 4, 2, 5))
-    == [Region.of(2, 3, 3, 4)]
+  saved = Sequence.of(copy "XabcY".bytes)
+  current = Sequence.of(copy "ZZaQcW".bytes)
+  expect differences(saved, current, Region.of(1, 4, 2, 5)) == [Region.of(2, 3, 3, 4)]
 }
 
 test "the differences are complete, apart and as few as can be" (

@@ -18,7 +18,7 @@ import ./identity {
 import ./lemmas
 import ./recompare { Outcome }
 import ./regions
-import ./splice
+import ./sequence
 
 pub type Side = regions.Side
 pub type Span = regions.Span
@@ -26,6 +26,7 @@ pub type Region = regions.Region
 pub type Block = blocks.Block
 pub type BlockId = blocks.BlockId
 pub type Event = identity.Event
+pub type Sequence<T: Owned> = sequence.Sequence<T>
 
 // Searching this many lines of source code takes about 2 ms at worst.
 pub const default_budget = 2000
@@ -46,17 +47,17 @@ OutOfRange is Shown {
 
 // Both copies, and the blocks in which they differ.
 pub type Diff<T: Key + Owned> {
-  pub readonly saved: List<T>,
-  pub readonly current: List<T>,
+  pub readonly saved: Sequence<T>,
+  pub readonly current: Sequence<T>,
   pub readonly blocks: List<Block>,  // These are in order, and never touch.
   pub budget: Size,  // The most items that an edit may search, in both copies together.
   next_id: BlockId,
 }
   // No difference is ever hidden.
-  claim describes(@saved, @current, @blocks)
+  claim describes(@saved.items(), @current.items(), @blocks)
 
   // Only a coarse block can start with an item that hasn't changed.
-  claim start_at_changes(@saved, @current, @blocks)
+  claim start_at_changes(@saved.items(), @current.items(), @blocks)
 
   // No two blocks share an id, and the next id is one that none has had.
   claim has_own_ids(@blocks, @next_id)
@@ -67,16 +68,19 @@ pub fn Diff.new(
   take current: List<T>,
   budget: Size = default_budget,
 ) -> Diff<T> {
-  claim result.saved == old saved and result.current == old current and result.budget == budget
-  claim is_full_comparison(result.saved, result.current, result.blocks)
+  claim result.saved.items() == old saved and result.current.items() == old current
+  claim result.budget == budget
+  claim is_full_comparison(result.saved.items(), result.current.items(), result.blocks)
   claim terminates
 
+  before = Sequence.of(saved)
+  after = Sequence.of(current)
   var all = List<Block>(), next_id = BlockId { number: 0 }
-  _ = install(edit all, edit next_id, recompare.in_full(saved, current, 0), :saved)
-  Diff { saved, current, blocks: all, budget, next_id }
+  _ = install(edit all, edit next_id, recompare.in_full(before, after, 0), :saved)
+  Diff { saved: before, current: after, blocks: all, budget, next_id }
 }
 
-pub fn Diff.items(self, side: Side) -> [T] {
+pub fn Diff.items(self, side: Side) -> read Sequence<T> {
   match side {
     :saved => @saved
     :current => @current
@@ -86,8 +90,9 @@ pub fn Diff.items(self, side: Side) -> [T] {
 // Makes an edit to either copy, and recompares the stretch around it.
 pub fn Diff.apply(edit self, take change: Edit<T>) -> ignorable Report fails OutOfRange {
   spec asked = old change
-  spec before = (old self).items(asked.side)
+  spec before = (old self).items(asked.side).items()
   spec steady = asked.side.other()
+  spec other = (old self).items(steady).items()
   spec growth = asked.items.size - (asked.end - asked.start)
   spec end_limit = old @budget + asked.items.size
   claim terminates
@@ -96,16 +101,23 @@ pub fn Diff.apply(edit self, take change: Edit<T>) -> ignorable Report fails Out
   claim fails == not 0 <= asked.start <= asked.end <= before.size
   claim if fails { identical(self, old self) }
   claim if succeeds {
-    @items(asked.side) == before[..asked.start] + asked.items + before[asked.end..]
+    @items(asked.side).items() == before[..asked.start] + asked.items + before[asked.end..]
   }
 
-  claim @items(steady) == (old self).items(steady) and @budget == old @budget
+  claim @items(steady).items() == other and @budget == old @budget
 
   // The stretch is near the edit, and the blocks outside it only move.
   claim if succeeds {
     stays_near(result.stretch, old @blocks, asked.side, asked.start, asked.end, growth, @budget)
       and keeps_blocks_outside(old @blocks, @blocks, result.stretch, asked.side, growth)
-      and is_confined(@saved, @current, old @blocks, @blocks, result.stretch, steady)
+      and is_confined(
+        @saved.items(),
+        @current.items(),
+        old @blocks,
+        @blocks,
+        result.stretch,
+        steady,
+      )
   }
 
   // Those inside it keep the right ids, and the events say what became of each.
@@ -120,13 +132,13 @@ pub fn Diff.apply(edit self, take change: Edit<T>) -> ignorable Report fails Out
     span = block.on(steady)
     if asked.start == block.on(asked.side).start
         and asked.end == block.on(asked.side).end
-        and asked.items == @items(steady)[span.start..span.end] {
+        and asked.items == other[span.start..span.end] {
       succeeds and result.stretch.on(steady) == span and @blocks.size == old @blocks.size - 1
     }
   }
 
   // Saving removes them all.
-  claim if asked.start == 0 and asked.end == before.size and asked.items == @items(steady) {
+  claim if asked.start == 0 and asked.end == before.size and asked.items == other {
     @blocks.is_empty()
   }
 
@@ -134,7 +146,7 @@ pub fn Diff.apply(edit self, take change: Edit<T>) -> ignorable Report fails Out
   claim recompare.within_budget.calls.size <= 1
   claim before recompare.within_budget(_, _, _, _, limit, _) { limit == old @budget }
   claim before compare.differences(_, _, region) { search_cost(region) <= old @budget }
-  claim before diff.items<T>(removed, added) { removed.size + added.size <= old @budget }
+  claim before diff.items<read T>(removed, added) { removed.size + added.size <= old @budget }
   claim before compare.trimmed(_, _, region, limit) { is_one_sided(region) or limit <= end_limit }
   claim if succeeds {
     last recompare.within_budget returned outcome
@@ -145,9 +157,15 @@ pub fn Diff.apply(edit self, take change: Edit<T>) -> ignorable Report fails Out
   // A stretch is coarse just when it's over the budget without its equal ends.
   claim if succeeds {
     found = blocks_in(@blocks, result.stretch, steady)
-    is_coarse_if_over(@saved, @current, found, @budget) and every block in found {
+    is_coarse_if_over(@saved.items(), @current.items(), found, @budget) and every block in found {
       if block.is_coarse {
-        drops_equal_ends(@saved, @current, result.stretch, block.region(), end_limit)
+        drops_equal_ends(
+          @saved.items(),
+          @current.items(),
+          result.stretch,
+          block.region(),
+          end_limit,
+        )
       }
     }
   }
@@ -155,7 +173,7 @@ pub fn Diff.apply(edit self, take change: Edit<T>) -> ignorable Report fails Out
   // Among repeated items, its other blocks are marked as late as they can be.
   claim if succeeds {
     every block in blocks_in(@blocks, result.stretch, steady) {
-      block.is_coarse or is_late(@saved, @current, result.stretch, block.region())
+      block.is_coarse or is_late(@saved.items(), @current.items(), result.stretch, block.region())
     }
   }
 
@@ -166,28 +184,28 @@ pub fn Diff.apply(edit self, take change: Edit<T>) -> ignorable Report fails Out
   inserted = items.size
   var stretch = blocks.stretch_around(@blocks, side, Span { start, end })
   spec opened = stretch
-  proof lemmas.opened(@saved, @current, @blocks, side, Span { start, end })
+  proof lemmas.opened(@saved.items(), @current.items(), @blocks, side, Span { start, end })
   blocks.make_room(edit @blocks, edit stretch, side, inserted - (end - start))
   match side {
-    :saved => splice.replace_range(edit @saved, start, end, items)
-    :current => splice.replace_range(edit @current, start, end, items)
+    :saved => @saved.replace_range(start, end, items)
+    :current => @current.replace_range(start, end, items)
   }
 
   proof lemmas.edited(
-    old @saved,
-    old @current,
+    old @saved.items(),
+    old @current.items(),
     old @blocks,
     opened,
-    @saved,
-    @current,
+    @saved.items(),
+    @current.items(),
     @blocks,
     stretch,
   )
   outcome = recompare.within_budget(@saved, @current, @blocks, stretch, @budget, inserted)
   spec moved = @blocks
   proof lemmas.widened(
-    @saved,
-    @current,
+    @saved.items(),
+    @current.items(),
     old @blocks,
     opened,
     moved,
@@ -197,7 +215,7 @@ pub fn Diff.apply(edit self, take change: Edit<T>) -> ignorable Report fails Out
     growth,
   )
   report = install(edit @blocks, edit @next_id, outcome, side.other())
-  proof lemmas.closed(@saved, @current, moved, outcome, @blocks, steady)
+  proof lemmas.closed(@saved.items(), @current.items(), moved, outcome, @blocks, steady)
   spec held = outcome.stretch.blocks
   proof lemmas.kept_outside(old @blocks, moved, opened.blocks.end, outcome, @blocks, side, growth)
   proof identity.moving_is_ignored(
@@ -213,7 +231,8 @@ pub fn Diff.apply(edit self, take change: Edit<T>) -> ignorable Report fails Out
 // Compares one block in full, whatever its size, so that it's no longer coarse. Returns none if
 // there's no such block.
 pub fn Diff.refine(edit self, id: BlockId) -> ignorable Report? {
-  claim @saved == old @saved and @current == old @current and @budget == old @budget
+  claim @saved.items() == old @saved.items() and @current.items() == old @current.items()
+  claim @budget == old @budget
   claim (result is none) == (old @blocks).all(block => block.id != id)
   claim if result is none { identical(self, old self) }
   claim terminates
@@ -228,7 +247,14 @@ pub fn Diff.refine(edit self, id: BlockId) -> ignorable Report? {
 
   claim if result is some(report) {
     keeps_blocks_outside(old @blocks, @blocks, report.stretch, :current, 0)
-      and is_confined(@saved, @current, old @blocks, @blocks, report.stretch, :saved)
+      and is_confined(
+        @saved.items(),
+        @current.items(),
+        old @blocks,
+        @blocks,
+        report.stretch,
+        :saved,
+      )
   }
 
   // Those inside it keep the right ids, and the events say what became of each.
@@ -241,7 +267,8 @@ pub fn Diff.refine(edit self, id: BlockId) -> ignorable Report? {
   // None of them is coarse, and each is marked as late as it can be.
   claim if result is some(report) {
     every block in blocks_in(@blocks, report.stretch, :saved) {
-      not block.is_coarse and is_late(@saved, @current, report.stretch, block.region())
+      not block.is_coarse
+        and is_late(@saved.items(), @current.items(), report.stretch, block.region())
     }
   }
 
@@ -257,7 +284,7 @@ pub fn Diff.refine(edit self, id: BlockId) -> ignorable Report? {
   budget = 2 * region.size() + @budget
   outcome = recompare.within_budget(@saved, @current, @blocks, stretch, budget, 0)
   report = install(edit @blocks, edit @next_id, outcome, :saved)
-  proof lemmas.closed(@saved, @current, old @blocks, outcome, @blocks, :saved)
+  proof lemmas.closed(@saved.items(), @current.items(), old @blocks, outcome, @blocks, :saved)
   spec held = outcome.stretch.blocks
   proof lemmas.held_blocks(old @blocks, held.start, held.end, report.stretch, :saved)
   proof lemmas.fewer_coarse(old @blocks, outcome, @blocks, index)
@@ -266,8 +293,9 @@ pub fn Diff.refine(edit self, id: BlockId) -> ignorable Report? {
 
 // Compares the two copies in full again, as `new` does. Blocks that stay in place keep their ids.
 pub fn Diff.recompare_all(edit self) -> ignorable Report {
-  claim @saved == old @saved and @current == old @current and @budget == old @budget
-  claim is_full_comparison(@saved, @current, @blocks)
+  claim @saved.items() == old @saved.items() and @current.items() == old @current.items()
+  claim @budget == old @budget
+  claim is_full_comparison(@saved.items(), @current.items(), @blocks)
   claim result.stretch == Region.of(0, @saved.size, 0, @current.size)
   claim are_complete(result.events, old @blocks, @blocks)
   claim are_true(result.events, old @blocks, @blocks, :saved)
@@ -342,12 +370,12 @@ pub fn Diff.revert_edit<T: Key + Owned + Copy>(self, id: BlockId) -> Edit<T>? {
         and change.side == :current
         and change.start == block.current.start
         and change.end == block.current.end
-        and change.items == @saved[block.saved.start..block.saved.end]
+        and change.items == @saved.items()[block.saved.start..block.saved.end]
     }
   }
 
   block = try @block(id)
-  items = copy @saved[block.saved.start..block.saved.end]
+  items = @saved.range(block.saved.start, block.saved.end)
   Edit { side: :current, start: block.current.start, end: block.current.end, items }
 }
 

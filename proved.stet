@@ -13,16 +13,18 @@ import ./livediff { BlockId, Diff }
 // Reverting all the blocks gives exactly the saved copy. This goes from the last block to the
 // first, so that no edit moves the items that a later one names.
 pub fn revert_all(diff: Diff<Text>) -> Diff<Text> {
-  claim succeeds and result.current == diff.saved and result.saved == diff.saved
+  claim succeeds
+    and result.current.items() == diff.saved.items()
+    and result.saved.items() == diff.saved.items()
 
   var reverted = copy diff
   for at, block in reverse diff.blocks {
-    invariant reverted.current
+    invariant reverted.current.items()
       == if at == 0 {
-        diff.saved
+        diff.saved.items()
       } else {
-        diff.current[..diff.blocks[at - 1].current.end]
-          + diff.saved[diff.blocks[at - 1].saved.end..]
+        diff.current.items()[..diff.blocks[at - 1].current.end]
+          + diff.saved.items()[diff.blocks[at - 1].saved.end..]
       }
 
     change = diff.revert_edit(block.id) else panic("each block has an edit")
@@ -34,7 +36,7 @@ pub fn revert_all(diff: Diff<Text>) -> Diff<Text> {
 
 // Reverting a block removes it, and only moves the others along with their items.
 pub fn revert(edit diff: Diff<Text>, id: BlockId) {
-  claim succeeds and diff.saved == old diff.saved
+  claim succeeds and diff.saved.items() == old diff.saved.items()
   claim every i, block in old diff.blocks {
     if block.id == id {
       growth = block.saved.size() - block.current.size()
@@ -59,9 +61,9 @@ pub fn revert(edit diff: Diff<Text>, id: BlockId) {
 // Reverting all the blocks in any order gives the saved copy too. An id may be there twice, or be
 // that of no block.
 pub fn revert_in_order(edit diff: Diff<Text>, ids: [BlockId]) {
-  claim succeeds and diff.saved == old diff.saved
+  claim succeeds and diff.saved.items() == old diff.saved.items()
   claim if every block in old diff.blocks { ids.has(block.id) } {
-    diff.current == diff.saved and diff.blocks.is_empty()
+    diff.current.items() == diff.saved.items() and diff.blocks.is_empty()
   }
 
   for done, id in ids {
@@ -75,7 +77,7 @@ pub fn revert_in_order(edit diff: Diff<Text>, ids: [BlockId]) {
 
 // If there are no blocks, the copies are equal.
 pub proof fn unmarked_copies_are_equal(diff: Diff<Text>) {
-  claim if diff.blocks.is_empty() { diff.current == diff.saved }
+  claim if diff.blocks.is_empty() { diff.current.items() == diff.saved.items() }
 }
 
 // Refining each coarse block in turn, as README.md does, comes to an end and leaves none.

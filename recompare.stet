@@ -7,6 +7,7 @@ import ./bounds {
 import ./compare
 import ./coverage { covers, describes_outside, is_before, is_same, is_widening }
 import ./regions { Region, Span }
+import ./sequence { Sequence }
 
 // The regions that differ in a stretch. If it's coarse there's just one, which wasn't searched.
 pub data Outcome {
@@ -17,7 +18,11 @@ pub data Outcome {
 }
 
 // Compares the whole of both copies, as one stretch that holds all `block_count` blocks.
-pub fn in_full<T: Key>(saved: [T], current: [T], block_count: Size) -> Outcome {
+pub fn in_full<T: Key + Owned>(
+  saved: Sequence<T>,
+  current: Sequence<T>,
+  block_count: Size,
+) -> Outcome {
   region = Region.of(0, saved.size, 0, current.size)
   stretch = Stretch { region, blocks: Span { start: 0, end: block_count } }
   Outcome { stretch, found: compare.differences(saved, current, region) }
@@ -26,9 +31,9 @@ pub fn in_full<T: Key>(saved: [T], current: [T], block_count: Size) -> Outcome {
 // Searches a stretch if it has at most `budget` items once its equal ends are dropped. Dropping
 // those is limited too, but the `inserted` items of the edit are free. Otherwise reverting a large
 // block, or saving a large file, would leave a coarse block where nothing differs.
-internal fn within_budget<T: Key>(
-  saved: [T],
-  current: [T],
+internal fn within_budget<T: Key + Owned>(
+  saved: Sequence<T>,
+  current: Sequence<T>,
   blocks: [Block],
   stretch: Stretch,
   budget: Int,
@@ -36,14 +41,15 @@ internal fn within_budget<T: Key>(
 ) -> Outcome {
   require budget >= 0
   proved require budget + inserted <= Int.max_value()
-  proved require describes_outside(saved, current, blocks, stretch)
-  claim describes_outside(saved, current, blocks, result.stretch)
+  proved require describes_outside(saved.items(), current.items(), blocks, stretch)
+  claim describes_outside(saved.items(), current.items(), blocks, result.stretch)
   claim is_widening(blocks, stretch, result.stretch)
   claim result.stretch == stretch or item_count(result.stretch.region) <= budget
-  claim covers(saved, current, result.stretch.region, result.found)
-  claim result.is_coarse or are_tight(saved, current, result.found)
-  claim result.is_coarse or are_late(saved, current, result.stretch.region, result.found)
-  claim if is_same(saved, current, stretch.region)
+  claim covers(saved.items(), current.items(), result.stretch.region, result.found)
+  claim result.is_coarse or are_tight(saved.items(), current.items(), result.found)
+  claim result.is_coarse
+    or are_late(saved.items(), current.items(), result.stretch.region, result.found)
+  claim if is_same(saved.items(), current.items(), stretch.region)
       and stretch.region.saved.size() <= budget + inserted {
     result.stretch == stretch and result.found.is_empty()
   }
@@ -52,8 +58,8 @@ internal fn within_budget<T: Key>(
     result.found.size == 1
       and search_cost(result.found[0]) > budget
       and drops_equal_ends(
-        saved,
-        current,
+        saved.items(),
+        current.items(),
         result.stretch.region,
         result.found[0],
         budget + inserted,
@@ -61,7 +67,13 @@ internal fn within_budget<T: Key>(
       and search_cost(stretch.region) > budget
   } else {
     result.found.is_empty()
-      or fits_budget(saved, current, result.found[0], result.found[result.found.size - 1], budget)
+      or fits_budget(
+        saved.items(),
+        current.items(),
+        result.found[0],
+        result.found[result.found.size - 1],
+        budget,
+      )
   }
 
   // All the searches together fit the budget.
@@ -77,19 +89,26 @@ internal fn within_budget<T: Key>(
   var found = compare.differences(saved, current, changed)
   compare.slide_last(saved, current, stretch.region, edit found)
   prove if found.last() is some(last) {
-    fits_without(saved, current, found[0], last, max(last.saved.end - changed.saved.end, 0), budget)
+    fits_without(
+      saved.items(),
+      current.items(),
+      found[0],
+      last,
+      max(last.saved.end - changed.saved.end, 0),
+      budget,
+    )
   }
 
   var outcome = Outcome { stretch, found, searched: proof_only([changed]) }
   var left = budget - cost(changed)
   while widened(saved, current, blocks, outcome, left) is some(wider) {
     // Each pass leaves a complete answer, so it is safe to stop whenever the budget runs out.
-    invariant covers(saved, current, outcome.stretch.region, outcome.found)
-    invariant are_late(saved, current, outcome.stretch.region, outcome.found)
+    invariant covers(saved.items(), current.items(), outcome.stretch.region, outcome.found)
+    invariant are_late(saved.items(), current.items(), outcome.stretch.region, outcome.found)
     invariant outcome.found.is_empty()
       or fits_budget(
-        saved,
-        current,
+        saved.items(),
+        current.items(),
         outcome.found[0],
         outcome.found[outcome.found.size - 1],
         budget,
@@ -107,7 +126,7 @@ internal fn within_budget<T: Key>(
     }
 
     prove if outcome.found.last() is some(last) {
-      fits_without(saved, current, outcome.found[0], last, 0, budget)
+      fits_without(saved.items(), current.items(), outcome.found[0], last, 0, budget)
     }
   }
 
@@ -122,16 +141,19 @@ fn cost(region: Region) -> Int {
 // Returns the stretch with one of its neighbors taken in, if what lies between them is no real
 // anchor, and the wider stretch has at most `room` items. Without this, removing one blank line
 // and adding another would leave two marks on copies that are equal.
-fn widened<T: Equal>(
-  saved: [T],
-  current: [T],
+fn widened<T: Equal + Owned>(
+  saved: Sequence<T>,
+  current: Sequence<T>,
   blocks: [Block],
   outcome: Outcome,
   room: Int,
 ) -> Stretch? {
-  proved require describes_outside(saved, current, blocks, outcome.stretch)
-  proved require covers(saved, current, outcome.stretch.region, outcome.found)
-  claim if result is some(wider) { describes_outside(saved, current, blocks, wider) }
+  proved require describes_outside(saved.items(), current.items(), blocks, outcome.stretch)
+  proved require covers(saved.items(), current.items(), outcome.stretch.region, outcome.found)
+  claim if result is some(wider) {
+    describes_outside(saved.items(), current.items(), blocks, wider)
+  }
+
   claim if result is some(wider) { is_widening(blocks, outcome.stretch, wider) }
   claim if result is some(wider) { 0 < wider.region.size() <= room }
 
@@ -156,14 +178,17 @@ fn widened<T: Equal>(
 }
 
 // Whether either of two changes could just as well be on the far side of the items between them.
-fn can_meet<T: Equal>(saved: [T], current: [T], earlier: Region, later: Region) -> Bool {
+fn can_meet<T: Equal + Owned>(
+  saved: Sequence<T>,
+  current: Sequence<T>,
+  earlier: Region,
+  later: Region,
+) -> Bool {
   proved require later.saved.end <= saved.size, later.current.end <= current.size
   proved require is_before(earlier, later)
   proved require later.saved.start - earlier.saved.end == later.current.start - earlier.current.end
 
   gap = later.saved.start - earlier.saved.end
-  if saved[earlier.saved.start..][..gap] == current[earlier.current.start..][..gap] { return true }
-
-  // Going backward starts inside the later change, and so nearly always stops at once.
-  saved[..later.saved.end].last_items(gap).common_suffix(current[..later.current.end]).size == gap
+  saved.equal_after(earlier.saved.start, current, earlier.current.start, gap) == gap
+    or saved.equal_before(later.saved.end, current, later.current.end, gap) == gap
 }

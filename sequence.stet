@@ -3,28 +3,27 @@
 // An edit also updates where each later piece ends. A piece's size goes with the square root of the
 // whole, so neither job grows in proportion to it.
 
-pub type Sequence<T: Owned> {
-  pub readonly size: Size,
-  pub readonly items: ProofOnly<List<T>>,  // All of them in one list, which only claims can read.
-  pieces: List<List<T>>,
-  ends: List<Size>,
-}
-  claim @size == @items.size and @size <= Size.max_items()
-  claim are_pieces_of(@items, @pieces, @ends)
+pub type Sequence<T: Owned> { pub readonly size: Size, pieces: List<List<T>>, ends: List<Size> }
+  claim @size == @items().size and @size <= Size.max_items()
+  claim are_pieces_of(@items(), @pieces, @ends)
+
+// All the items in one list, for claims.
+pub spec fn Sequence.items(self) -> [T] { flattened(@pieces) }
 
 internal fn Sequence.of(take items: List<T>) -> Sequence<T> {
-  claim identical(result.items, old items)
+  claim identical(result.items(), old items)
 
   spec all = items
   size = items.size
   (pieces, ends) = cut(items, usual_piece_size(size))
-  Sequence { size, items: proof_only(all), pieces, ends }
+  proof flattens_to(all, pieces, ends)
+  Sequence { size, pieces, ends }
 }
 
 // Returns the item at an index, or none if there's no such item.
 pub fn Sequence.get(self, index: Int) -> read T? {
   claim (result is none) == not 0 <= index < @size
-  claim if result is some(item) { identical(item, @items[index]) }
+  claim if result is some(item) { identical(item, @items()[index]) }
 
   if 0 <= index < @size { @run_from(index)[0] } else { none }
 }
@@ -33,7 +32,7 @@ pub fn Sequence.get(self, index: Int) -> read T? {
 pub fn Sequence.view(self, start: Size, end: Size) -> List<read T> {
   require start <= end <= @size
   claim result.size == end - start
-  claim every i in 0..end - start { identical(result[i], @items[start + i]) }
+  claim every i in 0..end - start { identical(result[i], @items()[start + i]) }
   claim terminates
 
   var found = List<read T>()
@@ -49,7 +48,7 @@ pub fn Sequence.view(self, start: Size, end: Size) -> List<read T> {
 // Copies the items from `start` up to but not including `end`.
 pub fn Sequence.range<T: Owned + Copy>(self, start: Size, end: Size) -> List<T> {
   require start <= end <= @size
-  claim identical(result, @items[start..end])
+  claim identical(result, @items()[start..end])
   claim terminates
 
   var found = List<T>()
@@ -64,7 +63,7 @@ pub fn Sequence.range<T: Owned + Copy>(self, start: Size, end: Size) -> List<T> 
 
 // Copies all the items.
 pub fn Sequence.list<T: Owned + Copy>(self) -> List<T> {
-  claim identical(result, @items)
+  claim identical(result, @items())
 
   @range(0, @size)
 }
@@ -79,8 +78,8 @@ internal fn Sequence.equal_after<T: Owned + Equal>(
 ) -> Size {
   require limit <= @size - start, limit <= other.size - other_start
   claim result <= limit
-  claim @items[start..start + result] == other.items[other_start..other_start + result]
-  claim result == limit or @items[start + result] != other.items[other_start + result]
+  claim @items()[start..start + result] == other.items()[other_start..other_start + result]
+  claim result == limit or @items()[start + result] != other.items()[other_start + result]
 
   var count: Size = 0
   while count < limit {
@@ -104,8 +103,8 @@ internal fn Sequence.equal_before<T: Owned + Equal>(
 ) -> Size {
   require limit <= end <= @size, limit <= other_end <= other.size
   claim result <= limit
-  claim @items[end - result..end] == other.items[other_end - result..other_end]
-  claim result == limit or @items[end - result - 1] != other.items[other_end - result - 1]
+  claim @items()[end - result..end] == other.items()[other_end - result..other_end]
+  claim result == limit or @items()[end - result - 1] != other.items()[other_end - result - 1]
 
   var count: Size = 0
   while count < limit {
@@ -122,10 +121,11 @@ internal fn Sequence.equal_before<T: Owned + Equal>(
 // Does what `List.replace_range` does.
 internal fn Sequence.replace_range(edit self, start: Size, end: Size, take items: List<T>) {
   require start <= end <= @size
-  claim identical(@items, (old @items)[..start] + old items + (old @items)[end..])
+  claim identical(@items(), (old @items())[..start] + old items + (old @items())[end..])
   claim terminates
 
-  spec edited = @items[..start] + items + @items[end..]
+  spec all = @items()
+  spec edited = all[..start] + items + all[end..]
   growth = items.size - (end - start)
   if @size + growth > Size.max_items() { panic("a copy is never longer than a List can be") }
   usual = usual_piece_size(@size + growth)
@@ -142,7 +142,7 @@ internal fn Sequence.replace_range(edit self, start: Size, end: Size, take items
     base = @ends[first] - @pieces[first].size
     var joined = List<T>()
     for done, edit piece in @pieces[first..after] {
-      invariant identical(joined, @items[base..start_of(@ends, first + done)])
+      invariant identical(joined, all[base..start_of(@ends, first + done)])
 
       joined.append(piece.take())
     }
@@ -155,13 +155,13 @@ internal fn Sequence.replace_range(edit self, start: Size, end: Size, take items
   }
 
   @size += growth
-  @items = proof_only(edited)
+  proof flattens_to(edited, @pieces, @ends)
 }
 
 // The items from `start` to the end of its piece.
 fn Sequence.run_from(self, start: Size) -> [T] {
   require start < @size
-  claim 0 < result.size <= @size - start and identical(result, @items[start..start + result.size])
+  claim 0 < result.size <= @size - start and identical(result, @items()[start..start + result.size])
 
   index = @ends.partition_point(end => end <= start)
   @pieces[index].last_items(@ends[index] - start)
@@ -170,7 +170,7 @@ fn Sequence.run_from(self, start: Size) -> [T] {
 // The items before `end`, back to the start of their piece.
 fn Sequence.run_to(self, end: Size) -> [T] {
   require 0 < end <= @size
-  claim 0 < result.size <= end and identical(result, @items[end - result.size..end])
+  claim 0 < result.size <= end and identical(result, @items()[end - result.size..end])
 
   index = @ends.partition_point(piece_end => piece_end < end)
   @pieces[index][..@pieces[index].size - (@ends[index] - end)]
@@ -228,4 +228,23 @@ spec fn are_pieces_of<T: Exact>(items: [T], pieces: [List<T>], ends: [Size]) -> 
       every i in 0..j { ends[i] <= ends[j] }
     })
     and every i, piece in pieces { identical(piece, items[start_of(ends, i)..ends[i]]) }
+}
+
+spec fn flattened<T: Exact>(pieces: [List<T>]) -> [T] {
+  opaque
+
+  if pieces.size == 0 {
+    []
+  } else {
+    flattened(pieces[..pieces.size - 1]) + pieces[pieces.size - 1]
+  }
+}
+
+proof fn flattens_to<T: Exact>(items: [T], pieces: [List<T>], ends: [Size]) {
+  require are_pieces_of(items, pieces, ends)
+  claim identical(flattened(pieces), items)
+
+  prove every n in 0..=pieces.size {
+    identical(flattened(pieces[..n]), items[..start_of(ends, n)])
+  }
 }

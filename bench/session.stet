@@ -75,14 +75,14 @@ fn Editor.revert_next(edit self) {
 
 fn Editor.save_next(edit self) {
   block = @diff.next_change(@cursor) else return
-  items = copy @diff.current[block.current.start..block.current.end]
+  items = @diff.current.range(block.current.start, block.current.end)
   @apply(Edit { side: :saved, start: block.saved.start, end: block.saved.end, items })
 }
 
 fn Editor.run_formatter(edit self) {
   count = min(formatted_lines, @diff.current.size)
   start = @rng.below(@diff.current.size - count + 1)
-  var items = copy @diff.current[start..start + count]
+  var items = @diff.current.range(start, start + count)
   for edit line in items {
     if @rng.below(20) == 0 { line = "  {line}" }
   }
@@ -94,7 +94,7 @@ fn Editor.run_formatter(edit self) {
 }
 
 fn Editor.save(edit self) {
-  @apply(Edit { side: :saved, start: 0, end: @diff.saved.size, items: @diff.current })
+  @apply(Edit { side: :saved, start: 0, end: @diff.saved.size, items: @diff.current.list() })
 }
 
 fn Editor.draw(edit self) {

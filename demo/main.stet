@@ -63,6 +63,7 @@ fn main() {
     show("Revert the next change after the first line", report, diff)
   }
 
-  report = diff.apply(Edit { side: :saved, start: 0, end: diff.saved.size, items: diff.current })
+  report =
+    diff.apply(Edit { side: :saved, start: 0, end: diff.saved.size, items: diff.current.list() })
   show("Save", report, diff)
 }

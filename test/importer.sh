@@ -40,6 +40,7 @@ fn works<T: Key + Owned + Copy>(one: T, other: T) -> Bool {
   diff.apply(Edit { start: 0, end: 3, items: [other, one, other] })
   diff.refine((diff.next_change(-1) else return false).id)
   diff.recompare_all()
+  if opened(one).current.size != 1 { return false }
   last = diff.previous_change(3) else return false
   if diff.block(last.id) != last or diff.blocks_touching(0, 3) != diff.blocks { return false }
 
@@ -47,7 +48,18 @@ fn works<T: Key + Owned + Copy>(one: T, other: T) -> Bool {
     diff.apply(change)
   }
 
-  diff.items(:current) == diff.saved
+  diff.items(:current).list() == diff.saved.range(0, diff.saved.size)
+    and diff.current.view(0, diff.current.size) == diff.saved.view(0, diff.saved.size)
+    and diff.current.get(2) is some(item)
+    and item == one
+}
+
+// Only copying items out asks that they can be copied.
+fn opened<T: Key + Owned>(take item: T) -> Diff<T> {
+  var diff = Diff<T>.new([], [])
+  diff.apply(Edit { start: 0, end: 0, items: [item] })
+  diff.recompare_all()
+  diff
 }
 
 fn main() {
@@ -61,19 +73,23 @@ fn main() {
     works<(Int, Text)>((1, "a"), (1, "b")),
     works<Token>(:space, :word("a")),
     works<Row>(Row { id: 1, cells: [] }, Row { id: 1, cells: ["a"] }),
+    works<Int?>(none, 1),
+    works<[u8; 2]>([1, 2], [1, 3]),
+    works<Box<Text>>(Box.of("a"), Box.of("b")),
+    works<Frozen<Text>>(Frozen.of("a"), Frozen.of("b")),
   ]
 
   Console.print("{results.count(is_right => is_right)} kinds of item work")
 }
 END
-release_prints "9 kinds of item work"
+release_prints "13 kinds of item work"
 
 # A program whose own claim rests on the package's has to prove those again, for its own items.
 cat > src/main.stet <<'END'
 import local/livediff { Diff, Edit }
 
 fn is_clean(diff: Diff<Bool>) -> Bool {
-  claim if result { diff.saved == diff.current }
+  claim if result { diff.saved.items() == diff.current.items() }
 
   diff.blocks.is_empty()
 }

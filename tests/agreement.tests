@@ -31,7 +31,7 @@ fn Pair.refine_all(edit self) {
 }
 
 fn Pair.finish(edit self) {
-  expect @tuned.saved == @plain.saved and @tuned.current == @plain.current
+  expect @tuned.saved.list() == @plain.saved and @tuned.current.list() == @plain.current
   @refine_all()
   expect @tuned.recompare_all() == @plain.recompare_all()
   expect @tuned.blocks == @plain.blocks
@@ -81,22 +81,22 @@ fn play(seed: Int, lines: Int, edits: Int, kinds: Int, budget: Size) {
     } else if pair.tuned.next_change(cursor) is some(block) {
       side: Side = if kind < 98 { :saved } else { :current }
       source = block.on(side.other())
-      items = copy pair.tuned.items(side.other())[source.start..source.end]
+      items = pair.tuned.items(side.other()).range(source.start, source.end)
       pair.apply(Edit { side, start: block.on(side).start, end: block.on(side).end, items })
     }
 
     if step % 400 == 399 {
       count = pair.tuned.current.size / 2
       share = rng.float() / 4.0
-      items =
-        pair.tuned.current[..count].map(line => if rng.chance(share) { " {line}" } else { line })
+      items = pair.tuned.current.range(0, count)
+        .map(line => if rng.chance(share) { " {line}" } else { line })
       pair.apply(Edit { start: 0, end: count, items })
       pair.refine_all()
     }
 
     if step % 900 == 899 {
       end = pair.tuned.saved.size
-      pair.apply(Edit { side: :saved, start: 0, end, items: pair.tuned.current })
+      pair.apply(Edit { side: :saved, start: 0, end, items: pair.tuned.current.list() })
     }
   }
 
@@ -113,7 +113,7 @@ test "a generated session in source code has the plain answers" (seed: u32, line
   play(seed, lines, 120, 1 + Int(kinds).pow(2), livediff.default_budget)
 }
 
-test "a session in a file whose moves are shared among cores has the plain answers" {
+test "a session in a file of many pieces has the plain answers" {
   set_time_limit(120s)
   play(1, 40_000, 300, 1_000_000, livediff.default_budget)
 }

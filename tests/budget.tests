@@ -66,11 +66,11 @@ test "only a stretch over the budget is coarse, and refining ends that" (
 
   for id in diff.blocks.filter(block => block.is_coarse).map(block => block.id) { diff.refine(id) }
   expect not diff.blocks.any(block => block.is_coarse)
-  expect restored(diff.saved, diff.current, regions_of(diff)) == diff.saved
+  expect restored(diff.saved.list(), diff.current.list(), regions_of(diff)) == diff.saved.list()
 
   diff.recompare_all()
-  expect restored(diff.saved, diff.current, regions_of(diff)) == diff.saved
-  expect is_short_enough(diff.saved, diff.current, regions_of(diff))
+  expect restored(diff.saved.list(), diff.current.list(), regions_of(diff)) == diff.saved.list()
+  expect is_short_enough(diff.saved.list(), diff.current.list(), regions_of(diff))
 }
 
 test "a difference too large for the shortest answer is still complete" {
@@ -81,7 +81,7 @@ test "a difference too large for the shortest answer is still complete" {
   diff.apply(typed(0, 0, "aaaaaa"))
   diff.recompare_all()
   expect diff.current.size - diff.saved.size > 500
-  expect restored(diff.saved, diff.current, regions_of(diff)) == diff.saved
+  expect restored(diff.saved.list(), diff.current.list(), regions_of(diff)) == diff.saved.list()
 }
 
 test "the largest budget overflows nothing" {

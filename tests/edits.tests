@@ -38,7 +38,7 @@ test "an edit outside its copy is refused, and changes nothing" {
     expect e == refusal and "{e}" == "can't replace {start}..{end} in a copy of size 3"
   }
 
-  expect diff.current == "aXc".bytes and marks(diff) == "1:b>X 3:d>"
+  expect diff.current.list() == "aXc".bytes and marks(diff) == "1:b>X 3:d>"
 }
 
 test "the blocks always account for every difference" (
@@ -54,7 +54,7 @@ test "the blocks always account for every difference" (
     model = model[..change.start] + change.items + model[change.end..]
     diff.apply(change)
 
-    expect diff.saved == saved and diff.current == current
+    expect diff.saved.list() == saved and diff.current.list() == current
     regions = regions_of(diff)
     expect restored(saved, current, regions) == saved
     for i, region in regions {

@@ -33,11 +33,11 @@ test "a long session of large and small edits can be reverted" {
     if step % 50 == 0 and diff.blocks.first_where(block => block.is_coarse) is some(coarse) {
       coarse_count += 1
       diff.refine(coarse.id)
-      expect restored(diff.saved, diff.current, regions_of(diff)) == diff.saved
+      expect restored(diff.saved.list(), diff.current.list(), regions_of(diff)) == diff.saved.list()
     }
   }
 
   expect coarse_count > 0
   for id in diff.blocks.map(block => block.id) { diff.apply(try diff.revert_edit(id)) }
-  expect diff.current == diff.saved and diff.blocks.is_empty()
+  expect diff.current.list() == diff.saved.list() and diff.blocks.is_empty()
 }

@@ -45,18 +45,18 @@ test "undoing every edit leaves no mark" (saved: List<Letter>, steps: List<Step>
   var diff = Diff.new(saved, saved, 1_000_000), undo = List<Edit<Letter>>()
   for step in steps {
     change = step.within(diff)
-    removed = copy diff.items(change.side)[change.start..change.end]
+    removed = diff.items(change.side).range(change.start, change.end)
     undo.push(Edit { ..change, end: change.start + change.items.size, items: removed })
     diff.apply(change)
   }
 
   for change in reverse undo { diff.apply(change) }
-  expect diff.current == saved and diff.blocks.is_empty()
+  expect diff.current.list() == saved and diff.blocks.is_empty()
 }
 
 // Tries every way to add or remove one item, `depth` times over.
 fn explore(diff: Diff<u8>, depth: Int) {
-  expect diff.blocks.is_empty() == (diff.saved == diff.current)
+  expect diff.blocks.is_empty() == (diff.saved.list() == diff.current.list())
   if depth == 0 { return }
   for at in 0..=diff.current.size {
     var changes: List<Edit<u8>> = [typed(at, at, "a"), typed(at, at, "b")]

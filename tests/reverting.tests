@@ -29,12 +29,12 @@ test "reverting every block, in any order, gives the saved copy" (
   var diff = Diff.new(saved, current, budget.size)
   for step in steps { diff.apply(step.within(diff)) }
 
-  wanted = copy diff.saved
+  wanted = diff.saved.list()
   var ids = diff.blocks.map(block => block.id)
   while not ids.is_empty() {
     id = ids.remove(Sim.below(ids.size))
     expect diff.apply(try diff.revert_edit(id)).events == [:vanished(id)]
   }
 
-  expect diff.current == wanted and diff.saved == wanted and diff.blocks.is_empty()
+  expect diff.current.list() == wanted and diff.saved.list() == wanted and diff.blocks.is_empty()
 }

@@ -16,8 +16,8 @@ pub fn typed(start: Int, end: Int, text: Str, side: Side = :current) -> Edit<u8>
 // A coarse one ends with "?".
 pub fn marks(diff: Diff<u8>) -> Text {
   parts = diff.blocks.map(block => {
-    before = diff.saved[block.saved.start..block.saved.end].utf8_lossy()
-    after = diff.current[block.current.start..block.current.end].utf8_lossy()
+    before = diff.saved.range(block.saved.start, block.saved.end).utf8_lossy()
+    after = diff.current.range(block.current.start, block.current.end).utf8_lossy()
     "{block.saved.start}:{before}>{after}{if block.is_coarse { "?" } else { "" }}"
   })
 
