@@ -1,0 +1,43 @@
+// An edit that leaves the copies equal leaves no block, whatever the budget.
+
+import livediff { Diff, Edit, Event, Region, Side }
+import ./sessions { diff_of, marks, story, typed }
+
+fn numbered_file() -> List<Text> {
+  List.filled_by(3000, line => if line % 10 == 0 { "" } else { "{line}" })
+}
+
+fn cut_twice_and_undo(edit diff: Diff<Text>) {
+  first = diff.current.range(1100, 2600)
+  diff.apply(Edit { start: 1100, end: 2600, items: [] })
+  second = diff.current.range(500, 1500)
+  diff.apply(Edit { start: 500, end: 1500, items: [] })
+  diff.apply(Edit { start: 500, end: 500, items: second })
+  diff.apply(Edit { start: 1100, end: 1100, items: first })
+}
+
+test "undoing two long cuts leaves no block" {
+  var diff = Diff.new(numbered_file(), numbered_file())
+  cut_twice_and_undo(edit diff)
+  expect diff.current.list() == numbered_file() and diff.blocks.is_empty()
+}
+
+test "reverting the last real change clears the blocks that cancel out too" {
+  var diff = Diff.new(numbered_file(), numbered_file())
+  diff.apply(Edit { start: 1, end: 2, items: ["x"] })
+  cut_twice_and_undo(edit diff)
+  vanished = diff.blocks.map(block => Event.vanished(block.id))
+  expect vanished.size == 3
+
+  report = diff.apply(try diff.revert_edit(diff.blocks[0].id))
+  expect diff.blocks.is_empty() and report.events == vanished
+  expect report.stretch == Region.of(1, 2601, 1, 2601)
+}
+
+test "removing a blank line and adding another leaves no block, even with no budget" {
+  var diff = diff_of("a__b", "a__b", 0)
+  side = each(Side.all)
+  expect story(diff.apply(typed(1, 2, "", side))) == "appeared 0"
+  expect story(diff.apply(typed(2, 2, "_", side))) == "vanished 0"
+  expect marks(diff) == ""
+}
