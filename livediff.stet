@@ -56,6 +56,9 @@ pub type Diff<T: Key + Owned> {
   // No difference is ever hidden.
   claim describes(@saved.items(), @current.items(), @blocks)
 
+  // There are no blocks exactly when the copies are equal.
+  claim @blocks.is_empty() == (@saved.items() == @current.items())
+
   // Only a coarse block can start with an item that hasn't changed.
   claim start_at_changes(@saved.items(), @current.items(), @blocks)
 

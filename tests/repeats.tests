@@ -2,7 +2,7 @@
 
 import livediff { Diff, Edit, Region }
 import ../helpers { Letter }
-import ./sessions { Step, diff_of, marks, story, typed }
+import ./sessions { Budget, Step, diff_of, marks, story, typed }
 
 test "removing one of several equal lines and adding another leaves no mark" {
   var diff = diff_of("a___b", "a___b")
@@ -41,8 +41,8 @@ test "a run of repeats that's over the budget stays an anchor" {
   expect marks(diff) == ""
 }
 
-test "undoing every edit leaves no mark" (saved: List<Letter>, steps: List<Step>) {
-  var diff = Diff.new(saved, saved, 1_000_000), undo = List<Edit<Letter>>()
+test "undoing every edit leaves no mark" (saved: List<Letter>, steps: List<Step>, budget: Budget) {
+  var diff = Diff.new(saved, saved, budget.size), undo = List<Edit<Letter>>()
   for step in steps {
     change = step.within(diff)
     removed = diff.items(change.side).range(change.start, change.end)
@@ -72,5 +72,5 @@ fn explore(diff: Diff<u8>, depth: Int) {
 test "there are marks exactly when the copies differ, after any four small edits" {
   set_time_limit(120s)
   saved = each("aaa", "aaba", "abab", "abba")
-  explore(diff_of(saved, saved), 4)
+  explore(diff_of(saved, saved, each(0, livediff.default_budget)), 4)
 }

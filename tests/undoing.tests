@@ -1,6 +1,7 @@
 // An edit that leaves the copies equal leaves no block, whatever the budget.
 
 import livediff { Diff, Edit, Event, Region, Side }
+import random
 import ./sessions { diff_of, marks, story, typed }
 
 fn numbered_file() -> List<Text> {
@@ -40,4 +41,29 @@ test "removing a blank line and adding another leaves no block, even with no bud
   expect story(diff.apply(typed(1, 2, "", side))) == "appeared 0"
   expect story(diff.apply(typed(2, 2, "_", side))) == "vanished 0"
   expect marks(diff) == ""
+}
+
+test "there are marks exactly when the copies differ, as long pastes are made and undone" (
+  seed: u32,
+) {
+  var rng = random.new(seed), undo = List<Edit<Int>>()
+  kinds = 1 + rng.below(20)
+  saved = List.filled_by(600, _ => rng.below(kinds))
+  var diff = Diff.new(saved, saved, budget: rng.below(200))
+  for step in 0..40 {
+    if step < 30 and rng.chance(0.5) {
+      side: Side = if rng.chance(0.2) { :saved } else { :current }
+      size = diff.items(side).size
+      start = rng.below(size + 1)
+      end = min(start + rng.below(2) * rng.below(300), size)
+      items = List.filled_by(rng.below(2) * rng.below(300), _ => rng.below(kinds))
+      removed = diff.items(side).range(start, end)
+      undo.push(Edit { side, start, end: start + items.size, items: removed })
+      diff.apply(Edit { side, start, end, items })
+    } else if undo.pop() is some(change) {
+      diff.apply(change)
+    }
+
+    expect diff.blocks.is_empty() == (diff.saved.list() == diff.current.list())
+  }
 }
