@@ -69,7 +69,9 @@ Edits and lines are those of the current copy, unless you add `side: :saved`. Wh
 
 **The budget** is the most lines that an edit may search, counting both copies, and is 2,000 by default. Equal lines at the stretch's ends are dropped first, and lines that were only added or only removed need no search. A larger stretch becomes one block with `is_coarse` set, which may include unchanged lines. It can be reverted like any other.
 
-Since only the stretch is recompared, the blocks can be larger than a full comparison would make them, as when a long passage is moved past a short one. Blocks can even be left on copies that are equal again, so compare their lines to tell whether there's anything to save. `recompare_all` gives the fewest marks if at most 500 lines differ. Beyond that it may mark many more than the edits did, if few lines occur just once.
+**There's something to save** just when `blocks` isn't empty. An edit that leaves the copies equal takes all the blocks into its stretch, whatever the budget, and reports each as vanished.
+
+Since only the stretch is recompared, the blocks can be larger than a full comparison would make them, as when a long passage is moved past a short one. `recompare_all` gives the fewest marks if at most 500 lines differ. Beyond that it may mark many more than the edits did, if few lines occur just once.
 
 ## Speed
 These are mean times from bench/main.stet. Every call uses one thread.
@@ -91,13 +93,14 @@ The proofs are checked for lines of Text. They cover any calls in any order, wit
 
 **Differences**
 - No difference is ever hidden: the copies are the same outside the blocks.
-- A block that isn't coarse never starts with the same line in both copies. A full comparison gives no coarse block, and no block at all if the copies are equal.
+- There are no blocks exactly when the copies are equal. An edit that leaves them equal reports each block as vanished.
+- A block that isn't coarse never starts with the same line in both copies. A full comparison gives no coarse block.
 - Among repeated lines, a block of only added or only removed lines is marked as late in its stretch as it can be.
 - An edit replaces just the lines that it names. It's refused only if they aren't there, and then nothing changes. Refining and recomparing change neither copy. Reading a copy gives just the lines that were asked for.
-- Reverting a block removes it, and only moves the others along with their lines. Reverting them all, in any order, gives exactly the saved copy. Saving leaves no block.
+- Reverting a block removes it. Unless that leaves the copies equal, it only moves the others along with their lines. Reverting them all, in any order, gives exactly the saved copy. Saving leaves no block.
 
 **The stretch and the budget**
-- An edit's stretch has the edited lines, and reaches no further than the blocks that touch them. If it fits the budget, it may reach on to the far end of another block.
+- An edit's stretch has the edited lines, and reaches no further than the blocks that touch them. If it fits the budget, or the copies are now equal, it may reach on to the far end of another block.
 - The regions that an edit searches add up to no more than the budget. At each end of the stretch it drops no more equal lines than the budget and its own new lines add up to.
 - An edit leaves a coarse block only if what's left is over the budget, and then that's the stretch's only block. Otherwise its blocks, from the first to the last and without any equal lines at that end, fit the budget or are only added or only removed lines.
 - `refine` leaves no coarse block in its stretch, and the example's loop ends with none anywhere.
@@ -115,11 +118,11 @@ The proofs are checked for lines of Text. They cover any calls in any order, wit
 
 ### Where the proofs stop
 - A small stretch with only one shortest answer is compared directly. Any other is searched by Stet's `diff` library, whose answers the proofs don't trust. Each pair of lines that it matches is checked on every call, and a wrong one is a panic. That the library doesn't panic itself is only tested, and that it ends rests on its own proofs.
-- The budget is proved as a count of lines, and not as a time. It leaves out moving the later lines and blocks, and looking for repeats after a stretch's last block or between it and its neighbors.
+- The budget is proved as a count of lines, and not as a time. It leaves out moving lines and blocks, telling whether the copies are equal, and looking for repeats after a stretch's last block or between it and its neighbors.
 - The proofs take memory not to run out.
 
 ## What's only tested
 - That unchanged lines between two changes are left unmarked, and that a full comparison is as small as can be if at most 500 lines differ.
-- That where no line is repeated, a stretch takes in only the blocks that the edit touches, and that undoing every edit leaves no block if the budget is large enough.
+- That where no line is repeated, a stretch takes in only the blocks that the edit touches, unless the copies are now equal.
 - That every block and report is the one that the plain version in tests/plain.tests gives. test/session.sh checks that in a real build.
 - Items of other types than Text, and that a program which imports the package can be released. test/importer.sh tries that with 13 types.

@@ -2,7 +2,7 @@
 //
 // The blocks are in order, and there's at least one unchanged item between any two of them.
 
-import ./coverage { are_aligned, is_ordered }
+import ./coverage { are_aligned, is_before, is_ordered, is_widening }
 import ./regions { Region, Side, Span }
 
 // Names a block for as long as it lasts. A diff never uses an id for a second block.
@@ -80,6 +80,29 @@ internal fn stretch_around(blocks: [Block], side: Side, span: Span) -> Stretch {
   }
 
   Stretch { region, blocks: touched }
+}
+
+// Returns a stretch with all the blocks on either side of it taken in.
+internal fn stretch_of_all(blocks: [Block], stretch: Stretch) -> Stretch {
+  proved require stretch.blocks.end <= blocks.size
+  proved require is_ordered(blocks[..stretch.blocks.start]),
+    is_ordered(blocks[stretch.blocks.end..])
+  proved require every i, block in blocks {
+    (i >= stretch.blocks.start or is_before(block.region(), stretch.region))
+      and (i < stretch.blocks.end or is_before(stretch.region, block.region()))
+  }
+
+  claim is_widening(blocks, stretch, result)
+  claim result.blocks.start == 0 and result.blocks.end == blocks.size
+
+  first = if stretch.blocks.start > 0 { blocks[0].region() } else { stretch.region }
+  last = if stretch.blocks.end < blocks.size {
+    blocks[blocks.size - 1].region()
+  } else {
+    stretch.region
+  }
+
+  Stretch { region: first.through(last), blocks: Span { start: 0, end: blocks.size } }
 }
 
 // How much further on an unchanged item is in the current copy than in the saved one, if `count`

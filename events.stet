@@ -83,6 +83,12 @@ pub spec fn tell_of(
   are_complete(events, was, now) and are_true(events, was, now, steady)
 }
 
+// Whether the events just say that each of some blocks has vanished.
+pub spec fn have_vanished(events: [Event], blocks: [Block]) -> Bool {
+  events.size == blocks.size
+    and every i, block in blocks { events[i] is :vanished(gone) and gone == block.id }
+}
+
 // What `succeed` knows partway through, when the first `at` old blocks have had their events.
 pub spec fn tell_so_far(
   events: [Event],

@@ -3,7 +3,7 @@
 import ./blocks { Block, BlockId, is_moved }
 import ./bounds { blocks_in, item_count, touches }
 import ./coverage { are_in_order }
-import ./events { are_complete, are_true, is_true, tell_so_far, told }
+import ./events { are_complete, are_true, have_vanished, is_true, tell_so_far, told }
 import ./recompare { Outcome }
 import ./regions { Region, Side }
 
@@ -33,6 +33,7 @@ internal fn succeed(
   claim keeps_ids(previous, result.blocks, steady)
   claim are_complete(result.events, previous, result.blocks)
   claim are_true(result.events, previous, result.blocks, steady)
+  claim if outcome.found.is_empty() { have_vanished(result.events, previous) }
   claim has_own_ids(result.blocks, next_id)
   claim reuses_no_id(previous, old next_id, result.blocks, next_id)
   claim result.blocks.size == outcome.found.size
@@ -115,6 +116,7 @@ internal fn succeed(
 
   for i in at..previous.size {
     invariant tell_so_far(next.events, previous, i, next.blocks, found, steady)
+    invariant if found.is_empty() { have_vanished(next.events, previous[..i]) }
 
     proof told(next, :vanished(previous[i].id), previous, i, found, steady)
     next.events.push(:vanished(previous[i].id))

@@ -11,7 +11,8 @@ import ./bounds {
 }
 import ./compare
 import ./coverage { are_in_order, describes, is_installed }
-import ./events { are_complete, are_true, tell_of }
+import ./equality
+import ./events { are_complete, are_true, have_vanished, tell_of }
 import ./identity {
   are_apart, has_own_ids, keeps_blocks_outside, keeps_ids, keeps_ids_in, reuses_no_id,
 }
@@ -52,6 +53,7 @@ pub type Diff<T: Key + Owned> {
   pub readonly blocks: List<Block>,  // These are in order, and never touch.
   pub budget: Size,  // The most items that an edit may search, in both copies together.
   next_id: BlockId,
+  differs_at: Size = 0,  // An index at which the copies were last seen to differ.
 }
   // No difference is ever hidden.
   claim describes(@saved.items(), @current.items(), @blocks)
@@ -90,7 +92,10 @@ pub fn Diff.items(self, side: Side) -> read Sequence<T> {
   }
 }
 
-// Makes an edit to either copy, and recompares the stretch around it.
+spec fn Diff.has_equal_copies(self) -> Bool { @saved.items() == @current.items() }
+
+// Makes an edit to either copy, and recompares the stretch around it. If the edit leaves the copies
+// equal, the stretch takes in all the blocks.
 pub fn Diff.apply(edit self, take change: Edit<T>) -> ignorable Report fails OutOfRange {
   spec asked = old change
   spec before = (old self).items(asked.side).items()
@@ -109,9 +114,13 @@ pub fn Diff.apply(edit self, take change: Edit<T>) -> ignorable Report fails Out
 
   claim @items(steady).items() == other and @budget == old @budget
 
-  // The stretch is near the edit, and the blocks outside it only move.
+  // If that leaves the copies equal, every block vanishes.
+  claim if succeeds and @has_equal_copies() { have_vanished(result.events, old @blocks) }
+
+  // Otherwise the stretch is near the edit. The blocks outside it only move.
   claim if succeeds {
-    stays_near(result.stretch, old @blocks, asked.side, asked.start, asked.end, growth, @budget)
+    reach = if @has_equal_copies() { item_count(result.stretch) } else { @budget }
+    stays_near(result.stretch, old @blocks, asked.side, asked.start, asked.end, growth, reach)
       and keeps_blocks_outside(old @blocks, @blocks, result.stretch, asked.side, growth)
       and is_confined(
         @saved.items(),
@@ -136,7 +145,9 @@ pub fn Diff.apply(edit self, take change: Edit<T>) -> ignorable Report fails Out
     if asked.start == block.on(asked.side).start
         and asked.end == block.on(asked.side).end
         and asked.items == other[span.start..span.end] {
-      succeeds and result.stretch.on(steady) == span and @blocks.size == old @blocks.size - 1
+      succeeds
+        and (@has_equal_copies()
+          or (result.stretch.on(steady) == span and @blocks.size == old @blocks.size - 1))
     }
   }
 
@@ -204,7 +215,11 @@ pub fn Diff.apply(edit self, take change: Edit<T>) -> ignorable Report fails Out
     @blocks,
     stretch,
   )
-  outcome = recompare.within_budget(@saved, @current, @blocks, stretch, @budget, inserted)
+  var outcome = recompare.within_budget(@saved, @current, @blocks, stretch, @budget, inserted)
+  if equality.are_equal(@saved, @current, @blocks, outcome, edit @differs_at) {
+    outcome = Outcome { stretch: blocks.stretch_of_all(@blocks, outcome.stretch), found: [] }
+  }
+
   spec moved = @blocks
   proof lemmas.widened(
     @saved.items(),
@@ -395,6 +410,7 @@ fn install(edit all: List<Block>, edit next_id: BlockId, outcome: Outcome, stead
   claim keeps_ids(was, all[held.start..found_end], steady)
   claim are_complete(result.events, was, all[held.start..found_end])
   claim are_true(result.events, was, all[held.start..found_end], steady)
+  claim if outcome.found.is_empty() { have_vanished(result.events, was) }
 
   Span { start, end } = outcome.stretch.blocks
   next = identity.succeed(all[start..end], outcome, steady, edit next_id)

@@ -34,11 +34,12 @@ pub fn revert_all(diff: Diff<Text>) -> Diff<Text> {
   reverted
 }
 
-// Reverting a block removes it, and only moves the others along with their items.
+// Reverting a block removes it. Unless that leaves the copies equal, it only moves the others along
+// with their items.
 pub fn revert(edit diff: Diff<Text>, id: BlockId) {
   claim succeeds and diff.saved.items() == old diff.saved.items()
   claim every i, block in old diff.blocks {
-    if block.id == id {
+    if block.id == id and diff.current.items() != diff.saved.items() {
       growth = block.saved.size() - block.current.size()
       diff.blocks.size == old diff.blocks.size - 1 and every j, other in diff.blocks {
         if j < i {
@@ -73,11 +74,6 @@ pub fn revert_in_order(edit diff: Diff<Text>, ids: [BlockId]) {
 
     revert(edit diff, id)
   }
-}
-
-// If there are no blocks, the copies are equal.
-pub proof fn unmarked_copies_are_equal(diff: Diff<Text>) {
-  claim if diff.blocks.is_empty() { diff.current.items() == diff.saved.items() }
 }
 
 // Refining each coarse block in turn, as README.md does, comes to an end and leaves none.

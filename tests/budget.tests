@@ -19,13 +19,13 @@ test "refining a coarse block splits it, and leaves the other blocks alone" {
 }
 
 test "a coarse block may hold no difference, and then vanishes when it's refined" {
-  var diff = diff_of("abcdefg", "abcdefg", 0)
+  var diff = diff_of("abcdefg-h", "abcdefg-Z", 0)
   diff.apply(typed(0, 7, "XbcdefY"))
   diff.apply(typed(0, 1, "a"))
   diff.apply(typed(6, 7, "g"))
-  expect marks(diff) == "2:cdef>cdef?"
+  expect marks(diff) == "2:cdef>cdef? 8:h>Z"
   id = diff.blocks[0].id
-  expect story(try diff.refine(id)) == "vanished 0"
+  expect story(try diff.refine(id)) == "vanished 1"
   expect diff.refine(id) is none
 }
 

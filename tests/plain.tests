@@ -45,6 +45,12 @@ pub fn PlainDiff.apply(edit self, take change: Edit<T>) -> Report {
     :current => @current.replace_range(start, end, items)
   }
 
+  if @saved == @current {
+    for block in @blocks[..first].reversed() { stretch = joined(block.region(), stretch) }
+    for block in @blocks[after..] { stretch = joined(stretch, block.region()) }
+    return @install(Outcome { stretch, first: 0, end: @blocks.size, found: [] }, side.other())
+  }
+
   @install(@within_budget(stretch, first, after, @budget, inserted), side.other())
 }
 

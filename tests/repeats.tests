@@ -33,12 +33,12 @@ test "a block among repeats keeps its place and its id when an earlier line has 
 }
 
 test "a run of repeats that's over the budget stays an anchor" {
-  var diff = diff_of("______", "______", 4)
+  var diff = diff_of("______ab", "______aZ", 4)
   diff.apply(typed(0, 1, ""))
   diff.apply(typed(5, 5, "_"))
-  expect marks(diff) == "0:_> 6:>_"
+  expect marks(diff) == "0:_> 6:>_ 7:b>Z"
   diff.recompare_all()
-  expect marks(diff) == ""
+  expect marks(diff) == "7:b>Z"
 }
 
 test "undoing every edit leaves no mark" (saved: List<Letter>, steps: List<Step>, budget: Budget) {

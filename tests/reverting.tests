@@ -1,4 +1,4 @@
-import livediff { Diff }
+import livediff { Diff, Event }
 import sim
 import ../helpers { Letter }
 import ./sessions { Budget, Step, diff_of, marks, story, typed }
@@ -32,8 +32,11 @@ test "reverting every block, in any order, gives the saved copy" (
   wanted = diff.saved.list()
   var ids = diff.blocks.map(block => block.id)
   while not ids.is_empty() {
-    id = ids.remove(Sim.below(ids.size))
-    expect diff.apply(try diff.revert_edit(id)).events == [:vanished(id)]
+    id = ids[Sim.below(ids.size)]
+    report = diff.apply(try diff.revert_edit(id))
+    gone = if diff.current.list() == wanted { copy ids } else { [id] }
+    expect report.events == gone.map(each_id => Event.vanished(each_id))
+    ids.retain(each_id => not gone.has(each_id))
   }
 
   expect diff.current.list() == wanted and diff.saved.list() == wanted and diff.blocks.is_empty()

@@ -1,0 +1,60 @@
+// Tells whether an edit has left the copies equal. The blocks alone can't, since a coarse one may
+// hold no difference, and others may cancel out however far apart they are.
+
+import ./blocks { Block, stretch_of_all }
+import ./coverage { covers, describes_outside }
+import ./recompare { Outcome }
+import ./regions { Region }
+import ./sequence { Sequence }
+
+// Takes the blocks from before an edit's `outcome` is installed. Any index at which the copies
+// differ settles the question, so this tries the likely ones before it reads them through.
+//
+// `differs_at` is the last one that it found. That's only a guess, but typing seldom spoils it, so
+// each keystroke doesn't read through the same equal items again.
+internal fn are_equal<T: Equal + Owned>(
+  saved: Sequence<T>,
+  current: Sequence<T>,
+  blocks: [Block],
+  outcome: Outcome,
+  edit differs_at: Size,
+) -> Bool {
+  proved require describes_outside(saved.items(), current.items(), blocks, outcome.stretch)
+  proved require covers(saved.items(), current.items(), outcome.stretch.region, outcome.found)
+  claim result == (saved.items() == current.items())
+
+  if outcome.found.is_empty() and outcome.stretch.blocks.size() == blocks.size { return true }
+  if saved.size != current.size or differ(saved, current, differs_at) { return false }
+  for region in outcome.found {
+    if note_difference(saved, current, region, edit differs_at) { return false }
+  }
+
+  for block in blocks {
+    if note_difference(saved, current, block.region(), edit differs_at) { return false }
+  }
+
+  span = stretch_of_all(blocks, outcome.stretch).region.saved
+  differs_at = span.start + saved.equal_after(span.start, current, span.start, span.size())
+  differs_at == span.end
+}
+
+// Whether the copies differ where either of a region's spans starts.
+fn note_difference<T: Equal + Owned>(
+  saved: Sequence<T>,
+  current: Sequence<T>,
+  region: Region,
+  edit differs_at: Size,
+) -> Bool {
+  claim if result { saved.items() != current.items() }
+
+  differs_at = region.current.start
+  if differ(saved, current, differs_at) { return true }
+  differs_at = region.saved.start
+  differ(saved, current, differs_at)
+}
+
+fn differ<T: Equal + Owned>(saved: Sequence<T>, current: Sequence<T>, index: Size) -> Bool {
+  claim if result { saved.items() != current.items() }
+
+  index < min(saved.size, current.size) and saved.equal_after(index, current, index, 1) == 0
+}
