@@ -86,6 +86,8 @@ These are mean times from bench/main.stet. Every call uses one thread.
 
 Adding or removing a line moves the later blocks, which is most of its time here. Each copy is kept in pieces, so the rest only grows with the square root of its size. With few blocks it takes 0.3 µs in 10,000 lines, 1 µs in a million and 4 µs in ten million.
 
+If an edit leaves the copies the same size, it has to tell whether they're equal. It tries the line where they last differed, and the start of each block. Only if those are all equal does it read on from the first block until it finds a difference, which it remembers for the next edit.
+
 bench/session.stet plays a million mixed edits in a file of 200,000 lines, in 3 s.
 
 ## What's proved
@@ -125,4 +127,5 @@ The proofs are checked for lines of Text. They cover any calls in any order, wit
 - That unchanged lines between two changes are left unmarked, and that a full comparison is as small as can be if at most 500 lines differ.
 - That where no line is repeated, a stretch takes in only the blocks that the edit touches, unless the copies are now equal.
 - That every block and report is the one that the plain version in tests/plain.tests gives. test/session.sh checks that in a real build.
+- That an edit uses one thread, and that its time hardly grows with the file, even among long blocks that cancel out. test/scaling.sh checks those.
 - Items of other types than Text, and that a program which imports the package can be released. test/importer.sh tries that with 13 types.

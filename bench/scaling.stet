@@ -39,6 +39,46 @@ fn add_and_remove(lines: Size) -> Int {
   })
 }
 
+// Cuts a long passage with the blank line below it, and pastes it back with the blank line above
+// it. That leaves two long blocks that cancel out. Only the last line really differs.
+fn with_blocks_that_cancel_out(lines: Size) -> Diff<Text> {
+  var saved: List<Text> = List.filled_by(lines, line => "line {line}")
+  saved[0] = ""
+  saved[lines - 10] = ""
+  var diff = Diff.new(saved, saved)
+  replace_lines(edit diff, lines - 1, lines, ["changed"])
+  replace_lines(edit diff, 1, lines - 9, [])
+  replace_lines(edit diff, 0, 0, copy saved[..lines - 10])
+  if diff.blocks.size != 3 { panic("the cut and the paste are each a block") }
+  diff
+}
+
+// Changes a line and changes it back. The only other difference is deep inside a long block, so
+// neither edit can tell from the blocks whether the copies are equal.
+fn type_and_undo(lines: Size) -> Int {
+  var diff = with_blocks_that_cancel_out(lines), rng = random.new(1)
+  replace_lines(edit diff, lines - 20, lines - 19, ["hidden"])
+  replace_lines(edit diff, lines - 1, lines, ["line {lines - 1}"])
+  time(5000, () => {
+    at = lines - 8 + rng.below(8)
+    replace_lines(edit diff, at, at + 1, ["typed"])
+    replace_lines(edit diff, at, at + 1, ["line {at}"])
+  })
+}
+
+// Changes a line and then undoes the change before, so that no difference lasts.
+fn type_and_move_on(lines: Size) -> Int {
+  var diff = with_blocks_that_cancel_out(lines), last = lines - 1
+  time(5000, () => {
+    at = if last == lines - 1 { lines - 5 } else { lines - 1 }
+    replace_lines(edit diff, at, at + 1, ["typed"])
+    replace_lines(edit diff, last, last + 1, ["line {last}"])
+    last = at
+  })
+}
+
 fn main() {
   Console.print("add_and_remove {add_and_remove(10_000)} {add_and_remove(1_000_000)}")
+  Console.print("type_and_undo {type_and_undo(10_000)} {type_and_undo(1_000_000)}")
+  Console.print("type_and_move_on {type_and_move_on(10_000)} {type_and_move_on(1_000_000)}")
 }
