@@ -204,4 +204,7 @@ pub spec fn is_coarse_if_over<T: Exact + Equal>(
   }
 }
 
+// How many items some blocks mark, in both copies together.
+pub spec fn marked_count(blocks: [Block]) -> Int { blocks.sum(block => item_count(block.region())) }
+
 pub spec fn coarse_count(blocks: [Block]) -> Int { blocks.count(block => block.is_coarse) }

@@ -7,7 +7,7 @@ import diff
 import ./blocks { Stretch }
 import ./bounds {
   blocks_in, coarse_count, drops_equal_ends, is_coarse_if_over, is_confined, is_full_comparison,
-  is_late, is_one_sided, item_count, search_cost, start_at_changes, stays_near,
+  is_late, is_one_sided, item_count, marked_count, search_cost, start_at_changes, stays_near,
 }
 import ./compare
 import ./coverage { are_in_order, describes, is_installed }
@@ -315,6 +315,13 @@ pub fn Diff.recompare_all(edit self) -> ignorable Report {
   claim @budget == old @budget
   claim is_full_comparison(@saved.items(), @current.items(), @blocks)
   claim result.stretch == Region.of(0, @saved.size, 0, @current.size)
+
+  // It never marks more items, and changes nothing unless it marks fewer or a block was coarse.
+  claim marked_count(@blocks) <= marked_count(old @blocks)
+  claim marked_count(@blocks) < marked_count(old @blocks)
+    or (any was in old @blocks { was.is_coarse })
+    or @blocks == old @blocks
+
   claim are_complete(result.events, old @blocks, @blocks)
   claim are_true(result.events, old @blocks, @blocks, :saved)
   claim keeps_ids(old @blocks, @blocks, :saved)

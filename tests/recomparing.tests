@@ -1,7 +1,9 @@
 // `recompare_all` only replaces blocks where that gains something.
 
 import livediff { Diff, Edit, Region }
-import ./sessions { diff_of, marks, regions_of, story, typed }
+import random
+import ../helpers { Letter, restored }
+import ./sessions { Budget, Step, diff_of, marks, regions_of, story, typed }
 
 // No number occurs just once, which is what a long comparison goes by.
 fn column(lines: Size) -> List<Text> {
@@ -54,4 +56,46 @@ test "a coarse block is replaced, and its first piece has its id" {
   expect marks(diff) == "0:abcde>xbcdy?"
   expect story(diff.recompare_all()) == "shrank 0, split 1 from 0"
   expect marks(diff) == "0:a>x 4:e>y"
+}
+
+fn marked_lines<T: Key + Owned>(diff: Diff<T>) -> Int {
+  diff.blocks.sum(block => block.saved.size() + block.current.size())
+}
+
+fn expect_no_worse_after_recomparing<T: Key + Owned + Copy>(edit diff: Diff<T>) {
+  before = copy diff
+  diff.recompare_all()
+  expect marked_lines(diff) <= marked_lines(before)
+  expect marked_lines(diff) <= marked_lines(Diff.new(diff.saved.list(), diff.current.list()))
+  expect not diff.blocks.any(block => block.is_coarse)
+  expect restored(diff.saved.list(), diff.current.list(), regions_of(diff)) == diff.saved.list()
+  if marked_lines(diff) == marked_lines(before)
+      and not before.blocks.any(block => block.is_coarse) {
+    expect diff.blocks == before.blocks
+  }
+}
+
+test "recomparing after any short session leaves the marks no worse" (
+  saved: List<Letter>,
+  steps: List<Step>,
+  budget: Budget,
+) {
+  var diff = Diff.new(saved, saved, budget.size)
+  for step in steps { diff.apply(step.within(diff)) }
+  expect_no_worse_after_recomparing(edit diff)
+}
+
+test "recomparing after long cuts among few values leaves the marks no worse" {
+  set_time_limit(120s)
+  var rng = random.new(each(0..20))
+  kinds = 2 + rng.below(200)
+  saved = List.filled_by(5000, _ => rng.below(kinds))
+  var diff = Diff.new(saved, saved, budget: each(4, livediff.default_budget))
+  for step in 0..20 {
+    start = rng.below(diff.current.size + 1)
+    end = min(start + if step % 10 == 0 { 600 } else { rng.below(6) }, diff.current.size)
+    diff.apply(Edit { start, end, items: List.filled_by(rng.below(6), _ => rng.below(kinds)) })
+  }
+
+  expect_no_worse_after_recomparing(edit diff)
 }
