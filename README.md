@@ -37,7 +37,7 @@ demo/main.stet draws a margin through a longer session. Build it with `stet buil
 | `saved`, `current`, `blocks`, `budget` | The two copies, the blocks in order, and the budget, which you can change. |
 | `apply(edit)` | Makes an edit and returns a report. It fails with `OutOfRange` if the copy has no such lines. |
 | `refine(id)` | Compares one block in full, so that it's no longer coarse. |
-| `recompare_all()` | Compares the copies in full again. Blocks that are still in the same place keep their ids. |
+| `recompare_all()` | Compares the copies in full again, and never marks more lines than before. It leaves nothing coarse. |
 | `next_change(line)`, `previous_change(line)` | The nearest block that starts after a line, or before it. They don't wrap around. |
 | `blocks_touching(start, end)` | The blocks to draw beside those lines. It requires `0 <= start <= end`. |
 | `block(id)` | A block as it is now, or none if it's gone. |
@@ -71,7 +71,9 @@ Edits and lines are those of the current copy, unless you add `side: :saved`. Wh
 
 **There's something to save** just when `blocks` isn't empty. An edit that leaves the copies equal takes all the blocks into its stretch, whatever the budget, and reports each as vanished.
 
-Since only the stretch is recompared, the blocks can be larger than a full comparison would make them, as when a long passage is moved past a short one. `recompare_all` gives the fewest marks if at most 500 lines differ. Beyond that it may mark many more than the edits did, if few lines occur just once.
+Since only the stretch is recompared, the blocks can be larger than a full comparison would make them, as when a long passage is moved past a short one. An editor can call `recompare_all` whenever it's idle to shorten them. The unchanged lines that the old blocks and the new comparison both pair in the same way divide the copies into parts. A part with no coarse block keeps its old blocks, in place and with their ids, unless the new ones mark fewer lines there. A part with a coarse block takes the new ones, unless they mark more. Then only its coarse blocks are compared, each by itself.
+
+**A comparison marks the fewest lines if at most 500 differ,** counting both copies. Beyond that, `new` and `refine` may mark many more, if few lines occur just once. `recompare_all` may then fail to shorten the blocks.
 
 ## Speed
 These are mean times from bench/main.stet. Every call uses one thread.
@@ -97,7 +99,8 @@ The proofs are checked for lines of Text. They cover any calls in any order, wit
 - No difference is ever hidden: the copies are the same outside the blocks.
 - There are no blocks exactly when the copies are equal. An edit that leaves them equal reports each block as vanished.
 - A block that isn't coarse never starts with the same line in both copies. A full comparison gives no coarse block.
-- Among repeated lines, a block of only added or only removed lines is marked as late in its stretch as it can be.
+- Among repeated lines, a block of only added or only removed lines is marked as late in its stretch as it can be. There are two exceptions at `recompare_all`: a block may stay where it was, and if there was a coarse one, a block may stop one line short of another, old or new.
+- `recompare_all` never marks more lines than before, or than its full comparison does. If it marks as many and no block was coarse, the blocks and their ids are just as they were.
 - An edit replaces just the lines that it names. It's refused only if they aren't there, and then nothing changes. Refining and recomparing change neither copy. Reading a copy gives just the lines that were asked for.
 - Reverting a block removes it. Unless that leaves the copies equal, it only moves the others along with their lines. Reverting them all, in any order, gives exactly the saved copy. Saving leaves no block.
 
@@ -126,6 +129,7 @@ The proofs are checked for lines of Text. They cover any calls in any order, wit
 ## What's only tested
 - That unchanged lines between two changes are left unmarked, and that a full comparison is as small as can be if at most 500 lines differ.
 - That where no line is repeated, a stretch takes in only the blocks that the edit touches, unless the copies are now equal.
-- That every block and report is the one that the plain version in tests/plain.tests gives. test/session.sh checks that in a real build.
+- Which parts keep their blocks when `recompare_all` changes some.
+- That every block and report is the one that the plain version in tests/plain.tests gives. test/session.sh checks that of edits and refining in a real build.
 - That an edit uses one thread, and that its time hardly grows with the file, even among long blocks that cancel out. test/scaling.sh checks those.
 - Items of other types than Text, and that a program which imports the package can be released. test/importer.sh tries that with 13 types.

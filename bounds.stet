@@ -2,7 +2,7 @@
 // coverage.stet would allow one that's the whole file. Like those, these are never compiled.
 
 import ./blocks { Block }
-import ./coverage { blocks_cover, is_unchanged }
+import ./coverage { blocks_cover, is_unchanged, regions_of }
 import ./regions { Region, Side, Span }
 
 // The same as `Region.size`, which the claims don't share with the code that they judge.
@@ -61,6 +61,23 @@ pub spec fn are_late<T: Exact + Equal>(
   parts: [Region],
 ) -> Bool {
   every part in parts { is_late(saved, current, whole, part) }
+}
+
+// Whether a part of `whole` is late, or is where a block was `before`. If one of those was coarse,
+// a piece of it may also stop one item short of another block, which it would otherwise run into.
+pub spec fn is_late_or_kept<T: Exact + Equal>(
+  saved: [T],
+  current: [T],
+  whole: Region,
+  before: [Block],
+  after: [Region],
+  part: Region,
+) -> Bool {
+  is_late(saved, current, whole, part)
+    or (any was in before { not was.is_coarse and was.region() == part })
+    or ((any was in before { was.is_coarse })
+      and ((any next in after { next.saved.start == part.saved.end + 1 })
+        or any next in before { next.saved.start == part.saved.end + 1 }))
 }
 
 // Whether `part` leaves out the equal items at each end of `whole`, up to `limit` pairs at each.
@@ -204,7 +221,9 @@ pub spec fn is_coarse_if_over<T: Exact + Equal>(
   }
 }
 
+pub spec fn total_count(regions: [Region]) -> Int { regions.sum(region => item_count(region)) }
+
 // How many items some blocks mark, in both copies together.
-pub spec fn marked_count(blocks: [Block]) -> Int { blocks.sum(block => item_count(block.region())) }
+pub spec fn marked_count(blocks: [Block]) -> Int { total_count(regions_of(blocks)) }
 
 pub spec fn coarse_count(blocks: [Block]) -> Int { blocks.count(block => block.is_coarse) }

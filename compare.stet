@@ -3,7 +3,7 @@
 import diff
 import ./bounds {
   are_late, are_tight, differs_at_start, drops_equal_ends, ends_at_change, is_one_sided,
-  search_cost, starts_at_change,
+  search_cost, starts_at_change, total_count,
 }
 import ./coverage { covers, is_before, is_inside, is_same, is_trimmed }
 import ./regions { Region }
@@ -52,6 +52,7 @@ internal fn slide_last<T: Equal + Owned>(
   claim covers(saved.items(), current.items(), whole, found)
     and are_tight(saved.items(), current.items(), found)
   claim are_late(saved.items(), current.items(), whole, found)
+  claim total_count(found) == total_count(old found)
 
   edit last = found.last() else return
   room = whole.saved.end - last.saved.end

@@ -45,6 +45,8 @@ pub spec fn are_in_order(parts: [Region]) -> Bool {
   }
 }
 
+pub spec fn regions_of(blocks: [Block]) -> [Region] { blocks.map(block => block.region()) }
+
 pub spec fn has_items(region: Region) -> Bool {
   region.saved.start < region.saved.end or region.current.start < region.current.end
 }

@@ -247,6 +247,17 @@ pub proof fn moving_is_ignored(
   prove every event in events { is_true(event, before, after, steady) }
 }
 
+// A block that has the same span as an old one has its id.
+pub proof fn staying_keeps_id(before: [Block], after: [Block]) {
+  require are_apart(before, :saved), are_apart(after, :saved), keeps_ids(before, after, :saved)
+
+  claim every was in before {
+    every now in after {
+      if now.saved == was.saved { now.id == was.id }
+    }
+  }
+}
+
 proof fn one_more_id(before: [Block], after: [Block], block: Block, steady: Side) {
   require keeps_ids(before, after, steady)
   require has_right_id(before, block, end_of_first(after, after.size, steady), steady)

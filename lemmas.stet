@@ -2,10 +2,12 @@
 // edited, and it's closed again around new blocks. The later lemmas tie that to the report.
 
 import ./blocks { Block, Stretch, are_moved, are_those_touching, stretch_around }
-import ./bounds { are_tight, blocks_in, coarse_count, start_at_changes, touches }
+import ./bounds {
+  are_tight, blocks_in, coarse_count, item_count, start_at_changes, total_count, touches,
+}
 import ./coverage {
   are_aligned, blocks_cover, covers, describes, describes_outside, is_before, is_inside,
-  is_installed, is_ordered, is_widening,
+  is_installed, is_ordered, is_unchanged, is_widening,
 }
 import ./identity { are_alike, are_apart, keeps_blocks_outside }
 import ./recompare { Outcome }
@@ -205,4 +207,40 @@ pub proof fn kept_outside(
   require are_those_touching(blocks, held, steady, outcome.stretch.region.on(steady))
 
   claim keeps_blocks_outside(blocks, installed, outcome.stretch.region, side, growth)
+}
+
+// The parts of a region have no more items than it has.
+pub proof fn no_larger<T: Exact + Equal>(saved: [T], current: [T], whole: Region, parts: [Region]) {
+  require covers(saved, current, whole, parts)
+
+  claim total_count(parts) <= item_count(whole)
+
+  prove every i in 0..parts.size {
+    total_count(parts[..i + 1])
+      <= parts[i].saved.end - whole.saved.start + parts[i].current.end - whole.current.start
+  }
+}
+
+// The parts of one region, and those of the region just after it, account for the two together and
+// for any unchanged items that follow them.
+pub proof fn appended<T: Exact + Equal>(
+  saved: [T],
+  current: [T],
+  first: Region,
+  first_parts: [Region],
+  second: Region,
+  second_parts: [Region],
+  both: Region,
+) {
+  require covers(saved, current, first, first_parts), covers(saved, current, second, second_parts)
+  require first.saved.end == second.saved.start, first.current.end == second.current.start
+  require both.saved.start == first.saved.start, both.current.start == first.current.start
+  require is_unchanged(
+    saved, current, second.saved.end, second.current.end, both.saved.end, both.current.end,
+  )
+  require every earlier in first_parts {
+    every later in second_parts { is_before(earlier, later) }
+  }
+
+  claim covers(saved, current, both, first_parts + second_parts)
 }

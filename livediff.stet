@@ -7,16 +7,18 @@ import diff
 import ./blocks { Stretch }
 import ./bounds {
   blocks_in, coarse_count, drops_equal_ends, is_coarse_if_over, is_confined, is_full_comparison,
-  is_late, is_one_sided, item_count, marked_count, search_cost, start_at_changes, stays_near,
+  is_late, is_late_or_kept, is_one_sided, item_count, marked_count, search_cost, start_at_changes,
+  stays_near, total_count,
 }
 import ./compare
-import ./coverage { are_in_order, describes, is_installed }
+import ./coverage { are_in_order, describes, is_installed, regions_of }
 import ./equality
 import ./events { are_complete, are_true, have_vanished, tell_of }
 import ./identity {
   are_apart, has_own_ids, keeps_blocks_outside, keeps_ids, keeps_ids_in, reuses_no_id,
 }
 import ./lemmas
+import ./parts
 import ./recompare { Outcome }
 import ./regions
 import ./sequence
@@ -309,11 +311,11 @@ pub fn Diff.refine(edit self, id: BlockId) -> ignorable Report? {
   report
 }
 
-// Compares the two copies in full again, as `new` does. Blocks that stay in place keep their ids.
+// Compares the two copies in full again, and replaces the blocks wherever that marks fewer items or
+// one is coarse. Blocks that stay in place keep their ids.
 pub fn Diff.recompare_all(edit self) -> ignorable Report {
   claim @saved.items() == old @saved.items() and @current.items() == old @current.items()
   claim @budget == old @budget
-  claim is_full_comparison(@saved.items(), @current.items(), @blocks)
   claim result.stretch == Region.of(0, @saved.size, 0, @current.size)
 
   // It never marks more items, and changes nothing unless it marks fewer or a block was coarse.
@@ -322,6 +324,23 @@ pub fn Diff.recompare_all(edit self) -> ignorable Report {
     or (any was in old @blocks { was.is_coarse })
     or @blocks == old @blocks
 
+  // Nor does it mark more than the full comparison did.
+  claim last recompare.in_full returned fresh and marked_count(@blocks) <= total_count(fresh.found)
+
+  // No block is coarse, and those that are new are marked as late as they can be.
+  claim every block in @blocks {
+    not block.is_coarse
+      and is_late_or_kept(
+        @saved.items(),
+        @current.items(),
+        result.stretch,
+        old @blocks,
+        regions_of(@blocks),
+        block.region(),
+      )
+  }
+
+  // They keep the right ids, and the events say what became of each.
   claim are_complete(result.events, old @blocks, @blocks)
   claim are_true(result.events, old @blocks, @blocks, :saved)
   claim keeps_ids(old @blocks, @blocks, :saved)
@@ -334,8 +353,19 @@ pub fn Diff.recompare_all(edit self) -> ignorable Report {
   claim reuses_no_id(old @blocks, old @next_id, @blocks, @next_id)
   claim terminates
 
-  outcome = recompare.in_full(@saved, @current, @blocks.size)
-  install(edit @blocks, edit @next_id, outcome, :saved)
+  fresh = recompare.in_full(@saved, @current, @blocks.size)
+  found = parts.best_regions(@saved, @current, @blocks, fresh.found)
+  outcome = Outcome { stretch: fresh.stretch, found }
+  report = install(edit @blocks, edit @next_id, outcome, :saved)
+  proof identity.staying_keeps_id(old @blocks, @blocks)
+  prove regions_of(@blocks) == outcome.found
+  prove if outcome.found == regions_of(old @blocks) {
+    every i, block in @blocks {
+      block.region() == (old @blocks)[i].region() and block.id == (old @blocks)[i].id
+    }
+  }
+
+  report
 }
 
 // Returns the first block that starts after a line, which can be any number. A block that has no

@@ -30,11 +30,17 @@ fn Pair.refine_all(edit self) {
   }
 }
 
-fn Pair.finish(edit self) {
-  expect @tuned.saved.list() == @plain.saved and @tuned.current.list() == @plain.current
-  @refine_all()
+fn Pair.recompare_all(edit self) {
   expect @tuned.recompare_all() == @plain.recompare_all()
   expect @tuned.blocks == @plain.blocks
+}
+
+fn Pair.finish(edit self) {
+  expect @tuned.saved.list() == @plain.saved and @tuned.current.list() == @plain.current
+  var unrefined = copy self
+  unrefined.recompare_all()
+  @refine_all()
+  @recompare_all()
 }
 
 test "any short session has the plain answers" (
@@ -116,6 +122,21 @@ test "a generated session in source code has the plain answers" (seed: u32, line
 test "a session in a file of many pieces has the plain answers" {
   set_time_limit(120s)
   play(1, 40_000, 300, 1_000_000, livediff.default_budget)
+}
+
+test "long cuts among few values have the plain answers, where a full comparison is worse" {
+  set_time_limit(120s)
+  var rng = random.new(each(0..20))
+  kinds = 2 + rng.below(50)
+  saved = List.filled_by(5000, _ => rng.below(kinds))
+  var pair = Pair.new(saved, saved, 4)
+  for step in 0..60 {
+    start = rng.below(pair.tuned.current.size + 1)
+    end = min(start + if step % 30 == 0 { 600 } else { rng.below(6) }, pair.tuned.current.size)
+    pair.apply(Edit { start, end, items: List.filled_by(rng.below(6), _ => rng.below(kinds)) })
+  }
+
+  pair.finish()
 }
 
 // Every list of `size` items that are each 0, 1 or 2.

@@ -17,7 +17,9 @@ data Outcome { stretch: Region, first: Int, end: Int, found: List<Region>, is_co
 
 pub fn PlainDiff.new(take saved: List<T>, take current: List<T>, budget: Size) -> PlainDiff<T> {
   var plain = PlainDiff { saved, current, budget }
-  _ = plain.recompare_all()
+  stretch = Region.of(0, plain.saved.size, 0, plain.current.size)
+  found = plain_differences(plain.saved, plain.current, stretch)
+  _ = plain.install(Outcome { stretch, first: 0, end: 0, found }, :saved)
   plain
 }
 
@@ -62,8 +64,59 @@ pub fn PlainDiff.refine(edit self, id: BlockId) -> Report? {
 
 pub fn PlainDiff.recompare_all(edit self) -> Report {
   stretch = Region.of(0, @saved.size, 0, @current.size)
-  found = plain_differences(@saved, @current, stretch)
+  fresh = plain_differences(@saved, @current, stretch)
+  old_pairs = pairs(@blocks.map(block => block.region()), @saved.size)
+  fresh_pairs = pairs(fresh, @saved.size)
+
+  // A part ends at each saved item that both pair in the same way, and at the end of the copy.
+  var chosen = List<(Region, Bool)>(), start = 0
+  for end in 0..=@saved.size {
+    if end < @saved.size and (old_pairs[end] is none or old_pairs[end] != fresh_pairs[end]) {
+      continue
+    }
+
+    was = @blocks.filter(block => start <= block.saved.start <= end)
+    now = fresh.filter(region => start <= region.saved.start <= end)
+    before = was.sum(block => block.region().size())
+    after = now.sum(region => region.size())
+    is_kept = if was.any(block => block.is_coarse) { after > before } else { after >= before }
+    if is_kept {
+      for block in was { chosen.push((block.region(), block.is_coarse)) }
+    } else {
+      for region in now { chosen.push((region, false)) }
+    }
+
+    start = end + 1
+  }
+
+  var found = List<Region>()
+  for at, (region, is_coarse) in chosen {
+    var room = stretch
+    if chosen.get(at + 1) is some((next, _)) {
+      room = Region.of(0, next.saved.start - 1, 0, next.current.start - 1)
+    }
+
+    found += if is_coarse {
+      slid_late(@saved, @current, room, plain_differences(@saved, @current, region))
+    } else {
+      [region]
+    }
+  }
+
   @install(Outcome { stretch, first: 0, end: @blocks.size, found }, :saved)
+}
+
+// For each saved item, the index of the current one that it's paired with, or none if it's marked.
+fn pairs(regions: [Region], size: Size) -> List<Int?> {
+  var found = List<Int?>(), lead = 0
+  for region in regions {
+    while found.size < region.saved.start { found.push(found.size + lead) }
+    while found.size < region.saved.end { found.push(none) }
+    lead = region.current.end - region.saved.end
+  }
+
+  while found.size < size { found.push(found.size + lead) }
+  found
 }
 
 fn PlainDiff.lead(self, count: Int) -> Int {

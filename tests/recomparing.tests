@@ -29,6 +29,25 @@ test "three good blocks in a long column of numbers stay as they are" {
   expect diff.blocks.size == 3 and diff.blocks == before
 }
 
+test "a coarse block among good ones is compared by itself if a full comparison would mark more" {
+  set_time_limit(120s)
+  var saved = column(100_000)
+  saved.replace_range(75_000, 75_004, ["1", "2", "3", "4"])
+  var diff = Diff.new(saved, saved, budget: 0)
+  diff.apply(Edit { start: 99_999, end: 100_000, items: ["last"] })
+  diff.apply(Edit { start: 75_000, end: 75_003, items: ["5", "2", "3", "4", "6", "7"] })
+  diff.apply(Edit { start: 50_000, end: 50_600, items: [] })
+  diff.apply(Edit { start: 0, end: 1, items: ["first"] })
+  ids = diff.blocks.map(block => block.id)
+  expect marked_lines(Diff.new(saved, diff.current.list())) > 10 * marked_lines(diff)
+
+  diff.recompare_all()
+  expect diff.blocks.map(block => (block.saved.start, block.saved.end))
+    == [(0, 1), (50_000, 50_600), (75_000, 75_001), (75_004, 75_004), (99_999, 100_000)]
+  expect marked_lines(diff) == 609 and not diff.blocks.any(block => block.is_coarse)
+  expect ids.all(id => diff.block(id) is not none)
+}
+
 test "a blank line stays marked where it was typed" {
   var diff = diff_of("a_b", "a_b")
   diff.apply(typed(1, 1, "_"))
