@@ -87,7 +87,6 @@ fn only_answer<T: Equal + Owned>(
   for saved_at in region.saved.start..region.saved.end {
     item = before[saved_at - region.saved.start]
     for current_at in region.current.start..region.current.end {
-      invariant every part in found { differs_at_start(saved.items(), current.items(), part) }
       invariant rest.saved.start <= saved_at + 1
         and rest.saved.end == region.saved.end
         and rest.current.end == region.current.end

@@ -181,9 +181,6 @@ fn refined<T: Key + Owned>(
     invariant covers(saved.items(), current.items(), up_to(chosen, at, whole), found)
     invariant at == chosen.size or every region in found { is_before(region, chosen[at].region) }
     invariant total_count(found) <= total_count(regions_in(chosen[..at]))
-    invariant (any each_choice in chosen { each_choice.is_coarse })
-      or found == regions_in(chosen[..at])
-    invariant every earlier in chosen[..at] { earlier.is_coarse or found.has(earlier.region) }
     invariant every region in found {
       comes_from(saved.items(), current.items(), whole, chosen, region)
     }

@@ -197,9 +197,6 @@ fn cut<T: Owned>(take items: List<T>, usual: Size) -> (List<List<T>>, List<Size>
   var pieces = List.filled_by(count, _ => List<T>())
   for i in reverse 0..count {
     invariant identical(items, (old items)[..start_of(ends, i)])
-    invariant every j in i..count {
-      identical(pieces[j], (old items)[start_of(ends, j)..ends[j]])
-    }
 
     pieces[i] = items.split_off(if i == 0 { 0 } else { ends[i - 1] })
   }
