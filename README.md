@@ -76,21 +76,21 @@ Since only the stretch is recompared, the blocks can be larger than a full compa
 **A comparison marks the fewest lines if at most 500 differ,** counting both copies. Beyond that, `new` and `refine` may mark many more, if few lines occur just once. `recompare_all` may then fail to shorten the blocks.
 
 ## Speed
-These are mean times from bench/main.stet. Every call uses one thread.
+These are mean times from bench/main.stet. An edit uses one thread.
 
 | | 10,000 lines, 1,000 blocks | 1,000,000 lines, 11,000 blocks |
 |-|-:|-:|
 | Change a line | 1 µs | 4 µs |
-| Add or remove a line | 1.3 µs | 17 µs |
+| Add or remove a line | 2 µs | 16 µs |
 | Paste over 900 lines | 0.2 ms | 0.2 ms |
-| Compare in full | 1 ms | 250 ms |
-| Refine a block as large as the file | 7 ms | 350 ms |
+| Compare in full | 2 ms | 220 ms |
+| Refine a block as large as the file | 7 ms | 300 ms |
 
 Adding or removing a line moves the later blocks, which is most of its time here. Each copy is kept in pieces, so the rest only grows with the square root of its size. With few blocks it takes 0.3 µs in 10,000 lines, 1 µs in a million and 4 µs in ten million.
 
 If an edit leaves the copies the same size, it has to tell whether they're equal. It tries the line where they last differed, and the start of each block. Only if those are all equal does it read on from the first block until it finds a difference, which it remembers for the next edit.
 
-bench/session.stet plays a million mixed edits in a file of 200,000 lines, in 3 s.
+bench/session.stet plays a million mixed edits in a file of 200,000 lines, in 3 s. Its memory peaks at 75 MB, while the copies are first compared in full.
 
 ## What's proved
 The proofs are checked for lines of Text. They cover any calls in any order, with any budget.

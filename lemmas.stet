@@ -1,5 +1,6 @@
 // The three steps by which an edit keeps the blocks true: a stretch is opened, its items are
-// edited, and it's closed again around new blocks. The later lemmas tie that to the report.
+// edited, and it's closed again around new blocks. The later lemmas tie that to the report, and
+// the last two are for `recompare_all`.
 
 import ./blocks { Block, Stretch, are_moved, are_those_touching, stretch_around }
 import ./bounds {

@@ -140,7 +140,7 @@ fn cost(region: Region) -> Int {
 
 // Returns the stretch with one of its neighbors taken in, if what lies between them is no real
 // anchor, and the wider stretch has at most `room` items. Without this, removing one blank line
-// and adding another would leave two marks on copies that are equal.
+// and adding another would leave two marks that cancel out.
 fn widened<T: Equal + Owned>(
   saved: Sequence<T>,
   current: Sequence<T>,
