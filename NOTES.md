@@ -1,7 +1,7 @@
 # Notes
 
 ## Open questions about the spec
-- **What should `recompare_all` do in a part that has a coarse block?** Here it takes the new blocks, unless they'd mark more lines than the old ones. Then it compares just the coarse blocks, and leaves the others in place. So a very large coarse block can let a poor comparison replace its good neighbors, though the total never grows. Refining first avoids that. Always trying both ways would too, and would take up to twice as long.
+- **Whose budget pays when one of a batch's stretches takes in another?** The ticket gives each a whole budget, and doesn't say. Here each is first compared by itself. Then they take in their neighbors, from the first stretch to the last, each with what's left of its own budget. One that's taken in before its turn has no turn. That only shows among repeats, when the budget is nearly spent.
 
 ## Rules that must always hold
 1. Reverting all the blocks, in any order, gives me exactly what I saved.
@@ -16,15 +16,20 @@
 10. An edit uses one thread, and its time doesn't grow in proportion to the lines that follow it.
 11. There are no blocks exactly when the two copies are equal.
 12. `recompare_all` never marks more lines than before, counting both copies.
+13. A batch is made whole or not at all, and changes just the lines that its edits name.
+14. What holds of an edit holds of a batch and of replacing a copy, stretch by stretch, except that replacing a copy reads all of it.
+15. A batch's time doesn't grow as the number of edits times the number of blocks.
 
 ## Other rules that a user would notice
 - A stretch takes in every block that the edit overlaps or touches. If the edit leaves the copies equal, it reaches just far enough to take in all the others too.
 - It also takes in a neighboring block if only repeated lines lie between them, so that either change could be on their far side, and if the budget has room. If it has none, two blocks that cancel out can stay until `recompare_all` finds that they do, or until the copies are equal.
+- In a batch, that neighbor may be another stretch, which is taken in whole. A stretch that's left with no block is looked past, and is taken in along with the neighbor beyond it.
 - Among repeated lines, a block of only added or only removed lines is marked as late in its stretch as it can be. A block that `recompare_all` keeps stays where it is, and a piece of a coarse one stops a line short of the next block.
 - In a stretch, an old block passes into the first new one that it overlaps or touches in the copy that wasn't edited, and vanishes if there's none. A new block keeps the id of the first that passed into it, and any others are reported as merged. `refine` and `recompare_all` go by the saved copy.
-- At each end of a stretch, an edit drops at most as many equal lines as the budget and its own new lines add up to. So reverting a block or saving never leaves a coarse one.
+- At each end of a stretch, an edit drops at most as many equal lines as the budget and its own new lines add up to. In a batch, those are the new lines of all the stretch's edits. So reverting a block or saving never leaves a coarse one.
 - A coarse block also stops being coarse at `recompare_all`, or when a later edit's stretch takes it in and fits the budget.
 - Editing a block that's larger than the budget makes it coarse again, even if it had been refined, unless it's only added lines or only removed ones.
-- `new`, `refine` and `recompare_all` have no budget, and take time in proportion to the lines that they compare.
+- `new`, `refine`, `recompare_all` and the comparison in `replace_copy` have no budget, and take time in proportion to the lines that they compare.
 - A block with no lines on one side, such as a removal, starts at the line that follows it there. At the end of the copy, that's one past the last line.
 - `recompare_all` reports a block that it keeps as updated.
+- A batch's edit that changes nothing still has a stretch, as it would alone.
