@@ -31,59 +31,32 @@ pub fn in_full<T: Key + Owned>(
 // Searches a stretch if it has at most `budget` items once its equal ends are dropped. Dropping
 // those is limited too, but the `inserted` items of the edit are free. Otherwise reverting a large
 // block, or saving a large file, would leave a coarse block where nothing differs.
-internal fn within_budget<T: Key + Owned>(
+//
+// Also returns what's left of the budget.
+internal fn by_itself<T: Key + Owned>(
   saved: Sequence<T>,
   current: Sequence<T>,
-  blocks: [Block],
   stretch: Stretch,
   budget: Int,
   inserted: Size,
-) -> Outcome {
+) -> (Outcome, Int) {
   require budget >= 0
   proved require budget + inserted <= Int.max_value()
-  proved require describes_outside(saved.items(), current.items(), blocks, stretch)
-  claim describes_outside(saved.items(), current.items(), blocks, result.stretch)
-  claim is_widening(blocks, stretch, result.stretch)
-  claim result.stretch == stretch or item_count(result.stretch.region) <= budget
-  claim covers(saved.items(), current.items(), result.stretch.region, result.found)
-  claim result.is_coarse or are_tight(saved.items(), current.items(), result.found)
-  claim result.is_coarse
-    or are_late(saved.items(), current.items(), result.stretch.region, result.found)
+  proved require stretch.region.saved.end <= saved.size, stretch.region.current.end <= current.size
+  claim result.0.stretch == stretch and 0 <= result.1 <= budget
+  claim is_answer(saved.items(), current.items(), result.0, budget, budget + inserted)
   claim if is_same(saved.items(), current.items(), stretch.region)
       and stretch.region.saved.size() <= budget + inserted {
-    result.stretch == stretch and result.found.is_empty()
+    result.0.found.is_empty()
   }
 
-  claim if result.is_coarse {
-    result.found.size == 1
-      and search_cost(result.found[0]) > budget
-      and drops_equal_ends(
-        saved.items(),
-        current.items(),
-        result.stretch.region,
-        result.found[0],
-        budget + inserted,
-      )
-      and search_cost(stretch.region) > budget
-  } else {
-    result.found.is_empty()
-      or fits_budget(
-        saved.items(),
-        current.items(),
-        result.found[0],
-        result.found[result.found.size - 1],
-        budget,
-      )
-  }
-
-  // All the searches together fit the budget.
-  claim result.searched.sum(region => search_cost(region)) <= budget
-  claim compare.differences.calls.size == result.searched.size
-  claim every compare.differences(_, _, region) returned _ { result.searched.has(region) }
+  claim result.0.searched.sum(region => search_cost(region)) <= budget - result.1
+  claim compare.differences.calls.size == result.0.searched.size
+  claim every compare.differences(_, _, region) returned _ { result.0.searched.has(region) }
 
   changed = compare.trimmed(saved, current, stretch.region, budget + inserted)
   if cost(changed) > budget {
-    return Outcome { stretch, found: [changed], is_coarse: true }
+    return (Outcome { stretch, found: [changed], is_coarse: true }, 0)
   }
 
   var found = compare.differences(saved, current, changed)
@@ -99,8 +72,40 @@ internal fn within_budget<T: Key + Owned>(
     )
   }
 
-  var outcome = Outcome { stretch, found, searched: proof_only([changed]) }
-  var left = budget - cost(changed)
+  (Outcome { stretch, found, searched: proof_only([changed]) }, budget - cost(changed))
+}
+
+// Compares a stretch by itself, and then along with any neighbors that it should take in.
+internal fn within_budget<T: Key + Owned>(
+  saved: Sequence<T>,
+  current: Sequence<T>,
+  blocks: [Block],
+  stretch: Stretch,
+  budget: Int,
+  inserted: Size,
+) -> Outcome {
+  require budget >= 0
+  proved require budget + inserted <= Int.max_value()
+  proved require describes_outside(saved.items(), current.items(), blocks, stretch)
+  claim describes_outside(saved.items(), current.items(), blocks, result.stretch)
+  claim is_widening(blocks, stretch, result.stretch)
+  claim result.stretch == stretch or item_count(result.stretch.region) <= budget
+  claim is_answer(saved.items(), current.items(), result, budget, budget + inserted)
+  claim if is_same(saved.items(), current.items(), stretch.region)
+      and stretch.region.saved.size() <= budget + inserted {
+    result.stretch == stretch and result.found.is_empty()
+  }
+
+  // All the searches together fit the budget.
+  claim result.searched.sum(region => search_cost(region)) <= budget
+  claim compare.differences.calls.size == result.searched.size
+  claim every compare.differences(_, _, region) returned _ { result.searched.has(region) }
+
+  (alone, unspent) = by_itself(saved, current, stretch, budget, inserted)
+  if alone.is_coarse { return alone }
+
+  spec is_clear = alone.found.is_empty()
+  var outcome = alone, left = unspent
   while widened(saved, current, blocks, outcome, left) is some(wider) {
     // Each pass leaves a complete answer, so it is safe to stop whenever the budget runs out.
     invariant covers(saved.items(), current.items(), outcome.stretch.region, outcome.found)
@@ -114,7 +119,7 @@ internal fn within_budget<T: Key + Owned>(
         budget,
       )
     invariant left <= budget
-    invariant if changed.size() == 0 { outcome.stretch == stretch and outcome.found.is_empty() }
+    invariant if is_clear { outcome.stretch == stretch and outcome.found.is_empty() }
     invariant left >= 0 and outcome.searched.sum(region => search_cost(region)) <= budget - left
     decreases left
 
@@ -191,4 +196,29 @@ fn can_meet<T: Equal + Owned>(
   gap = later.saved.start - earlier.saved.end
   saved.equal_after(earlier.saved.start, current, earlier.current.start, gap) == gap
     or saved.equal_before(later.saved.end, current, later.current.end, gap) == gap
+}
+
+// Whether an outcome accounts for every difference in its stretch, and is coarse just when that's
+// over the budget once up to `end_limit` equal items are dropped at each end.
+pub spec fn is_answer<T: Exact + Equal>(
+  saved: [T],
+  current: [T],
+  outcome: Outcome,
+  budget: Int,
+  end_limit: Int,
+) -> Bool {
+  region = outcome.stretch.region
+  found = outcome.found
+  covers(saved, current, region, found)
+    and if outcome.is_coarse {
+      found.size == 1
+        and search_cost(found[0]) > budget
+        and drops_equal_ends(saved, current, region, found[0], end_limit)
+        and search_cost(region) > budget
+    } else {
+      are_tight(saved, current, found)
+        and are_late(saved, current, region, found)
+        and (found.is_empty()
+          or fits_budget(saved, current, found[0], found[found.size - 1], budget))
+    }
 }
