@@ -1,10 +1,10 @@
 // Tells whether an edit has left the copies equal. The blocks alone can't, since a coarse one may
 // hold no difference, and others may cancel out however far apart they are.
 
-import ./blocks { Block, stretch_of_all }
+import ./blocks { Block, Stretch, stretch_of_all }
 import ./coverage { covers, describes_outside }
 import ./recompare { Outcome }
-import ./regions { Region }
+import ./regions { Region, Span }
 import ./sequence { Sequence }
 
 // Takes the blocks from before an edit's `outcome` is installed. Any index at which the copies
@@ -36,6 +36,18 @@ internal fn are_equal<T: Equal + Owned>(
   span = stretch_of_all(blocks, outcome.stretch).region.saved
   differs_at = span.start + saved.equal_after(span.start, current, span.start, span.size())
   differs_at == span.end
+}
+
+// The same, of blocks that are up to date.
+internal fn cancel_out<T: Equal + Owned>(
+  saved: Sequence<T>,
+  current: Sequence<T>,
+  blocks: [Block],
+  edit differs_at: Size,
+) -> Bool {
+  first = blocks.first() else return true
+  stretch = Stretch { region: first.region(), blocks: Span { start: 0, end: 1 } }
+  are_equal(saved, current, blocks, Outcome { stretch, found: [stretch.region] }, edit differs_at)
 }
 
 // Whether the copies differ where either of a region's spans starts.

@@ -4,6 +4,7 @@
 pub module
 
 import diff
+import ./batches
 import ./blocks { Stretch }
 import ./bounds {
   blocks_in, coarse_count, drops_equal_ends, is_coarse_if_over, is_confined, is_full_comparison,
@@ -21,6 +22,7 @@ import ./lemmas
 import ./parts
 import ./recompare { Outcome }
 import ./regions
+import ./sections
 import ./sequence
 
 pub type Side = regions.Side
@@ -29,6 +31,7 @@ pub type Region = regions.Region
 pub type Block = blocks.Block
 pub type BlockId = blocks.BlockId
 pub type Event = identity.Event
+pub type BatchRefusal = batches.BatchRefusal
 pub type Sequence<T: Owned> = sequence.Sequence<T>
 
 // Searching this many lines of source code takes about 2 ms at worst.
@@ -40,6 +43,26 @@ pub data Edit<T: Owned> { side: Side = :current, start: Int, end: Int, items: Li
 // What a recomparison did. There's one event for each block that was or is in the stretch. Every
 // other block is as it was, except that those after the stretch have moved along with their items.
 pub data Report { stretch: Region, events: List<Event> }
+
+// What a batch of edits to one copy did. The stretches are in order, with an unchanged item between
+// any two. A block that's in none of them has only moved along with its items.
+pub data BatchReport { side: Side, stretches: List<StretchReport> }
+
+// One of a batch's stretches, as it is after the batch, and an event for each block that was or is
+// in it. The edited copy's items from here to the next stretch are `shift` further on than they
+// were.
+pub data StretchReport { region: Region, shift: Int, events: List<Event> }
+
+// The events of all the stretches, in order.
+pub fn BatchReport.events(self) -> List<Event> { @stretches.flat_map(stretch => stretch.events) }
+
+// How far a block that has no event has moved in the edited copy.
+pub fn BatchReport.shift_of(self, block: Block) -> Int {
+  steady = @side.other()
+  start = block.on(steady).start
+  count = @stretches.partition_point(stretch => stretch.region.on(steady).end < start)
+  if count == 0 { 0 } else { @stretches[count - 1].shift }
+}
 
 // An edit named items that its copy doesn't have. `size` is that copy's size.
 pub data OutOfRange { start: Int, end: Int, size: Size }
@@ -246,6 +269,30 @@ pub fn Diff.apply(edit self, take change: Edit<T>) -> ignorable Report fails Out
     steady,
   )
   report
+}
+
+// Makes several edits to one copy in one step, or else none of them. Every position is as it was
+// before the batch. Where several edits start at one place, those with an empty range go first, in
+// the order listed. Edits share a stretch if they touch each other or the same block.
+pub fn Diff.apply_all(edit self, take edits: List<Edit<T>>) -> ignorable BatchReport
+    fails BatchRefusal {
+  side: Side = if edits.is_empty() { :current } else { edits[0].side }
+  order = batches.order_of(edits, @items(side).size)
+  made = match side {
+    :saved => batches.patch(edit @saved, edits, order)
+    :current => batches.patch(edit @current, edits, order)
+  }
+
+  sections.update(
+    @saved,
+    @current,
+    edit @blocks,
+    edit @next_id,
+    edit @differs_at,
+    side,
+    made,
+    @budget,
+  )
 }
 
 // Compares one block in full, whatever its size, so that it's no longer coarse. Returns none if

@@ -1,6 +1,6 @@
 // Helpers for tests that use the package as a caller would.
 
-import livediff { Diff, Edit, Region, Report, Side, Span }
+import livediff { BatchReport, Diff, Edit, Event, Region, Report, Side, Span }
 import ../helpers { Letter }
 
 // A diff whose items are the bytes of two strings.
@@ -25,8 +25,20 @@ pub fn marks(diff: Diff<u8>) -> Text {
 }
 
 // Writes a report's events with the numbers of their ids, as in "shrank 0, split 1 from 0".
-pub fn story(report: Report) -> Text {
-  parts = report.events.map(event => match event {
+pub fn story(report: Report) -> Text { story_of(report.events) }
+
+// Writes each stretch's spans and events, as in "1..1/1..3 appeared 0; 6..7/8..9".
+pub fn batch_story(report: BatchReport) -> Text {
+  parts = report.stretches.map(stretch => "{spans(stretch.region)} {story_of(stretch.events)}")
+  parts.map(part => "{part.trim()}").join("; ")
+}
+
+pub fn spans(region: Region) -> Text {
+  "{region.saved.start}..{region.saved.end}/{region.current.start}..{region.current.end}"
+}
+
+fn story_of(events: [Event]) -> Text {
+  parts = events.map(event => match event {
     :appeared(block) => "appeared {block.id.number}"
     :vanished(id) => "vanished {id.number}"
     :grew(block) => "grew {block.id.number}"
