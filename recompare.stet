@@ -183,7 +183,7 @@ fn widened<T: Equal + Owned>(
 }
 
 // Whether either of two changes could just as well be on the far side of the items between them.
-fn can_meet<T: Equal + Owned>(
+internal fn can_meet<T: Equal + Owned>(
   saved: Sequence<T>,
   current: Sequence<T>,
   earlier: Region,

@@ -6,6 +6,7 @@
 
 import ./batches { Difference }
 import ./blocks { Block, BlockId, Stretch }
+import ./compare
 import ./equality
 import ./identity
 import ./livediff { BatchReport, StretchReport }
@@ -13,8 +14,19 @@ import ./recompare { Outcome }
 import ./regions { Region, Side, Span }
 import ./sequence { Sequence }
 
-// The region is as it is after the batch, and the indexes are those of the old blocks.
-pub data Section { outcome: Outcome, is_kept: Bool = false }
+// The region is as it is after the batch, and the indexes are those of the old blocks. `room` is
+// what's left of a stretch's budget.
+pub data Section { outcome: Outcome, is_kept: Bool = false, room: Int = 0 }
+
+fn Section.region(self) -> Region { @outcome.stretch.region }
+
+fn Section.first_change(self) -> Region? {
+  if @is_kept { @region() } else { @outcome.found.first() }
+}
+
+fn Section.last_change(self) -> Region? {
+  if @is_kept { @region() } else { @outcome.found.last() }
+}
 
 // Some edits and old blocks that touch, by their indexes. `span` is where they were in the edited
 // copy, and `inserted` is how many new items the edits have.
@@ -35,11 +47,11 @@ internal fn update<T: Key + Owned>(
 ) -> BatchReport {
   if made.is_empty() { return BatchReport { side, stretches: [] } }
 
-  sections = sections_of(saved, current, blocks, side, made, budget)
+  sections = widened(saved, current, sections_of(saved, current, blocks, side, made, budget))
   var settled = settle(blocks, next_id, side, sections)
   if equality.cancel_out(saved, current, settled.blocks, edit differs_at) {
-    cleared = Section { outcome: Outcome { stretch: joined(sections), found: [] } }
-    settled = settle(blocks, next_id, side, [cleared])
+    stretch = joined(sections[0], sections[sections.size - 1])
+    settled = settle(blocks, next_id, side, [Section { outcome: Outcome { stretch, found: [] } }])
   }
 
   blocks = take settled.blocks
@@ -64,8 +76,8 @@ fn sections_of<T: Key + Owned>(
     if group.edits.is_empty() {
       sections.push(Section { outcome: Outcome { stretch, found: [] }, is_kept: true })
     } else {
-      (outcome, _) = recompare.by_itself(saved, current, stretch, budget, group.inserted)
-      sections.push(Section { outcome })
+      (outcome, room) = recompare.by_itself(saved, current, stretch, budget, group.inserted)
+      sections.push(Section { outcome, room })
     }
 
     (edit_at, block_at) = (group.edits.end, group.blocks.end)
@@ -145,13 +157,83 @@ fn lead_at_end(region: Region, side: Side) -> Int {
   region.on(side).end - region.on(side.other()).end
 }
 
-// The stretch from the first of some sections to the last.
-fn joined(sections: [Section]) -> Stretch {
-  first = sections[0].outcome.stretch
-  last = sections[sections.size - 1].outcome.stretch
+// Lets each stretch in turn take in its neighbors among repeated items, as a single edit's does.
+fn widened<T: Key + Owned>(
+  saved: Sequence<T>,
+  current: Sequence<T>,
+  sections: [Section],
+) -> List<Section> {
+  var done = List<Section>(), next: Size = 0
+  done.reserve(sections.size)
+  while next < sections.size {
+    var section = sections[next]
+    next += 1
+    loop {
+      var stretch = section.outcome.stretch
+      if reach_back(saved, current, done, section) is some(first) {
+        stretch = joined(done[first], section)
+        done.truncate(first)
+      } else if reach_on(saved, current, section, sections[next..]) is some(last) {
+        stretch = joined(section, sections[next + last])
+        next += last + 1
+      } else {
+        break
+      }
+
+      outcome = Outcome { stretch, found: compare.differences(saved, current, stretch.region) }
+      section = Section { outcome, room: section.room - stretch.region.size() }
+    }
+
+    done.push(section)
+  }
+
+  done
+}
+
+// Returns the index of the last of the `earlier` sections that has a change, if a section should
+// take in all of them from there on. Stopping where the room runs out keeps each stretch from
+// looking through all those that have no change.
+fn reach_back<T: Equal + Owned>(
+  saved: Sequence<T>,
+  current: Sequence<T>,
+  earlier: [Section],
+  section: Section,
+) -> Size? {
+  own = try section.outcome.found.first()
+  for index, neighbor in reverse earlier {
+    if joined(neighbor, section).region.size() > section.room { break }
+    change = neighbor.last_change() else continue
+    return if recompare.can_meet(saved, current, change, own) { index } else { none }
+  }
+
+  none
+}
+
+// The same, for the first of the `later` sections that has a change.
+fn reach_on<T: Equal + Owned>(
+  saved: Sequence<T>,
+  current: Sequence<T>,
+  section: Section,
+  later: [Section],
+) -> Size? {
+  own = try section.outcome.found.last()
+  for index, neighbor in later {
+    if joined(section, neighbor).region.size() > section.room { break }
+    change = neighbor.first_change() else continue
+    return if recompare.can_meet(saved, current, own, change) { index } else { none }
+  }
+
+  none
+}
+
+// The stretch from one section's start to the end of a later one.
+fn joined(first: Section, last: Section) -> Stretch {
   Stretch {
-    region: first.region.through(last.region),
-    blocks: Span { start: first.blocks.start, end: last.blocks.end },
+    region: first.region().through(last.region()),
+    blocks: Span {
+      start: first.outcome.stretch.blocks.start,
+      end: last.outcome.stretch.blocks.end,
+    },
   }
 }
 

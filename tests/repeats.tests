@@ -2,7 +2,7 @@
 
 import livediff { Diff, Edit, Region }
 import ../helpers { Letter }
-import ./sessions { Budget, Step, diff_of, marks, story, typed }
+import ./sessions { Budget, Step, batch_story, diff_of, marks, story, typed }
 
 test "removing one of several equal lines and adding another leaves no mark" {
   var diff = diff_of("a___b", "a___b")
@@ -39,6 +39,35 @@ test "a run of repeats that's over the budget stays an anchor" {
   expect marks(diff) == "0:_> 6:>_ 7:b>Z"
   diff.recompare_all()
   expect marks(diff) == "7:b>Z"
+}
+
+test "a batch's stretches that cancel out become one, and have no event" {
+  var diff = diff_of("a___bc", "a___bC")
+  blocks = copy diff.blocks
+  expect batch_story(diff.apply_all([typed(1, 2, ""), typed(4, 4, "_")])) == "1..4/1..4"
+  expect diff.blocks == blocks
+}
+
+test "a batch's stretch takes in an old block on either side" {
+  var diff = diff_of("a___b___c", "a___b___C")
+  diff.apply(typed(1, 2, ""))
+  diff.apply(typed(7, 7, "_"))
+  expect marks(diff) == "1:_> 8:c>_C"
+  report = diff.apply_all([typed(3, 3, "_"), typed(4, 5, "")])
+  expect batch_story(report) == "1..4/1..4 vanished 1; 5..9/5..9 shrank 0"
+  expect marks(diff) == "8:c>C"
+}
+
+test "a stretch with no change doesn't keep two others from canceling out" {
+  var diff = diff_of("a______bc", "a______bC")
+  report = diff.apply_all([typed(1, 2, ""), typed(4, 5, "_"), typed(7, 7, "_")])
+  expect batch_story(report) == "1..7/1..7"
+}
+
+test "a batch's stretches stay apart if neither's budget has room for the other" {
+  (budget, expected) = each((6, "1..4/1..4"), (5, "1..2/1..1 appeared 1; 4..4/3..4 appeared 2"))
+  var diff = diff_of("a___bc", "a___bC", budget)
+  expect batch_story(diff.apply_all([typed(1, 2, ""), typed(4, 4, "_")])) == expected
 }
 
 test "undoing every edit leaves no mark" (saved: List<Letter>, steps: List<Step>, budget: Budget) {
