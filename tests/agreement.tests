@@ -4,7 +4,7 @@ import livediff { Diff, Edit, Side }
 import random
 import ../helpers { Letter }
 import ./plain { PlainDiff }
-import ./sessions { Budget, Step }
+import ./sessions { Batch, Budget, Step, without_overlaps }
 
 type Pair<T: Key + Owned + Copy> { tuned: Diff<T>, plain: PlainDiff<T> }
 
@@ -20,6 +20,11 @@ fn Pair.new(saved: List<T>, current: List<T>, budget: Size) -> Pair<T> {
 
 fn Pair.apply(edit self, change: Edit<T>) {
   expect @tuned.apply(change) == @plain.apply(change)
+  expect @tuned.blocks == @plain.blocks
+}
+
+fn Pair.apply_all(edit self, edits: List<Edit<T>>) {
+  expect @tuned.apply_all(edits) == @plain.apply_all(edits)
   expect @tuned.blocks == @plain.blocks
 }
 
@@ -51,6 +56,37 @@ test "any short session has the plain answers" (
 ) {
   var pair = Pair.new(saved, current, budget.size)
   for step in steps { pair.apply(step.within(pair.tuned)) }
+  pair.finish()
+}
+
+test "any short session of batches has the plain answers" (
+  saved: List<Letter>,
+  current: List<Letter>,
+  batches: List<Batch>,
+  budget: Budget,
+) {
+  var pair = Pair.new(saved, current, budget.size)
+  for batch in batches { pair.apply_all(batch.within(pair.tuned)) }
+  pair.finish()
+}
+
+test "batches among long runs of repeats have the plain answers" (seed: u32) {
+  var rng = random.new(seed)
+  kinds = 2 + rng.below(8)
+  saved = List.filled_by(rng.below(150), _ => rng.below(kinds) / (kinds - 1))
+  var pair = Pair.new(saved, saved, rng.below(60))
+  for _ in 0..8 {
+    side: Side = if rng.chance(0.3) { :saved } else { :current }
+    size = pair.tuned.items(side).size
+    edits = List.filled_by(rng.below(25), _ => {
+      start = rng.below(size + 1)
+      items = List.filled_by(rng.below(3), _ => rng.below(kinds) / (kinds - 1))
+      Edit { side, start, end: min(start + rng.below(3), size), items }
+    })
+
+    pair.apply_all(without_overlaps(edits))
+  }
+
   pair.finish()
 }
 

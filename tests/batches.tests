@@ -1,7 +1,11 @@
 // Several edits to one copy, made in one step.
 
 import livediff { BatchRefusal, Diff, Edit, Event, OutOfRange, Region, Side }
-import ./sessions { batch_story, diff_of, marks, regions_of, spans, typed }
+import sim
+import ../helpers { Letter }
+import ./sessions {
+  Batch, Budget, Step, batch_story, diff_of, marks, overlap, regions_of, spans, typed,
+}
 
 test "distant edits each have a stretch, and the block between them only moves" {
   side = each(Side.all)
@@ -91,4 +95,59 @@ test "an empty batch changes nothing, and has no stretch" {
   var diff = diff_of("abc", each("abc", "aBc"))
   blocks = copy diff.blocks
   expect diff.apply_all([]).stretches.is_empty() and diff.blocks == blocks
+}
+
+test "a batch is refused just when two of its edits overlap, and names two that do" (
+  saved: List<Letter>,
+  batch: Batch,
+) {
+  var diff = Diff.new(saved, saved)
+  edits = batch.proposed(diff)
+  _ = diff.apply_all(edits) catch e {
+    expect e is :overlap(first, second) and first < second and overlap(edits[first], edits[second])
+    expect diff.items(batch.side).list() == saved and diff.blocks.is_empty()
+    return
+  }
+
+  expect edits == batch.within(Diff.new(saved, saved))
+}
+
+test "a batch of one edit does what that edit does alone" (
+  saved: List<Letter>,
+  current: List<Letter>,
+  steps: List<Step>,
+  budget: Budget,
+) {
+  var alone = Diff.new(saved, current, budget.size), batched = Diff.new(saved, current, budget.size)
+  var undo = List<Edit<Letter>>()
+  for at in 0..2 * steps.size {
+    change = if at < steps.size { steps[at].within(alone) } else { try undo.pop() }
+    removed = alone.items(change.side).range(change.start, change.end)
+    if at < steps.size {
+      undo.push(Edit { ..change, end: change.start + change.items.size, items: removed })
+    }
+
+    report = alone.apply(change)
+    expect batched.apply_all([change]).stretches is [only]
+      and only.region == report.stretch
+      and only.events == report.events
+    expect batched.blocks == alone.blocks
+  }
+}
+
+test "reverting any blocks in one batch removes just those, unless the copies are then equal" (
+  saved: List<Letter>,
+  current: List<Letter>,
+  batches: List<Batch>,
+  budget: Budget,
+) {
+  var diff = Diff.new(saved, current, budget.size)
+  for batch in batches { diff.apply_all(batch.within(diff)) }
+
+  ids = diff.blocks.map(block => block.id)
+  chosen = ids.filter(_ => Sim.below(2) == 0)
+  report = diff.apply_all(chosen.reversed().filter_map(id => diff.revert_edit(id)))
+  gone = if diff.current.list() == diff.saved.list() { ids } else { chosen }
+  expect report.events() == gone.map(id => Event.vanished(id))
+  expect diff.blocks.map(block => block.id) == ids.filter(id => not gone.has(id))
 }

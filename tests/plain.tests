@@ -2,7 +2,9 @@
 // it shares only the types with it. Keep it plain.
 
 import diff
-import livediff { Block, BlockId, Edit, Event, Region, Report, Side, Span }
+import livediff {
+  BatchReport, Block, BlockId, Edit, Event, Region, Report, Side, Span, StretchReport,
+}
 
 pub data PlainDiff<T: Key + Owned> {
   saved: List<T>,
@@ -13,7 +15,14 @@ pub data PlainDiff<T: Key + Owned> {
 }
 
 // The regions that differ in a stretch, which holds the blocks from `first` up to `end`.
-data Outcome { stretch: Region, first: Int, end: Int, found: List<Region>, is_coarse: Bool = false }
+data Outcome {
+  stretch: Region,
+  first: Int,
+  end: Int,
+  found: List<Region>,
+  is_coarse: Bool = false,
+  left: Int = 0,  // What's left of its budget.
+}
 
 pub fn PlainDiff.new(take saved: List<T>, take current: List<T>, budget: Size) -> PlainDiff<T> {
   var plain = PlainDiff { saved, current, budget }
@@ -54,6 +63,155 @@ pub fn PlainDiff.apply(edit self, take change: Edit<T>) -> Report {
   }
 
   @install(@within_budget(stretch, first, after, @budget, inserted), side.other())
+}
+
+// The edits have to be ones that aren't refused.
+pub fn PlainDiff.apply_all<T: Key + Owned + Copy>(edit self, edits: [Edit<T>]) -> BatchReport {
+  side = (edits.first() else return BatchReport { side: :current, stretches: [] }).side
+  steady = side.other()
+  old_blocks = copy @blocks
+  edit items = if side == :saved { @saved } else { @current }
+  items = patched(items, edits)
+
+  var outcomes = List<Outcome>()
+  for Span { start: low, end: high } in reaches(@blocks, edits, side) {
+    first = @blocks.count(block => block.on(side).end < low)
+    after = @blocks.count(block => block.on(side).start <= high)
+    var stretch = match side {
+      :saved => Region.of(low, high, low + @lead(first), high + @lead(after))
+      :current => Region.of(low - @lead(first), high - @lead(after), low, high)
+    }
+
+    stretch.on(side) = Span {
+      start: low + growth_before(edits, low),
+      end: high + growth_before(edits, high + 1),
+    }
+
+    inserted = edits.filter(change => low <= change.start <= high).sum(change => change.items.size)
+    outcomes.push(@by_itself(stretch, first, after, @budget, inserted))
+  }
+
+  for i, edit block in @blocks {
+    if outcomes.any(outcome => outcome.first <= i < outcome.end) { continue }
+    block.on(side).shift(growth_before(edits, block.on(side).start))
+  }
+
+  if @saved == @current {
+    var stretch = joined(outcomes[0].stretch, outcomes[outcomes.size - 1].stretch)
+    for block in @blocks[..outcomes[0].first].reversed() {
+      stretch = joined(block.region(), stretch)
+    }
+
+    for block in @blocks[outcomes[outcomes.size - 1].end..] {
+      stretch = joined(stretch, block.region())
+    }
+
+    outcomes = [Outcome { stretch, first: 0, end: @blocks.size, found: [] }]
+  }
+
+  var at = 0
+  while at < outcomes.size {
+    if @widened_among(outcomes, at) is some(wider) {
+      outcomes.retain(outcome => not is_within(outcome.stretch, wider.stretch))
+      at = outcomes.count(outcome => outcome.stretch.saved.end < wider.stretch.saved.start)
+      outcomes.insert(at, @compared_again(wider))
+    } else {
+      at += 1
+    }
+  }
+
+  var stretches = List<StretchReport>()
+  for outcome in outcomes {
+    added = @blocks.size - old_blocks.size
+    report = @install(
+      Outcome { ..outcome, first: outcome.first + added, end: outcome.end + added },
+      steady,
+    )
+    was = old_blocks[..outcome.end].sum(block => block.on(side).size() - block.on(steady).size())
+    shift = outcome.stretch.on(side).end - outcome.stretch.on(steady).end - was
+    stretches.push(StretchReport { region: report.stretch, shift, events: report.events })
+  }
+
+  BatchReport { side, stretches }
+}
+
+// Goes through a copy a place at a time, and takes what the edits put there.
+pub fn patched<T: Owned + Copy>(items: [T], edits: [Edit<T>]) -> List<T> {
+  var made = List<T>()
+  for at in 0..=items.size {
+    for change in edits {
+      if change.start == at and change.end == at { made.extend(change.items) }
+    }
+
+    for change in edits {
+      if change.start == at and change.end > at { made.extend(change.items) }
+    }
+
+    if at < items.size and not edits.any(change => change.start <= at < change.end) {
+      made.push(items[at])
+    }
+  }
+
+  made
+}
+
+// The spans of the edited copy that the stretches start out with, as they are before the batch.
+fn reaches<T: Owned>(blocks: [Block], edits: [Edit<T>], side: Side) -> List<Span> {
+  var spans = List<Span>()
+  for change in edits {
+    var span = Span { start: change.start, end: change.end }
+    for other in blocks.map(block => block.on(side)) + spans {
+      if other.start <= span.end and span.start <= other.end {
+        span = Span { start: min(span.start, other.start), end: max(span.end, other.end) }
+      }
+    }
+
+    spans.retain(other => other.end < span.start or other.start > span.end)
+    spans.push(span)
+  }
+
+  spans.sorted_by(span => span.start)
+}
+
+fn growth_before<T: Owned>(edits: [Edit<T>], place: Int) -> Int {
+  edits.sum(change => if change.end < place {
+    change.items.size - (change.end - change.start)
+  } else {
+    0
+  })
+}
+
+fn is_within(part: Region, whole: Region) -> Bool {
+  whole.saved.start <= part.saved.start and part.saved.end <= whole.saved.end
+}
+
+// Widens one of a batch's stretches to the nearest block or other stretch that has a change.
+fn PlainDiff.widened_among(self, outcomes: [Outcome], at: Int) -> Outcome? {
+  own = outcomes[at]
+  first = try own.found.first()
+  last = try own.found.last()
+  var others = outcomes.filter(outcome => not outcome.found.is_empty())
+  for i, block in @blocks {
+    if outcomes.any(outcome => outcome.first <= i < outcome.end) { continue }
+    others.push(Outcome { stretch: block.region(), first: i, end: i + 1, found: [block.region()] })
+  }
+
+  others.sort_by(other => other.stretch.saved.start)
+  if others.last_where(other => other.stretch.saved.end < own.stretch.saved.start) is some(other) {
+    stretch = joined(other.stretch, own.stretch)
+    if stretch.size() <= own.left and @can_meet(other.found[other.found.size - 1], first) {
+      return Outcome { ..own, stretch, first: other.first }
+    }
+  }
+
+  if others.first_where(other => other.stretch.saved.start > own.stretch.saved.end) is some(other) {
+    stretch = joined(own.stretch, other.stretch)
+    if stretch.size() <= own.left and @can_meet(last, other.found[0]) {
+      return Outcome { ..own, stretch, end: other.end }
+    }
+  }
+
+  none
 }
 
 pub fn PlainDiff.refine(edit self, id: BlockId) -> Report? {
@@ -127,7 +285,7 @@ fn PlainDiff.lead(self, count: Int) -> Int {
   }
 }
 
-fn PlainDiff.within_budget(
+fn PlainDiff.by_itself(
   self,
   stretch: Region,
   first: Int,
@@ -142,14 +300,25 @@ fn PlainDiff.within_budget(
   }
 
   found = slid_late(@saved, @current, stretch, plain_differences(@saved, @current, changed))
-  var outcome = Outcome { stretch, first, end, found }
-  var left = budget - cost
-  while @widened(outcome, left) is some(wider) {
-    left -= wider.stretch.size()
-    outcome = Outcome { ..wider, found: plain_differences(@saved, @current, wider.stretch) }
-  }
+  Outcome { stretch, first, end, found, left: budget - cost }
+}
 
+fn PlainDiff.within_budget(
+  self,
+  stretch: Region,
+  first: Int,
+  end: Int,
+  budget: Int,
+  inserted: Int,
+) -> Outcome {
+  var outcome = @by_itself(stretch, first, end, budget, inserted)
+  while @widened(outcome, outcome.left) is some(wider) { outcome = @compared_again(wider) }
   outcome
+}
+
+fn PlainDiff.compared_again(self, wider: Outcome) -> Outcome {
+  found = plain_differences(@saved, @current, wider.stretch)
+  Outcome { ..wider, found, left: wider.left - wider.stretch.size() }
 }
 
 fn PlainDiff.widened(self, outcome: Outcome, room: Int) -> Outcome? {

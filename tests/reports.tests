@@ -1,6 +1,6 @@
-import livediff { Block, BlockId, Diff, Edit, Region, Report, Span }
+import livediff { Block, BlockId, Diff, Edit, Event, Region, Span }
 import ../helpers { Letter }
-import ./sessions { Budget, Step, diff_of, marks, story, typed }
+import ./sessions { Batch, Budget, Step, diff_of, marks, story, typed }
 
 test "a block keeps its id from when it appears until it vanishes" {
   var diff = diff_of("abcde", "abcde")
@@ -75,8 +75,8 @@ test "where no item is repeated, the stretch has just the edit and the blocks th
 fn size_of(block: Block) -> Int { block.saved.size() + block.current.size() }
 
 // Follows a report as an editor would, with no look at the diff's own blocks.
-fn follow(edit known: Map<BlockId, Block>, edit used: Set<BlockId>, report: Report) {
-  for event in report.events {
+fn follow(edit known: Map<BlockId, Block>, edit used: Set<BlockId>, events: [Event]) {
+  for event in events {
     match event {
       :appeared(block) | :split(block, _) => {
         expect not used.has(block.id)
@@ -116,13 +116,32 @@ test "a caller that only follows the reports has the same blocks" (
       if block.on(step.side).start > old_end { block.on(step.side).shift(growth) }
     }
 
-    follow(edit known, edit used, report)
+    follow(edit known, edit used, report.events)
     expect known.size == diff.blocks.size
     expect diff.blocks.all(block => known.get(block.id) == block)
   }
 
-  if diff.blocks.first() is some(first) { follow(edit known, edit used, try diff.refine(first.id)) }
+  if diff.blocks.first() is some(first) {
+    follow(edit known, edit used, (try diff.refine(first.id)).events)
+  }
+
   expect known == Map.of(diff.blocks, block => (block.id, block))
-  follow(edit known, edit used, diff.recompare_all())
+  follow(edit known, edit used, diff.recompare_all().events)
   expect known == Map.of(diff.blocks, block => (block.id, block))
+}
+
+test "a caller that only follows the batches' reports has the same blocks" (
+  saved: List<Letter>,
+  current: List<Letter>,
+  batches: List<Batch>,
+  budget: Budget,
+) {
+  var diff = Diff.new(saved, current, budget.size)
+  var known = Map.of(diff.blocks, block => (block.id, block)), used = Set.of(known.keys())
+  for batch in batches {
+    report = diff.apply_all(batch.within(diff))
+    for _, edit block in known { block.on(report.side).shift(report.shift_of(block)) }
+    follow(edit known, edit used, report.events())
+    expect known == Map.of(diff.blocks, block => (block.id, block))
+  }
 }

@@ -74,6 +74,34 @@ pub fn Step.within(self, diff: Diff<Letter>) -> Edit<Letter> {
   Edit { side: @side, start, end, items: @items }
 }
 
+// A generated batch, whose edits are all to one copy, whatever their steps say.
+pub data Batch { side: Side, steps: List<Step> }
+
+// Fits the edits to their copy. They may still overlap.
+pub fn Batch.proposed(self, diff: Diff<Letter>) -> List<Edit<Letter>> {
+  @steps.map(step => Step { ..step, side: @side }.within(diff))
+}
+
+pub fn Batch.within(self, diff: Diff<Letter>) -> List<Edit<Letter>> {
+  without_overlaps(@proposed(diff))
+}
+
+// Whether two ranges share an item, or an empty one lies strictly inside the other.
+pub fn overlap<T: Owned>(one: Edit<T>, other: Edit<T>) -> Bool {
+  max(one.start, other.start) < min(one.end, other.end)
+    or (one.start == one.end and other.start < one.start < other.end)
+    or (other.start == other.end and one.start < other.start < one.end)
+}
+
+pub fn without_overlaps<T: Owned>(take edits: List<Edit<T>>) -> List<Edit<T>> {
+  var kept = List<Edit<T>>()
+  for change in take edits {
+    if not kept.any(other => overlap(change, other)) { kept.push(change) }
+  }
+
+  kept
+}
+
 pub fn regions_of<T: Key + Owned>(diff: Diff<T>) -> List<Region> {
   diff.blocks.map(block => Region { saved: block.saved, current: block.current })
 }
