@@ -1,7 +1,9 @@
-// Checks a list of edits to one copy, and makes them all. Nothing here reads a block.
+// Checks a list of edits to one copy and makes them all, or finds those that would give a copy its
+// new items. Nothing here reads a block.
 
+import ./compare
 import ./livediff { Edit, OutOfRange }
-import ./regions { Span }
+import ./regions { Region, Span }
 import ./sequence { Sequence }
 
 // Why a batch was refused. Each number is an edit's position in the list, counting from 0.
@@ -62,4 +64,13 @@ internal fn patch<T: Owned>(
   }
 
   made
+}
+
+// Compares a copy's old items with its new ones, as a new diff compares its two copies.
+internal fn differences<T: Key + Owned>(
+  before: Sequence<T>,
+  after: Sequence<T>,
+) -> List<Difference> {
+  found = compare.differences(before, after, Region.of(0, before.size, 0, after.size))
+  found.map(region => Difference { before: region.saved, after: region.current })
 }

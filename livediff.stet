@@ -32,6 +32,7 @@ pub type Block = blocks.Block
 pub type BlockId = blocks.BlockId
 pub type Event = identity.Event
 pub type BatchRefusal = batches.BatchRefusal
+pub type Difference = batches.Difference
 pub type Sequence<T: Owned> = sequence.Sequence<T>
 
 // Searching this many lines of source code takes about 2 ms at worst.
@@ -63,6 +64,9 @@ pub fn BatchReport.shift_of(self, block: Block) -> Int {
   count = @stretches.partition_point(stretch => stretch.region.on(steady).end < start)
   if count == 0 { 0 } else { @stretches[count - 1].shift }
 }
+
+// What replacing a copy did. The differences are in order, with an unchanged item between any two.
+pub data Replacement { differences: List<Difference>, report: BatchReport }
 
 // An edit named items that its copy doesn't have. `size` is that copy's size.
 pub data OutOfRange { start: Int, end: Int, size: Size }
@@ -293,6 +297,29 @@ pub fn Diff.apply_all(edit self, take edits: List<Edit<T>>) -> ignorable BatchRe
     made,
     @budget,
   )
+}
+
+// Gives one copy all its new items. They're compared in full with its old ones, and the differences
+// are made as one batch, so the blocks keep their ids.
+pub fn Diff.replace_copy(edit self, side: Side, take items: List<T>) -> ignorable Replacement {
+  fresh = Sequence.of(items)
+  differences = batches.differences(@items(side), fresh)
+  match side {
+    :saved => @saved = fresh
+    :current => @current = fresh
+  }
+
+  report = sections.update(
+    @saved,
+    @current,
+    edit @blocks,
+    edit @next_id,
+    edit @differs_at,
+    side,
+    differences,
+    @budget,
+  )
+  Replacement { differences, report }
 }
 
 // Compares one block in full, whatever its size, so that it's no longer coarse. Returns none if
