@@ -39,6 +39,27 @@ fn add_and_remove(lines: Size) -> Int {
   })
 }
 
+// Adds a line at each of two cursors that are far apart, and then undoes that, in two batches.
+fn two_cursors(lines: Size) -> Int {
+  var diff = opened(lines), rng = random.new(1)
+  time(25_000, () => {
+    (high, low) = (rng.below(lines / 4), lines - rng.below(lines / 4))
+    added: List<Edit<Text>> = [
+      Edit { start: high, end: high, items: ["new"] },
+      Edit { start: low, end: low, items: ["new"] },
+    ]
+    removed: List<Edit<Text>> = [
+      Edit { start: high, end: high + 1, items: [] },
+      Edit { start: low + 1, end: low + 2, items: [] },
+    ]
+    for edits in [added, removed] {
+      _ = diff.apply_all(edits) catch _ { panic("they're in range") }
+    }
+
+    if not diff.blocks.is_empty() { panic("the edits were undone") }
+  })
+}
+
 // Cuts a long passage with the blank line below it, and pastes it back with the blank line above
 // it. That leaves two long blocks that cancel out. Only the last line really differs.
 fn with_blocks_that_cancel_out(lines: Size) -> Diff<Text> {
@@ -79,6 +100,7 @@ fn type_and_move_on(lines: Size) -> Int {
 
 fn main() {
   Console.print("add_and_remove {add_and_remove(10_000)} {add_and_remove(1_000_000)}")
+  Console.print("two_cursors {two_cursors(10_000)} {two_cursors(1_000_000)}")
   Console.print("type_and_undo {type_and_undo(10_000)} {type_and_undo(1_000_000)}")
   Console.print("type_and_move_on {type_and_move_on(10_000)} {type_and_move_on(1_000_000)}")
 }
