@@ -40,9 +40,7 @@ internal fn order_of<T: Owned>(edits: [Edit<T>], size: Size) -> List<Size> fails
     }
   }
 
-  var order: List<Size> = List.filled_by(edits.size, position => position)
-  order.sort_by(position => (edits[position].start, edits[position].end))
-  prove is_order_of(order, edits)
+  order = by_place(edits)
   for i in 1..order.size {
     invariant every j in 0..min(i, order.size) {
       every k in 0..j { edits[order[k]].end <= edits[order[j]].start }
@@ -55,6 +53,16 @@ internal fn order_of<T: Owned>(edits: [Edit<T>], size: Size) -> List<Size> fails
   }
 
   order
+}
+
+fn by_place<T: Owned>(edits: [Edit<T>]) -> List<Size> {
+  claim is_order_of(result, edits)
+
+  var keys = List.filled_by(edits.size, at => (edits[at].start, edits[at].end, at))
+  spec listed = keys
+  keys.sort()
+  prove every key in keys { 0 <= key.2 < edits.size and key == listed[key.2] }
+  keys.map(key => Size(key.2))
 }
 
 // Makes the edits in the order that `order_of` gave, and says where each one's items were and are.

@@ -2,7 +2,7 @@
 // hold no difference, and others may cancel out however far apart they are.
 
 import ./blocks { Block, Stretch, stretch_of_all }
-import ./coverage { covers, describes_outside }
+import ./coverage { covers, describes, describes_outside }
 import ./recompare { Outcome }
 import ./regions { Region, Span }
 import ./sequence { Sequence }
@@ -45,6 +45,9 @@ internal fn cancel_out<T: Equal + Owned>(
   blocks: [Block],
   edit differs_at: Size,
 ) -> Bool {
+  proved require describes(saved.items(), current.items(), blocks)
+  claim result == (saved.items() == current.items())
+
   first = blocks.first() else return true
   stretch = Stretch { region: first.region(), blocks: Span { start: 0, end: 1 } }
   are_equal(saved, current, blocks, Outcome { stretch, found: [stretch.region] }, edit differs_at)

@@ -4,7 +4,7 @@
 pub module
 
 import diff
-import ./batches
+import ./batches { are_made, is_at_fault, is_batch, is_order_of, is_patch }
 import ./blocks { Stretch }
 import ./bounds {
   blocks_in, coarse_count, drops_equal_ends, is_coarse_if_over, is_confined, is_full_comparison,
@@ -22,6 +22,7 @@ import ./lemmas
 import ./parts
 import ./recompare { Outcome }
 import ./regions
+import ./reports { are_separate, shift_at, tell_of_batch }
 import ./sections
 import ./sequence
 
@@ -59,6 +60,10 @@ pub fn BatchReport.events(self) -> List<Event> { @stretches.flat_map(stretch => 
 
 // How far a block that has no event has moved in the edited copy.
 pub fn BatchReport.shift_of(self, block: Block) -> Int {
+  claim if are_separate(@stretches) {
+    result == shift_at(@stretches, @side, block.on(@side.other()).start)
+  }
+
   steady = @side.other()
   start = block.on(steady).start
   count = @stretches.partition_point(stretch => stretch.region.on(steady).end < start)
@@ -280,8 +285,50 @@ pub fn Diff.apply(edit self, take change: Edit<T>) -> ignorable Report fails Out
 // the order listed. Edits share a stretch if they touch each other or the same block.
 pub fn Diff.apply_all(edit self, take edits: List<Edit<T>>) -> ignorable BatchReport
     fails BatchRefusal {
+  spec asked = old edits
+  spec edited = if asked.is_empty() { Side.current } else { asked[0].side }
+  spec before = (old self).items(edited).items()
+  claim terminates
+
+  // It's refused just when it has a fault, and then nothing changes.
+  claim fails == not is_batch(asked, before.size)
+  claim if fails refusal {
+    is_at_fault(refusal, asked, before.size) and identical(self, old self)
+  }
+
+  // Otherwise it changes just the items that its edits name, and its report is true.
+  claim @items(edited.other()).items() == (old self).items(edited.other()).items()
+  claim @budget == old @budget
+  claim if succeeds {
+    last batches.order_of returned order
+      and last batches.patch returned made
+      and is_order_of(order, asked)
+      and are_made(@items(edited).items(), made, asked, order)
+      and is_patch(before, @items(edited).items(), made)
+      and result.side == edited
+      and tell_of_batch(
+        result.stretches,
+        @saved.items(),
+        @current.items(),
+        old @blocks,
+        @blocks,
+        edited,
+        made,
+        @budget,
+      )
+  }
+
+  claim reuses_no_id(old @blocks, old @next_id, @blocks, @next_id)
+  claim if asked.is_empty() {
+    succeeds and @blocks == old @blocks and result.stretches.is_empty()
+  }
+
+  // The budget limits each search.
+  claim before compare.differences(_, _, region) { search_cost(region) <= old @budget }
+
   side: Side = if edits.is_empty() { :current } else { edits[0].side }
   order = batches.order_of(edits, @items(side).size)
+  was: ProofOnly<List<T>> = proof_only(@items(side).items())
   made = match side {
     :saved => batches.patch(edit @saved, edits, order)
     :current => batches.patch(edit @current, edits, order)
@@ -296,12 +343,40 @@ pub fn Diff.apply_all(edit self, take edits: List<Edit<T>>) -> ignorable BatchRe
     side,
     made,
     @budget,
+    was,
   )
 }
 
 // Gives one copy all its new items. They're compared in full with its old ones, and the differences
 // are made as one batch, so the blocks keep their ids.
 pub fn Diff.replace_copy(edit self, side: Side, take items: List<T>) -> ignorable Replacement {
+  spec before = (old self).items(side).items()
+  claim @items(side).items() == old items
+  claim @items(side.other()).items() == (old self).items(side.other()).items()
+  claim @budget == old @budget
+  claim terminates
+
+  // The differences turn the old items into the new ones, and the report on them is true.
+  claim is_patch(before, old items, result.differences)
+  claim result.report.side == side
+    and tell_of_batch(
+      result.report.stretches,
+      @saved.items(),
+      @current.items(),
+      old @blocks,
+      @blocks,
+      side,
+      result.differences,
+      @budget,
+    )
+  claim reuses_no_id(old @blocks, old @next_id, @blocks, @next_id)
+
+  // The same items again change nothing.
+  claim if before == old items {
+    result.differences.is_empty() and result.report.stretches.is_empty() and @blocks == old @blocks
+  }
+
+  was: ProofOnly<List<T>> = proof_only(@items(side).items())
   fresh = Sequence.of(items)
   differences = batches.differences(@items(side), fresh)
   match side {
@@ -318,6 +393,7 @@ pub fn Diff.replace_copy(edit self, side: Side, take items: List<T>) -> ignorabl
     side,
     differences,
     @budget,
+    was,
   )
   Replacement { differences, report }
 }

@@ -44,7 +44,17 @@ internal fn by_itself<T: Key + Owned>(
   proved require budget + inserted <= Int.max_value()
   proved require stretch.region.saved.end <= saved.size, stretch.region.current.end <= current.size
   claim result.0.stretch == stretch and 0 <= result.1 <= budget
-  claim is_answer(saved.items(), current.items(), result.0, budget, budget + inserted)
+  claim is_answer(saved.items(), current.items(), result.0, budget)
+  claim if result.0.is_coarse {
+    drops_equal_ends(
+      saved.items(),
+      current.items(),
+      stretch.region,
+      result.0.found[0],
+      budget + inserted,
+    )
+  }
+
   claim if is_same(saved.items(), current.items(), stretch.region)
       and stretch.region.saved.size() <= budget + inserted {
     result.0.found.is_empty()
@@ -90,7 +100,17 @@ internal fn within_budget<T: Key + Owned>(
   claim describes_outside(saved.items(), current.items(), blocks, result.stretch)
   claim is_widening(blocks, stretch, result.stretch)
   claim result.stretch == stretch or item_count(result.stretch.region) <= budget
-  claim is_answer(saved.items(), current.items(), result, budget, budget + inserted)
+  claim is_answer(saved.items(), current.items(), result, budget)
+  claim if result.is_coarse {
+    drops_equal_ends(
+      saved.items(),
+      current.items(),
+      result.stretch.region,
+      result.found[0],
+      budget + inserted,
+    )
+  }
+
   claim if is_same(saved.items(), current.items(), stretch.region)
       and stretch.region.saved.size() <= budget + inserted {
     result.stretch == stretch and result.found.is_empty()
@@ -199,22 +219,18 @@ internal fn can_meet<T: Equal + Owned>(
 }
 
 // Whether an outcome accounts for every difference in its stretch, and is coarse just when that's
-// over the budget once up to `end_limit` equal items are dropped at each end.
+// over the budget.
 pub spec fn is_answer<T: Exact + Equal>(
   saved: [T],
   current: [T],
   outcome: Outcome,
   budget: Int,
-  end_limit: Int,
 ) -> Bool {
   region = outcome.stretch.region
   found = outcome.found
   covers(saved, current, region, found)
     and if outcome.is_coarse {
-      found.size == 1
-        and search_cost(found[0]) > budget
-        and drops_equal_ends(saved, current, region, found[0], end_limit)
-        and search_cost(region) > budget
+      found.size == 1 and search_cost(found[0]) > budget and search_cost(region) > budget
     } else {
       are_tight(saved, current, found)
         and are_late(saved, current, region, found)

@@ -4,28 +4,48 @@
 // either a stretch that has edits in it, or an old block that only moves. Ids are given out last,
 // so that the events compare before the batch with after it.
 
-import ./batches { Difference }
-import ./blocks { Block, BlockId, Stretch }
+part proofs/sections
+
+import ./batches { Difference, is_patch }
+import ./blocks { Block, BlockId, Stretch, are_those_touching, is_moved }
+import ./bounds {
+  are_late, are_tight, blocks_in, fits_without, item_count, search_cost, start_at_changes,
+  starts_at_change, touches,
+}
 import ./compare
+import ./coverage {
+  blocks_cover, covers, describes, is_before, is_inside, is_ordered, is_unchanged,
+}
 import ./equality
-import ./identity
+import ./events { are_complete, are_true, have_vanished }
+import ./identity { Succession, has_own_ids, keeps_ids, reuses_no_id }
+import ./lemmas
 import ./livediff { BatchReport, StretchReport }
-import ./recompare { Outcome }
+import ./recompare { Outcome, is_answer }
 import ./regions { Region, Side, Span }
+import ./reports {
+  are_recompared, are_separate, hold_edits, holds, is_marked, is_outside, is_recompared,
+  keeps_blocks_between, shift_at, stay_near, tell_of_batch, was_changed,
+}
 import ./sequence { Sequence }
 
-// The region is as it is after the batch, and the indexes are those of the old blocks. `room` is
-// what's left of a stretch's budget.
-pub data Section { outcome: Outcome, is_kept: Bool = false, room: Int = 0 }
+// The blocks from before a batch, and the differences that it made to one copy.
+data Batch { blocks: [Block], side: Side, made: [Difference], budget: Size }
+
+// The region is as it is after the batch, and the indexes are those of the old blocks and of the
+// edits. `room` is what's left of a stretch's budget.
+data Section { outcome: Outcome, edits: Span, room: Int = 0 }
 
 fn Section.region(self) -> Region { @outcome.stretch.region }
 
+fn Section.held(self) -> Span { @outcome.stretch.blocks }
+
 fn Section.first_change(self) -> Region? {
-  if @is_kept { @region() } else { @outcome.found.first() }
+  if @edits.is_empty() { @region() } else { @outcome.found.first() }
 }
 
 fn Section.last_change(self) -> Region? {
-  if @is_kept { @region() } else { @outcome.found.last() }
+  if @edits.is_empty() { @region() } else { @outcome.found.last() }
 }
 
 // Some edits and old blocks that touch, by their indexes. `span` is where they were in the edited
@@ -34,7 +54,8 @@ data Group { span: Span, edits: Span, blocks: Span, inserted: Size }
 
 data Settled { blocks: List<Block> = [], stretches: List<StretchReport> = [], next_id: BlockId }
 
-// Takes the copies from after the differences were `made`, and the blocks from before.
+// Takes the copies from after the differences were `made`, and the blocks from before, when the
+// edited copy's items were `was`.
 internal fn update<T: Key + Owned>(
   saved: Sequence<T>,
   current: Sequence<T>,
@@ -44,14 +65,40 @@ internal fn update<T: Key + Owned>(
   side: Side,
   made: [Difference],
   budget: Size,
+  was: ProofOnly<List<T>>,
 ) -> BatchReport {
+  proved require is_edited(saved.items(), current.items(), was, blocks, side, made)
+  proved require has_own_ids(blocks, next_id)
+  claim describes(saved.items(), current.items(), blocks)
+  claim start_at_changes(saved.items(), current.items(), blocks)
+  claim if made.is_empty() {
+    blocks == old blocks and next_id == old next_id and differs_at == old differs_at
+  } else {
+    blocks.is_empty() == (saved.items() == current.items())
+  }
+
+  claim has_own_ids(blocks, next_id) and reuses_no_id(old blocks, old next_id, blocks, next_id)
+  claim result.side == side and result.stretches.is_empty() == made.is_empty()
+  claim tell_of_batch(
+    result.stretches,
+    saved.items(),
+    current.items(),
+    old blocks,
+    blocks,
+    side,
+    made,
+    budget,
+  )
+
   if made.is_empty() { return BatchReport { side, stretches: [] } }
 
-  sections = widened(saved, current, sections_of(saved, current, blocks, side, made, budget))
-  var settled = settle(blocks, next_id, side, sections)
+  batch = Batch { blocks, side, made, budget }
+  sections = widened(saved, current, batch, sections_of(saved, current, batch, was))
+  var settled = settle(saved, current, batch, sections, next_id)
   if equality.cancel_out(saved, current, settled.blocks, edit differs_at) {
-    stretch = joined(sections[0], sections[sections.size - 1])
-    settled = settle(blocks, next_id, side, [Section { outcome: Outcome { stretch, found: [] } }])
+    whole = joined(sections[0], sections[sections.size - 1])
+    proof cleared(saved.items(), current.items(), batch, sections, whole)
+    settled = settle(saved, current, batch, [whole], next_id)
   }
 
   blocks = take settled.blocks
@@ -63,47 +110,115 @@ internal fn update<T: Key + Owned>(
 fn sections_of<T: Key + Owned>(
   saved: Sequence<T>,
   current: Sequence<T>,
-  blocks: [Block],
-  side: Side,
-  made: [Difference],
-  budget: Size,
+  batch: Batch,
+  was: ProofOnly<List<T>>,
 ) -> List<Section> {
-  var sections = List<Section>()
-  var edit_at: Size = 0, block_at: Size = 0
-  while edit_at < made.size or block_at < blocks.size {
-    group = group_from(blocks, side, made, edit_at, block_at)
-    stretch = Stretch { region: region_of(group, blocks, side, made), blocks: group.blocks }
-    if group.edits.is_empty() {
-      sections.push(Section { outcome: Outcome { stretch, found: [] }, is_kept: true })
-    } else {
-      (outcome, room) = recompare.by_itself(saved, current, stretch, budget, group.inserted)
-      sections.push(Section { outcome, room })
-    }
-
-    (edit_at, block_at) = (group.edits.end, group.blocks.end)
+  proved require is_edited(
+    saved.items(),
+    current.items(),
+    was,
+    batch.blocks,
+    batch.side,
+    batch.made,
+  )
+  claim divide(saved.items(), current.items(), batch, result)
+  claim every section in result {
+    is_sound(saved.items(), current.items(), batch, section) and is_near(batch, section)
   }
 
+  var sections = List<Section>()
+  var edit_at: Size = 0, block_at: Size = 0
+  spec var end = 0
+  proof laid_out(saved.items(), current.items(), was, batch)
+  while edit_at < batch.made.size or block_at < batch.blocks.size {
+    invariant is_between(batch, edit_at, block_at, end) and end <= was.size
+    invariant if sections.is_empty() {
+      end == 0 and edit_at == 0 and block_at == 0
+    } else {
+      is_short_of(batch, edit_at, block_at, end)
+    }
+
+    invariant end_of(sections, sections.size) == place_of(batch, edit_at, block_at, end)
+    invariant follow_on(saved.items(), current.items(), sections)
+    invariant every section in sections {
+      is_sound(saved.items(), current.items(), batch, section) and is_near(batch, section)
+    }
+
+    decreases batch.made.size + batch.blocks.size - edit_at - block_at
+
+    group = batch.group_from(edit_at, block_at, proof_only(was.size))
+    proof untouched(
+      saved.items(),
+      current.items(),
+      was,
+      batch,
+      edit_at,
+      block_at,
+      end,
+      group.span.start,
+    )
+    proof untouched(
+      saved.items(),
+      current.items(),
+      was,
+      batch,
+      group.edits.end,
+      group.blocks.end,
+      group.span.end,
+      group.span.end,
+    )
+    stretch = Stretch { region: batch.region_of(group, proof_only(was.size)), blocks: group.blocks }
+    var section = Section { outcome: Outcome { stretch, found: [] }, edits: group.edits }
+    if not group.edits.is_empty() {
+      (outcome, room) = recompare.by_itself(saved, current, stretch, batch.budget, group.inserted)
+      section = Section { outcome, edits: group.edits, room }
+    }
+
+    proof grouped(saved.items(), current.items(), was, batch, group, section)
+    proof one_more(saved.items(), current.items(), sections, section)
+    sections.push(section)
+    (edit_at, block_at) = (group.edits.end, group.blocks.end)
+    spec end = group.span.end
+  }
+
+  proof untouched(saved.items(), current.items(), was, batch, edit_at, block_at, end, was.size)
   sections
 }
 
 // Returns the group that starts with the earlier of an edit and a block.
-fn group_from(
-  blocks: [Block],
-  side: Side,
-  made: [Difference],
-  first_edit: Size,
-  first_block: Size,
-) -> Group {
-  start = min(edit_start(made, first_edit), block_start(blocks, side, first_block))
+fn Batch.group_from(self, first_edit: Size, first_block: Size, size: ProofOnly<Int>) -> Group {
+  proved require is_laid_out(self, size)
+  proved require first_edit <= @made.size, first_block <= @blocks.size
+  proved require first_edit < @made.size or first_block < @blocks.size
+  claim result.edits.start == first_edit and result.blocks.start == first_block
+  claim is_group(self, result) and result.span.end <= size
+
+  start = min(@edit_start(first_edit), @block_start(first_block))
   var end = start, edit_at = first_edit, block_at = first_block
   var inserted: Size = 0
   loop {
-    if edit_at < made.size and made[edit_at].before.start <= end {
-      end = max(end, made[edit_at].before.end)
-      inserted += made[edit_at].after.size()
+    invariant first_edit <= edit_at <= @made.size and first_block <= block_at <= @blocks.size
+    invariant start <= end <= size
+    invariant inserted <= if edit_at == 0 { 0 } else { @made[edit_at - 1].after.end }
+    invariant ends_with(self, first_edit, edit_at, first_block, block_at, start, end)
+    invariant every i in first_edit..edit_at {
+      start <= @made[i].before.start and @made[i].before.end <= end
+    }
+
+    invariant every i in first_block..block_at {
+      start <= @blocks[i].on(@side).start and @blocks[i].on(@side).end <= end
+    }
+
+    invariant every at in start..end { is_marked(at, @blocks, @side, @made) }
+    invariant edit_at > first_edit or block_at <= first_block + 1
+    decreases @made.size + @blocks.size - edit_at - block_at
+
+    if edit_at < @made.size and @made[edit_at].before.start <= end {
+      end = max(end, @made[edit_at].before.end)
+      inserted += @made[edit_at].after.size()
       edit_at += 1
-    } else if block_at < blocks.size and blocks[block_at].on(side).start <= end {
-      end = max(end, blocks[block_at].on(side).end)
+    } else if block_at < @blocks.size and @blocks[block_at].on(@side).start <= end {
+      end = max(end, @blocks[block_at].on(@side).end)
       block_at += 1
     } else {
       return Group {
@@ -116,74 +231,114 @@ fn group_from(
   }
 }
 
-fn edit_start(made: [Difference], index: Size) -> Size {
-  if index < made.size { made[index].before.start } else { Size.largest() }
+fn Batch.edit_start(self, index: Size) -> Size {
+  if index < @made.size { @made[index].before.start } else { Size.largest() }
 }
 
-fn block_start(blocks: [Block], side: Side, index: Size) -> Size {
-  if index < blocks.size { blocks[index].on(side).start } else { Size.largest() }
+fn Batch.block_start(self, index: Size) -> Size {
+  if index < @blocks.size { @blocks[index].on(@side).start } else { Size.largest() }
 }
 
 // Where a group is in both copies, after the batch.
-fn region_of(group: Group, blocks: [Block], side: Side, made: [Difference]) -> Region {
+fn Batch.region_of(self, group: Group, size: ProofOnly<Int>) -> Region {
+  proved require is_laid_out(self, size), is_group(self, group), group.span.end <= size
+  proved require is_between(self, group.edits.start, group.blocks.start, group.span.start)
+  proved require is_between(self, group.edits.end, group.blocks.end, group.span.end)
+
   edited = Span {
-    start: group.span.start + shift_after(made, group.edits.start),
-    end: group.span.end + shift_after(made, group.edits.end),
+    start: group.span.start + @shift_after(group.edits.start),
+    end: group.span.end + @shift_after(group.edits.end),
   }
 
   steady = Span {
-    start: group.span.start - lead_after(blocks, side, group.blocks.start),
-    end: group.span.end - lead_after(blocks, side, group.blocks.end),
+    start: group.span.start - @lead_after(group.blocks.start),
+    end: group.span.end - @lead_after(group.blocks.end),
   }
 
-  match side {
+  match @side {
     :saved => Region { saved: edited, current: steady }
     :current => Region { saved: steady, current: edited }
   }
 }
 
 // How far the first `count` edits have moved the items after them.
-fn shift_after(made: [Difference], count: Size) -> Int {
-  if count == 0 { 0 } else { made[count - 1].after.end - made[count - 1].before.end }
+fn Batch.shift_after(self, count: Size) -> Int {
+  proved require count <= @made.size
+
+  if count == 0 { 0 } else { @made[count - 1].after.end - @made[count - 1].before.end }
 }
 
 // How much further on the items after the first `count` blocks were in the edited copy than in the
 // other.
-fn lead_after(blocks: [Block], side: Side, count: Size) -> Int {
-  if count == 0 { 0 } else { lead_at_end(blocks[count - 1].region(), side) }
-}
+fn Batch.lead_after(self, count: Size) -> Int {
+  proved require count <= @blocks.size
 
-fn lead_at_end(region: Region, side: Side) -> Int {
-  region.on(side).end - region.on(side.other()).end
+  if count == 0 { return 0 }
+  @blocks[count - 1].on(@side).end - @blocks[count - 1].on(@side.other()).end
 }
 
 // Lets each stretch in turn take in its neighbors among repeated items, as a single edit's does.
 fn widened<T: Key + Owned>(
   saved: Sequence<T>,
   current: Sequence<T>,
+  batch: Batch,
   sections: [Section],
 ) -> List<Section> {
+  proved require divide(saved.items(), current.items(), batch, sections)
+  proved require every section in sections {
+    is_sound(saved.items(), current.items(), batch, section) and is_near(batch, section)
+  }
+
+  claim divide(saved.items(), current.items(), batch, result)
+  claim every section in result {
+    is_sound(saved.items(), current.items(), batch, section) and is_near(batch, section)
+  }
+
   var done = List<Section>(), next: Size = 0
-  done.reserve(sections.size)
   while next < sections.size {
+    invariant next <= sections.size and done.is_empty() == (next == 0)
+    invariant follow_on(saved.items(), current.items(), done)
+    invariant end_of(done, done.size) == end_of(sections, next)
+    invariant every earlier in done {
+      is_sound(saved.items(), current.items(), batch, earlier) and is_near(batch, earlier)
+    }
+
+    decreases sections.size - next
+
     var section = sections[next]
     next += 1
+    spec first_next = next
     loop {
-      var stretch = section.outcome.stretch
-      if reach_back(saved, current, done, section) is some(first) {
-        stretch = joined(done[first], section)
+      invariant first_next <= next <= sections.size
+      invariant follow_on(saved.items(), current.items(), done)
+      invariant can_follow(saved.items(), current.items(), done, section)
+      invariant end_place(section) == end_of(sections, next)
+      invariant every earlier in done {
+        is_sound(saved.items(), current.items(), batch, earlier) and is_near(batch, earlier)
+      }
+
+      invariant is_sound(saved.items(), current.items(), batch, section) and is_near(batch, section)
+      decreases done.size + sections.size - next
+
+      room = section.room
+      if reach_back(saved, current, batch, done, section) is some(first) {
+        proof spanned(saved.items(), current.items(), batch, done[first], section)
+        section = joined(done[first], section)
         done.truncate(first)
-      } else if reach_on(saved, current, section, sections[next..]) is some(last) {
-        stretch = joined(section, sections[next + last])
-        next += last + 1
+      } else if reach_on(saved, current, batch, section, sections, next) is some(last) {
+        proof spanned(saved.items(), current.items(), batch, section, sections[last])
+        section = joined(section, sections[last])
+        next = last + 1
       } else {
         break
       }
 
-      outcome = Outcome { stretch, found: compare.differences(saved, current, stretch.region) }
-      section = Section { outcome, room: section.room - stretch.region.size() }
+      section.outcome.found = compare.differences(saved, current, section.region())
+      section.room = room - section.region().size()
+      proof searched(saved.items(), current.items(), batch, section)
     }
 
+    proof one_more(saved.items(), current.items(), done, section)
     done.push(section)
   }
 
@@ -196,12 +351,26 @@ fn widened<T: Key + Owned>(
 fn reach_back<T: Equal + Owned>(
   saved: Sequence<T>,
   current: Sequence<T>,
+  batch: Batch,
   earlier: [Section],
   section: Section,
 ) -> Size? {
+  proved require follow_on(saved.items(), current.items(), earlier)
+  proved require can_follow(saved.items(), current.items(), earlier, section)
+  proved require every other in earlier { is_sound(saved.items(), current.items(), batch, other) }
+  proved require is_sound(saved.items(), current.items(), batch, section)
+  claim if result is some(first) {
+    first < earlier.size
+      and not section.edits.is_empty()
+      and comes_before(earlier[first], section)
+      and count_through(earlier[first], section) <= section.room
+  }
+
   own = try section.outcome.found.first()
   for index, neighbor in reverse earlier {
-    if joined(neighbor, section).region.size() > section.room { break }
+    invariant lead_at(end_of(earlier, index)) == own.current.start - own.saved.start
+
+    if neighbor.region().through(section.region()).size() > section.room { break }
     change = neighbor.last_change() else continue
     return if recompare.can_meet(saved, current, change, own) { index } else { none }
   }
@@ -209,49 +378,181 @@ fn reach_back<T: Equal + Owned>(
   none
 }
 
-// The same, for the first of the `later` sections that has a change.
+// The same, for the first of the sections from `next` on that has a change.
 fn reach_on<T: Equal + Owned>(
   saved: Sequence<T>,
   current: Sequence<T>,
+  batch: Batch,
   section: Section,
-  later: [Section],
+  sections: [Section],
+  next: Size,
 ) -> Size? {
+  proved require follow_on(saved.items(), current.items(), sections)
+  proved require 0 < next <= sections.size, end_place(section) == end_of(sections, next)
+  proved require every other in sections { is_sound(saved.items(), current.items(), batch, other) }
+  proved require is_sound(saved.items(), current.items(), batch, section)
+  claim if result is some(last) {
+    next <= last < sections.size
+      and not section.edits.is_empty()
+      and comes_before(section, sections[last])
+      and count_through(section, sections[last]) <= section.room
+  }
+
   own = try section.outcome.found.last()
-  for index, neighbor in later {
-    if joined(section, neighbor).region.size() > section.room { break }
-    change = neighbor.first_change() else continue
+  for index in next..sections.size {
+    invariant lead_at(end_of(sections, index)) == own.current.end - own.saved.end
+
+    if section.region().through(sections[index].region()).size() > section.room { break }
+    change = sections[index].first_change() else continue
     return if recompare.can_meet(saved, current, own, change) { index } else { none }
   }
 
   none
 }
 
-// The stretch from one section's start to the end of a later one.
-fn joined(first: Section, last: Section) -> Stretch {
-  Stretch {
-    region: first.region().through(last.region()),
-    blocks: Span {
-      start: first.outcome.stretch.blocks.start,
-      end: last.outcome.stretch.blocks.end,
-    },
-  }
+// Returns a section that has all from one's start to the end of a later one, and no change yet.
+fn joined(first: Section, last: Section) -> Section {
+  proved require first == last or comes_before(first, last)
+
+  held = Span { start: first.held().start, end: last.held().end }
+  stretch = Stretch { region: first.region().through(last.region()), blocks: held }
+  edits = Span { start: first.edits.start, end: last.edits.end }
+  Section { outcome: Outcome { stretch, found: [] }, edits }
 }
 
 // Returns the blocks that take the place of the old ones, and what became of those in each stretch.
-fn settle(blocks: [Block], first_id: BlockId, side: Side, sections: [Section]) -> Settled {
+fn settle<T: Equal + Owned>(
+  saved: Sequence<T>,
+  current: Sequence<T>,
+  batch: Batch,
+  sections: [Section],
+  first_id: BlockId,
+) -> Settled {
+  proved require is_ordered(batch.blocks), has_own_ids(batch.blocks, first_id)
+  proved require divide(saved.items(), current.items(), batch, sections)
+  proved require every section in sections {
+    is_sound(saved.items(), current.items(), batch, section)
+  }
+
+  claim describes(saved.items(), current.items(), result.blocks)
+  claim start_at_changes(saved.items(), current.items(), result.blocks)
+  claim has_own_ids(result.blocks, result.next_id)
+  claim reuses_no_id(batch.blocks, first_id, result.blocks, result.next_id)
+  claim are_separate(result.stretches) and hold_edits(result.stretches, batch.side, batch.made)
+  claim keeps_blocks_between(batch.blocks, result.blocks, result.stretches, batch.side)
+  claim are_recompared(
+    saved.items(),
+    current.items(),
+    batch.blocks,
+    result.blocks,
+    result.stretches,
+    batch.side,
+    batch.budget,
+  )
+  claim if every section in sections { is_near(batch, section) } {
+    stay_near(result.stretches, batch.blocks, batch.side, batch.made, batch.budget)
+  }
+
+  claim if sections is [only] and not only.edits.is_empty() and only.outcome.found.is_empty() {
+    result.blocks.is_empty()
+      and result.stretches.size == 1
+      and have_vanished(result.stretches[0].events, batch.blocks)
+  }
+
+  spec side = batch.side
   var settled = Settled { next_id: first_id }
-  for section in sections {
-    Stretch { region, blocks: held } = section.outcome.stretch
-    if section.is_kept {
-      settled.blocks.push(Block.of(blocks[held.start].id, region, blocks[held.start].is_coarse))
-      continue
+  for done, section in sections {
+    invariant reach(saved.items(), current.items(), settled.blocks, end_of(sections, done))
+    invariant lie_before(settled.stretches, batch, end_of(sections, done))
+    invariant has_own_ids(settled.blocks, settled.next_id)
+    invariant reuses_no_id(
+      batch.blocks[..end_of(sections, done).blocks],
+      first_id,
+      settled.blocks,
+      settled.next_id,
+    )
+    invariant hold_edits(settled.stretches, side, batch.made[..end_of(sections, done).edits])
+    invariant keeps_blocks_between(
+      batch.blocks[..end_of(sections, done).blocks],
+      settled.blocks,
+      settled.stretches,
+      side,
+    )
+    invariant are_recompared(
+      saved.items(),
+      current.items(),
+      batch.blocks,
+      settled.blocks,
+      settled.stretches,
+      side,
+      batch.budget,
+    )
+    invariant if every other in sections { is_near(batch, other) } {
+      stay_near(settled.stretches, batch.blocks, side, batch.made, batch.budget)
     }
 
-    previous = blocks[held.start..held.end]
-    next = identity.succeed(previous, section.outcome, side.other(), edit settled.next_id)
-    shift = lead_at_end(region, side) - lead_after(blocks, side, held.end)
-    settled.blocks.extend(next.blocks)
-    settled.stretches.push(StretchReport { region, shift, events: take next.events })
+    invariant if sections is [only]
+        and not only.edits.is_empty()
+        and only.outcome.found.is_empty() {
+      settled.blocks.is_empty()
+        and settled.stretches.size == done
+        and (done == 0 or have_vanished(settled.stretches[0].events, batch.blocks))
+    }
+
+    spec before = settled
+    spec from = end_of(sections, done)
+    prove is_placed(batch, section)
+    previous = batch.blocks[section.held().start..section.held().end]
+    if section.edits.is_empty() {
+      kept = Block.of(previous[0].id, section.region(), previous[0].is_coarse)
+      proof one_more_kept(
+        saved.items(),
+        current.items(),
+        batch,
+        from,
+        section,
+        before.blocks,
+        before.stretches,
+        kept,
+      )
+      proof more_ids(
+        batch.blocks,
+        section.held(),
+        first_id,
+        before.blocks,
+        before.next_id,
+        [kept],
+        before.next_id,
+      )
+      settled.blocks.push(kept)
+    } else {
+      Succession { blocks: now, events } =
+        identity.succeed(previous, section.outcome, batch.side.other(), edit settled.next_id)
+      shift = batch.shift_after(section.edits.end)
+      stretch = StretchReport { region: section.region(), shift, events }
+      proof one_more_stretch(
+        saved.items(),
+        current.items(),
+        batch,
+        from,
+        section,
+        before.blocks,
+        before.stretches,
+        now,
+        stretch,
+      )
+      proof more_ids(
+        batch.blocks,
+        section.held(),
+        first_id,
+        before.blocks,
+        before.next_id,
+        now,
+        settled.next_id,
+      )
+      settled.blocks.extend(now)
+      settled.stretches.push(stretch)
+    }
   }
 
   settled

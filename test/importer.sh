@@ -48,6 +48,14 @@ fn works<T: Key + Owned + Copy>(one: T, other: T) -> Bool {
     diff.apply(change)
   }
 
+  ends: List<Edit<T>> = [
+    Edit { start: 3, end: 3, items: [other] },
+    Edit { start: 0, end: 1, items: [other] },
+  ]
+  report = diff.apply_all(ends)
+  if report.events().size != 2 or report.shift_of(last) != 0 { return false }
+  if diff.replace_copy(:current, [one, one, one]).differences.is_empty() { return false }
+
   diff.items(:current).list() == diff.saved.range(0, diff.saved.size)
     and diff.current.view(0, diff.current.size) == diff.saved.view(0, diff.saved.size)
     and diff.current.get(2) is some(item)
@@ -58,6 +66,8 @@ fn works<T: Key + Owned + Copy>(one: T, other: T) -> Bool {
 fn opened<T: Key + Owned>(take item: T) -> Diff<T> {
   var diff = Diff<T>.new([], [])
   diff.apply(Edit { start: 0, end: 0, items: [item] })
+  diff.apply_all([Edit { side: :saved, start: 0, end: 0, items: [] }])
+  diff.replace_copy(:saved, [])
   diff.recompare_all()
   diff
 }
@@ -97,6 +107,8 @@ fn is_clean(diff: Diff<Bool>) -> Bool {
 fn main() {
   var diff = Diff<Bool>.new([true], [false])
   diff.apply(Edit { start: 0, end: 1, items: [true] })
+  diff.apply_all([Edit { start: 0, end: 0, items: [false] }])
+  diff.replace_copy(:saved, [false, true])
   Console.print("clean: {is_clean(diff)}")
 }
 END
