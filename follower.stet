@@ -5,7 +5,11 @@ import ./blocks { is_moved }
 import ./bounds { blocks_in, touches }
 import ./events { are_complete, are_true, given_by, is_true, settled_by, tell_of }
 import ./identity { keeps_blocks_outside }
-import ./livediff { Block, BlockId, Diff, Edit, Event, Region, Side }
+import ./livediff { BatchReport, Block, BlockId, Diff, Edit, Event, Region, Side, StretchReport }
+import ./reports {
+  are_recompared, are_separate, holds, ids_stay_put, is_outside, is_recompared,
+  keeps_blocks_between, shift_at,
+}
 
 pub type Marks = Map<BlockId, Block>
 
@@ -53,6 +57,38 @@ pub fn apply(edit diff: Diff<Text>, take change: Edit<Text>, edit marks: Marks) 
   )
 }
 
+pub fn apply_all(edit diff: Diff<Text>, take edits: List<Edit<Text>>, edit marks: Marks) {
+  proved require mirrors(marks, diff.blocks)
+  claim mirrors(marks, diff.blocks)
+
+  report = diff.apply_all(edits)
+  proof batch_is_told(
+    diff.saved.items(),
+    diff.current.items(),
+    old diff.blocks,
+    diff.blocks,
+    report,
+    diff.budget,
+  )
+  follow_batch(edit marks, report, proof_only(old diff.blocks), proof_only(diff.blocks))
+}
+
+pub fn replace_copy(edit diff: Diff<Text>, side: Side, take items: List<Text>, edit marks: Marks) {
+  proved require mirrors(marks, diff.blocks)
+  claim mirrors(marks, diff.blocks)
+
+  report = diff.replace_copy(side, items).report
+  proof batch_is_told(
+    diff.saved.items(),
+    diff.current.items(),
+    old diff.blocks,
+    diff.blocks,
+    report,
+    diff.budget,
+  )
+  follow_batch(edit marks, report, proof_only(old diff.blocks), proof_only(diff.blocks))
+}
+
 pub fn refine(edit diff: Diff<Text>, id: BlockId, edit marks: Marks) {
   proved require mirrors(marks, diff.blocks)
   claim mirrors(marks, diff.blocks)
@@ -79,6 +115,43 @@ pub fn recompare_all(edit diff: Diff<Text>, edit marks: Marks) {
   report = diff.recompare_all()
   follow(edit marks, report.events)
   proof every_block_is_told(report.events, old diff.blocks, diff.blocks, :saved)
+}
+
+// The blocks from `before` the batch and `after` it are only there for the proof.
+fn follow_batch(
+  edit marks: Marks,
+  report: BatchReport,
+  before: ProofOnly<List<Block>>,
+  after: ProofOnly<List<Block>>,
+) {
+  proved require mirrors(marks, before), have_own_ids(before), have_own_ids(after)
+  proved require are_separate(report.stretches),
+    keeps_blocks_between(before, after, report.stretches, report.side)
+  proved require tell_of_stretches(report, before, after)
+  claim mirrors(marks, after)
+
+  shift_marks(edit marks, report)
+  spec moved = marks
+  follow(edit marks, report.events())
+  proof caught_up_with_batch(old marks, moved, marks, before, after, report)
+}
+
+fn shift_marks(edit marks: Marks, report: BatchReport) {
+  proved require every _, mark in marks {
+    -mark.on(report.side).start
+      <= report.shift_of(mark)
+      <= Size.largest() - mark.on(report.side).end
+  }
+
+  claim every id: BlockId {
+    if (old marks).get(id) is some(was) {
+      marks.get(id) is some(now) and is_moved(was, now, report.side, report.shift_of(was))
+    } else {
+      marks.get(id) is none
+    }
+  }
+
+  for _, edit mark in marks { mark.on(report.side).shift(report.shift_of(mark)) }
 }
 
 // Moves the marks that are after a stretch along with their items.
@@ -217,4 +290,129 @@ proof fn caught_up(
   prove every block in after {
     touches(block.on(steady), stretch.on(steady)) or marks.get(block.id) == block
   }
+}
+
+spec fn events_of(report: BatchReport) -> [Event] {
+  report.stretches.flat_map(stretch => stretch.events)
+}
+
+spec fn have_moved_by(before: Marks, after: Marks, report: BatchReport) -> Bool {
+  every id: BlockId {
+    if before.get(id) is some(was) {
+      distance = shift_at(report.stretches, report.side, was.on(report.side.other()).start)
+      after.get(id) is some(now)
+        and (not is_outside(was, report.stretches, report.side)
+          or is_moved(was, now, report.side, distance))
+    } else {
+      after.get(id) is none
+    }
+  }
+}
+
+// Whether each block that was or is in a stretch has an event, and each event either gives a block
+// that's in a stretch now, or says that one is gone.
+spec fn tell_of_stretches(report: BatchReport, before: [Block], after: [Block]) -> Bool {
+  events = events_of(report)
+  (every block in before + after {
+    is_outside(block, report.stretches, report.side)
+      or any event in events { subject(event) == block.id }
+  }) and every event in events { is_borne_out(event, after) }
+}
+
+proof fn batch_is_told(
+  saved: [Text],
+  current: [Text],
+  before: [Block],
+  after: [Block],
+  report: BatchReport,
+  budget: Int,
+) {
+  spec steady = report.side.other()
+
+  require are_recompared(saved, current, before, after, report.stretches, report.side, budget)
+  require ids_stay_put(before, after, report.side)
+
+  claim tell_of_stretches(report, before, after)
+
+  prove every stretch in report.stretches { tells_of(stretch, before, after, steady) } by {
+    stretch_is_told(saved, current, before, after, stretch, report.side, budget)
+  }
+
+  prove every stretch in report.stretches {
+    every event in stretch.events { events_of(report).has(event) }
+  }
+
+  prove every event in events_of(report) {
+    any stretch in report.stretches { stretch.events.has(event) }
+  }
+}
+
+spec fn is_borne_out(event: Event, after: [Block]) -> Bool {
+  if given_by(event).first() is some(block) {
+    after.has(block)
+  } else {
+    every now in after { now.id != subject(event) }
+  }
+}
+
+spec fn tells_of(stretch: StretchReport, before: [Block], after: [Block], steady: Side) -> Bool {
+  (every block in before + after {
+    not touches(block.on(steady), stretch.region.on(steady))
+      or any event in stretch.events { subject(event) == block.id }
+  }) and every event in stretch.events { is_borne_out(event, after) }
+}
+
+proof fn stretch_is_told(
+  saved: [Text],
+  current: [Text],
+  before: [Block],
+  after: [Block],
+  stretch: StretchReport,
+  side: Side,
+  budget: Int,
+) {
+  spec steady = side.other()
+  spec span = stretch.region.on(steady)
+  spec was = blocks_in(before, stretch.region, steady)
+  spec now = blocks_in(after, stretch.region, steady)
+
+  require is_recompared(saved, current, was, now, stretch, side, budget),
+    ids_stay_put(before, after, side)
+
+  claim tells_of(stretch, before, after, steady)
+
+  every_block_is_told(stretch.events, was, now, steady)
+  prove every block in before {
+    if touches(block.on(steady), span) { was.has(block) }
+  }
+
+  prove every block in after {
+    if touches(block.on(steady), span) { now.has(block) }
+  }
+
+  prove every block in was { before.has(block) and holds(span, block.on(steady)) }
+  prove every block in now { after.has(block) }
+  prove every event in stretch.events { is_borne_out(event, after) }
+}
+
+proof fn caught_up_with_batch(
+  stale: Marks,
+  moved: Marks,
+  marks: Marks,
+  before: [Block],
+  after: [Block],
+  report: BatchReport,
+) {
+  require mirrors(stale, before), have_own_ids(before), have_own_ids(after)
+  require have_moved_by(stale, moved, report), have_followed(moved, marks, events_of(report))
+  require keeps_blocks_between(before, after, report.stretches, report.side)
+  require tell_of_stretches(report, before, after)
+
+  claim mirrors(marks, after)
+
+  prove every block in after {
+    not is_outside(block, report.stretches, report.side) or moved.get(block.id) == block
+  }
+
+  prove every block in after { marks.get(block.id) == block }
 }

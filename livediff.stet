@@ -22,7 +22,7 @@ import ./lemmas
 import ./parts
 import ./recompare { Outcome }
 import ./regions
-import ./reports { are_separate, shift_at, tell_of_batch }
+import ./reports { are_separate, is_outside, shift_at, tell_of_batch }
 import ./sections
 import ./sequence
 
@@ -58,15 +58,22 @@ pub data StretchReport { region: Region, shift: Int, events: List<Event> }
 // The events of all the stretches, in order.
 pub fn BatchReport.events(self) -> List<Event> { @stretches.flat_map(stretch => stretch.events) }
 
-// How far a block that has no event has moved in the edited copy.
+// How far a block from before the batch has moved in the edited copy. It's 0 for one in a stretch,
+// whose event says what became of it.
 pub fn BatchReport.shift_of(self, block: Block) -> Int {
   claim if are_separate(@stretches) {
-    result == shift_at(@stretches, @side, block.on(@side.other()).start)
+    result
+      == if is_outside(block, @stretches, @side) {
+        shift_at(@stretches, @side, block.on(@side.other()).start)
+      } else {
+        0
+      }
   }
 
   steady = @side.other()
-  start = block.on(steady).start
-  count = @stretches.partition_point(stretch => stretch.region.on(steady).end < start)
+  span = block.on(steady)
+  count = @stretches.partition_point(stretch => stretch.region.on(steady).end < span.start)
+  if @stretches.get(count) is some(next) and next.region.on(steady).start <= span.end { return 0 }
   if count == 0 { 0 } else { @stretches[count - 1].shift }
 }
 

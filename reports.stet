@@ -6,7 +6,7 @@ import ./blocks { Block, is_moved }
 import ./bounds { blocks_in, is_coarse_if_over, is_late, item_count, touches }
 import ./coverage { blocks_cover, is_before }
 import ./events { are_complete, are_true, have_vanished }
-import ./identity { keeps_ids }
+import ./identity { keeps_ids, meet }
 import ./livediff { StretchReport }
 import ./regions { Side, Span }
 
@@ -67,7 +67,8 @@ pub spec fn is_recompared<T: Exact + Equal>(
   opaque
 
   region = stretch.region
-  keeps_ids(was, now, side.other())
+  (every block in was { holds(region.on(side.other()), block.on(side.other())) })
+    and keeps_ids(was, now, side.other())
     and are_complete(stretch.events, was, now)
     and are_true(stretch.events, was, now, side.other())
     and blocks_cover(
@@ -93,6 +94,15 @@ pub spec fn are_recompared<T: Exact + Equal>(
     was = blocks_in(before, stretch.region, side.other())
     now = blocks_in(after, stretch.region, side.other())
     is_recompared(saved, current, was, now, stretch, side, budget)
+  }
+}
+
+// Whether no id has passed to a block somewhere else, such as in another stretch.
+pub spec fn ids_stay_put(before: [Block], after: [Block], side: Side) -> Bool {
+  every was in before {
+    every now in after {
+      if now.id == was.id { meet(was, now, side.other()) }
+    }
   }
 }
 
@@ -158,6 +168,7 @@ pub spec fn tell_of_batch<T: Exact + Equal>(
   are_separate(stretches)
     and hold_edits(stretches, side, made)
     and keeps_blocks_between(before, after, stretches, side)
+    and ids_stay_put(before, after, side)
     and are_recompared(saved, current, before, after, stretches, side, budget)
     and if made.size > 0 and saved == current {
       stretches.size == 1 and have_vanished(stretches[0].events, before)

@@ -24,8 +24,8 @@ import ./livediff { BatchReport, StretchReport }
 import ./recompare { Outcome, is_answer }
 import ./regions { Region, Side, Span }
 import ./reports {
-  are_recompared, are_separate, hold_edits, holds, is_marked, is_outside, is_recompared,
-  keeps_blocks_between, shift_at, stay_near, tell_of_batch, was_changed,
+  are_recompared, are_separate, hold_edits, holds, ids_stay_put, is_marked, is_outside,
+  is_recompared, keeps_blocks_between, shift_at, stay_near, tell_of_batch, was_changed,
 }
 import ./sequence { Sequence }
 
@@ -438,6 +438,7 @@ fn settle<T: Equal + Owned>(
   claim start_at_changes(saved.items(), current.items(), result.blocks)
   claim has_own_ids(result.blocks, result.next_id)
   claim reuses_no_id(batch.blocks, first_id, result.blocks, result.next_id)
+  claim ids_stay_put(batch.blocks, result.blocks, batch.side)
   claim are_separate(result.stretches) and hold_edits(result.stretches, batch.side, batch.made)
   claim keeps_blocks_between(batch.blocks, result.blocks, result.stretches, batch.side)
   claim are_recompared(
@@ -471,6 +472,7 @@ fn settle<T: Equal + Owned>(
       settled.blocks,
       settled.next_id,
     )
+    invariant ids_stay_put(batch.blocks, settled.blocks, side)
     invariant hold_edits(settled.stretches, side, batch.made[..end_of(sections, done).edits])
     invariant keeps_blocks_between(
       batch.blocks[..end_of(sections, done).blocks],
@@ -524,6 +526,7 @@ fn settle<T: Equal + Owned>(
         [kept],
         before.next_id,
       )
+      prove ids_stay_put(batch.blocks, [kept], side)
       settled.blocks.push(kept)
     } else {
       Succession { blocks: now, events } =
@@ -549,6 +552,15 @@ fn settle<T: Equal + Owned>(
         before.next_id,
         now,
         settled.next_id,
+      )
+      proof stayed_put(
+        batch.blocks,
+        section.held(),
+        first_id,
+        before.next_id,
+        now,
+        settled.next_id,
+        side,
       )
       settled.blocks.extend(now)
       settled.stretches.push(stretch)

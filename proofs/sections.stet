@@ -125,6 +125,12 @@ spec fn is_placed(batch: Batch, section: Section) -> Bool {
   region = section.outcome.stretch.region
   steady = batch.side.other()
   are_those_touching(batch.blocks, section.outcome.stretch.blocks, steady, region.on(steady))
+    and (every i, block in batch.blocks {
+      (i < section.outcome.stretch.blocks.start
+          or region.on(steady).start <= block.on(steady).start)
+        and (i >= section.outcome.stretch.blocks.end
+          or block.on(steady).end <= region.on(steady).end)
+    })
     and section.edits.end <= batch.made.size
     and every i, difference in batch.made {
       (i < section.edits.start or region.on(batch.side).start <= difference.after.start)
@@ -534,6 +540,7 @@ proof fn answered<T: Exact + Equal>(
   spec steady = side.other()
 
   require is_answer(saved, current, outcome, budget), stretch.region == outcome.stretch.region
+  require every block in was { holds(stretch.region.on(steady), block.on(steady)) }
   require now.size == outcome.found.size
   require every i, block in now {
     block.region() == outcome.found[i] and block.is_coarse == outcome.is_coarse
@@ -664,4 +671,23 @@ proof fn more_ids(
 
   claim has_own_ids(blocks + more, last_id)
   claim reuses_no_id(before[..held.end], first_id, blocks + more, last_id)
+}
+
+// A stretch's blocks only take ids from the old blocks that they meet.
+proof fn stayed_put(
+  before: [Block],
+  held: Span,
+  first_id: BlockId,
+  next_id: BlockId,
+  now: [Block],
+  last_id: BlockId,
+  side: Side,
+) {
+  require held.end <= before.size, has_own_ids(before, first_id), first_id.number <= next_id.number
+  require reuses_no_id(before[held.start..held.end], next_id, now, last_id)
+  require keeps_ids(before[held.start..held.end], now, side.other())
+
+  claim ids_stay_put(before, now, side)
+
+  prove ids_stay_put(before[held.start..held.end], now, side)
 }
