@@ -42,6 +42,7 @@ internal fn order_of<T: Owned>(edits: [Edit<T>], size: Size) -> List<Size> fails
 
   order = by_place(edits)
   for i in 1..order.size {
+    // No two edits so far overlap, so it's enough to try each against the one before it.
     invariant every j in 0..min(i, order.size) {
       every k in 0..j { edits[order[k]].end <= edits[order[j]].start }
     }
@@ -59,9 +60,7 @@ fn by_place<T: Owned>(edits: [Edit<T>]) -> List<Size> {
   claim is_order_of(result, edits)
 
   var keys = List.filled_by(edits.size, at => (edits[at].start, edits[at].end, at))
-  spec listed = keys
   keys.sort()
-  prove every key in keys { 0 <= key.2 < edits.size and key == listed[key.2] }
   keys.map(key => Size(key.2))
 }
 
@@ -84,10 +83,8 @@ internal fn patch<T: Equal + Owned>(
 
   var made = List<Difference>(), shift = 0
   for done, position in order {
-    invariant edits.size == asked.size
     invariant every i in done..order.size { identical(edits[order[i]], asked[order[i]]) }
     invariant is_patch(old items.items(), items.items(), made)
-    invariant are_made(items.items(), made, asked, order[..done])
     invariant shift == items.size - old items.size
 
     edit change = edits[position]

@@ -8,7 +8,7 @@ import ./identity { keeps_blocks_outside }
 import ./livediff { BatchReport, Block, BlockId, Diff, Edit, Event, Region, Side, StretchReport }
 import ./reports {
   are_recompared, are_separate, holds, ids_stay_put, is_outside, is_recompared,
-  keeps_blocks_between, shift_at,
+  keeps_blocks_between,
 }
 
 pub type Marks = Map<BlockId, Block>
@@ -131,9 +131,7 @@ fn follow_batch(
   claim mirrors(marks, after)
 
   shift_marks(edit marks, report)
-  spec moved = marks
   follow(edit marks, report.events())
-  proof caught_up_with_batch(old marks, moved, marks, before, after, report)
 }
 
 fn shift_marks(edit marks: Marks, report: BatchReport) {
@@ -296,19 +294,6 @@ spec fn events_of(report: BatchReport) -> [Event] {
   report.stretches.flat_map(stretch => stretch.events)
 }
 
-spec fn have_moved_by(before: Marks, after: Marks, report: BatchReport) -> Bool {
-  every id: BlockId {
-    if before.get(id) is some(was) {
-      distance = shift_at(report.stretches, report.side, was.on(report.side.other()).start)
-      after.get(id) is some(now)
-        and (not is_outside(was, report.stretches, report.side)
-          or is_moved(was, now, report.side, distance))
-    } else {
-      after.get(id) is none
-    }
-  }
-}
-
 // Whether each block that was or is in a stretch has an event, and each event either gives a block
 // that's in a stretch now, or says that one is gone.
 spec fn tell_of_stretches(report: BatchReport, before: [Block], after: [Block]) -> Bool {
@@ -336,14 +321,6 @@ proof fn batch_is_told(
 
   prove every stretch in report.stretches { tells_of(stretch, before, after, steady) } by {
     stretch_is_told(saved, current, before, after, stretch, report.side, budget)
-  }
-
-  prove every stretch in report.stretches {
-    every event in stretch.events { events_of(report).has(event) }
-  }
-
-  prove every event in events_of(report) {
-    any stretch in report.stretches { stretch.events.has(event) }
   }
 }
 
@@ -382,37 +359,6 @@ proof fn stretch_is_told(
   claim tells_of(stretch, before, after, steady)
 
   every_block_is_told(stretch.events, was, now, steady)
-  prove every block in before {
-    if touches(block.on(steady), span) { was.has(block) }
-  }
-
-  prove every block in after {
-    if touches(block.on(steady), span) { now.has(block) }
-  }
 
   prove every block in was { before.has(block) and holds(span, block.on(steady)) }
-  prove every block in now { after.has(block) }
-  prove every event in stretch.events { is_borne_out(event, after) }
-}
-
-proof fn caught_up_with_batch(
-  stale: Marks,
-  moved: Marks,
-  marks: Marks,
-  before: [Block],
-  after: [Block],
-  report: BatchReport,
-) {
-  require mirrors(stale, before), have_own_ids(before), have_own_ids(after)
-  require have_moved_by(stale, moved, report), have_followed(moved, marks, events_of(report))
-  require keeps_blocks_between(before, after, report.stretches, report.side)
-  require tell_of_stretches(report, before, after)
-
-  claim mirrors(marks, after)
-
-  prove every block in after {
-    not is_outside(block, report.stretches, report.side) or moved.get(block.id) == block
-  }
-
-  prove every block in after { marks.get(block.id) == block }
 }

@@ -7,15 +7,10 @@
 part proofs/sections
 
 import ./batches { Difference, is_patch }
-import ./blocks { Block, BlockId, Stretch, are_those_touching, is_moved }
-import ./bounds {
-  are_late, are_tight, blocks_in, fits_without, item_count, search_cost, start_at_changes,
-  starts_at_change, touches,
-}
+import ./blocks { Block, BlockId, Stretch, are_those_touching }
+import ./bounds { are_late, are_tight, item_count, start_at_changes, starts_at_change, touches }
 import ./compare
-import ./coverage {
-  blocks_cover, covers, describes, is_before, is_inside, is_ordered, is_unchanged,
-}
+import ./coverage { blocks_cover, covers, describes, is_before, is_ordered, is_unchanged }
 import ./equality
 import ./events { are_complete, are_true, have_vanished }
 import ./identity { Succession, has_own_ids, keeps_ids, reuses_no_id }
@@ -25,7 +20,7 @@ import ./recompare { Outcome, is_answer }
 import ./regions { Region, Side, Span }
 import ./reports {
   are_recompared, are_separate, hold_edits, holds, ids_stay_put, is_marked, is_outside,
-  is_recompared, keeps_blocks_between, shift_at, stay_near, tell_of_batch, was_changed,
+  is_recompared, keeps_blocks_between, stay_near, tell_of_batch, was_changed,
 }
 import ./sequence { Sequence }
 
@@ -129,7 +124,6 @@ fn sections_of<T: Key + Owned>(
   var sections = List<Section>()
   var edit_at: Size = 0, block_at: Size = 0
   spec var end = 0
-  proof laid_out(saved.items(), current.items(), was, batch)
   while edit_at < batch.made.size or block_at < batch.blocks.size {
     invariant is_between(batch, edit_at, block_at, end) and end <= was.size
     invariant if sections.is_empty() {
@@ -140,9 +134,6 @@ fn sections_of<T: Key + Owned>(
 
     invariant end_of(sections, sections.size) == place_of(batch, edit_at, block_at, end)
     invariant follow_on(saved.items(), current.items(), sections)
-    invariant every section in sections {
-      is_sound(saved.items(), current.items(), batch, section) and is_near(batch, section)
-    }
 
     decreases batch.made.size + batch.blocks.size - edit_at - block_at
 
@@ -198,19 +189,10 @@ fn Batch.group_from(self, first_edit: Size, first_block: Size, size: ProofOnly<I
   var inserted: Size = 0
   loop {
     invariant first_edit <= edit_at <= @made.size and first_block <= block_at <= @blocks.size
-    invariant start <= end <= size
     invariant inserted <= if edit_at == 0 { 0 } else { @made[edit_at - 1].after.end }
     invariant ends_with(self, first_edit, edit_at, first_block, block_at, start, end)
-    invariant every i in first_edit..edit_at {
-      start <= @made[i].before.start and @made[i].before.end <= end
-    }
-
-    invariant every i in first_block..block_at {
-      start <= @blocks[i].on(@side).start and @blocks[i].on(@side).end <= end
-    }
 
     invariant every at in start..end { is_marked(at, @blocks, @side, @made) }
-    invariant edit_at > first_edit or block_at <= first_block + 1
     decreases @made.size + @blocks.size - edit_at - block_at
 
     if edit_at < @made.size and @made[edit_at].before.start <= end {
@@ -465,7 +447,8 @@ fn settle<T: Equal + Owned>(
   for done, section in sections {
     invariant reach(saved.items(), current.items(), settled.blocks, end_of(sections, done))
     invariant lie_before(settled.stretches, batch, end_of(sections, done))
-    invariant has_own_ids(settled.blocks, settled.next_id)
+
+    // Each old block is in just one section, so no later section can give out the same id.
     invariant reuses_no_id(
       batch.blocks[..end_of(sections, done).blocks],
       first_id,

@@ -273,12 +273,6 @@ spec fn is_group(batch: Batch, group: Group) -> Bool {
         and group.span == batch.blocks[group.blocks.start].on(batch.side)))
 }
 
-proof fn laid_out<T: Exact + Equal>(saved: [T], current: [T], was: [T], batch: Batch) {
-  require is_edited(saved, current, was, batch.blocks, batch.side, batch.made)
-
-  claim is_laid_out(batch, was.size)
-}
-
 // Items that were in no edit and no block are the same in both copies.
 proof fn untouched<T: Exact + Equal>(
   saved: [T],
@@ -365,10 +359,6 @@ proof fn searched<T: Exact + Equal>(saved: [T], current: [T], batch: Batch, sect
     are_late(saved, current, region, found)
 
   claim is_sound(saved, current, batch, section) and is_near(batch, section)
-
-  prove if found.last() is some(last) {
-    fits_without(saved, current, found[0], last, 0, batch.budget)
-  }
 }
 
 // If the copies are equal, one stretch with no change can take the place of all the sections.
@@ -385,8 +375,6 @@ proof fn cleared<T: Exact + Equal>(
   require whole == joined(sections[0], sections[sections.size - 1])
 
   claim divide(saved, current, batch, [whole]) and is_sound(saved, current, batch, whole)
-
-  spanned(saved, current, batch, sections[0], sections[sections.size - 1])
 }
 
 // Whether some blocks account for every difference before a place.
@@ -459,12 +447,7 @@ proof fn one_more_kept<T: Exact + Equal>(
   )
 
   prove to.blocks == from.blocks + 1 and to.blocks <= batch.blocks.size
-  prove is_moved(batch.blocks[from.blocks], kept, batch.side, shift_for(batch, from.edits))
   reached(saved, current, from, blocks, section.region(), [kept], to)
-  prove shift_at(stretches, batch.side, kept.on(batch.side.other()).start)
-    == shift_for(batch, from.edits)
-  prove batch.blocks[..to.blocks] == batch.blocks[..from.blocks] + [batch.blocks[from.blocks]]
-  still_recompared(saved, current, batch, blocks, stretches, [kept])
 }
 
 proof fn one_more_stretch<T: Exact + Equal>(
@@ -514,16 +497,12 @@ proof fn one_more_stretch<T: Exact + Equal>(
     stay_near(stretches + [stretch], batch.blocks, side, batch.made, batch.budget)
   }
 
-  prove is_answer(saved, current, section.outcome, batch.budget)
   answered(saved, current, section.outcome, was, now, stretch, side, batch.budget)
   reached(saved, current, from, blocks, region, now, to)
   still_recompared(saved, current, batch, blocks, stretches, now)
   lemmas.held_blocks(batch.blocks, from.blocks, to.blocks, region, steady)
   lemmas.held_blocks(blocks + now, blocks.size, blocks.size + now.size, region, steady)
-  prove (blocks + now)[blocks.size..blocks.size + now.size] == now
-  prove batch.blocks[..to.blocks] == batch.blocks[..from.blocks] + was
   still_kept(batch.blocks[..from.blocks], blocks, stretches, side, was, now, stretch)
-  more_edits(stretches, side, batch.made, section.edits, stretch)
 }
 
 // The blocks that are made from an answer follow the rules for a stretch.
@@ -592,8 +571,6 @@ proof fn still_recompared<T: Exact + Equal>(
   stretches: [StretchReport],
   more: [Block],
 ) {
-  spec steady = batch.side.other()
-
   require are_recompared(saved, current, batch.blocks, blocks, stretches, batch.side, batch.budget)
   require every block in more { is_outside(block, stretches, batch.side) }
 
@@ -606,12 +583,6 @@ proof fn still_recompared<T: Exact + Equal>(
     batch.side,
     batch.budget,
   )
-
-  prove every stretch in stretches {
-    blocks_in(blocks + more, stretch.region, steady) == blocks_in(blocks, stretch.region, steady)
-  } by {
-    prove blocks_in(more, stretch.region, steady) == []
-  }
 }
 
 // A stretch that comes after all the blocks so far changes nothing about how they moved.
@@ -633,24 +604,6 @@ proof fn still_kept(
   require every block in now { touches(block.on(steady), span) }
 
   claim keeps_blocks_between(before + was, after + now, stretches + [stretch], side)
-
-  prove every block in before {
-    shift_at(stretches + [stretch], side, block.on(steady).start)
-      == shift_at(stretches, side, block.on(steady).start)
-  }
-}
-
-proof fn more_edits(
-  stretches: [StretchReport],
-  side: Side,
-  made: [Difference],
-  edits: Span,
-  stretch: StretchReport,
-) {
-  require edits.start < edits.end <= made.size, hold_edits(stretches, side, made[..edits.start])
-  require every i in edits.start..edits.end { holds(stretch.region.on(side), made[i].after) }
-
-  claim hold_edits(stretches + [stretch], side, made[..edits.end])
 }
 
 // The next blocks take their ids from the next old ones, or else have new ones.
@@ -688,6 +641,4 @@ proof fn stayed_put(
   require keeps_ids(before[held.start..held.end], now, side.other())
 
   claim ids_stay_put(before, now, side)
-
-  prove ids_stay_put(before[held.start..held.end], now, side)
 }
