@@ -36,6 +36,8 @@ demo/main.stet draws a margin through a longer session. Build it with `stet buil
 | `Diff.new(saved, current, budget)` | Compares the copies in full. The budget is optional. |
 | `saved`, `current`, `blocks`, `budget` | The two copies, the blocks in order, and the budget, which you can change. |
 | `apply(edit)` | Makes an edit and returns a report. It fails with `OutOfRange` if the copy has no such lines. |
+| `apply_all(edits)` | Makes a batch of edits to one copy, or else none of them, and returns one report. |
+| `replace_copy(side, items)` | Gives a copy all its new lines, and returns the differences and a batch's report. |
 | `refine(id)` | Compares one block in full, so that it's no longer coarse. |
 | `recompare_all()` | Compares the copies in full again, and never marks more lines than before. It leaves nothing coarse. |
 | `next_change(line)`, `previous_change(line)` | The nearest block that starts after a line, or before it. They don't wrap around. |
@@ -75,6 +77,75 @@ Since only the stretch is recompared, the blocks can be larger than a full compa
 
 **A comparison marks the fewest lines if at most 500 differ,** counting both copies. Beyond that, `new` and `refine` may mark many more, if few lines occur just once. `recompare_all` may then fail to shorten the blocks.
 
+## Changing many places in one step
+Use `apply_all` for many cursors, replace-all or a formatter's edits.
+
+```stet
+import local/livediff { Diff, Edit }
+
+fn main() {
+  var diff = Diff<Text>.new(["bread", "milk", "eggs", "tea"], ["bread", "milk", "Eggs", "tea"])
+  var marks = Map.of(diff.blocks, block => (block.id, block))
+
+  // Every position is as it was before the batch, so the edits can be in any order.
+  report = diff.apply_all([
+    Edit { start: 4, end: 4, items: ["jam"] },
+    Edit { start: 0, end: 1, items: ["rolls", "rice"] },
+  ])
+
+  // To keep marks of your own, move them, and then follow the events.
+  for _, edit mark in marks { mark.on(report.side).shift(report.shift_of(mark)) }
+  for event in report.events() {
+    match event {
+      :appeared(block) | :grew(block) | :shrank(block) | :updated(block) | :split(block, _) => {
+        marks[block.id] = block
+      }
+      :vanished(gone) | :merged(gone, _) => _ = marks.swap_remove(gone)
+    }
+  }
+
+  starts = marks.map((_, mark) => mark.current.start)
+  Console.print("marks at {starts.sorted()}")  // marks at [0, 3, 5]
+}
+```
+
+Edits may touch. Where several start at one place, those with an empty range go first, in the order listed. A batch with a fault changes nothing, and fails with a `BatchRefusal`, which gives the edits' positions in the list, counting from 0.
+
+| Refusal | Meaning |
+|-|-|
+| `:out_of_range(position, range)` | The copy has no such lines. `range` is that edit's `OutOfRange`. |
+| `:different_copies(first, second)` | Two edits name different copies. |
+| `:overlap(first, second)` | Two ranges share a line, or an empty one lies strictly inside the other. |
+
+Edits share a stretch if they touch each other or the same block. The others each have their own, with a whole budget, so the lines between distant edits aren't recompared. Among repeated lines, a stretch may take in another. If the batch leaves the copies equal, there's one stretch, in which every block vanishes. An empty batch has none.
+
+**A batch's report** has the `side` that was edited, and the `stretches` in order, with an unchanged line between any two. Each has its `region` after the batch, its `events`, and the `shift` of the edited copy's lines from there to the next. `events()` lists all the events, which compare before the batch with after it. `shift_of(block)` says how far a block from before the batch has moved, and is 0 for one that has an event.
+
+## Replacing a copy
+Use `replace_copy` when you only have the new lines, as after a reload. It compares them with that copy's old lines in full, as `Diff.new` would, and makes the differences as one batch under the usual budget. So the blocks keep their ids, and the same lines again change nothing. It can't be refused.
+
+```stet
+import local/livediff { Diff }
+
+fn main() {
+  var buffer: List<Text> = ["bread", "Milk", "eggs", "tea"]
+  var diff = Diff<Text>.new(["bread", "milk", "eggs", "tea"], buffer)
+  id = diff.blocks[0].id
+
+  // Each difference has its range in the old lines, `before`, and in the new ones, `after`.
+  replaced = diff.replace_copy(:current, ["# list", "bread", "Milk", "eggs"])
+  for difference in reverse replaced.differences {
+    items = diff.current.range(difference.after.start, difference.after.end)
+    buffer.replace_range(difference.before.start, difference.before.end, items)
+  }
+
+  Console.print(buffer.join(", "))  // # list, bread, Milk, eggs
+  if diff.block(id) is some(block) { Console.print("still marked at {block.current.start}") }  // 2
+}
+```
+
+`replaced.report` is the batch's report.
+
 ## Speed
 These are mean times from bench/main.stet. An edit uses one thread.
 
@@ -82,6 +153,7 @@ These are mean times from bench/main.stet. An edit uses one thread.
 |-|-:|-:|
 | Change a line | 1 µs | 4 µs |
 | Add or remove a line | 2 µs | 16 µs |
+| Change two lines in a batch | 50 µs | 0.6 ms |
 | Paste over 900 lines | 0.2 ms | 0.2 ms |
 | Compare in full | 2 ms | 220 ms |
 | Refine a block as large as the file | 7 ms | 300 ms |
@@ -89,6 +161,8 @@ These are mean times from bench/main.stet. An edit uses one thread.
 Adding or removing a line moves the later blocks, which is most of its time here. Each copy is kept in pieces, so the rest only grows with the square root of its size. With few blocks it takes 0.3 µs in 10,000 lines, 1 µs in a million and 4 µs in ten million.
 
 If an edit leaves the copies the same size, it has to tell whether they're equal. It tries the line where they last differed, and the start of each block. Only if those are all equal does it read on from the first block until it finds a difference, which it remembers for the next edit.
+
+A batch goes through its edits and through all the blocks, so for a few edits among many blocks it's slower than separate ones. In a million lines, bench/batches.stet makes 100,000 edits in 0.15 s. Replacing a copy there takes 20 ms with the same lines, and 0.3 s with 200,000 differences. Among repeated lines each stretch can spend its whole budget on its neighbors, so keep the budget modest: 100,000 removals from a million blank lines take 0.2 s with the default, and a minute with a budget of a million.
 
 bench/session.stet plays a million mixed edits in a file of 200,000 lines, in 3 s. Its memory peaks at 75 MB, while the copies are first compared in full.
 
@@ -117,9 +191,16 @@ The proofs are checked for lines of Text. They cover any calls in any order, wit
 - There's one event of the right kind for each block that was or is in the stretch. A caller that moves its later marks and follows the events has exactly the diff's blocks. follower.stet shows how.
 - `block` finds the block with an id whenever there is one. `next_change`, `previous_change` and `blocks_touching` never skip a block.
 
+**Batches and replacing a copy**
+- A batch is refused just when it has one of the three faults. The refusal names edits that have it, and nothing changes. Otherwise it replaces just the lines that its edits name, in the order given above. An empty one leaves the copies and the blocks as they were, and has no stretch.
+- Replacing a copy gives it exactly the new lines, and they're the same as the old ones outside the differences. The same lines again give no difference or stretch, and leave the blocks as they were.
+- The stretches are in order, with an unchanged line between any two. Each edit is in one, and each has an edit. A stretch that's over the budget has no line that wasn't in an edit or a block, unless the copies are now equal. Then there's one stretch, and each block vanishes.
+- In each stretch, ids and events follow the rules above, and blocks are marked as late as they can be. A coarse block is over the budget and alone in its stretch, and other blocks fit the budget as an edit's do. No search that `apply_all` makes is over the budget.
+- A block outside the stretches keeps its id, and moves by `shift_of`. None comes or goes there, and no id passes from one stretch to another. A caller that follows the report as the example does has exactly the diff's blocks.
+
 **Panics**
 - No index, sum or conversion in this package can fail, if a call meets its `require`. The exceptions are the count of ids, which would run out after 2^56 blocks, and a copy of over 2^48 lines.
-- `new`, `apply`, `refine` and `recompare_all` always come to an end.
+- `new`, `apply`, `apply_all`, `replace_copy`, `refine` and `recompare_all` always come to an end.
 
 ### Where the proofs stop
 - A small stretch with only one shortest answer is compared directly. Any other is searched by Stet's `diff` library, whose answers the proofs don't trust. Each pair of lines that it matches is checked on every call, and a wrong one is a panic. That the library doesn't panic itself is only tested, and that it ends rests on its own proofs.
@@ -129,7 +210,10 @@ The proofs are checked for lines of Text. They cover any calls in any order, wit
 ## What's only tested
 - That unchanged lines between two changes are left unmarked, and that a full comparison is as small as can be if at most 500 lines differ.
 - That where no line is repeated, a stretch takes in only the blocks that the edit touches, unless the copies are now equal.
+- That a batch of one edit does what that edit does alone, and that a batch of reverts removes just those blocks.
+- Which neighbors a batch's stretch takes in, how many equal lines it drops at its ends, and that its searches add up to no more than the budget.
+- That `replace_copy` finds the differences that a new diff would, and gives the blocks that their batch would.
 - Which parts keep their blocks when `recompare_all` changes some.
 - That every block and report is the one that the plain version in tests/plain.tests gives. test/session.sh checks that of edits and refining in a real build.
-- That an edit uses one thread, and that its time hardly grows with the file, even among long blocks that cancel out. test/scaling.sh checks those.
+- That an edit uses one thread, and that its time hardly grows with the file, even among long blocks that cancel out. test/scaling.sh checks those, and test/batches.sh checks the time and the thread of large batches.
 - Items of other types than Text, and that a program which imports the package can be released. test/importer.sh tries that with 13 types.

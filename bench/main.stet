@@ -55,6 +55,16 @@ fn main() {
   time("remove a line", 500, () => replace_lines(edit diff, edit rng, 1, 0))
   time("compare in full", 3, () => { diff.recompare_all() })
   Console.print("{lines} lines, {diff.blocks.size} blocks")
+  time("change two lines in a batch", 100, () => {
+    edits = [diff.current.size / 3, diff.current.size / 2].map(start => Edit {
+      start,
+      end: start + 1,
+      items: [source_line(edit rng)],
+    })
+
+    _ = diff.apply_all(edits) catch _ { panic("they're in range, and apart") }
+  })
+
   time("paste over 900 lines", 20, () => replace_lines(edit diff, edit rng, 900, 900))
   time("revert a block", min(diff.blocks.size, 500), () => {
     if rng.choice(diff.blocks) is some(block) and diff.revert_edit(block.id) is some(change) {

@@ -21,9 +21,22 @@ release_prints() {
   fi
 }
 
-sed -n '/^```stet$/,/^```$/{/^```/!p;}' "$package/README.md" > src/main.stet
+# Makes one of README.md's examples the program, counting from 1.
+use_example() {
+  awk -v wanted="$1" '/^```$/ { is_in = 0 } is_in; /^```stet$/ { is_in = ++count == wanted }' \
+    "$package/README.md" > src/main.stet
+}
+
+use_example 1
 release_prints "mark lines 1..3
 bread, milk, eggs"
+
+use_example 2
+release_prints "marks at [0, 3, 5]"
+
+use_example 3
+release_prints "# list, bread, Milk, eggs
+still marked at 2"
 
 # A release checks generic code again for each type that it's given, so this makes every call with
 # each kind of item.
