@@ -1,7 +1,7 @@
 # Notes
 
 ## Open questions about the spec
-- **Whose budget pays when one of a batch's stretches takes in another?** The ticket gives each a whole budget, and doesn't say. Here each is first compared by itself. Then they take in their neighbors, from the first stretch to the last, each with what's left of its own budget. One that's taken in before its turn has no turn. That only shows among repeats, when the budget is nearly spent.
+- **What if a copy has changed since the bookmark was taken?** The ticket doesn't say, and the bookmark holds no lines. Here resuming is refused if a copy has another size, or if the old blocks would break a rule, as by hiding a difference. Any other change, such as most within a block, goes unnoticed, and the blocks keep their ids.
 
 ## Rules that must always hold
 1. Reverting all the blocks, in any order, gives me exactly what I saved.
@@ -19,11 +19,14 @@
 13. A batch is made whole or not at all, and changes just the lines that its edits name.
 14. What holds of an edit holds of a batch and of replacing a copy, stretch by stretch, except that replacing a copy reads all of it.
 15. A batch's time doesn't grow as the number of edits times the number of blocks.
+16. Taking a bookmark changes nothing. With the same copies it gives me back the same blocks and ids, in any later run, and an id that had gone doesn't come back.
+17. These rules hold of a resumed diff too, whatever list and copies I resumed from.
 
 ## Other rules that a user would notice
 - A stretch takes in every block that the edit overlaps or touches. If the edit leaves the copies equal, it reaches just far enough to take in all the others too.
 - It also takes in a neighboring block if only repeated lines lie between them, so that either change could be on their far side, and if the budget has room. If it has none, two blocks that cancel out can stay until `recompare_all` finds that they do, or until the copies are equal.
 - In a batch, that neighbor may be another stretch, which is taken in whole. A stretch that's left with no block is looked past, and is taken in along with the neighbor beyond it.
+- A batch's stretches are first compared by themselves. Then they take in their neighbors, from the first stretch to the last, each with what's left of its own budget. One that's taken in before its turn has no turn.
 - Among repeated lines, a block of only added or only removed lines is marked as late in its stretch as it can be. A block that `recompare_all` keeps stays where it is, and a piece of a coarse one stops a line short of the next block.
 - In a stretch, an old block passes into the first new one that it overlaps or touches in the copy that wasn't edited, and vanishes if there's none. A new block keeps the id of the first that passed into it, and any others are reported as merged. `refine` and `recompare_all` go by the saved copy.
 - At each end of a stretch, an edit drops at most as many equal lines as the budget and its own new lines add up to. In a batch, those are the new lines of all the stretch's edits. So reverting a block or saving never leaves a coarse one.
@@ -33,3 +36,5 @@
 - A block with no lines on one side, such as a removal, starts at the line that follows it there. At the end of the copy, that's one past the last line.
 - `recompare_all` reports a block that it keeps as updated.
 - A batch's edit that changes nothing still has a stretch, as it would alone.
+- A bookmark has no checksum, so a number that's been changed is only noticed if no diff of those copies could have given it.
+- A bookmark that says that over 2^55 ids have been given out is refused as damaged, so that a later edit can't run out of them.
