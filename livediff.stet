@@ -6,6 +6,7 @@ pub module
 import diff
 import ./batches { are_made, is_at_fault, is_batch, is_order_of, is_patch }
 import ./blocks { Stretch }
+import ./bookmarks { Bookmark }
 import ./bounds {
   blocks_in, coarse_count, drops_equal_ends, is_coarse_if_over, is_confined, is_full_comparison,
   is_late, is_late_or_kept, is_one_sided, item_count, marked_count, search_cost, start_at_changes,
@@ -124,6 +125,16 @@ pub fn Diff.new(
   var all = List<Block>(), next_id = BlockId { number: 0 }
   _ = install(edit all, edit next_id, recompare.in_full(before, after, 0), :saved)
   Diff { saved: before, current: after, blocks: all, budget, next_id }
+}
+
+// Returns the blocks and their ids as numbers, to store until a later run. They hold no items.
+pub fn Diff.bookmark(self) -> List<Int> {
+  Bookmark {
+    saved_size: @saved.size,
+    current_size: @current.size,
+    next_id: @next_id,
+    blocks: @blocks,
+  }.numbers()
 }
 
 pub fn Diff.items(self, side: Side) -> read Sequence<T> {
