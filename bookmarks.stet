@@ -5,8 +5,32 @@
 // coarse or else 0. Editors have these stored, so any other layout needs a new format.
 
 import ./blocks { Block, BlockId }
+import ./regions { Side, Span }
 
 const format = 1
+const header_size = 5
+const block_size = 6
+
+// Half of all the ids. No real diff gets this far, and one that's resumed has the rest to give out.
+const max_next_id = 1 << 55
+
+// Why a diff couldn't be resumed.
+pub type ResumeRefusal =
+  | cut_short         // The list is empty, or ends before its last block does.
+  | damaged           // No diff gives such a list.
+  | other_size(Side)  // That copy isn't the size that it was.
+  | other_items       // The blocks would hide a difference, or mark one that isn't there.
+
+ResumeRefusal is Shown {
+  fn text(self) -> Text {
+    match self {
+      :cut_short => "the bookmark is empty or has been cut short"
+      :damaged => "the list isn't a bookmark, or has been damaged"
+      :other_size(side) => "the {side.name} copy isn't the size that the bookmark says"
+      :other_items => "the bookmark's blocks don't fit the copies' items"
+    }
+  }
+}
 
 // Without the next id, a resumed diff could give a new block the id of one that has gone.
 pub data Bookmark { saved_size: Size, current_size: Size, next_id: BlockId, blocks: List<Block> }
@@ -18,4 +42,87 @@ pub fn Bookmark.numbers(self) -> List<Int> {
   }
 
   numbers
+}
+
+// Reads a list that may hold any numbers at all.
+pub fn Bookmark.parse(numbers: [Int]) -> Bookmark fails ResumeRefusal {
+  if numbers.first() is some(first) and first != format { fail :damaged }
+  if numbers.size < header_size { fail :cut_short }
+  saved_size = Size.of(numbers[1]) else fail :damaged
+  current_size = Size.of(numbers[2]) else fail :damaged
+  next_id = BlockId { number: Size.of(numbers[3]) else fail :damaged }
+  count = Size.of(numbers[4]) else fail :damaged
+  if numbers.size < header_size + block_size * count { fail :cut_short }
+  if numbers.size > header_size + block_size * count { fail :damaged }
+
+  var blocks = List<Block>()
+  for i in 0..count {
+    blocks.push(block_at(numbers, header_size + block_size * i) else fail :damaged)
+  }
+
+  if next_id.number > max_next_id { fail :damaged }
+  if not are_changes_in_order(blocks) or not are_ids_unique(blocks, next_id) { fail :damaged }
+  Bookmark { saved_size, current_size, next_id, blocks }
+}
+
+fn block_at(numbers: [Int], at: Size) -> Block? {
+  require at + block_size <= numbers.size
+
+  id = BlockId { number: try Size.of(numbers[at]) }
+  saved = try span_of(numbers[at + 1], numbers[at + 2])
+  current = try span_of(numbers[at + 3], numbers[at + 4])
+  if not 0 <= numbers[at + 5] <= 1 { return none }
+  Block { id, saved, current, is_coarse: numbers[at + 5] == 1 }
+}
+
+fn span_of(start: Int, end: Int) -> Span? {
+  if 0 <= start <= end <= Size.largest() { Span { start, end } } else { none }
+}
+
+// Whether each block has items, and there's an item between it and the one before.
+fn are_changes_in_order(blocks: [Block]) -> Bool {
+  for i, block in blocks {
+    if block.region().size() == 0 { return false }
+    earlier = blocks.get(i - 1) else continue
+    if earlier.saved.end >= block.saved.start or earlier.current.end >= block.current.start {
+      return false
+    }
+  }
+
+  true
+}
+
+// Whether no two blocks share an id, and none has one that's still to be given out.
+fn are_ids_unique(blocks: [Block], next_id: BlockId) -> Bool {
+  var seen = Set<BlockId>()
+  for block in blocks {
+    if block.id.number >= next_id.number or seen.has(block.id) { return false }
+    seen.add(block.id)
+  }
+
+  true
+}
+
+// Whether a diff of these copies could have the blocks. Either copy may have changed since the
+// bookmark was taken, so this reads all the items that have no mark.
+pub fn fit<T: Equal + Owned>(blocks: [Block], saved: [T], current: [T]) -> Bool {
+  var saved_at: Size = 0, current_at: Size = 0
+  for block in blocks {
+    if block.saved.end > saved.size or block.current.end > current.size { return false }
+    if saved[saved_at..block.saved.start] != current[current_at..block.current.start] {
+      return false
+    }
+
+    is_replacement = not block.saved.is_empty() and not block.current.is_empty()
+    if is_replacement
+        and not block.is_coarse
+        and saved[block.saved.start] == current[block.current.start] {
+      return false
+    }
+
+    saved_at = block.saved.end
+    current_at = block.current.end
+  }
+
+  saved[saved_at..] == current[current_at..] and (blocks.is_empty() or saved != current)
 }

@@ -34,6 +34,7 @@ pub type Block = blocks.Block
 pub type BlockId = blocks.BlockId
 pub type Event = identity.Event
 pub type BatchRefusal = batches.BatchRefusal
+pub type ResumeRefusal = bookmarks.ResumeRefusal
 pub type Difference = batches.Difference
 pub type Sequence<T: Owned> = sequence.Sequence<T>
 
@@ -135,6 +136,21 @@ pub fn Diff.bookmark(self) -> List<Int> {
     next_id: @next_id,
     blocks: @blocks,
   }.numbers()
+}
+
+// Returns a diff with the blocks and ids that another had when its bookmark was taken. It's refused
+// if the list isn't a whole bookmark, or its blocks couldn't be those of these copies.
+pub fn Diff.resume(
+  take saved: List<T>,
+  take current: List<T>,
+  bookmark: [Int],
+  budget: Size = default_budget,
+) -> Diff<T> fails ResumeRefusal {
+  Bookmark { saved_size, current_size, next_id, blocks: all } = Bookmark.parse(bookmark)
+  if saved.size != saved_size { fail :other_size(:saved) }
+  if current.size != current_size { fail :other_size(:current) }
+  if not bookmarks.fit(all, saved, current) { fail :other_items }
+  Diff { saved: Sequence.of(saved), current: Sequence.of(current), blocks: all, budget, next_id }
 }
 
 pub fn Diff.items(self, side: Side) -> read Sequence<T> {

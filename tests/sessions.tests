@@ -12,6 +12,11 @@ pub fn typed(start: Int, end: Int, text: Str, side: Side = :current) -> Edit<u8>
   Edit { side, start, end, items: copy text.bytes }
 }
 
+// Takes a bookmark, and resumes from it and the two copies.
+pub fn restarted<T: Key + Owned + Copy>(diff: Diff<T>) -> Diff<T> {
+  Diff.resume(diff.saved.list(), diff.current.list(), diff.bookmark())
+}
+
 // Writes each block as its saved position, its saved text and its current text, as in "1:b>XY".
 // A coarse one ends with "?".
 pub fn marks(diff: Diff<u8>) -> Text {
