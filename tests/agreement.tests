@@ -40,6 +40,13 @@ fn Pair.recompare_all(edit self) {
   expect @tuned.blocks == @plain.blocks
 }
 
+// The plain version is never closed, so all that a restart does to it is to set its budget.
+fn Pair.restart(edit self, budget: Size) {
+  @tuned = Diff.resume(@plain.saved, @plain.current, @tuned.bookmark(), budget)
+  @plain.budget = budget
+  expect @tuned.blocks == @plain.blocks
+}
+
 fn Pair.finish(edit self) {
   expect @tuned.saved.list() == @plain.saved and @tuned.current.list() == @plain.current
   var unrefined = copy self
@@ -67,6 +74,29 @@ test "any short session of batches has the plain answers" (
 ) {
   var pair = Pair.new(saved, current, budget.size)
   for batch in batches { pair.apply_all(batch.within(pair.tuned)) }
+  pair.finish()
+}
+
+type Call = edit_one(Step) | edit_many(Batch) | refine_all | recompare_all | restart(Budget)
+
+test "any short session with restarts has the answers of one without" (
+  saved: List<Letter>,
+  current: List<Letter>,
+  calls: List<Call>,
+  budget: Budget,
+) {
+  var pair = Pair.new(saved, current, budget.size)
+  for call in calls {
+    match call {
+      :edit_one(step) => pair.apply(step.within(pair.tuned))
+      :edit_many(batch) => pair.apply_all(batch.within(pair.tuned))
+      :refine_all => pair.refine_all()
+      :recompare_all => pair.recompare_all()
+      :restart(next) => pair.restart(next.size)
+    }
+  }
+
+  pair.restart(budget.size)
   pair.finish()
 }
 

@@ -1,8 +1,8 @@
 // Taking a bookmark, and resuming from it.
 
-import livediff { Diff, ResumeRefusal }
-import ../helpers { Letter }
-import ./sessions { diff_of, marks, restarted, spans, story, typed }
+import livediff { Diff, Edit, ResumeRefusal, Side }
+import ../helpers { Letter, restored }
+import ./sessions { Budget, Step, diff_of, marks, regions_of, restarted, spans, story, typed }
 
 // Editors have bookmarks like this one stored, so its numbers mustn't change.
 const stored: List<Int> = [1, 7, 8, 3, 2, 2, 0, 1, 0, 0, 0, 0, 3, 6, 2, 7, 1]
@@ -161,4 +161,60 @@ test "a refusal says why" {
     (ResumeRefusal.other_items, "the bookmark's blocks don't fit the copies' items"),
   )
   expect "{refusal}" == words
+}
+
+// A diff that's resumed from who knows what still has to be safe to use.
+fn expect_refused_or_sound(saved: List<Letter>, current: List<Letter>, bookmark: [Int]) {
+  var diff = Diff.resume(saved, current, bookmark) catch _ { return }
+  expect diff.bookmark() == bookmark
+  expect restored(saved, current, regions_of(diff)) == saved
+  expect diff.blocks.is_empty() == (saved == current)
+
+  diff.apply(Edit { start: 0, end: 0, items: [:a] })
+  ids = diff.blocks.map(block => block.id)
+  expect Set.of(ids).size == ids.size
+  for id in ids {
+    if diff.revert_edit(id) is some(change) { diff.apply(change) }
+  }
+
+  expect diff.current.list() == saved and diff.blocks.is_empty()
+}
+
+fn edited(saved: List<Letter>, steps: [Step], budget: Budget) -> Diff<Letter> {
+  var diff = Diff.new(saved, saved, budget.size)
+  for step in steps { diff.apply(step.within(diff)) }
+  diff
+}
+
+test "a bookmark with any number changed is refused, or else does no harm" (
+  saved: List<Letter>,
+  steps: List<Step>,
+  budget: Budget,
+  other: Int,
+) {
+  diff = edited(saved, steps, budget)
+  bookmark = diff.bookmark()
+  for at, was in bookmark {
+    for number in [was - 1, was + 1, other, 1 << 55, 1 << 56, Int.min_value(), Int.max_value()] {
+      var changed = copy bookmark
+      changed[at] = number
+      expect_refused_or_sound(saved, diff.current.list(), changed)
+    }
+  }
+}
+
+test "a copy that was edited after the bookmark is refused, or else does no harm" (
+  saved: List<Letter>,
+  steps: List<Step>,
+  budget: Budget,
+  later: List<(Side, u8, Letter)>,
+) {
+  var diff = edited(saved, steps, budget)
+  bookmark = diff.bookmark()
+  for (side, place, letter) in later {
+    size = diff.items(side).size
+    start = Int(place) % (size + 1)
+    diff.apply(Edit { side, start, end: min(start + 1, size), items: [letter] })
+    expect_refused_or_sound(diff.saved.list(), diff.current.list(), bookmark)
+  }
 }
