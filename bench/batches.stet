@@ -1,5 +1,5 @@
-// Times batches in a file of a million lines. For each, it prints a name and the microseconds that
-// it took. test/batches.sh checks those.
+// Times batches and a restart in a file of a million lines. For each, it prints a name and the
+// microseconds that it took. test/batches.sh checks those.
 import livediff { Diff, Edit }
 import random
 
@@ -63,8 +63,26 @@ fn blank_lines(name: Str, period: Int) {
   time(name, () => apply_all(edit diff, edits.take()))
 }
 
+// Replaces every tenth line with two, and then takes a bookmark and resumes from it. The time
+// includes copying both lists out of the old diff.
+fn restart() {
+  var diff = Diff.new(numbered(), numbered())
+  apply_all(edit diff, List.filled_by(lines / 10, i => doubled(10 * i)))
+  var resumed = Diff<Text>.new([], [])
+  time("restart", () => {
+    resumed = Diff.resume(diff.saved.list(), diff.current.list(), diff.bookmark()) catch _ {
+      panic("they're the bookmark's copies")
+    }
+  })
+
+  if resumed.blocks.size != 100_000 or resumed.blocks != diff.blocks {
+    panic("each block is back, with its id")
+  }
+}
+
 fn main() {
   distinct_lines()
   blank_lines("canceling", 2)
   blank_lines("removing", 1)
+  restart()
 }
