@@ -5,6 +5,9 @@
 // coarse or else 0. Editors have these stored, so any other layout needs a new format.
 
 import ./blocks { Block, BlockId }
+import ./bounds { start_at_changes }
+import ./coverage { blocks_cover, describes, is_ordered }
+import ./identity { has_own_ids }
 import ./regions { Side, Span }
 
 const format = 1
@@ -36,6 +39,8 @@ ResumeRefusal is Shown {
 pub data Bookmark { saved_size: Size, current_size: Size, next_id: BlockId, blocks: List<Block> }
 
 pub fn Bookmark.numbers(self) -> List<Int> {
+  claim is_bookmark_of(result, @saved_size, @current_size, @next_id, @blocks)
+
   var numbers: List<Int> = [format, @saved_size, @current_size, @next_id.number, @blocks.size]
   for Block { id, saved, current, is_coarse } in @blocks {
     numbers.extend([id.number, saved.start, saved.end, current.start, current.end, Int(is_coarse)])
@@ -46,6 +51,18 @@ pub fn Bookmark.numbers(self) -> List<Int> {
 
 // Reads a list that may hold any numbers at all.
 pub fn Bookmark.parse(numbers: [Int]) -> Bookmark fails ResumeRefusal {
+  claim if succeeds {
+    is_bookmark_of(numbers, result.saved_size, result.current_size, result.next_id, result.blocks)
+      and is_possible(result.blocks, result.next_id)
+  }
+
+  claim every taken: Bookmark {
+    if is_bookmark_of(numbers, taken.saved_size, taken.current_size, taken.next_id, taken.blocks)
+        and is_possible(taken.blocks, taken.next_id) {
+      succeeds and result == taken
+    }
+  }
+
   if numbers.first() is some(first) and first != format { fail :damaged }
   if numbers.size < header_size { fail :cut_short }
   saved_size = Size.of(numbers[1]) else fail :damaged
@@ -81,6 +98,8 @@ fn span_of(start: Int, end: Int) -> Span? {
 
 // Whether each block has items, and there's an item between it and the one before.
 fn are_changes_in_order(blocks: [Block]) -> Bool {
+  claim result == is_ordered(blocks)
+
   for i, block in blocks {
     if block.region().size() == 0 { return false }
     earlier = blocks.get(i - 1) else continue
@@ -94,8 +113,14 @@ fn are_changes_in_order(blocks: [Block]) -> Bool {
 
 // Whether no two blocks share an id, and none has one that's still to be given out.
 fn are_ids_unique(blocks: [Block], next_id: BlockId) -> Bool {
+  claim result == has_own_ids(blocks, next_id)
+
   var seen = Set<BlockId>()
-  for block in blocks {
+  for done, block in blocks {
+    invariant every id in seen {
+      any earlier in blocks[..done] { earlier.id == id }
+    }
+
     if block.id.number >= next_id.number or seen.has(block.id) { return false }
     seen.add(block.id)
   }
@@ -105,9 +130,21 @@ fn are_ids_unique(blocks: [Block], next_id: BlockId) -> Bool {
 
 // Whether a diff of these copies could have the blocks. Either copy may have changed since the
 // bookmark was taken, so this reads all the items that have no mark.
-pub fn fit<T: Equal + Owned>(blocks: [Block], saved: [T], current: [T]) -> Bool {
+internal fn fit<T: Equal + Owned>(blocks: [Block], saved: [T], current: [T]) -> Bool {
+  proved require is_ordered(blocks)
+  claim result
+    == (describes(saved, current, blocks)
+      and blocks.is_empty() == (saved == current)
+      and start_at_changes(saved, current, blocks))
+
   var saved_at: Size = 0, current_at: Size = 0
-  for block in blocks {
+  for done, block in blocks {
+    invariant saved_at == if done == 0 { 0 } else { blocks[done - 1].saved.end }
+    invariant current_at == if done == 0 { 0 } else { blocks[done - 1].current.end }
+    invariant saved_at <= saved.size and current_at <= current.size
+    invariant blocks_cover(saved, current, blocks[..done], 0, 0, saved_at, current_at)
+    invariant start_at_changes(saved, current, blocks[..done])
+
     if block.saved.end > saved.size or block.current.end > current.size { return false }
     if saved[saved_at..block.saved.start] != current[current_at..block.current.start] {
       return false
@@ -125,4 +162,36 @@ pub fn fit<T: Equal + Owned>(blocks: [Block], saved: [T], current: [T]) -> Bool 
   }
 
   saved[saved_at..] == current[current_at..] and (blocks.is_empty() or saved != current)
+}
+
+// Whether a list says just these things. It spells the layout out, so that the code can't drift.
+pub spec fn is_bookmark_of(
+  numbers: [Int],
+  saved_size: Int,
+  current_size: Int,
+  next_id: BlockId,
+  blocks: [Block],
+) -> Bool {
+  numbers.size == 5 + 6 * blocks.size
+    and numbers[0] == 1
+    and numbers[1] == saved_size
+    and numbers[2] == current_size
+    and numbers[3] == next_id.number
+    and numbers[4] == blocks.size
+    and every i, block in blocks { is_block_at(numbers, 5 + 6 * i, block) }
+}
+
+spec fn is_block_at(numbers: [Int], at: Int, block: Block) -> Bool {
+  0 <= at <= numbers.size - 6
+    and numbers[at] == block.id.number
+    and numbers[at + 1] == block.saved.start
+    and numbers[at + 2] == block.saved.end
+    and numbers[at + 3] == block.current.start
+    and numbers[at + 4] == block.current.end
+    and numbers[at + 5] == if block.is_coarse { 1 } else { 0 }
+}
+
+// Whether some diff could have these blocks, and still have half of the ids to give out.
+spec fn is_possible(blocks: [Block], next_id: BlockId) -> Bool {
+  is_ordered(blocks) and has_own_ids(blocks, next_id) and next_id.number <= 1 << 55
 }

@@ -6,7 +6,7 @@ pub module
 import diff
 import ./batches { are_made, is_at_fault, is_batch, is_order_of, is_patch }
 import ./blocks { Stretch }
-import ./bookmarks { Bookmark }
+import ./bookmarks { Bookmark, is_bookmark_of }
 import ./bounds {
   blocks_in, coarse_count, drops_equal_ends, is_coarse_if_over, is_confined, is_full_comparison,
   is_late, is_late_or_kept, is_one_sided, item_count, marked_count, search_cost, start_at_changes,
@@ -130,6 +130,9 @@ pub fn Diff.new(
 
 // Returns the blocks and their ids as numbers, to store until a later run. They hold no items.
 pub fn Diff.bookmark(self) -> List<Int> {
+  claim @has_bookmark(result) and result.size == 5 + 6 * @blocks.size
+  claim terminates
+
   Bookmark {
     saved_size: @saved.size,
     current_size: @current.size,
@@ -146,6 +149,27 @@ pub fn Diff.resume(
   bookmark: [Int],
   budget: Size = default_budget,
 ) -> Diff<T> fails ResumeRefusal {
+  claim terminates
+  claim if succeeds {
+    result.saved.items() == old saved
+      and result.current.items() == old current
+      and result.budget == budget
+      and result.has_bookmark(bookmark)
+  }
+
+  // The ids won't run out, whatever the list says.
+  claim if succeeds { result.has_ids_to_spare() }
+
+  // Any diff's own bookmark and copies give back its blocks, and new ids go on from its last.
+  claim every was: Diff<T> {
+    if was.has_bookmark(bookmark)
+        and was.saved.items() == old saved
+        and was.current.items() == old current
+        and was.has_ids_to_spare() {
+      succeeds and result.blocks == was.blocks and result.next_id == was.next_id
+    }
+  }
+
   Bookmark { saved_size, current_size, next_id, blocks: all } = Bookmark.parse(bookmark)
   if saved.size != saved_size { fail :other_size(:saved) }
   if current.size != current_size { fail :other_size(:current) }
@@ -161,6 +185,12 @@ pub fn Diff.items(self, side: Side) -> read Sequence<T> {
 }
 
 spec fn Diff.has_equal_copies(self) -> Bool { @saved.items() == @current.items() }
+
+spec fn Diff.has_bookmark(self, numbers: [Int]) -> Bool {
+  is_bookmark_of(numbers, @saved.size, @current.size, @next_id, @blocks)
+}
+
+internal spec fn Diff.has_ids_to_spare(self) -> Bool { @next_id.number <= 1 << 55 }
 
 // Makes an edit to either copy, and recompares the stretch around it. If the edit leaves the copies
 // equal, the stretch takes in all the blocks.

@@ -87,3 +87,17 @@ pub fn refine_all(edit diff: Diff<Text>) {
     diff.refine(coarse.id)
   }
 }
+
+// A restart isn't refused, and gives back the same blocks with the same ids.
+pub fn restart(diff: Diff<Text>, budget: Size) -> Diff<Text> {
+  claim if diff.has_ids_to_spare() { succeeds and result.blocks == diff.blocks }
+
+  Diff.resume(diff.saved.list(), diff.current.list(), diff.bookmark(), budget)
+}
+
+// A bookmark that has lost its end is refused, whatever the copies are.
+pub fn resume_from_part(diff: Diff<Text>, count: Size, saved: List<Text>, current: List<Text>) {
+  claim if count < 5 + 6 * diff.blocks.size { fails :cut_short }
+
+  _ = Diff.resume(saved, current, diff.bookmark().first_items(count))
+}

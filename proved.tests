@@ -13,3 +13,9 @@ test "the laws about reverting and refining run to their ends" {
   revert_in_order(edit diff, [third, first, third, fourth, second])
   expect diff.current.list() == lines("a b c d e f g")
 }
+
+test "the laws about resuming run to their ends" {
+  diff = Diff.new(lines("a b c"), lines("a B c d"))
+  expect restart(diff, 0).blocks == diff.blocks
+  expect resume_from_part(diff, 9, diff.saved.list(), diff.current.list()) fails :cut_short
+}
