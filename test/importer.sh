@@ -51,6 +51,9 @@ data Row { id: Int, cells: List<Text> }
 fn works<T: Key + Owned + Copy>(one: T, other: T) -> Bool {
   var diff = Diff<T>.new([one, one, one], [one, one, one], budget: 0)
   diff.apply(Edit { start: 0, end: 3, items: [other, one, other] })
+  coarse = copy diff.blocks
+  diff = Diff<T>.resume(diff.saved.list(), diff.current.list(), diff.bookmark(), budget: 0)
+  if diff.blocks != coarse { return false }
   diff.refine((diff.next_change(-1) else return false).id)
   diff.recompare_all()
   if opened(one).current.size != 1 { return false }
@@ -77,7 +80,7 @@ fn works<T: Key + Owned + Copy>(one: T, other: T) -> Bool {
 
 // Only copying items out asks that they can be copied.
 fn opened<T: Key + Owned>(take item: T) -> Diff<T> {
-  var diff = Diff<T>.new([], [])
+  var diff = Diff<T>.resume([], [], Diff<T>.new([], []).bookmark())
   diff.apply(Edit { start: 0, end: 0, items: [item] })
   diff.apply_all([Edit { side: :saved, start: 0, end: 0, items: [] }])
   diff.replace_copy(:saved, [])
@@ -121,6 +124,7 @@ fn main() {
   var diff = Diff<Bool>.new([true], [false])
   diff.apply(Edit { start: 0, end: 1, items: [true] })
   diff.apply_all([Edit { start: 0, end: 0, items: [false] }])
+  diff = Diff<Bool>.resume([true], [false, true], diff.bookmark())
   diff.replace_copy(:saved, [false, true])
   Console.print("clean: {is_clean(diff)}")
 }
