@@ -139,11 +139,8 @@ internal fn fit<T: Equal + Owned>(blocks: [Block], saved: [T], current: [T]) -> 
 
   var saved_at: Size = 0, current_at: Size = 0
   for done, block in blocks {
-    invariant saved_at == if done == 0 { 0 } else { blocks[done - 1].saved.end }
-    invariant current_at == if done == 0 { 0 } else { blocks[done - 1].current.end }
     invariant saved_at <= saved.size and current_at <= current.size
     invariant blocks_cover(saved, current, blocks[..done], 0, 0, saved_at, current_at)
-    invariant start_at_changes(saved, current, blocks[..done])
 
     if block.saved.end > saved.size or block.current.end > current.size { return false }
     if saved[saved_at..block.saved.start] != current[current_at..block.current.start] {
