@@ -34,6 +34,8 @@ demo/main.stet draws a margin through a longer session. Build it with `stet buil
 | Call | What it does |
 |-|-|
 | `Diff.new(saved, current, budget)` | Compares the copies in full. The budget is optional. |
+| `bookmark()` | A list of numbers that records the blocks and their ids, to store when the editor closes. |
+| `Diff.resume(saved, current, bookmark, budget)` | A diff with those blocks and ids, or else a `ResumeRefusal`. The budget is optional. |
 | `saved`, `current`, `blocks`, `budget` | The two copies, the blocks in order, and the budget, which you can change. |
 | `apply(edit)` | Makes an edit and returns a report. It fails with `OutOfRange` if the copy has no such lines. |
 | `apply_all(edits)` | Makes a batch of edits to one copy, or else none of them, and returns one report. |
@@ -146,6 +148,52 @@ fn main() {
 
 `replaced.report` is the batch's report.
 
+## Picking up after a restart
+A new diff numbers its blocks afresh, and may put them elsewhere. To keep them, store a bookmark when the editor closes, and resume from it.
+
+```stet
+import local/livediff { Diff, Edit }
+
+fn open(saved: List<Text>, current: List<Text>, bookmark: [Int]) -> Diff<Text> {
+  Diff.resume(saved, current, bookmark) catch refusal {
+    // A new diff's ids have nothing to do with the old ones, so drop what was pinned to those.
+    Console.print("starting afresh: {refusal}")
+    Diff.new(saved, current)
+  }
+}
+
+fn main() {
+  saved: List<Text> = ["bread", "milk", "eggs", "tea"]
+  var diff = Diff.new(saved, saved)
+  diff.apply(Edit { start: 3, end: 4, items: ["coffee"] })
+  commented = diff.blocks[0].id
+  diff.apply(Edit { start: 0, end: 1, items: ["rolls"] })
+
+  // When the editor closes, store these two together.
+  backup = diff.current.list()
+  bookmark = diff.bookmark()
+
+  // In its next run, the comment is still on the same block.
+  resumed = open(saved, backup, bookmark)
+  if resumed.block(commented) is some(block) {
+    Console.print("comment at {block.current.start}")  // comment at 3
+  }
+
+  _ = open(saved, backup, [])  // starting afresh: the bookmark is empty or has been cut short
+}
+```
+
+A bookmark is a `List<Int>` with five numbers, and six more for each block. None is negative. It holds no lines and no budget, and taking it changes nothing. The resumed diff has the same blocks, coarse ones included, and a new block never gets the id of one that had gone by then.
+
+| Refusal | Meaning |
+|-|-|
+| `:cut_short` | The list is empty, or has lost its end. |
+| `:damaged` | No diff gives such a list. |
+| `:other_size(side)` | That copy isn't the size that it was. |
+| `:other_items` | The blocks don't fit the copies. A line with no mark differs, a block that isn't coarse starts with the same line in both, or there are blocks and the copies are equal. |
+
+So a copy that changed while the editor was closed can't hide a difference. Since the bookmark has no lines, a change that the blocks still fit goes unnoticed, and they keep their ids.
+
 ## Speed
 These are mean times from bench/main.stet. An edit uses one thread.
 
@@ -163,6 +211,8 @@ Adding or removing a line moves the later blocks, which is most of its time here
 If an edit leaves the copies the same size, it has to tell whether they're equal. It tries the line where they last differed, and the start of each block. Only if those are all equal does it read on from the first block until it finds a difference, which it remembers for the next edit.
 
 A batch goes through its edits and through all the blocks, so for a few edits among many blocks it's slower than separate ones. In a million lines, bench/batches.stet makes 100,000 edits in 0.15 s. Replacing a copy there takes 20 ms with the same lines, and 0.3 s with 200,000 differences. Among repeated lines each stretch can spend its whole budget on its neighbors, so keep the budget modest: 100,000 removals from a million blank lines take 0.2 s with the default, and a minute with a budget of a million.
+
+Taking a bookmark goes through the blocks, and resuming reads both copies without searching them. With 100,000 blocks in a million lines, the two take 60 ms together.
 
 bench/session.stet plays a million mixed edits in a file of 200,000 lines, in 3 s. Its memory peaks at 75 MB, while the copies are first compared in full.
 
@@ -198,9 +248,14 @@ The proofs are checked for lines of Text. They cover any calls in any order, wit
 - In each stretch, ids and events follow the rules above, and blocks are marked as late as they can be. A coarse block is over the budget and alone in its stretch, and other blocks fit the budget as an edit's do. No search that `apply_all` makes is over the budget.
 - A block outside the stretches keeps its id, and moves by `shift_of`. None comes or goes there, and no id passes from one stretch to another. A caller that follows the report as the example does has exactly the diff's blocks.
 
+**Bookmarks**
+- Resuming from a diff's bookmark and copies gives the same blocks, with their places, ids and coarseness, and new ids go on from where they were. It isn't refused, unless over 2^55 ids had been given out.
+- A resumed diff has just the copies and the budget that it was given. Whatever the list and the copies were, it hides no difference, has no blocks exactly when they're equal, and gives no two blocks one id. What's proved of the other calls holds of it too.
+- A bookmark has just the copies' sizes, the next id and the blocks, in a fixed layout. One that has lost any of its end is refused as cut short.
+
 **Panics**
-- No index, sum or conversion in this package can fail, if a call meets its `require`. The exceptions are the count of ids, which would run out after 2^56 blocks, and a copy of over 2^48 lines.
-- `new`, `apply`, `apply_all`, `replace_copy`, `refine` and `recompare_all` always come to an end.
+- No index, sum or conversion in this package can fail, if a call meets its `require`. The exceptions are the count of ids, which would run out after 2^56 blocks, or no fewer than 2^55 more in a resumed diff, and a copy of over 2^48 lines.
+- `new`, `apply`, `apply_all`, `replace_copy`, `refine`, `recompare_all`, `bookmark` and `resume` always come to an end.
 
 ### Where the proofs stop
 - A small stretch with only one shortest answer is compared directly. Any other is searched by Stet's `diff` library, whose answers the proofs don't trust. Each pair of lines that it matches is checked on every call, and a wrong one is a panic. That the library doesn't panic itself is only tested, and that it ends rests on its own proofs.
@@ -214,6 +269,7 @@ The proofs are checked for lines of Text. They cover any calls in any order, wit
 - Which neighbors a batch's stretch takes in, how many equal lines it drops at its ends, and that its searches add up to no more than the budget.
 - That `replace_copy` finds the differences that a new diff would, and gives the blocks that their batch would.
 - Which parts keep their blocks when `recompare_all` changes some.
+- Which of the other three refusals `resume` gives, and that the calls after a restart answer just as they would have without one, given the same budget.
 - That every block and report is the one that the plain version in tests/plain.tests gives. test/session.sh checks that of edits and refining in a real build.
-- That an edit uses one thread, and that its time hardly grows with the file, even among long blocks that cancel out. test/scaling.sh checks those, and test/batches.sh checks the time and the thread of large batches.
+- That an edit uses one thread, and that its time hardly grows with the file, even among long blocks that cancel out. test/scaling.sh checks those, and test/batches.sh checks the time and the thread of large batches and of a restart.
 - Items of other types than Text, and that a program which imports the package can be released. test/importer.sh tries that with 13 types.

@@ -38,6 +38,10 @@ use_example 3
 release_prints "# list, bread, Milk, eggs
 still marked at 2"
 
+use_example 4
+release_prints "comment at 3
+starting afresh: the bookmark is empty or has been cut short"
+
 # A release checks generic code again for each type that it's given, so this makes every call with
 # each kind of item.
 cat > src/main.stet <<'END'
