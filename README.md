@@ -1,5 +1,5 @@
 # livediff
-Keeps the changed blocks between a saved sequence and one that's being edited, as an editor needs for the marks in its margin. Give it each edit, to either copy. It recompares just the stretch between the nearest unchanged items, and reports what became of each block there. The items are usually lines, but can be of any type that can be a Map's key.
+Keeps the changed blocks between a saved sequence and one that's being edited, as an editor needs for the marks in its margin. Give it each edit, to either copy. It recompares just the stretch between the nearest unchanged items, and reports what became of each block there. The items are usually lines, but can be of any type that can be a Map's key and owns its data, such as Text and not Str.
 
 Add it to a Stet program with `stet add DIR local/livediff`, where DIR is this folder.
 
@@ -77,7 +77,7 @@ Edits and lines are those of the current copy, unless you add `side: :saved`. Wh
 
 Since only the stretch is recompared, the blocks can be larger than a full comparison would make them, as when a long passage is moved past a short one. An editor can call `recompare_all` whenever it's idle to shorten them. The unchanged lines that the old blocks and the new comparison both pair in the same way divide the copies into parts. A part with no coarse block keeps its old blocks, in place and with their ids, unless the new ones mark fewer lines there. A part with a coarse block takes the new ones, unless they mark more. Then only its coarse blocks are compared, each by itself.
 
-**A comparison marks the fewest lines if at most 500 differ,** counting both copies. Beyond that, `new` and `refine` may mark many more, if few lines occur just once. `recompare_all` may then fail to shorten the blocks.
+**A comparison marks the fewest lines if at most 500 differ,** counting both copies. Beyond that, `new`, `refine` and `replace_copy` may mark many more, if few lines occur just once. `recompare_all` may then fail to shorten the blocks. With `replace_copy`, blocks far from any real change can then lose their ids, so use `apply_all` if you know the edits.
 
 ## Changing many places in one step
 Use `apply_all` for many cursors, replace-all or a formatter's edits.
@@ -217,48 +217,53 @@ Taking a bookmark goes through the blocks, and resuming reads both copies withou
 bench/session.stet plays a million mixed edits in a file of 200,000 lines, in 3 s. Its memory peaks at 75 MB, while the copies are first compared in full.
 
 ## What's proved
-The proofs are checked for lines of Text. They cover any calls in any order, with any budget.
+The proofs are checked for lines of Text. They cover any calls in any order, with any budget. They show that every change is marked, but not that the marks are as small as they could be.
 
 **Differences**
 - No difference is ever hidden: the copies are the same outside the blocks.
 - There are no blocks exactly when the copies are equal. An edit that leaves them equal reports each block as vanished.
-- A block that isn't coarse never starts with the same line in both copies. A full comparison gives no coarse block.
-- Among repeated lines, a block of only added or only removed lines is marked as late in its stretch as it can be. There are two exceptions at `recompare_all`: a block may stay where it was, and if there was a coarse one, a block may stop one line short of another, old or new.
-- `recompare_all` never marks more lines than before, or than its full comparison does. If it marks as many and no block was coarse, the blocks and their ids are just as they were.
+- A block that isn't coarse never starts with the same line in both copies. `new` and `recompare_all` leave no coarse block.
+- Among repeated lines, a block of only added or only removed lines is marked as late in its stretch as it can be. But `recompare_all` may leave a block where it was. And if any block was coarse, it may end a block one line before another, old or new.
+- `recompare_all` never marks more lines than before, or than its full comparison does. If it marks as many as before and no block was coarse, the blocks and their ids are just as they were.
 - An edit replaces just the lines that it names. It's refused only if they aren't there, and then nothing changes. Refining and recomparing change neither copy. Reading a copy gives just the lines that were asked for.
 - Reverting a block removes it. Unless that leaves the copies equal, it only moves the others along with their lines. Reverting them all, in any order, gives exactly the saved copy. Saving leaves no block.
 
 **The stretch and the budget**
 - An edit's stretch has the edited lines, and reaches no further than the blocks that touch them. If it fits the budget, or the copies are now equal, it may reach on to the far end of another block.
-- The regions that an edit searches add up to no more than the budget. At each end of the stretch it drops no more equal lines than the budget and its own new lines add up to.
-- An edit leaves a coarse block only if what's left is over the budget, and then that's the stretch's only block. Otherwise its blocks, from the first to the last and without any equal lines at that end, fit the budget or are only added or only removed lines.
-- `refine` leaves no coarse block in its stretch, and the example's loop ends with none anywhere.
+- An edit searches no more lines in all than the budget. Before it searches, it drops equal lines from the stretch's ends. At each end, that's at most the budget plus the number of its new lines.
+- An edit leaves a coarse block only if what's left to search is over the budget, and then that's the stretch's only block. Otherwise the lines from its first block to its last fit the budget, or needed no search.
+- `refine` leaves no coarse block in its stretch, and refining each coarse block in turn comes to an end with none left.
 
 **Ids and reports**
 - A block outside the reported stretch keeps its id, and only moves along with its lines. None comes or goes there.
-- Inside the stretch, ids follow the rule in NOTES.md. After `recompare_all`, a block with the same saved span as before has the same id.
+- Inside the stretch, ids go by place in the copy that wasn't edited, or in the saved copy for `refine` and `recompare_all`. An old block passes into the first new one that it overlaps or touches, and vanishes if there's none. A new block keeps the id of the first that passed into it.
+- After `recompare_all`, a block with the same saved span as before has the same id.
 - No two blocks share an id, and an id that's gone never comes back.
 - There's one event of the right kind for each block that was or is in the stretch. A caller that moves its later marks and follows the events has exactly the diff's blocks. follower.stet shows how.
 - `block` finds the block with an id whenever there is one. `next_change`, `previous_change` and `blocks_touching` never skip a block.
 
 **Batches and replacing a copy**
-- A batch is refused just when it has one of the three faults. The refusal names edits that have it, and nothing changes. Otherwise it replaces just the lines that its edits name, in the order given above. An empty one leaves the copies and the blocks as they were, and has no stretch.
+- A batch is refused just when it has one of the three faults. The refusal names edits that have it, and nothing changes. Otherwise it replaces just the lines that its edits name, and edits that start at one place go in the order given above. An empty batch leaves the copies and the blocks as they were, and has no stretch.
 - Replacing a copy gives it exactly the new lines, and they're the same as the old ones outside the differences. The same lines again give no difference or stretch, and leave the blocks as they were.
-- The stretches are in order, with an unchanged line between any two. Each edit is in one, and each has an edit. A stretch that's over the budget has no line that wasn't in an edit or a block, unless the copies are now equal. Then there's one stretch, and each block vanishes.
+- The stretches are in order, with an unchanged line between any two. Each edit is in a stretch, and each stretch has an edit.
+- If a batch leaves the copies equal, there's one stretch, and each block vanishes. Otherwise a stretch that's over the budget has only lines that were in an edit or a block.
 - In each stretch, ids and events follow the rules above, and blocks are marked as late as they can be. A coarse block is over the budget and alone in its stretch, and other blocks fit the budget as an edit's do. No search that `apply_all` makes is over the budget.
 - A block outside the stretches keeps its id, and moves by `shift_of`. None comes or goes there, and no id passes from one stretch to another. A caller that follows the report as the example does has exactly the diff's blocks.
 
 **Bookmarks**
-- Resuming from a diff's bookmark and copies gives the same blocks, with their places, ids and coarseness, and new ids go on from where they were. It isn't refused, unless over 2^55 ids had been given out.
+- Resuming from a diff's bookmark and copies gives the same blocks, with their places, ids and coarseness, and new ids go on from where they were when it was taken. It isn't refused, unless over 2^55 ids had been given out.
 - A resumed diff has just the copies and the budget that it was given. Whatever the list and the copies were, it hides no difference, has no blocks exactly when they're equal, and gives no two blocks one id. What's proved of the other calls holds of it too.
 - A bookmark has just the copies' sizes, the next id and the blocks, in a fixed layout. One that has lost any of its end is refused as cut short.
 
 **Panics**
-- No index, sum or conversion in this package can fail, if a call meets its `require`. The exceptions are the count of ids, which would run out after 2^56 blocks, or no fewer than 2^55 more in a resumed diff, and a copy of over 2^48 lines.
+- No index, sum or conversion in this package can fail, if a call meets its `require`. The two exceptions are a copy of over 2^48 lines, and running out of ids, which takes at least 2^55 new blocks.
 - `new`, `apply`, `apply_all`, `replace_copy`, `refine`, `recompare_all`, `bookmark` and `resume` always come to an end.
 
 ### Where the proofs stop
-- A small stretch with only one shortest answer is compared directly. Any other is searched by Stet's `diff` library, whose answers the proofs don't trust. Each pair of lines that it matches is checked on every call, and a wrong one is a panic. That the library doesn't panic itself is only tested, and that it ends rests on its own proofs.
+- A block is only sure to keep its id outside a stretch. Among repeated lines, a stretch can take in a block that the edit didn't touch and mark it elsewhere, with a new id.
+- The differences that `replace_copy` finds aren't proved to be small, so its stretches can take in blocks whose lines didn't change. That can happen when over 500 lines differ.
+- `resume` only checks that the blocks fit the copies, so it can accept a bookmark that was taken from other lines. Nor can it know of ids that were given out after the bookmark, so it may give those out again.
+- A small stretch with only one shortest answer is compared directly. Any other is searched by Stet's `diff` library, whose answers the proofs don't trust. Each pair of lines that's taken from it is checked on every call, and a wrong one is a panic. That the library doesn't panic itself is only tested, and that it ends rests on its own proofs.
 - The budget is proved as a count of lines, and not as a time. It leaves out moving lines and blocks, telling whether the copies are equal, and looking for repeats after a stretch's last block or between it and its neighbors.
 - The proofs take memory not to run out.
 
@@ -269,7 +274,7 @@ The proofs are checked for lines of Text. They cover any calls in any order, wit
 - Which neighbors a batch's stretch takes in, how many equal lines it drops at its ends, and that its searches add up to no more than the budget.
 - That `replace_copy` finds the differences that a new diff would, and gives the blocks that their batch would.
 - Which parts keep their blocks when `recompare_all` changes some.
-- Which of the other three refusals `resume` gives, and that the calls after a restart answer just as they would have without one, given the same budget.
+- Which refusal `resume` gives, apart from `:cut_short`, and that the calls after a restart answer just as they would have without one, given the same budget.
 - That every block and report is the one that the plain version in tests/plain.tests gives. test/session.sh checks that of edits and refining in a real build.
 - That an edit uses one thread, and that its time hardly grows with the file, even among long blocks that cancel out. test/scaling.sh checks those, and test/batches.sh checks the time and the thread of large batches and of a restart.
 - Items of other types than Text, and that a program which imports the package can be released. test/importer.sh tries that with 13 types.
