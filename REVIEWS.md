@@ -36,3 +36,30 @@ README.md or NOTES.md allows each of these, but they could hurt a user.
 - **Should a bookmark be accepted for other lines?** The one for `a b c d e` and `a B c d e` also resumes `v w x y z` and `v W x y z`, and the first two swapped. The old id then names an unrelated change, with no warning. A hash of the copies would catch that. NOTES.md has this as its open question.
 - **May an id come back after a crash?** Take a bookmark of an unchanged `a b c`. Change `a`, which gives id 0, and undo that. Resume from that bookmark, and change `c`. That's id 0 too, so anything that was stored for the first block lands on the second.
 - **Should a very large budget be safe in a batch?** Removing every tenth of a million blank lines took 0.3 s with the default, 1.3 s with 20,000 and 59 s with a million, as README.md warns.
+
+## 2027-01-07, at 5b125d3
+A second look at the same code, where the review above didn't look. Its bugs 1 and 2 and its gaps are still open. The terms are the same, `_` is a blank line, and marked lines are counted in both copies.
+
+**What I tried,** from a program that imports the package:
+- A search through files of repeating records, with the same edit or move in each record, for the slowest batch and the most marks. It found both bugs below.
+- Six real source files with over 500 lines moved, copied, indented or renamed, against a known shortest answer. Of 390 comparisons, 12 marked over a fifth too much, and the worst marked two thirds too much. The owner has allowed that.
+- 3 million short runs of edits that were then undone, with one real change left elsewhere. None left a stray mark.
+- Inputs that could slow a search or a hash, such as 1 KB lines that differ only in the middle, and growing a copy to 3 million items one at a time and emptying it again. All were quick, and the slowest of 3,000 pastes that filled the budget took 3 ms.
+- Changing a diff through its read-only fields, which doesn't compile, and edits at the limits of Int, which are refused.
+- Releasing an importer with 12 more kinds of item, such as trees, empty records and 8 KB arrays.
+
+Nothing panicked.
+
+### Bugs, worst first
+**1. A replace-all in a double-spaced file can take up to a minute as a batch, with the default budget.**
+- Input: both copies have 200,000 lines, which are `line 0`, `_`, `line 1`, `_` and so on. One batch replaces each of the 100,000 lines that aren't blank with three: a blank line, itself and another blank line.
+- Right answer: well under a second. The same edits, given to `apply` one by one from the top, take 0.09 s in all, and `replace_copy` with the result takes 0.1 s. All three mark 200,000 lines. The ticket asked for batches because separate edits were slow, and allowed about a second for 100,000. README.md's only warning is to keep the budget modest, and it gives 0.2 s for 100,000 edits among repeats with the default.
+- What it did: `apply_all` took 7.7 s. With a million lines and 500,000 edits it took 43 s, where separate edits took 0.6 s.
+- With `---` in place of the first blank line that's added, those times are 4.9 s and 28 s. With `x` for every line that isn't blank, they're 11 s and 68 s. The `---` case falls to 0.4 s and 1.8 s with a budget of 200.
+
+**2. `apply_all` and `apply` can mark many unchanged lines, in blocks that aren't coarse.** This is minor, since no difference is hidden.
+- Input: both copies are `x _` 333 times over. One batch replaces each `x` with `_ x _`, so it only adds blank lines.
+- Right answer: 666 marked lines, all of them added, as the same edits give one by one. README.md names only `new`, `refine` and `replace_copy` as marking too much when over 500 lines differ, and offers `apply_all` as the way round that.
+- What it did: it marked 830 lines, and showed 82 saved lines as changed or removed. `recompare_all` left them marked.
+- One edit does it too. For each of 1,300 lines set x, from 1, to x × 48271 mod 2147483647, and write x mod 200. Replace 0..1300 with the same lines, but with `first` for the first, `last` for the last and 300..900 left out. That fits the budget, and 604 lines differ. It marked 1,302 in 52 blocks.
+- For the owner: you allowed this of `new` and `refine`. If it's acceptable in an edit too, only README.md has to change.
