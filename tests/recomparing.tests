@@ -3,20 +3,11 @@
 import livediff { Diff, Edit, Region }
 import random
 import ../helpers { Letter, restored }
-import ./sessions { Budget, Step, diff_of, marks, regions_of, story, typed }
-
-// No number occurs just once, which is what a long comparison goes by.
-fn column(lines: Size) -> List<Text> {
-  var x = 1
-  List.filled_by(lines, _ => {
-    x = x * 48_271 % 2_147_483_647
-    "{x % 5000}"
-  })
-}
+import ./sessions { Budget, Step, column, diff_of, marked_lines, marks, regions_of, story, typed }
 
 test "three good blocks in a long column of numbers stay as they are" {
   set_time_limit(120s)
-  saved = column(100_000)
+  saved = column(100_000, 5000)
   var diff = Diff.new(saved, saved)
   diff.apply(Edit { start: 0, end: 1, items: ["first"] })
   diff.apply(Edit { start: 99_999, end: 100_000, items: ["last"] })
@@ -31,7 +22,7 @@ test "three good blocks in a long column of numbers stay as they are" {
 
 test "a coarse block among good ones is compared by itself if a full comparison would mark more" {
   set_time_limit(120s)
-  var saved = column(100_000)
+  var saved = column(100_000, 5000)
   saved.replace_range(75_000, 75_004, ["1", "2", "3", "4"])
   var diff = Diff.new(saved, saved, budget: 0)
   diff.apply(Edit { start: 99_999, end: 100_000, items: ["last"] })
@@ -75,10 +66,6 @@ test "a coarse block is replaced, and its first piece has its id" {
   expect marks(diff) == "0:abcde>xbcdy?"
   expect story(diff.recompare_all()) == "shrank 0, split 1 from 0"
   expect marks(diff) == "0:a>x 4:e>y"
-}
-
-fn marked_lines<T: Key + Owned>(diff: Diff<T>) -> Int {
-  diff.blocks.sum(block => block.saved.size() + block.current.size())
 }
 
 fn expect_no_worse_after_recomparing<T: Key + Owned + Copy>(edit diff: Diff<T>) {

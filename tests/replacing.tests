@@ -2,14 +2,7 @@
 
 import livediff { Diff, Edit, Replacement, Side }
 import ../helpers { Letter }
-import ./sessions { Batch, Budget, batch_story, diff_of, marks, regions_of }
-
-// Writes each difference's old range and its new one, as in "0..0 to 0..1".
-fn ranges(replacement: Replacement) -> List<Text> {
-  replacement.differences.map(
-    it => "{it.before.start}..{it.before.end} to {it.after.start}..{it.after.end}"
-  )
-}
+import ./sessions { Batch, Budget, batch_story, diff_of, marks, ranges, regions_of }
 
 test "reading either copy again keeps the ids" {
   numbers: List<Text> = List.filled_by(3000, line => "{line}")

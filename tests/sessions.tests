@@ -1,6 +1,6 @@
 // Helpers for tests that use the package as a caller would.
 
-import livediff { BatchReport, Diff, Edit, Event, Region, Report, Side, Span }
+import livediff { BatchReport, Diff, Edit, Event, Region, Replacement, Report, Side, Span }
 import ../helpers { Letter }
 
 // A diff whose items are the bytes of two strings.
@@ -10,6 +10,19 @@ pub fn diff_of(saved: Str, current: Str, budget: Size = livediff.default_budget)
 
 pub fn typed(start: Int, end: Int, text: Str, side: Side = :current) -> Edit<u8> {
   Edit { side, start, end, items: copy text.bytes }
+}
+
+// A column of numbers below a limit. In a long one, no number occurs just once.
+pub fn column(lines: Size, limit: Int) -> List<Text> {
+  var x = 1
+  List.filled_by(lines, _ => {
+    x = x * 48_271 % 2_147_483_647
+    "{x % limit}"
+  })
+}
+
+pub fn marked_lines<T: Key + Owned>(diff: Diff<T>) -> Int {
+  diff.blocks.sum(block => block.saved.size() + block.current.size())
 }
 
 // Takes a bookmark, and resumes from it and the two copies.
@@ -40,6 +53,13 @@ pub fn batch_story(report: BatchReport) -> Text {
 
 pub fn spans(region: Region) -> Text {
   "{region.saved.start}..{region.saved.end}/{region.current.start}..{region.current.end}"
+}
+
+// Writes each difference's old range and its new one, as in "0..0 to 0..1".
+pub fn ranges(replacement: Replacement) -> List<Text> {
+  replacement.differences.map(
+    it => "{it.before.start}..{it.before.end} to {it.after.start}..{it.after.end}"
+  )
 }
 
 fn story_of(events: [Event]) -> Text {
