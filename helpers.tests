@@ -21,7 +21,7 @@ pub fn restored<T: Copy + Owned>(saved: [T], current: [T], regions: [Region]) ->
 }
 
 // The fewest items that have to be removed and added to turn one list into the other.
-fn edit_distance<T: Equal>(before: [T], after: [T]) -> Int {
+pub fn edit_distance<T: Equal>(before: [T], after: [T]) -> Int {
   var row = List.filled_by(after.size + 1, j => j)
   for i, item in before {
     var next: List<Int> = [i + 1]
@@ -35,11 +35,11 @@ fn edit_distance<T: Equal>(before: [T], after: [T]) -> Int {
   row[after.size]
 }
 
-// Whether some regions are as small as can be. The diff library only promises that for up to 500
-// changed items, so beyond that they just can't be smaller than is possible.
+// Whether some regions are as small as can be. That's only promised for up to 2,000 changed items,
+// so beyond that they just can't be smaller than is possible.
 pub fn is_short_enough<T: Equal>(saved: [T], current: [T], regions: [Region]) -> Bool {
   size =
     regions.sum(part => part.saved.end - part.saved.start + part.current.end - part.current.start)
   fewest = edit_distance(saved, current)
-  if fewest <= 500 { size == fewest } else { size >= fewest }
+  if fewest <= 2000 { size == fewest } else { size >= fewest }
 }

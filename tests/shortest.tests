@@ -1,6 +1,8 @@
 // Every comparison marks the fewest lines if at most 2,000 differ, even if none occurs just once.
 
 import livediff { Diff, Edit, Side }
+import random
+import ../helpers { edit_distance }
 import ./sessions { column, marked_lines, ranges }
 
 // A diff with an `x` in place of line 5, and of every `step`th line after it.
@@ -72,4 +74,61 @@ test "a batch that only adds blank lines marks only those" {
   }))
 
   expect marked_lines(diff) == 666 and diff.blocks.all(block => block.saved.is_empty())
+}
+
+// The lines that each kind of comparison marks, if it's given the whole of two copies.
+fn marked_by_each_call(saved: List<Int>, current: List<Int>) -> List<Int> {
+  paste = Edit { start: 0, end: saved.size, items: current }
+  var pasted = Diff.new(saved, saved, budget: saved.size + current.size)
+  var batched = copy pasted, reloaded = copy pasted
+  pasted.apply(paste)
+  batched.apply_all([paste])
+  differences = reloaded.replace_copy(:current, current).differences
+
+  var refined = Diff.new(saved, saved, budget: 0)
+  refined.apply(paste)
+  var recompared = copy refined
+  refined.refine(refined.blocks[0].id)
+  recompared.recompare_all()
+
+  [Diff.new(saved, current), pasted, batched, refined, recompared].map(diff => marked_lines(diff))
+    + [differences.sum(it => it.before.size() + it.after.size())]
+}
+
+test "every call marks the fewest lines after any cuts, pastes and moves of up to 2,000 lines" {
+  set_time_limit(120s)
+  kinds = each(2, 5, 40, 300, 100_000)
+  longest = each(2, 30, 500)
+  var rng = random.new(kinds * longest + each(0..3))
+  saved = List.filled_by(1000 + rng.below(1200), _ => rng.below(kinds))
+  var current = copy saved, left = 1000 + rng.below(1000)
+  while left > 0 {
+    start = rng.below(current.size + 1)
+    end = min(start + rng.below(min(longest, left) + 1), current.size)
+    removed = copy current[start..end]
+    current.remove_range(start, end)
+    left -= removed.size
+
+    // What's added is either the lines that were cut, or new ones, of which some may be unique.
+    fresh = List.filled_by(rng.below(longest + 1), _ => rng.below(kinds + 1 + kinds / 4))
+    added = copy (if rng.chance(0.5) { removed } else { fresh }).first_items(left)
+    at = rng.below(current.size + 1)
+    current.replace_range(at, at, added)
+    left -= added.size
+  }
+
+  expect marked_by_each_call(saved, current) == List.filled(6, edit_distance(saved, current))
+}
+
+test "every call marks just 2,000 lines that differ, however many of them were removed" {
+  set_time_limit(120s)
+  removed = each(2, 3, 999, 1000, 1001, 1998)
+
+  // Each odd line is only removed or only added, though both copies have others like it.
+  var rng = random.new(removed)
+  kept = List.filled_by(3000, _ => 2 * rng.below(200)) + [1, 3]
+  saved = List.filled(removed - 1, 1) + kept + [5]
+  current = [7] + kept + List.filled(1999 - removed, 3)
+  expect edit_distance(saved, current) == 2000
+  expect marked_by_each_call(saved, current) == List.filled(6, 2000)
 }
