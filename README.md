@@ -77,7 +77,7 @@ Edits and lines are those of the current copy, unless you add `side: :saved`. Wh
 
 Since only the stretch is recompared, the blocks can be larger than a full comparison would make them, as when a long passage is moved past a short one. An editor can call `recompare_all` whenever it's idle to shorten them. The unchanged lines that the old blocks and the new comparison both pair in the same way divide the copies into parts. A part with no coarse block keeps its old blocks, in place and with their ids, unless the new ones mark fewer lines there. A part with a coarse block takes the new ones, unless they mark more. Then only its coarse blocks are compared, each by itself.
 
-**A comparison marks the fewest lines if at most 500 differ,** counting both copies. Beyond that, `new`, `refine` and `replace_copy` may mark many more, if few lines occur just once. `recompare_all` may then fail to shorten the blocks. With `replace_copy`, blocks far from any real change can then lose their ids, so use `apply_all` if you know the edits.
+**A comparison marks the fewest lines if at most 2,000 differ,** counting both copies. That goes for `new`, `refine`, `recompare_all`, `replace_copy` and each stretch that's searched, so with the default budget no edit's search can miss the fewest. Beyond 2,000, a comparison may mark many more, if few lines occur just once. `recompare_all` may then fail to shorten the blocks. With `replace_copy`, blocks far from any real change can then lose their ids, so use `apply_all` if you know the edits.
 
 ## Changing many places in one step
 Use `apply_all` for many cursors, replace-all or a formatter's edits.
@@ -261,14 +261,14 @@ The proofs are checked for lines of Text. They cover any calls in any order, wit
 
 ### Where the proofs stop
 - A block is only sure to keep its id outside a stretch. Among repeated lines, a stretch can take in a block that the edit didn't touch and mark it elsewhere, with a new id.
-- The differences that `replace_copy` finds aren't proved to be small, so its stretches can take in blocks whose lines didn't change. That can happen when over 500 lines differ.
+- The differences that `replace_copy` finds aren't proved to be small, so its stretches can take in blocks whose lines didn't change. That can happen when over 2,000 lines differ.
 - `resume` only checks that the blocks fit the copies, so it can accept a bookmark that was taken from other lines. Nor can it know of ids that were given out after the bookmark, so it may give those out again.
-- A small stretch with only one shortest answer is compared directly. Any other is searched by Stet's `diff` library, whose answers the proofs don't trust. Each pair of lines that's taken from it is checked on every call, and a wrong one is a panic. That the library doesn't panic itself is only tested, and that it ends rests on its own proofs.
+- A small stretch with only one shortest answer is compared directly. Any other is searched by Stet's `diff` library, and then by shortest.stet if over 500 lines are marked. The proofs trust neither's answers. Each pair of lines that's taken from them is checked on every call, and a wrong one is a panic. That the library doesn't panic itself is only tested, and that it ends rests on its own proofs.
 - The budget is proved as a count of lines, and not as a time. It leaves out moving lines and blocks, telling whether the copies are equal, and looking for repeats after a stretch's last block or between it and its neighbors.
 - The proofs take memory not to run out.
 
 ## What's only tested
-- That unchanged lines between two changes are left unmarked, and that a full comparison is as small as can be if at most 500 lines differ.
+- That unchanged lines between two changes are left unmarked, and that a comparison marks the fewest lines if at most 2,000 differ.
 - That where no line is repeated, a stretch takes in only the blocks that the edit touches, unless the copies are now equal.
 - That a batch of one edit does what that edit does alone, and that a batch of reverts removes just those blocks.
 - Which neighbors a batch's stretch takes in, how many equal lines it drops at its ends, and that its searches add up to no more than the budget.

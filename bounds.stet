@@ -95,7 +95,7 @@ pub spec fn drops_equal_ends<T: Exact + Equal>(
 }
 
 // Whether each part starts at a change, none but the last could start later, and the last one ends
-// at a change. Where the others end is up to the diff library.
+// at a change. Where the others end is up to the search.
 pub spec fn are_tight<T: Exact + Equal>(saved: [T], current: [T], parts: [Region]) -> Bool {
   (every part in parts { starts_at_change(saved, current, part) })
     and (every i in 0..parts.size - 1 { differs_at_start(saved, current, parts[i]) })

@@ -8,6 +8,7 @@ import ./bounds {
 import ./coverage { covers, is_before, is_inside, is_same, is_trimmed }
 import ./regions { Region }
 import ./sequence { Sequence }
+import ./shortest
 
 // Returns the parts of a region that differ, in order, with at least one equal item between them.
 pub fn differences<T: Key + Owned>(
@@ -130,9 +131,9 @@ pub fn trimmed<T: Equal + Owned>(
   )
 }
 
-// The diff library says where the copies meet again after each difference. From there, the equal
-// run is followed as far as it goes. That never makes the answer longer, and it means that among
-// repeated items a difference comes as late in the region as it can.
+// The diff library, or else shortest.stet, says where the copies meet again after each difference.
+// From there, the equal run is followed as far as it goes. That never makes the answer longer, and
+// it means that among repeated items a difference comes as late in the region as it can.
 fn search<T: Key + Owned>(
   saved: Sequence<T>,
   current: Sequence<T>,
@@ -148,7 +149,7 @@ fn search<T: Key + Owned>(
   before = saved.view(region.saved.start, region.saved.end)
   after = current.view(region.current.start, region.current.end)
   var found = List<Region>(), rest = region
-  for change in diff.items(before, after) {
+  for change in shortest.shortened(before, after, diff.items(before, after)) {
     invariant is_inside(rest, region)
       and rest.saved.end == region.saved.end
       and rest.current.end == region.current.end
@@ -166,7 +167,7 @@ fn search<T: Key + Owned>(
 
     :same(before_index, after_index) = change else continue
     if before_index >= before.size or after_index >= after.size {
-      panic("the diff library only pairs items that are there")
+      panic("a search only pairs items that are there")
     }
 
     saved_at = region.saved.start + before_index
@@ -174,7 +175,7 @@ fn search<T: Key + Owned>(
     if saved_at < rest.saved.start or current_at < rest.current.start { continue }
 
     run = before[before_index..].common_prefix(after[after_index..]).size
-    if run == 0 { panic("the diff library only pairs equal items") }
+    if run == 0 { panic("a search only pairs equal items") }
     skipped = Region.of(rest.saved.start, saved_at, rest.current.start, current_at)
     if skipped.size() > 0 { found.push(skipped) }
     rest = Region.of(saved_at + run, region.saved.end, current_at + run, region.current.end)

@@ -196,9 +196,10 @@ test "long cuts among few values have the plain answers, where a full comparison
   kinds = 2 + rng.below(50)
   saved = List.filled_by(5000, _ => rng.below(kinds))
   var pair = Pair.new(saved, saved, 4)
+  cut = each(600, 2100)
   for step in 0..60 {
     start = rng.below(pair.tuned.current.size + 1)
-    end = min(start + if step % 30 == 0 { 600 } else { rng.below(6) }, pair.tuned.current.size)
+    end = min(start + if step % 30 == 0 { cut } else { rng.below(6) }, pair.tuned.current.size)
     pair.apply(Edit { start, end, items: List.filled_by(rng.below(6), _ => rng.below(kinds)) })
   }
 

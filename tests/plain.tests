@@ -417,8 +417,7 @@ pub fn plain_differences<T: Key>(saved: [T], current: [T], whole: Region) -> Lis
   before = saved[region.saved.start..region.saved.end]
   after = current[region.current.start..region.current.end]
   var found = List<Region>(), rest = region
-  for change in diff.items(before, after) {
-    :same(before_index, after_index) = change else continue
+  for (before_index, after_index) in best_pairs(before, after) {
     saved_at = region.saved.start + before_index
     current_at = region.current.start + after_index
     if saved_at < rest.saved.start or current_at < rest.current.start { continue }
@@ -432,6 +431,64 @@ pub fn plain_differences<T: Key>(saved: [T], current: [T], whole: Region) -> Lis
   if rest.size() > 0 { found.push(rest) }
   slid_late(saved, current, whole, found)
 }
+
+// The diff library's pairs, unless there's an answer that marks fewer items and at most 2,000.
+fn best_pairs<T: Key>(before: [T], after: [T]) -> List<(Size, Size)> {
+  var proposed = List<(Size, Size)>()
+  for change in diff.items(before, after) {
+    if change is :same(i, j) { proposed.push((i, j)) }
+  }
+
+  marked = before.size + after.size - 2 * proposed.size
+  if marked <= 500 { return proposed }
+  limit = min(marked - 1, 2000)
+  fewest = Distances.of(before, after, limit)
+  if fewest.from(0, 0) > limit { return proposed }
+
+  // Each item is passed over if an answer that's as short is still to be had.
+  var found = List<(Size, Size)>(), i = 0, j = 0
+  while i < before.size and j < after.size {
+    if fewest.from(i + 1, j) < fewest.from(i, j) {
+      i += 1
+    } else if fewest.from(i, j + 1) < fewest.from(i, j) {
+      j += 1
+    } else {
+      found.push((i, j))
+      (i, j) = (i + 1, j + 1)
+    }
+  }
+
+  found
+}
+
+// The edit distance from each two indexes to the ends of two lists. It leaves out those that no
+// answer within a limit can come to, so each row only has a band of them.
+data Distances { rows: List<List<u16>>, band_start: Int }
+
+const too_far = 10_000
+
+fn Distances.of<T: Equal>(before: [T], after: [T], limit: Int) -> Distances {
+  rows = List.filled(before.size + 1, List.filled(limit + 1, u16(too_far)))
+  var all = Distances { rows, band_start: (after.size - before.size - limit).ceil_div(2) }
+  for i in reverse 0..=before.size {
+    first = i + all.band_start
+    for j in reverse max(first, 0)..min(first + limit, after.size) + 1 {
+      distance = if i == before.size or j == after.size {
+        before.size - i + after.size - j
+      } else if before[i] == after[j] {
+        all.from(i + 1, j + 1)
+      } else {
+        1 + min(all.from(i + 1, j), all.from(i, j + 1))
+      }
+
+      all.rows[i][j - first] = u16(min(distance, too_far))
+    }
+  }
+
+  all
+}
+
+fn Distances.from(self, i: Int, j: Int) -> Int { @rows[i].get(j - i - @band_start) else too_far }
 
 // Moves each part on, an item at a time, for as long as it starts with the same item in both
 // copies.

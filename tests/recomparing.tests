@@ -8,13 +8,14 @@ import ./sessions { Budget, Step, column, diff_of, marked_lines, marks, regions_
 test "three good blocks in a long column of numbers stay as they are" {
   set_time_limit(120s)
   saved = column(100_000, 5000)
+  cut_end = each(50_600, 52_600)
   var diff = Diff.new(saved, saved)
   diff.apply(Edit { start: 0, end: 1, items: ["first"] })
   diff.apply(Edit { start: 99_999, end: 100_000, items: ["last"] })
-  diff.apply(Edit { start: 50_000, end: 50_600, items: [] })
+  diff.apply(Edit { start: 50_000, end: cut_end, items: [] })
   before = copy diff.blocks
   expect before.map(block => (block.saved.start, block.saved.end))
-    == [(0, 1), (50_000, 50_600), (99_999, 100_000)]
+    == [(0, 1), (50_000, cut_end), (99_999, 100_000)]
 
   diff.recompare_all()
   expect diff.blocks.size == 3 and diff.blocks == before
@@ -27,15 +28,15 @@ test "a coarse block among good ones is compared by itself if a full comparison 
   var diff = Diff.new(saved, saved, budget: 0)
   diff.apply(Edit { start: 99_999, end: 100_000, items: ["last"] })
   diff.apply(Edit { start: 75_000, end: 75_003, items: ["5", "2", "3", "4", "6", "7"] })
-  diff.apply(Edit { start: 50_000, end: 50_600, items: [] })
+  diff.apply(Edit { start: 50_000, end: 52_600, items: [] })
   diff.apply(Edit { start: 0, end: 1, items: ["first"] })
   ids = diff.blocks.map(block => block.id)
   expect marked_lines(Diff.new(saved, diff.current.list())) > 10 * marked_lines(diff)
 
   diff.recompare_all()
   expect diff.blocks.map(block => (block.saved.start, block.saved.end))
-    == [(0, 1), (50_000, 50_600), (75_000, 75_001), (75_004, 75_004), (99_999, 100_000)]
-  expect marked_lines(diff) == 609 and not diff.blocks.any(block => block.is_coarse)
+    == [(0, 1), (50_000, 52_600), (75_000, 75_001), (75_004, 75_004), (99_999, 100_000)]
+  expect marked_lines(diff) == 2609 and not diff.blocks.any(block => block.is_coarse)
   expect ids.all(id => diff.block(id) is not none)
 }
 
@@ -97,9 +98,10 @@ test "recomparing after long cuts among few values leaves the marks no worse" {
   kinds = 2 + rng.below(200)
   saved = List.filled_by(5000, _ => rng.below(kinds))
   var diff = Diff.new(saved, saved, budget: each(4, livediff.default_budget))
+  cut = each(600, 2100)
   for step in 0..20 {
     start = rng.below(diff.current.size + 1)
-    end = min(start + if step % 10 == 0 { 600 } else { rng.below(6) }, diff.current.size)
+    end = min(start + if step % 10 == 0 { cut } else { rng.below(6) }, diff.current.size)
     diff.apply(Edit { start, end, items: List.filled_by(rng.below(6), _ => rng.below(kinds)) })
   }
 
