@@ -22,6 +22,7 @@
 16. Taking a bookmark changes nothing. With the same copies it gives me back the same blocks and ids, in any later run, and an id that had gone doesn't come back.
 17. These rules hold of a resumed diff too, whatever list and copies I resumed from.
 18. Every comparison marks the fewest lines if at most 2,000 differ, counting both copies.
+19. With the default budget, no batch hangs my editor. 100,000 small edits take about a second at most, whatever the lines are.
 
 ## Other rules that a user would notice
 - A stretch takes in every block that the edit overlaps or touches. If the edit leaves the copies equal, it reaches just far enough to take in all the others too.

@@ -121,6 +121,8 @@ Edits may touch. Where several start at one place, those with an empty range go 
 
 Edits share a stretch if they touch each other or the same block. The others each have their own, with a whole budget, so the lines between distant edits aren't recompared. Among repeated lines, a stretch may take in another. If the batch leaves the copies equal, there's one stretch, in which every block vanishes. An empty batch has none.
 
+**A batch of several edits may take in fewer neighbors** than the same edits would one by one, so that it never hangs. Its stretches take turns from the first to the last, and share an allowance. Trying a neighbor costs the lines that are compared times the lines among them that are marked. The allowance starts at the square of the budget, which is more than one stretch can spend, and each edit adds 200 when its stretch is reached. A stretch that can't pay ends its turn. So in a large batch, changes that cancel out can stay marked until `recompare_all`, if they're far apart or among many others.
+
 **A batch's report** has the `side` that was edited, and the `stretches` in order, with an unchanged line between any two. Each has its `region` after the batch, its `events`, and the `shift` of the edited copy's lines from there to the next. `events()` lists all the events, which compare before the batch with after it. `shift_of(block)` says how far a block from before the batch has moved, and is 0 for one that has an event.
 
 ## Replacing a copy
@@ -210,7 +212,7 @@ Adding or removing a line moves the later blocks, which is most of its time here
 
 If an edit leaves the copies the same size, it has to tell whether they're equal. It tries the line where they last differed, and the start of each block. Only if those are all equal does it read on from the first block until it finds a difference, which it remembers for the next edit.
 
-A batch goes through its edits and through all the blocks, so for a few edits among many blocks it's slower than separate ones. In a million lines, bench/batches.stet makes 100,000 edits in 0.15 s. Replacing a copy there takes 20 ms with the same lines, and 0.3 s with 200,000 differences. Among repeated lines each stretch can spend its whole budget on its neighbors, so keep the budget modest: 100,000 removals from a million blank lines take 0.2 s with the default, and a minute with a budget of a million.
+A batch goes through its edits and through all the blocks, so for a few edits among many blocks it's slower than separate ones. In a million lines, bench/batches.stet makes 100,000 edits in 0.15 s. Replacing a copy there takes 20 ms with the same lines, and 0.3 s with 200,000 differences. With the default budget, bench/replace_all.stet makes 100,000 small edits among repeated lines in 0.1 to 0.6 s. A batch's allowance grows with the square of the budget, so a very large budget can make it slow.
 
 Taking a bookmark goes through the blocks, and resuming reads both copies without searching them. With 100,000 blocks in a million lines, the two take 60 ms together.
 
@@ -277,4 +279,5 @@ The proofs are checked for lines of Text. They cover any calls in any order, wit
 - Which refusal `resume` gives, apart from `:cut_short`, and that the calls after a restart answer just as they would have without one, given the same budget.
 - That every block and report is the one that the plain version in tests/plain.tests gives. test/session.sh checks that of edits and refining in a real build.
 - That an edit uses one thread, and that its time hardly grows with the file, even among long blocks that cancel out. test/scaling.sh checks those, and test/batches.sh checks the time and the thread of large batches and of a restart.
+- That 100,000 small edits take about a second at most, and a new diff of a million lines a second or two. test/replace_all.sh and test/comparisons.sh time those on files that were made to be slow.
 - Items of other types than Text, and that a program which imports the package can be released. test/importer.sh tries that with 13 types.

@@ -40,6 +40,13 @@ pub fn differences<T: Key + Owned>(
   found
 }
 
+// How many items some regions have, in both copies together.
+pub fn marked(regions: [Region]) -> i128 {
+  claim result == total_count(regions)
+
+  regions.sum(region => i128(region.size()))
+}
+
 // Moves the last part on past any items that repeat it. A comparison can't put it there, since the
 // equal items at the end of the `whole` were dropped first.
 internal fn slide_last<T: Equal + Owned>(

@@ -78,7 +78,7 @@ fn choose<T: Equal + Owned>(
     (old_end, fresh_end) = end_of_part(earlier, fresh, old_at, fresh_at)
     was = blocks[old_at..old_end]
     now = fresh[fresh_at..fresh_end]
-    gain = marked(earlier[old_at..old_end]) - marked(now)
+    gain = compare.marked(earlier[old_at..old_end]) - compare.marked(now)
     part = if gain > 0 or (gain == 0 and was.any(block => block.is_coarse)) {
       now.map(region => Choice { region, is_coarse: false })
     } else {
@@ -105,12 +105,6 @@ fn choose<T: Equal + Owned>(
   }
 
   chosen
-}
-
-fn marked(regions: [Region]) -> i128 {
-  claim result == total_count(regions)
-
-  regions.sum(region => i128(region.size()))
 }
 
 // Takes the indexes in two lists of the regions that a part starts with, and returns the next

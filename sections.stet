@@ -6,6 +6,7 @@
 
 part proofs/sections
 
+import ./allowance { Allowance }
 import ./batches { Difference, is_patch }
 import ./blocks { Block, BlockId, Stretch, are_those_touching }
 import ./bounds { are_late, are_tight, item_count, start_at_changes, starts_at_change, touches }
@@ -42,6 +43,15 @@ fn Section.first_change(self) -> Region? {
 fn Section.last_change(self) -> Region? {
   if @edits.is_empty() { @region() } else { @outcome.found.last() }
 }
+
+// How many items its changes have.
+fn Section.marked(self) -> i128 {
+  if @edits.is_empty() { @region().size() } else { compare.marked(@outcome.found) }
+}
+
+// A section that a stretch could take in. It's one of those that have had their turn if it's
+// earlier, and else one of those that are still to come.
+data Neighbor { index: Size, is_earlier: Bool }
 
 // Some edits and old blocks that touch, by their indexes. `span` is where they were in the edited
 // copy, and `inserted` is how many new items the edits have.
@@ -259,7 +269,8 @@ fn Batch.lead_after(self, count: Size) -> Int {
   @blocks[count - 1].on(@side).end - @blocks[count - 1].on(@side.other()).end
 }
 
-// Lets each stretch in turn take in its neighbors among repeated items, as a single edit's does.
+// Lets each stretch in turn take in its neighbors among repeated items, as a single edit's does,
+// for as long as the batch's allowance lasts.
 fn widened<T: Key + Owned>(
   saved: Sequence<T>,
   current: Sequence<T>,
@@ -276,7 +287,7 @@ fn widened<T: Key + Owned>(
     is_sound(saved.items(), current.items(), batch, section) and is_near(batch, section)
   }
 
-  var done = List<Section>(), next: Size = 0
+  var done = List<Section>(), next: Size = 0, allowance = Allowance { budget: batch.budget }
   while next < sections.size {
     invariant next <= sections.size and done.is_empty() == (next == 0)
     invariant follow_on(saved.items(), current.items(), done)
@@ -302,21 +313,17 @@ fn widened<T: Key + Owned>(
       invariant is_sound(saved.items(), current.items(), batch, section) and is_near(batch, section)
       decreases done.size + sections.size - next
 
-      room = section.room
-      if reach_back(saved, current, batch, done, section) is some(first) {
-        proof spanned(saved.items(), current.items(), batch, done[first], section)
-        section = joined(done[first], section)
-        done.truncate(first)
-      } else if reach_on(saved, current, batch, section, sections, next) is some(last) {
-        proof spanned(saved.items(), current.items(), batch, section, sections[last])
-        section = joined(section, sections[last])
-        next = last + 1
-      } else {
-        break
-      }
+      Neighbor { index, is_earlier } =
+        next_neighbor(saved, current, batch, done, section, sections, next) else break
+      other = if is_earlier { done[index] } else { sections[index] }
+      var wider = if is_earlier { joined(other, section) } else { joined(section, other) }
+      size = wider.region().size()
+      if not allowance.spend(size, section.marked() + other.marked(), section.edits.end) { break }
 
-      section.outcome.found = compare.differences(saved, current, section.region())
-      section.room = room - section.region().size()
+      wider.outcome.found = compare.differences(saved, current, wider.region())
+      wider.room = section.room - size
+      section = wider
+      if is_earlier { done.truncate(index) } else { next = index + 1 }
       proof searched(saved.items(), current.items(), batch, section)
     }
 
@@ -325,6 +332,24 @@ fn widened<T: Key + Owned>(
   }
 
   done
+}
+
+// Returns the neighbor that a section should take in next, if there is one.
+fn next_neighbor<T: Equal + Owned>(
+  saved: Sequence<T>,
+  current: Sequence<T>,
+  batch: Batch,
+  earlier: [Section],
+  section: Section,
+  sections: [Section],
+  next: Size,
+) -> Neighbor? {
+  if reach_back(saved, current, batch, earlier, section) is some(index) {
+    return Neighbor { index, is_earlier: true }
+  }
+
+  index = try reach_on(saved, current, batch, section, sections, next)
+  Neighbor { index, is_earlier: false }
 }
 
 // Returns the index of the last of the `earlier` sections that has a change, if a section should

@@ -120,6 +120,23 @@ test "batches among long runs of repeats have the plain answers" (seed: u32) {
   pair.finish()
 }
 
+test "batches that use up their allowance for neighbors have the plain answers" {
+  set_time_limit(120s)
+  var rng = random.new(each(0..20))
+
+  // Each edit changes a record, adds a blank line above it and removes one below.
+  var saved: List<Int> = [0], edits = List<Edit<Int>>()
+  for _ in 0..120 {
+    record = List.filled_by(4, _ => 1 + rng.below(30))
+    items = [0, record[0], 1 + rng.below(30), record[3]]
+    edits.push(Edit { start: saved.size, end: saved.size + 5, items })
+    saved += record + List.filled(2 + rng.below(3), 0)
+  }
+
+  var pair = Pair.new(saved, saved, 60 + rng.below(200))
+  pair.apply_all(edits)
+}
+
 // A quarter of the lines are blank or a brace, and the rest are one of `kinds` others.
 fn source_lines(edit rng: random.Rng, count: Int, kinds: Int) -> List<Text> {
   List.filled_by(count, _ => match rng.below(8) {

@@ -109,9 +109,13 @@ pub fn PlainDiff.apply_all<T: Key + Owned + Copy>(edit self, edits: [Edit<T>]) -
     outcomes = [Outcome { stretch, first: 0, end: @blocks.size, found: [] }]
   }
 
-  var at = 0
+  var at = 0, spent = 0
   while at < outcomes.size {
-    if @widened_among(outcomes, at) is some(wider) {
+    end = outcomes[at].stretch.on(side).end
+    allowed = @budget * @budget + 200 * edit_ends(edits).count(edit_end => edit_end <= end)
+    if @widened_among(outcomes, at) is some(wider)
+        and spent + wider.stretch.size() * marked(wider.found) <= allowed {
+      spent += wider.stretch.size() * marked(wider.found)
       outcomes.retain(outcome => not is_within(outcome.stretch, wider.stretch))
       at = outcomes.count(outcome => outcome.stretch.saved.end < wider.stretch.saved.start)
       outcomes.insert(at, @compared_again(wider))
@@ -181,11 +185,25 @@ fn growth_before<T: Owned>(edits: [Edit<T>], place: Int) -> Int {
   })
 }
 
+// Where each edit's items end after the batch.
+fn edit_ends<T: Owned>(edits: [Edit<T>]) -> List<Int> {
+  var ends = List<Int>(), growth = 0
+  for (start, end, size) in edits.map(it => (it.start, it.end, it.items.size)).sorted() {
+    growth += size - (end - start)
+    ends.push(end + growth)
+  }
+
+  ends
+}
+
+fn marked(regions: [Region]) -> Int { regions.sum(region => region.size()) }
+
 fn is_within(part: Region, whole: Region) -> Bool {
   whole.saved.start <= part.saved.start and part.saved.end <= whole.saved.end
 }
 
-// Widens one of a batch's stretches to the nearest block or other stretch that has a change.
+// Widens one of a batch's stretches to the nearest block or other stretch that has a change. It
+// has the changes of both, until it's compared again.
 fn PlainDiff.widened_among(self, outcomes: [Outcome], at: Int) -> Outcome? {
   own = outcomes[at]
   first = try own.found.first()
@@ -200,14 +218,14 @@ fn PlainDiff.widened_among(self, outcomes: [Outcome], at: Int) -> Outcome? {
   if others.last_where(other => other.stretch.saved.end < own.stretch.saved.start) is some(other) {
     stretch = joined(other.stretch, own.stretch)
     if stretch.size() <= own.left and @can_meet(other.found[other.found.size - 1], first) {
-      return Outcome { ..own, stretch, first: other.first }
+      return Outcome { ..own, stretch, first: other.first, found: other.found + own.found }
     }
   }
 
   if others.first_where(other => other.stretch.saved.start > own.stretch.saved.end) is some(other) {
     stretch = joined(own.stretch, other.stretch)
     if stretch.size() <= own.left and @can_meet(last, other.found[0]) {
-      return Outcome { ..own, stretch, end: other.end }
+      return Outcome { ..own, stretch, end: other.end, found: own.found + other.found }
     }
   }
 

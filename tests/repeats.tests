@@ -70,6 +70,27 @@ test "a batch's stretches stay apart if neither's budget has room for the other"
   expect batch_story(diff.apply_all([typed(1, 2, ""), typed(4, 4, "_")])) == expected
 }
 
+test "changes still cancel out all through a long batch, after its first ones have cost a lot" {
+  set_time_limit(120s)
+  var saved = List<Int>(), edits = List<Edit<Int>>()
+  for record in 1..=5000 {
+    edits.push(Edit { start: saved.size, end: saved.size + 4, items: [0, record, -1, record] })
+    saved += [record, record, record, 0, 0]
+  }
+
+  saved.push(-2)
+  costly_end = saved.size
+  for pair in 1..=5000 {
+    edits.push(Edit { start: saved.size, end: saved.size + 1, items: [] })
+    edits.push(Edit { start: saved.size + 20, end: saved.size + 20, items: [0] })
+    saved += List.filled(20, 0) + [pair]
+  }
+
+  var diff = Diff.new(saved, saved)
+  diff.apply_all(edits)
+  expect diff.blocks.last() is some(last) and last.saved.end < costly_end
+}
+
 test "undoing every edit leaves no mark" (saved: List<Letter>, steps: List<Step>, budget: Budget) {
   var diff = Diff.new(saved, saved, budget.size), undo = List<Edit<Letter>>()
   for step in steps {
