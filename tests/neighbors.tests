@@ -1,7 +1,11 @@
 // A stretch only takes in a neighbor if that marks fewer lines.
 
-import livediff { Diff, Edit }
-import ./sessions { batch_story, diff_of, regions_of, spans, story, typed }
+import livediff { Block, Diff, Edit, Side }
+import ../helpers { Letter, edit_distance }
+import ./plain { patched }
+import ./sessions {
+  Batch, Budget, Step, batch_story, diff_of, marked_lines, regions_of, spans, story, typed,
+}
 
 // Makes an edit alone or as a batch of one, and writes its stretch and its events.
 fn told(edit diff: Diff<u8>, change: Edit<u8>, is_batch: Bool) -> Text {
@@ -37,4 +41,79 @@ test "a blank line that's removed and another that's added still cancel out" {
   _ = told(edit diff, typed(1, 2, ""), is_batch)
   expect told(edit diff, typed(3, 3, "_"), is_batch) == "1..4/1..4 vanished 1"
   expect diff.blocks == blocks
+}
+
+// The indexes of a copy's items that have no mark.
+fn unmarked(diff: Diff<Letter>, side: Side) -> List<Int> {
+  all = List.filled_by(diff.items(side).size, at => at)
+  all.filter(at => not diff.blocks.any(block => block.on(side).start <= at < block.on(side).end))
+}
+
+// What some edits would leave if no neighbor were taken in: how many lines are marked, and the
+// blocks that no edit touches. The lines that are in no block and no edit divide the copies up.
+fn left_alone(diff: Diff<Letter>, side: Side, edits: [Edit<Letter>]) -> (Int, List<Block>) {
+  (edited, other) = (diff.items(side).list(), diff.items(side.other()).list())
+  other_ends = unmarked(diff, side.other()) + [other.size]
+  var marked = 0, untouched = List<Block>(), start = 0, other_start = 0, shift = 0
+  for i, end in unmarked(diff, side) + [edited.size] {
+    if edits.any(change => change.start <= end < change.end) { continue }
+
+    own = edits
+      .filter(change => start <= change.start <= end)
+      .map(change => Edit { ..change, start: change.start - start, end: change.end - start })
+    items = patched(edited[start..end], own)
+    if not own.is_empty() {
+      marked += edit_distance(other[other_start..other_ends[i]], items)
+    } else if diff.blocks.first_where(block => block.on(side).start == start) is some(block) {
+      var moved = block
+      moved.on(side).shift(shift)
+      untouched.push(moved)
+      marked += block.region().size()
+    }
+
+    shift += items.size - (end - start)
+    (start, other_start) = (end + 1, other_ends[i] + 1)
+  }
+
+  (marked, untouched)
+}
+
+test "a block that no edit touches keeps its place and its id, unless fewer lines are marked" (
+  saved: List<Letter>,
+  current: List<Letter>,
+  batches: List<Batch>,
+) {
+  var diff = Diff.new(saved, current, Budget.ample.size)
+  for batch in batches {
+    edits = batch.within(diff)
+    (marked, untouched) = left_alone(diff, batch.side, edits)
+    if edits is [only] { diff.apply(only) } else { diff.apply_all(edits) }
+    expect marked_lines(diff) <= marked
+    expect marked_lines(diff) < marked or untouched.all(block => diff.blocks.has(block))
+  }
+}
+
+test "a batch's stretches only take in each other if fewer lines are marked" (
+  saved: List<Letter>,
+  batch: Batch,
+) {
+  var diff = Diff.new(saved, saved, Budget.ample.size)
+  edits = batch.within(diff)
+  (marked, _) = left_alone(diff, batch.side, edits)
+  stretches = diff.apply_all(edits).stretches
+
+  // With no budget, no stretch takes in another, unless the copies are left equal.
+  var apart = Diff.new(saved, saved, 0)
+  expect marked_lines(diff) < marked or stretches.size == apart.apply_all(edits).stretches.size
+}
+
+test "blank lines that are added and removed anywhere in one run always cancel out" (
+  steps: List<Step>,
+) {
+  saved = List.filled(20, Letter.a)
+  var diff = Diff.new(saved, saved, Budget.ample.size)
+  for step in steps {
+    diff.apply(Edit { ..step.within(diff), items: List.filled(step.items.size, Letter.a) })
+    expect marked_lines(diff) == (diff.current.size - diff.saved.size).abs()
+  }
 }
