@@ -23,12 +23,15 @@
 17. These rules hold of a resumed diff too, whatever list and copies I resumed from.
 18. Every comparison marks the fewest lines if at most 2,000 differ, counting both copies.
 19. With the default budget, no batch hangs my editor. 100,000 small edits take about a second at most, whatever the lines are.
+20. An edit never moves a block that it doesn't touch to other lines, or takes its id, unless that marks fewer lines.
 
 ## Other rules that a user would notice
 - A stretch takes in every block that the edit overlaps or touches. If the edit leaves the copies equal, it reaches just far enough to take in all the others too.
-- It also takes in a neighboring block if only repeated lines lie between them, so that either change could be on their far side, and if the budget has room. If it has none, two blocks that cancel out can stay until `recompare_all` finds that they do, or until the copies are equal.
-- In a batch, that neighbor may be another stretch, which is taken in whole. A stretch that's left with no block is looked past, and is taken in along with the neighbor beyond it.
-- A batch's stretches are first compared by themselves. Then they take in their neighbors, from the first stretch to the last, each with what's left of its own budget. One that's taken in before its turn has no turn.
+- It also tries a neighboring block if only repeated lines lie between them, so that either change could be on their far side, and if the budget has room. If it has none, two blocks that cancel out can stay until `recompare_all` finds that they do, or until the copies are equal.
+- It tries one neighbor at a time, and pays for each from its budget, even one that it leaves. The earlier one goes first, unless an earlier one has been left. It never looks past a neighbor that it leaves, but tries it again after taking in the other.
+- If a stretch leaves a neighbor, but the two together could meet yet another, it tries its other neighbor whatever lies between them.
+- In a batch, a neighbor may be another stretch, which is taken in whole. A stretch that's left with no block is looked past, and is taken in along with the neighbor beyond it.
+- A batch's stretches are first compared by themselves. Then they try their neighbors, from the first stretch to the last, each with what's left of its own budget. One that's taken in before its turn has no turn.
 - Among repeated lines, a block of only added or only removed lines is marked as late in its stretch as it can be. A block that `recompare_all` keeps stays where it is, and a piece of a coarse one stops a line short of the next block.
 - In a stretch, an old block passes into the first new one that it overlaps or touches in the copy that wasn't edited, and vanishes if there's none. A new block keeps the id of the first that passed into it, and any others are reported as merged. `refine` and `recompare_all` go by the saved copy.
 - At each end of a stretch, an edit drops at most as many equal lines as the budget and its own new lines add up to. In a batch, those are the new lines of all the stretch's edits. So reverting a block or saving never leaves a coarse one.

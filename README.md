@@ -73,6 +73,8 @@ Edits and lines are those of the current copy, unless you add `side: :saved`. Wh
 
 **The budget** is the most lines that an edit may search, counting both copies, and is 2,000 by default. Equal lines at the stretch's ends are dropped first, and lines that were only added or only removed need no search. A larger stretch becomes one block with `is_coarse` set, which may include unchanged lines. It can be reverted like any other.
 
+**Among repeated lines,** such as blank ones, a stretch also tries the neighboring block on each side, if the budget has room. It takes one in only if that marks fewer lines than leaving it, as when a blank line is removed and another is added. Otherwise the neighbor stays in place, with its id and no event.
+
 **There's something to save** just when `blocks` isn't empty. An edit that leaves the copies equal takes all the blocks into its stretch, whatever the budget, and reports each as vanished.
 
 Since only the stretch is recompared, the blocks can be larger than a full comparison would make them, as when a long passage is moved past a short one. An editor can call `recompare_all` whenever it's idle to shorten them. The unchanged lines that the old blocks and the new comparison both pair in the same way divide the copies into parts. A part with no coarse block keeps its old blocks, in place and with their ids, unless the new ones mark fewer lines there. A part with a coarse block takes the new ones, unless they mark more. Then only its coarse blocks are compared, each by itself.
@@ -119,7 +121,7 @@ Edits may touch. Where several start at one place, those with an empty range go 
 | `:different_copies(first, second)` | Two edits name different copies. |
 | `:overlap(first, second)` | Two ranges share a line, or an empty one lies strictly inside the other. |
 
-Edits share a stretch if they touch each other or the same block. The others each have their own, with a whole budget, so the lines between distant edits aren't recompared. Among repeated lines, a stretch may take in another. If the batch leaves the copies equal, there's one stretch, in which every block vanishes. An empty batch has none.
+Edits share a stretch if they touch each other or the same block. The others each have their own, with a whole budget, so the lines between distant edits aren't recompared. Among repeated lines, a stretch may take in another, if that marks fewer lines. If the batch leaves the copies equal, there's one stretch, in which every block vanishes. An empty batch has none.
 
 **A batch of several edits may take in fewer neighbors** than the same edits would one by one, so that it never hangs. Its stretches take turns from the first to the last, and share an allowance. Trying a neighbor costs the lines that are compared times the lines among them that are marked. The allowance starts at the square of the budget, which is more than one stretch can spend, and each edit adds 200 when its stretch is reached. A stretch that can't pay ends its turn. So in a large batch, changes that cancel out can stay marked until `recompare_all`, if they're far apart or among many others.
 
@@ -262,7 +264,7 @@ The proofs are checked for lines of Text. They cover any calls in any order, wit
 - `new`, `apply`, `apply_all`, `replace_copy`, `refine`, `recompare_all`, `bookmark` and `resume` always come to an end.
 
 ### Where the proofs stop
-- A block is only sure to keep its id outside a stretch. Among repeated lines, a stretch can take in a block that the edit didn't touch and mark it elsewhere, with a new id.
+- A block is only sure to keep its id outside a stretch. Among repeated lines, a stretch can take in a block that the edit didn't touch and mark it elsewhere, with a new id. That it only does so to mark fewer lines is only tested.
 - The differences that `replace_copy` finds aren't proved to be small, so its stretches can take in blocks whose lines didn't change. That can happen when over 2,000 lines differ.
 - `resume` only checks that the blocks fit the copies, so it can accept a bookmark that was taken from other lines. Nor can it know of ids that were given out after the bookmark, so it may give those out again.
 - A small stretch with only one shortest answer is compared directly. Any other is searched by Stet's `diff` library, and then by shortest.stet if over 500 lines are marked. The proofs trust neither's answers. Each pair of lines that's taken from them is checked on every call, and a wrong one is a panic. That the library doesn't panic itself is only tested, and that it ends rests on its own proofs.

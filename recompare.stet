@@ -8,6 +8,7 @@ import ./compare
 import ./coverage { covers, describes_outside, is_before, is_same, is_widening }
 import ./regions { Region, Span }
 import ./sequence { Sequence }
+import ./tries { Tries }
 
 // The regions that differ in a stretch. If it's coarse there's just one, which wasn't searched.
 pub data Outcome {
@@ -85,7 +86,7 @@ internal fn by_itself<T: Key + Owned>(
   (Outcome { stretch, found, searched: proof_only([changed]) }, budget - cost(changed))
 }
 
-// Compares a stretch by itself, and then along with any neighbors that it should take in.
+// Compares a stretch by itself, and then takes in each neighbor with which fewer items are marked.
 internal fn within_budget<T: Key + Owned>(
   saved: Sequence<T>,
   current: Sequence<T>,
@@ -125,8 +126,8 @@ internal fn within_budget<T: Key + Owned>(
   if alone.is_coarse { return alone }
 
   spec is_clear = alone.found.is_empty()
-  var outcome = alone, left = unspent
-  while widened(saved, current, blocks, outcome, left) is some(wider) {
+  var outcome = alone, left = unspent, tries = Tries {}
+  while widened(saved, current, blocks, outcome, left, tries) is some(wider) {
     // Each pass leaves a complete answer, so it is safe to stop whenever the budget runs out.
     invariant covers(saved.items(), current.items(), outcome.stretch.region, outcome.found)
     invariant are_late(saved.items(), current.items(), outcome.stretch.region, outcome.found)
@@ -144,14 +145,20 @@ internal fn within_budget<T: Key + Owned>(
     decreases left
 
     left -= wider.region.size()
-    outcome = Outcome {
-      stretch: wider,
-      found: compare.differences(saved, current, wider.region),
-      searched: proof_only(outcome.searched + [wider.region]),
+    outcome.searched = proof_only(outcome.searched + [wider.region])
+    found = compare.differences(saved, current, wider.region)
+    prove if found.last() is some(last) {
+      fits_without(saved.items(), current.items(), found[0], last, 0, budget)
     }
 
-    prove if outcome.found.last() is some(last) {
-      fits_without(saved.items(), current.items(), outcome.found[0], last, 0, budget)
+    together = Outcome { stretch: wider, found, searched: outcome.searched }
+    is_earlier = wider.blocks.start < outcome.stretch.blocks.start
+    neighbor = blocks[if is_earlier { wider.blocks.start } else { wider.blocks.end - 1 }]
+    if compare.marked(together.found) < compare.marked(outcome.found) + neighbor.region().size() {
+      outcome = together
+      tries.take_in()
+    } else {
+      tries.leave(is_earlier, widened(saved, current, blocks, together, left, Tries {}) is not none)
     }
   }
 
@@ -163,7 +170,7 @@ fn cost(region: Region) -> Int {
   if region.saved.is_empty() or region.current.is_empty() { 0 } else { region.size() }
 }
 
-// Returns the stretch with one of its neighbors taken in, if what lies between them is no real
+// Returns the stretch along with the next neighbor to try, if what lies between them is no real
 // anchor, and the wider stretch has at most `room` items. Without this, removing one blank line
 // and adding another would leave two marks that cancel out.
 fn widened<T: Equal + Owned>(
@@ -172,6 +179,7 @@ fn widened<T: Equal + Owned>(
   blocks: [Block],
   outcome: Outcome,
   room: Int,
+  tries: Tries,
 ) -> Stretch? {
   proved require describes_outside(saved.items(), current.items(), blocks, outcome.stretch)
   proved require covers(saved.items(), current.items(), outcome.stretch.region, outcome.found)
@@ -185,21 +193,24 @@ fn widened<T: Equal + Owned>(
   first = try outcome.found.first()
   last = try outcome.found.last()
   Stretch { region, blocks: held } = outcome.stretch
-  if blocks.get(held.start - 1) is some(block) {
+  var earlier: Stretch? = none
+  if not tries.has_left_earlier and blocks.get(held.start - 1) is some(block) {
     wider = block.region().through(region)
-    if wider.size() <= room and can_meet(saved, current, block.region(), first) {
-      return Stretch { region: wider, blocks: Span { start: held.start - 1, end: held.end } }
+    if wider.size() <= room
+        and (tries.is_loose or can_meet(saved, current, block.region(), first)) {
+      earlier = Stretch { region: wider, blocks: Span { start: held.start - 1, end: held.end } }
+      if not tries.is_later_first { return earlier }
     }
   }
 
-  if blocks.get(held.end) is some(block) {
+  if not tries.has_left_later and blocks.get(held.end) is some(block) {
     wider = region.through(block.region())
-    if wider.size() <= room and can_meet(saved, current, last, block.region()) {
+    if wider.size() <= room and (tries.is_loose or can_meet(saved, current, last, block.region())) {
       return Stretch { region: wider, blocks: Span { start: held.start, end: held.end + 1 } }
     }
   }
 
-  none
+  earlier
 }
 
 // Whether either of two changes could just as well be on the far side of the items between them.

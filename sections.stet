@@ -24,6 +24,7 @@ import ./reports {
   is_recompared, keeps_blocks_between, stay_near, tell_of_batch, was_changed,
 }
 import ./sequence { Sequence }
+import ./tries { Tries }
 
 // The blocks from before a batch, and the differences that it made to one copy.
 data Batch { blocks: [Block], side: Side, made: [Difference], budget: Size }
@@ -298,7 +299,7 @@ fn widened<T: Key + Owned>(
 
     decreases sections.size - next
 
-    var section = sections[next]
+    var section = sections[next], tries = Tries {}
     next += 1
     spec first_next = next
     loop {
@@ -311,20 +312,31 @@ fn widened<T: Key + Owned>(
       }
 
       invariant is_sound(saved.items(), current.items(), batch, section) and is_near(batch, section)
-      decreases done.size + sections.size - next
+      decreases section.room
 
       Neighbor { index, is_earlier } =
-        next_neighbor(saved, current, batch, done, section, sections, next) else break
+        next_neighbor(saved, current, batch, done, section, sections, next, tries) else break
       other = if is_earlier { done[index] } else { sections[index] }
       var wider = if is_earlier { joined(other, section) } else { joined(section, other) }
       size = wider.region().size()
-      if not allowance.spend(size, section.marked() + other.marked(), section.edits.end) { break }
+      marked = section.marked() + other.marked()
+      if not allowance.spend(size, marked, section.edits.end) { break }
 
+      section.room -= size
+      wider.room = section.room
       wider.outcome.found = compare.differences(saved, current, wider.region())
-      wider.room = section.room - size
-      section = wider
-      if is_earlier { done.truncate(index) } else { next = index + 1 }
-      proof searched(saved.items(), current.items(), batch, section)
+      proof searched(saved.items(), current.items(), batch, wider)
+      (count, after) = if is_earlier { (index, next) } else { (done.size, index + 1) }
+      if wider.marked() < marked {
+        section = wider
+        done.truncate(count)
+        next = after
+        tries.take_in()
+      } else {
+        beyond =
+          next_neighbor(saved, current, batch, done[..count], wider, sections, after, Tries {})
+        tries.leave(is_earlier, beyond is not none)
+      }
     }
 
     proof one_more(saved.items(), current.items(), done, section)
@@ -334,7 +346,7 @@ fn widened<T: Key + Owned>(
   done
 }
 
-// Returns the neighbor that a section should take in next, if there is one.
+// Returns the neighbor that a section should try next, if there is one.
 fn next_neighbor<T: Equal + Owned>(
   saved: Sequence<T>,
   current: Sequence<T>,
@@ -343,16 +355,24 @@ fn next_neighbor<T: Equal + Owned>(
   section: Section,
   sections: [Section],
   next: Size,
+  tries: Tries,
 ) -> Neighbor? {
-  if reach_back(saved, current, batch, earlier, section) is some(index) {
-    return Neighbor { index, is_earlier: true }
+  var back: Neighbor? = none
+  if not tries.has_left_earlier
+      and reach_back(saved, current, batch, earlier, section, tries.is_loose) is some(index) {
+    back = Neighbor { index, is_earlier: true }
+    if not tries.is_later_first { return back }
   }
 
-  index = try reach_on(saved, current, batch, section, sections, next)
-  Neighbor { index, is_earlier: false }
+  if not tries.has_left_later
+      and reach_on(saved, current, batch, section, sections, next, tries.is_loose) is some(index) {
+    return Neighbor { index, is_earlier: false }
+  }
+
+  back
 }
 
-// Returns the index of the last of the `earlier` sections that has a change, if a section should
+// Returns the index of the last of the `earlier` sections that has a change, if a section could
 // take in all of them from there on. Stopping where the room runs out keeps each stretch from
 // looking through all those that have no change.
 fn reach_back<T: Equal + Owned>(
@@ -361,6 +381,7 @@ fn reach_back<T: Equal + Owned>(
   batch: Batch,
   earlier: [Section],
   section: Section,
+  is_loose: Bool,
 ) -> Size? {
   proved require follow_on(saved.items(), current.items(), earlier)
   proved require can_follow(saved.items(), current.items(), earlier, section)
@@ -379,7 +400,7 @@ fn reach_back<T: Equal + Owned>(
 
     if neighbor.region().through(section.region()).size() > section.room { break }
     change = neighbor.last_change() else continue
-    return if recompare.can_meet(saved, current, change, own) { index } else { none }
+    return if is_loose or recompare.can_meet(saved, current, change, own) { index } else { none }
   }
 
   none
@@ -393,6 +414,7 @@ fn reach_on<T: Equal + Owned>(
   section: Section,
   sections: [Section],
   next: Size,
+  is_loose: Bool,
 ) -> Size? {
   proved require follow_on(saved.items(), current.items(), sections)
   proved require 0 < next <= sections.size, end_place(section) == end_of(sections, next)
@@ -411,7 +433,7 @@ fn reach_on<T: Equal + Owned>(
 
     if section.region().through(sections[index].region()).size() > section.room { break }
     change = sections[index].first_change() else continue
-    return if recompare.can_meet(saved, current, own, change) { index } else { none }
+    return if is_loose or recompare.can_meet(saved, current, own, change) { index } else { none }
   }
 
   none

@@ -7,7 +7,7 @@ folder=$(mktemp -d)
 trap 'rm -rf "$folder"' EXIT
 stet build bench/session.stet -o "$folder/session"
 
-expected="199597 lines, digest 2b74b24c597a9338"
+expected="199280 lines, digest 8c0a00641b95831d"
 printed=$("$folder/session" 200000 120000)
 if [ "$printed" != "$expected" ]; then
   echo "it printed '$printed', and not '$expected'"

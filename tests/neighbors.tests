@@ -4,7 +4,7 @@ import livediff { Block, Diff, Edit, Side }
 import ../helpers { Letter, edit_distance }
 import ./plain { patched }
 import ./sessions {
-  Batch, Budget, Step, batch_story, diff_of, marked_lines, regions_of, spans, story, typed,
+  Batch, Budget, Step, batch_story, diff_of, marked_lines, marks, regions_of, spans, story, typed,
 }
 
 // Makes an edit alone or as a batch of one, and writes its stretch and its events.
@@ -41,6 +41,32 @@ test "a blank line that's removed and another that's added still cancel out" {
   _ = told(edit diff, typed(1, 2, ""), is_batch)
   expect told(edit diff, typed(3, 3, "_"), is_batch) == "1..4/1..4 vanished 1"
   expect diff.blocks == blocks
+}
+
+// Makes some edits with no budget, so that each has a block of its own.
+fn with_blocks(saved: Str, edits: List<Edit<u8>>) -> Diff<u8> {
+  var diff = diff_of(saved, saved, 0)
+  diff.apply_all(edits)
+  diff.budget = livediff.default_budget
+  diff
+}
+
+test "a neighbor that gains nothing is left, while the other one is taken in" {
+  var diff = with_blocks("a______bc", [typed(1, 1, "_"), typed(6, 7, ""), typed(9, 9, "d")])
+  expect told(edit diff, typed(4, 4, "_"), each(false, true)) == "3..7/4..8 vanished 1"
+  expect marks(diff) == "1:>_ 9:>d" and diff.blocks[0].id.number == 0
+}
+
+test "a neighbor that was left is taken in after all, if it cancels out what the other leaves" {
+  var diff = with_blocks("a______bc", [typed(1, 1, "_"), typed(5, 7, ""), typed(9, 9, "d")])
+  expect told(edit diff, typed(4, 4, "_"), each(false, true)) == "1..7/1..7 vanished 0, vanished 1"
+}
+
+test "a neighbor is taken in if the stretch only meets it when compared along with the other" {
+  var diff = with_blocks("cbaacabb", [typed(4, 6, ""), typed(7, 7, "ca"), typed(8, 8, "b")])
+  expect marks(diff) == "4:ca> 7:>ca 8:>b"
+  _ = told(edit diff, typed(7, 7, "c"), each(false, true))
+  expect marked_lines(diff) < 6
 }
 
 // The indexes of a copy's items that have no mark.

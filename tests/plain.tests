@@ -109,21 +109,7 @@ pub fn PlainDiff.apply_all<T: Key + Owned + Copy>(edit self, edits: [Edit<T>]) -
     outcomes = [Outcome { stretch, first: 0, end: @blocks.size, found: [] }]
   }
 
-  var at = 0, spent = 0
-  while at < outcomes.size {
-    end = outcomes[at].stretch.on(side).end
-    allowed = @budget * @budget + 200 * edit_ends(edits).count(edit_end => edit_end <= end)
-    if @widened_among(outcomes, at) is some(wider)
-        and spent + wider.stretch.size() * marked(wider.found) <= allowed {
-      spent += wider.stretch.size() * marked(wider.found)
-      outcomes.retain(outcome => not is_within(outcome.stretch, wider.stretch))
-      at = outcomes.count(outcome => outcome.stretch.saved.end < wider.stretch.saved.start)
-      outcomes.insert(at, @compared_again(wider))
-    } else {
-      at += 1
-    }
-  }
-
+  outcomes = @with_neighbors(outcomes, side, edit_ends(edits))
   var stretches = List<StretchReport>()
   for outcome in outcomes {
     added = @blocks.size - old_blocks.size
@@ -202,12 +188,62 @@ fn is_within(part: Region, whole: Region) -> Bool {
   whole.saved.start <= part.saved.start and part.saved.end <= whole.saved.end
 }
 
-// Widens one of a batch's stretches to the nearest block or other stretch that has a change. It
-// has the changes of both, until it's compared again.
-fn PlainDiff.widened_among(self, outcomes: [Outcome], at: Int) -> Outcome? {
-  own = outcomes[at]
-  first = try own.found.first()
-  last = try own.found.last()
+// Gives each stretch its turn to take in neighbors. A batch has the `ends` of its edits in one
+// copy, which add to its allowance. A single edit or a refinement has none, and needs no allowance.
+fn PlainDiff.with_neighbors(
+  self,
+  take outcomes: List<Outcome>,
+  side: Side,
+  ends: [Int],
+) -> List<Outcome> {
+  var at = 0, spent = 0
+  while at < outcomes.size {
+    var refused = List<Way>(), order: List<Way> = [:back, :on], is_loose = false
+    loop {
+      own = copy outcomes[at]
+      ways = order.filter(way => not refused.has(way))
+      way = ways.first_where(way => @widened(outcomes, own, way, is_loose) is not none) else break
+      apart = @widened(outcomes, own, way, is_loose) else break
+
+      work = apart.stretch.size() * marked(apart.found)
+      allowed = @budget * @budget + 200 * ends.count(end => end <= own.stretch.on(side).end)
+      if not ends.is_empty() and spent + work > allowed { break }
+      spent += work
+
+      found = plain_differences(@saved, @current, apart.stretch)
+      together = Outcome { ..apart, found, left: own.left - apart.stretch.size() }
+      if marked(together.found) < marked(apart.found) {
+        outcomes.retain(outcome => not is_within(outcome.stretch, together.stretch))
+        at = outcomes.count(outcome => outcome.stretch.saved.end < together.stretch.saved.start)
+        outcomes.insert(at, together)
+        refused.clear()
+        is_loose = false
+      } else {
+        outcomes[at].left = together.left
+        refused.push(way)
+        if way == :back { order = [:on, :back] }
+        is_loose = Way.all.any(next => @widened(outcomes, together, next, false) is not none)
+      }
+    }
+
+    at += 1
+  }
+
+  outcomes
+}
+
+type Way = back | on
+
+// Widens a stretch to the nearest block or other stretch that has a change, if it has room and the
+// two can meet. It has the changes of both, until it's compared again.
+fn PlainDiff.widened(
+  self,
+  outcomes: [Outcome],
+  own: Outcome,
+  way: Way,
+  is_loose: Bool,
+) -> Outcome? {
+  if own.found.is_empty() { return none }
   var others = outcomes.filter(outcome => not outcome.found.is_empty())
   for i, block in @blocks {
     if outcomes.any(outcome => outcome.first <= i < outcome.end) { continue }
@@ -215,21 +251,15 @@ fn PlainDiff.widened_among(self, outcomes: [Outcome], at: Int) -> Outcome? {
   }
 
   others.sort_by(other => other.stretch.saved.start)
-  if others.last_where(other => other.stretch.saved.end < own.stretch.saved.start) is some(other) {
-    stretch = joined(other.stretch, own.stretch)
-    if stretch.size() <= own.left and @can_meet(other.found[other.found.size - 1], first) {
-      return Outcome { ..own, stretch, first: other.first, found: other.found + own.found }
-    }
+  (earlier, later) = match way {
+    :back => (try others.last_where(it => it.stretch.saved.end < own.stretch.saved.start), own)
+    :on => (own, try others.first_where(it => it.stretch.saved.start > own.stretch.saved.end))
   }
 
-  if others.first_where(other => other.stretch.saved.start > own.stretch.saved.end) is some(other) {
-    stretch = joined(own.stretch, other.stretch)
-    if stretch.size() <= own.left and @can_meet(last, other.found[0]) {
-      return Outcome { ..own, stretch, end: other.end, found: own.found + other.found }
-    }
-  }
-
-  none
+  stretch = joined(earlier.stretch, later.stretch)
+  if stretch.size() > own.left { return none }
+  if not is_loose and not @can_meet(try earlier.found.last(), later.found[0]) { return none }
+  Outcome { stretch, first: earlier.first, end: later.end, found: earlier.found + later.found }
 }
 
 pub fn PlainDiff.refine(edit self, id: BlockId) -> Report? {
@@ -329,34 +359,7 @@ fn PlainDiff.within_budget(
   budget: Int,
   inserted: Int,
 ) -> Outcome {
-  var outcome = @by_itself(stretch, first, end, budget, inserted)
-  while @widened(outcome, outcome.left) is some(wider) { outcome = @compared_again(wider) }
-  outcome
-}
-
-fn PlainDiff.compared_again(self, wider: Outcome) -> Outcome {
-  found = plain_differences(@saved, @current, wider.stretch)
-  Outcome { ..wider, found, left: wider.left - wider.stretch.size() }
-}
-
-fn PlainDiff.widened(self, outcome: Outcome, room: Int) -> Outcome? {
-  first = try outcome.found.first()
-  last = try outcome.found.last()
-  if @blocks.get(outcome.first - 1) is some(block) {
-    stretch = joined(block.region(), outcome.stretch)
-    if stretch.size() <= room and @can_meet(block.region(), first) {
-      return Outcome { ..outcome, stretch, first: outcome.first - 1 }
-    }
-  }
-
-  if @blocks.get(outcome.end) is some(block) {
-    stretch = joined(outcome.stretch, block.region())
-    if stretch.size() <= room and @can_meet(last, block.region()) {
-      return Outcome { ..outcome, stretch, end: outcome.end + 1 }
-    }
-  }
-
-  none
+  copy @with_neighbors([@by_itself(stretch, first, end, budget, inserted)], :saved, [])[0]
 }
 
 fn PlainDiff.can_meet(self, earlier: Region, later: Region) -> Bool {
