@@ -128,6 +128,20 @@ test "a list that no diff gives is refused" {
   expect resumed("abcdefg", "bcDeeeFg", bookmark) fails :damaged
 }
 
+test "a list whose blocks don't fit its own sizes is damaged, and the copies aren't blamed" {
+  bookmark: List<Int> =
+    each([1, 5, 5, 1, 1, 0, 1, 99, 1, 2, 0], [1, 5, 5, 1, 1, 0, 1, 2, 2, 3, 0], [1, 2, 3, 0, 0])
+  (saved, current) = each(("abcde", "aBcde"), ("ab", "abc"))
+  expect resumed(saved, current, bookmark) fails :damaged
+}
+
+test "a sound bookmark is only refused for the copies" {
+  bookmark: List<Int> = [1, 5, 5, 1, 1, 0, 1, 2, 1, 2, 0]
+  expect places(resumed("abcde", "aBcde", bookmark)) == "0 at 1..2/1..2"
+  expect resumed("abcde", "aBcdE", bookmark) fails :other_items
+  expect resumed("abcde", "aBcd", bookmark) fails :other_size(:current)
+}
+
 test "a copy of another size is refused" {
   bookmark = changed_d_then_b().bookmark()
   expect resumed("abcd", "aBcDe", bookmark) fails :other_size(:saved)
