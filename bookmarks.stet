@@ -188,6 +188,19 @@ spec fn is_block_at(numbers: [Int], at: Int, block: Block) -> Bool {
     and numbers[at + 5] == if block.is_coarse { 1 } else { 0 }
 }
 
+// Whether no block runs past the copies' sizes, and both copies have as many items with no mark
+// before, between and after the blocks.
+pub spec fn add_up(blocks: [Block], saved_size: Int, current_size: Int) -> Bool {
+  (every block in blocks { block.saved.end <= saved_size and block.current.end <= current_size })
+    and every i in 0..=blocks.size {
+      saved_start = if i == 0 { 0 } else { blocks[i - 1].saved.end }
+      current_start = if i == 0 { 0 } else { blocks[i - 1].current.end }
+      saved_end = if i == blocks.size { saved_size } else { blocks[i].saved.start }
+      current_end = if i == blocks.size { current_size } else { blocks[i].current.start }
+      saved_end - saved_start == current_end - current_start
+    }
+}
+
 // Whether some diff could have these blocks, and still have half of the ids to give out.
 spec fn is_possible(blocks: [Block], next_id: BlockId) -> Bool {
   is_ordered(blocks) and has_own_ids(blocks, next_id) and next_id.number <= 1 << 55

@@ -6,7 +6,7 @@ pub module
 import diff
 import ./batches { are_made, is_at_fault, is_batch, is_order_of, is_patch }
 import ./blocks { Stretch }
-import ./bookmarks { Bookmark, is_bookmark_of }
+import ./bookmarks { Bookmark, add_up, is_bookmark_of }
 import ./bounds {
   blocks_in, coarse_count, drops_equal_ends, is_coarse_if_over, is_confined, is_full_comparison,
   is_late, is_late_or_kept, is_one_sided, item_count, marked_count, search_cost, start_at_changes,
@@ -167,6 +167,14 @@ pub fn Diff.resume(
         and was.current.items() == old current
         and was.has_ids_to_spare() {
       succeeds and result.blocks == was.blocks and result.next_id == was.next_id
+    }
+  }
+
+  // A whole list whose blocks don't add up to its own sizes is damaged, whatever the copies are.
+  claim every taken: Bookmark {
+    if is_bookmark_of(bookmark, taken.saved_size, taken.current_size, taken.next_id, taken.blocks)
+        and not add_up(taken.blocks, taken.saved_size, taken.current_size) {
+      fails :damaged
     }
   }
 

@@ -232,3 +232,33 @@ test "a copy that was edited after the bookmark is refused, or else does no harm
     expect_refused_or_sound(diff.saved.list(), diff.current.list(), bookmark)
   }
 }
+
+// A copy of the size that a list gives, with one letter in its blocks and `a` everywhere else.
+fn copy_for(bookmark: [Int], side: Side) -> List<Letter> {
+  (size, offset, letter) = match side {
+    :saved => (bookmark[1], 1, Letter.b)
+    :current => (bookmark[2], 3, Letter.c)
+  }
+
+  blocks = bookmark[5..].chunks(6)
+  List.filled_by(max(size, 0), at => {
+    if blocks.any(block => block[offset] <= at < block[offset + 1]) { letter } else { :a }
+  })
+}
+
+test "the copies are only blamed for a list that other copies would fit" (
+  saved: List<Letter>,
+  steps: List<Step>,
+  budget: Budget,
+  damage: List<(u8, i8)>,
+) {
+  diff = edited(saved, steps, budget)
+  var bookmark = diff.bookmark()
+  for (place, change) in damage {
+    bookmark[Int(place) % bookmark.size] += change
+    _ = Diff.resume(diff.saved.list(), diff.current.list(), bookmark) catch refusal {
+      if refusal is :damaged | :cut_short { return }
+      _ = Diff.resume(copy_for(bookmark, :saved), copy_for(bookmark, :current), bookmark)
+    }
+  }
+}
