@@ -1,7 +1,7 @@
 # Notes
 
 ## Open questions about the spec
-- **What if a copy has changed since the bookmark was taken?** The ticket doesn't say, and the bookmark holds no lines. Here resuming is refused if a copy has another size, or if the old blocks would break a rule, as by hiding a difference. Any other change, such as most within a block, goes unnoticed, and the blocks keep their ids.
+None.
 
 ## Rules that must always hold
 1. Reverting all the blocks, in any order, gives me exactly what I saved.
@@ -24,6 +24,7 @@
 18. Every comparison marks the fewest lines if at most 2,000 differ, counting both copies.
 19. With the default budget, no batch hangs my editor. 100,000 small edits take about a second at most, whatever the lines are.
 20. An edit never moves a block that it doesn't touch to other lines, or takes its id, unless that marks fewer lines.
+21. A bookmark whose blocks don't add up to its own sizes is refused as damaged, whatever the copies are.
 
 ## Other rules that a user would notice
 - A stretch takes in every block that the edit overlaps or touches. If the edit leaves the copies equal, it reaches just far enough to take in all the others too.

@@ -192,7 +192,7 @@ A bookmark is a `List<Int>` with five numbers, and six more for each block. None
 | Refusal | Meaning |
 |-|-|
 | `:cut_short` | The list is empty, or has lost its end. |
-| `:damaged` | No diff gives such a list. |
+| `:damaged` | No diff gives such a list, whatever the copies are. For example, a block runs past a size that the list gives, or the unmarked lines before, between or after the blocks aren't as many in both copies. |
 | `:other_size(side)` | That copy isn't the size that it was. |
 | `:other_items` | The blocks don't fit the copies. A line with no mark differs, a block that isn't coarse starts with the same line in both, or there are blocks and the copies are equal. |
 
@@ -257,7 +257,7 @@ The proofs are checked for lines of Text. They cover any calls in any order, wit
 **Bookmarks**
 - Resuming from a diff's bookmark and copies gives the same blocks, with their places, ids and coarseness, and new ids go on from where they were when it was taken. It isn't refused, unless over 2^55 ids had been given out.
 - A resumed diff has just the copies and the budget that it was given. Whatever the list and the copies were, it hides no difference, has no blocks exactly when they're equal, and gives no two blocks one id. What's proved of the other calls holds of it too.
-- A bookmark has just the copies' sizes, the next id and the blocks, in a fixed layout. One that has lost any of its end is refused as cut short.
+- A bookmark has just the copies' sizes, the next id and the blocks, in a fixed layout. One that has lost any of its end is refused as cut short. A whole list is refused as damaged, whatever the copies are, if a block runs past one of its sizes or its unmarked lines aren't as many in both copies.
 
 **Panics**
 - No index, sum or conversion in this package can fail, if a call meets its `require`. The two exceptions are a copy of over 2^48 lines, and running out of ids, which takes at least 2^55 new blocks.
@@ -278,7 +278,7 @@ The proofs are checked for lines of Text. They cover any calls in any order, wit
 - Which neighbors a batch's stretch takes in, how many equal lines it drops at its ends, and that its searches add up to no more than the budget.
 - That `replace_copy` finds the differences that a new diff would, and gives the blocks that their batch would.
 - Which parts keep their blocks when `recompare_all` changes some.
-- Which refusal `resume` gives, apart from `:cut_short`, and that the calls after a restart answer just as they would have without one, given the same budget.
+- Which refusal `resume` gives in any other case, and that the calls after a restart answer just as they would have without one, given the same budget.
 - That every block and report is the one that the plain version in tests/plain.tests gives. test/session.sh checks that of edits and refining in a real build.
 - That an edit uses one thread, and that its time hardly grows with the file, even among long blocks that cancel out. test/scaling.sh checks those, and test/batches.sh checks the time and the thread of large batches and of a restart.
 - That 100,000 small edits take about a second at most, and a new diff of a million lines a second or two. test/replace_all.sh and test/comparisons.sh time those on files that were made to be slow.

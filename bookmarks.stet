@@ -53,12 +53,12 @@ pub fn Bookmark.numbers(self) -> List<Int> {
 pub fn Bookmark.parse(numbers: [Int]) -> Bookmark fails ResumeRefusal {
   claim if succeeds {
     is_bookmark_of(numbers, result.saved_size, result.current_size, result.next_id, result.blocks)
-      and is_possible(result.blocks, result.next_id)
+      and is_possible(result)
   }
 
   claim every taken: Bookmark {
     if is_bookmark_of(numbers, taken.saved_size, taken.current_size, taken.next_id, taken.blocks)
-        and is_possible(taken.blocks, taken.next_id) {
+        and is_possible(taken) {
       succeeds and result == taken
     }
   }
@@ -79,6 +79,7 @@ pub fn Bookmark.parse(numbers: [Int]) -> Bookmark fails ResumeRefusal {
 
   if next_id.number > max_next_id { fail :damaged }
   if not are_changes_in_order(blocks) or not are_ids_unique(blocks, next_id) { fail :damaged }
+  if not are_gaps_equal(blocks, saved_size, current_size) { fail :damaged }
   Bookmark { saved_size, current_size, next_id, blocks }
 }
 
@@ -111,6 +112,20 @@ fn are_changes_in_order(blocks: [Block]) -> Bool {
   true
 }
 
+// Whether the items with no mark, before each block and after the last, are as many in both copies.
+fn are_gaps_equal(blocks: [Block], saved_size: Size, current_size: Size) -> Bool {
+  claim result == add_up(blocks, saved_size, current_size)
+
+  var lead = 0
+  for block in blocks {
+    if block.saved.end > saved_size or block.current.end > current_size { return false }
+    if block.current.start - block.saved.start != lead { return false }
+    lead = block.current.end - block.saved.end
+  }
+
+  current_size - saved_size == lead
+}
+
 // Whether no two blocks share an id, and none has one that's still to be given out.
 fn are_ids_unique(blocks: [Block], next_id: BlockId) -> Bool {
   claim result == has_own_ids(blocks, next_id)
@@ -131,7 +146,7 @@ fn are_ids_unique(blocks: [Block], next_id: BlockId) -> Bool {
 // Whether a diff of these copies could have the blocks. Either copy may have changed since the
 // bookmark was taken, so this reads all the items that have no mark.
 internal fn fit<T: Equal + Owned>(blocks: [Block], saved: [T], current: [T]) -> Bool {
-  proved require is_ordered(blocks)
+  proved require is_ordered(blocks), add_up(blocks, saved.size, current.size)
   claim result
     == (describes(saved, current, blocks)
       and blocks.is_empty() == (saved == current)
@@ -142,7 +157,6 @@ internal fn fit<T: Equal + Owned>(blocks: [Block], saved: [T], current: [T]) -> 
     invariant saved_at <= saved.size and current_at <= current.size
     invariant blocks_cover(saved, current, blocks[..done], 0, 0, saved_at, current_at)
 
-    if block.saved.end > saved.size or block.current.end > current.size { return false }
     if saved[saved_at..block.saved.start] != current[current_at..block.current.start] {
       return false
     }
@@ -191,7 +205,9 @@ spec fn is_block_at(numbers: [Int], at: Int, block: Block) -> Bool {
 // Whether no block runs past the copies' sizes, and both copies have as many items with no mark
 // before, between and after the blocks.
 pub spec fn add_up(blocks: [Block], saved_size: Int, current_size: Int) -> Bool {
-  (every block in blocks { block.saved.end <= saved_size and block.current.end <= current_size })
+  (every block in blocks {
+    block.saved.end <= saved_size and block.current.end <= current_size
+  })
     and every i in 0..=blocks.size {
       saved_start = if i == 0 { 0 } else { blocks[i - 1].saved.end }
       current_start = if i == 0 { 0 } else { blocks[i - 1].current.end }
@@ -201,7 +217,10 @@ pub spec fn add_up(blocks: [Block], saved_size: Int, current_size: Int) -> Bool 
     }
 }
 
-// Whether some diff could have these blocks, and still have half of the ids to give out.
-spec fn is_possible(blocks: [Block], next_id: BlockId) -> Bool {
-  is_ordered(blocks) and has_own_ids(blocks, next_id) and next_id.number <= 1 << 55
+// Whether some diff could have this bookmark, and still have half of the ids to give out.
+spec fn is_possible(taken: Bookmark) -> Bool {
+  is_ordered(taken.blocks)
+    and add_up(taken.blocks, taken.saved_size, taken.current_size)
+    and has_own_ids(taken.blocks, taken.next_id)
+    and taken.next_id.number <= 1 << 55
 }
