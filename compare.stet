@@ -42,7 +42,7 @@ pub fn differences<T: Key + Owned>(
 
 // How many items some regions have, in both copies together.
 pub fn marked(regions: [Region]) -> i128 {
-  claim result == total_count(regions)
+  claim result == total_count(regions) and 0 <= result <= regions.size * 2 * Size.largest()
 
   regions.sum(region => i128(region.size()))
 }

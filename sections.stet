@@ -317,6 +317,8 @@ fn widened<T: Key + Owned>(
       Neighbor { index, is_earlier } =
         next_neighbor(saved, current, batch, done, section, sections, next, tries) else break
       other = if is_earlier { done[index] } else { sections[index] }
+      spec (first, last) = if is_earlier { (other, section) } else { (section, other) }
+      proof spanned(saved.items(), current.items(), batch, first, last)
       var wider = if is_earlier { joined(other, section) } else { joined(section, other) }
       size = wider.region().size()
       marked = section.marked() + other.marked()
@@ -357,6 +359,26 @@ fn next_neighbor<T: Equal + Owned>(
   next: Size,
   tries: Tries,
 ) -> Neighbor? {
+  proved require follow_on(saved.items(), current.items(), earlier)
+  proved require can_follow(saved.items(), current.items(), earlier, section)
+  proved require every other in earlier { is_sound(saved.items(), current.items(), batch, other) }
+  proved require follow_on(saved.items(), current.items(), sections)
+  proved require 0 < next <= sections.size, end_place(section) == end_of(sections, next)
+  proved require every other in sections { is_sound(saved.items(), current.items(), batch, other) }
+  proved require is_sound(saved.items(), current.items(), batch, section)
+  claim if result is some(Neighbor { index, is_earlier }) {
+    not section.edits.is_empty()
+      and if is_earlier {
+        index < earlier.size
+          and comes_before(earlier[index], section)
+          and count_through(earlier[index], section) <= section.room
+      } else {
+        next <= index < sections.size
+          and comes_before(section, sections[index])
+          and count_through(section, sections[index]) <= section.room
+      }
+  }
+
   var back: Neighbor? = none
   if not tries.has_left_earlier
       and reach_back(saved, current, batch, earlier, section, tries.is_loose) is some(index) {

@@ -37,14 +37,20 @@ fn candidates<T: Key + Copy>(
   after: [T],
   most_removed: Int,
 ) -> (Candidates, Candidates)? {
+  proved require -Size.largest() <= most_removed <= Size.largest()
+
   most_added = most_removed + after.size - before.size
   if most_removed < 0 or most_added < 0 { return none }
 
   var numbers = Map<T, Size>(), after_numbers = List<Size>(), is_shared = List<Bool>()
   var these = Candidates {}, those = Candidates {}
   for index, item in before {
+    invariant are_numbered(numbers, after_numbers, is_shared.size)
+
     // An item can't be paired with one that's further on than this.
     while after_numbers.size < min(index + most_added + 1, after.size) {
+      invariant are_numbered(numbers, after_numbers, is_shared.size)
+
       after_numbers.push(numbers.get_or_insert(after[after_numbers.size], numbers.size))
       is_shared.grow_to(numbers.size, false)
     }
@@ -64,6 +70,13 @@ fn candidates<T: Key + Copy>(
   (these, those)
 }
 
+// Whether `count` numbers have been given out, from 0 up.
+spec fn are_numbered<T: Key>(numbers: Map<T, Size>, given: [Size], count: Int) -> Bool {
+  numbers.size == count
+    and (every _, number in numbers { number < count })
+    and every number in given { number < count }
+}
+
 fn Candidates.push(edit self, number: Size, index: Size) {
   @numbers.push(number)
   @indexes.push(index)
@@ -72,6 +85,11 @@ fn Candidates.push(edit self, number: Size, index: Size) {
 // Returns the indexes of as many pairs of equal items as there can be, or none if that would leave
 // over `most_removed` of the first list's unpaired. This is Myers's search, from the lists' ends.
 fn latest_pairs(before: [Size], after: [Size], most_removed: Int) -> List<(Size, Size)>? {
+  proved require most_removed <= Size.largest()
+  claim if result is some(pairs) {
+    every pair in pairs { pair.0 < before.size and pair.1 < after.size }
+  }
+
   surplus = before.size - after.size
   if most_removed < max(surplus, 0) { return none }
 
@@ -102,9 +120,15 @@ fn latest_pairs(before: [Size], after: [Size], most_removed: Int) -> List<(Size,
 // Reads the pairs from a table that has just reached the lists' starts. It passes over every item
 // that it can before it takes a pair, so chance matches don't break up a long cut or paste.
 fn pairs_from(paired: [List<Size>], before_size: Size, after_size: Size) -> List<(Size, Size)> {
+  proved require 0 < paired.size <= before_size + 1, before_size - paired.size < after_size
+  proved require every row in paired { after_size - before_size + paired.size <= row.size }
+  claim every pair in result { pair.0 < before_size and pair.1 < after_size }
+
   var removed = paired.size - 1, count = before_size - removed, added = after_size - count
   var pairs = List<(Size, Size)>()
   while count > 0 {
+    decreases removed + added + count
+
     if removed > 0 and paired[removed - 1][added] >= count {
       removed -= 1
     } else if added > 0 and paired[removed][added - 1] >= count {
