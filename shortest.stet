@@ -5,7 +5,7 @@ import diff { ItemChange }
 
 const library_limit = 500
 
-// The search's time and memory grow with the square of this, and not of the lists' sizes.
+// The search's time and memory go with this times the lists' sizes.
 const search_limit = 2000
 
 // Takes the library's answer for two lists. If a shorter one marks at most 2,000 items, this
@@ -83,61 +83,77 @@ fn Candidates.push(edit self, number: Size, index: Size) {
 }
 
 // Returns the indexes of as many pairs of equal items as there can be, or none if that would leave
-// over `most_removed` of the first list's unpaired. This is Myers's search, from the lists' ends.
+// over `most_removed` of the first list's unpaired. It sweeps the lists from their ends, a strip of
+// 64 items at a time, and then picks the pairs on its way back.
 fn latest_pairs(before: [Size], after: [Size], most_removed: Int) -> List<(Size, Size)>? {
   proved require most_removed <= Size.largest()
   claim if result is some(pairs) {
     every pair in pairs { pair.0 < before.size and pair.1 < after.size }
   }
 
-  surplus = before.size - after.size
-  if most_removed < max(surplus, 0) { return none }
+  if most_removed < max(before.size - after.size, 0) { return none }
+  most_added = most_removed + after.size - before.size
+  (these, those) = (before.reversed(), after.reversed())
+  var places = List.filled(max(these.max() else 0, those.max() else 0) + 1, u64(0))
+  var strips = List<Strip>(), carries = List.filled(those.size, false), removed = these.size
+  for start in 0..these.size by 64 {
+    invariant every strip in strips { strip.end <= these.size and strip.high <= those.size }
 
-  // `paired[removed][added]` is the most pairs that the lists' ends have, if that many items of
-  // each are passed over.
-  var paired = List<List<Size>>(), row: List<Size> = List.filled(most_removed - surplus + 1, 0)
-  for removed in 0..=min(most_removed, before.size) {
-    var count: Size = 0
-    for added, edit most in row {
-      count = max(count, most)
-      (this_end, that_end) = (before.size - removed - count, after.size - added - count)
-      if this_end > 0 and that_end > 0 and before[this_end - 1] == after[that_end - 1] {
-        count += before[..this_end].common_suffix(after[..that_end]).size
-      }
-
-      most = count
-    }
-
-    paired.push(row)
-    if row.get(removed - surplus) is some(most) and removed + most >= before.size {
-      return pairs_from(paired, before.size, after.size)
-    }
+    end = min(start + 64, these.size)
+    (low, high) = (max(start - most_removed, 0), min(end + most_added, those.size))
+    strips.push(Strip { start, end, low, high, carries: copy carries[low..high] })
+    spare = sweep(these[start..end], those[low..high], edit carries[low..high], edit places)
+    removed -= (~spare[high - low]).count_ones()
   }
 
-  none
-}
+  if removed > most_removed { return none }
 
-// Reads the pairs from a table that has just reached the lists' starts. It passes over every item
-// that it can before it takes a pair, so chance matches don't break up a long cut or paste.
-fn pairs_from(paired: [List<Size>], before_size: Size, after_size: Size) -> List<(Size, Size)> {
-  proved require 0 < paired.size <= before_size + 1, before_size - paired.size < after_size
-  proved require every row in paired { after_size - before_size + paired.size <= row.size }
-  claim every pair in result { pair.0 < before_size and pair.1 < after_size }
-
-  var removed = paired.size - 1, count = before_size - removed, added = after_size - count
-  var pairs = List<(Size, Size)>()
-  while count > 0 {
-    decreases removed + added + count
-
-    if removed > 0 and paired[removed - 1][added] >= count {
-      removed -= 1
-    } else if added > 0 and paired[removed][added - 1] >= count {
-      added -= 1
-    } else {
-      pairs.push((before_size - removed - count, after_size - added - count))
-      count -= 1
+  // Each item is passed over if it can be, so chance matches don't break up a long cut or paste.
+  var pairs = List<(Size, Size)>(), that = those.size
+  for strip in reverse strips {
+    Strip { start, end, low, high, .. } = strip
+    carries = copy strip.carries
+    spare = sweep(these[start..end], those[low..high], edit carries, edit places)
+    that = min(that, high)
+    for this in reverse start..end {
+      bit = u64(1) << (this - start)
+      if that <= low or (spare[that - low] & bit) != 0 { continue }
+      that -= 1
+      while that > low and (spare[that - low] & bit) == 0 { that -= 1 }
+      pairs.push((these.size - 1 - this, those.size - 1 - that))
     }
   }
 
   pairs
+}
+
+// The first list's items from `start` to `end` can only be paired with the second's from `low` to
+// `high`. The strips before it left a carry for each of those.
+data Strip { start: Size, end: Size, low: Size, high: Size, carries: List<Bool> }
+  where start <= end <= start + 64 and carries.size == high - low
+
+// The bit-parallel step for a longest common subsequence, as Hyyrö gives it. Returns a word for
+// each count of `those`, from none to all. An item of the `strip` has its bit set if it's spare,
+// which means that the items before it make as many pairs without it.
+//
+// `places` is room to work in. It has a word for each number, and starts and ends all zero.
+fn sweep(strip: [Size], those: [Size], edit carries: [Bool], edit places: [u64]) -> List<u64> {
+  proved require strip.size <= 64, carries.size == those.size
+  proved require every number in strip { number < places.size }
+  proved require every number in those { number < places.size }
+  claim result.size == those.size + 1
+
+  for at, number in strip { places[number] |= u64(1) << at }
+
+  var word = u64.max_value(), spare = List.filled(those.size + 1, word)
+  for at, number in those {
+    equal = word & places[number]
+    sum = word +% equal +% u64(carries[at])
+    carries[at] = ((equal | (word & ~sum)) >> 63) == 1
+    word = sum | (word & ~equal)
+    spare[at + 1] = word
+  }
+
+  for number in strip { places[number] = 0 }
+  spare
 }

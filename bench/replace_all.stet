@@ -80,11 +80,34 @@ fn runs(kinds: Int, run_size: Int) {
   time("runs_{kinds}_{run_size}", edit diff, edits)
 }
 
+// A file that's nearly all blocks, of a few kinds of line. Each edit changes the line between two
+// of them, and so joins them into stretches that just fit the budget.
+fn joining_blocks() {
+  var rng = random.new(1), saved = List<Text>()
+  var changes = List<Edit<Text>>(), edits = List<Edit<Text>>()
+  for i in 0..edit_count {
+    // A block has no line in both copies, but shares them all with its neighbors.
+    items = List.filled_by(9, _ => "line {2 * rng.below(100) + i % 2}")
+    changes.push(Edit { start: saved.size, end: saved.size + 9, items })
+    saved += List.filled_by(9, _ => "line {2 * rng.below(100) + 1 - i % 2}")
+    if i % 100 != 0 {
+      edits.push(Edit { start: saved.size, end: saved.size + 1, items: ["x"] })
+    }
+
+    saved.push("")
+  }
+
+  var diff = Diff.new(saved, saved)
+  time("making_blocks", edit diff, changes)
+  time("joining_blocks", edit diff, edits)
+}
+
 fn main() {
   double_spaced("blank_lines", edit_count, "", i => "line {i}")
   double_spaced("rules", edit_count, "---", i => "line {i}")
   double_spaced("equal_lines", edit_count, "", _ => "x")
   double_spaced("five_times_as_many", 5 * edit_count, "", i => "line {i}")
+  joining_blocks()
   for seed in 0..12 { records(seed) }
   for kinds in [2, 10, 100] {
     for run_size in [1, 20, 150, 450] { runs(kinds, run_size) }
