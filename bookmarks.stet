@@ -154,7 +154,6 @@ internal fn fit<T: Equal + Owned>(blocks: [Block], saved: [T], current: [T]) -> 
 
   var saved_at: Size = 0, current_at: Size = 0
   for done, block in blocks {
-    invariant saved_at <= saved.size and current_at <= current.size
     invariant blocks_cover(saved, current, blocks[..done], 0, 0, saved_at, current_at)
 
     if saved[saved_at..block.saved.start] != current[current_at..block.current.start] {

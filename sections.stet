@@ -304,6 +304,8 @@ fn widened<T: Key + Owned>(
     spec first_next = next
     loop {
       invariant first_next <= next <= sections.size
+
+      // Whether it takes a neighbor in or leaves it, the section fits between the others.
       invariant follow_on(saved.items(), current.items(), done)
       invariant can_follow(saved.items(), current.items(), done, section)
       invariant end_place(section) == end_of(sections, next)
@@ -569,6 +571,8 @@ fn settle<T: Equal + Owned>(
         before.stretches,
         kept,
       )
+
+      // A block that's kept has its old id, so it gives out none and moves none.
       proof more_ids(
         batch.blocks,
         section.held(),
