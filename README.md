@@ -206,7 +206,7 @@ These are mean times from bench/main.stet. An edit uses one thread.
 | Change a line | 1 µs | 4 µs |
 | Add or remove a line | 2 µs | 16 µs |
 | Change two lines in a batch | 50 µs | 0.6 ms |
-| Paste over 900 lines | 0.2 ms | 0.2 ms |
+| Paste over 900 lines | 0.3 ms | 0.3 ms |
 | Compare in full | 2 ms | 220 ms |
 | Refine a block as large as the file | 7 ms | 300 ms |
 
@@ -214,7 +214,9 @@ Adding or removing a line moves the later blocks, which is most of its time here
 
 If an edit leaves the copies the same size, it has to tell whether they're equal. It tries the line where they last differed, and the start of each block. Only if those are all equal does it read on from the first block until it finds a difference, which it remembers for the next edit.
 
-A batch goes through its edits and through all the blocks, so for a few edits among many blocks it's slower than separate ones. In a million lines, bench/batches.stet makes 100,000 edits in 0.15 s. Replacing a copy there takes 20 ms with the same lines, and 0.3 s with 200,000 differences. With the default budget, bench/replace_all.stet makes 100,000 small edits among repeated lines in 0.1 to 0.6 s. A batch's allowance grows with the square of the budget, so a very large budget can make it slow.
+A batch goes through its edits and through all the blocks, so for a few edits among many blocks it's slower than separate ones. In a million lines, bench/batches.stet makes 100,000 edits in 0.15 s. Replacing a copy there takes 20 ms with the same lines, and 0.3 s with 200,000 differences. With the default budget, bench/replace_all.stet makes 100,000 small edits among repeated lines in 0.1 to 0.4 s, or 0.8 s if they join a million changed lines into large blocks. A batch's allowance grows with the square of the budget, so a very large budget can make it slow.
+
+A new diff of a million lines that are reversed, sorted or nearly all the same takes about a second at most, in bench/comparisons.stet.
 
 Taking a bookmark goes through the blocks, and resuming reads both copies without searching them. With 100,000 blocks in a million lines, the two take 60 ms together.
 
@@ -257,7 +259,7 @@ The proofs are checked for lines of Text. They cover any calls in any order, wit
 **Bookmarks**
 - Resuming from a diff's bookmark and copies gives the same blocks, with their places, ids and coarseness, and new ids go on from where they were when it was taken. It isn't refused, unless over 2^55 ids had been given out.
 - A resumed diff has just the copies and the budget that it was given. Whatever the list and the copies were, it hides no difference, has no blocks exactly when they're equal, and gives no two blocks one id. What's proved of the other calls holds of it too.
-- A bookmark has just the copies' sizes, the next id and the blocks, in a fixed layout. One that has lost any of its end is refused as cut short. A whole list is refused as damaged, whatever the copies are, if a block runs past one of its sizes or its unmarked lines aren't as many in both copies.
+- A bookmark has just the copies' sizes, the next id and the blocks, in a fixed layout. One that has lost any of its end is refused as cut short. A list in that layout is refused as damaged, whatever the copies are, if a block runs past one of its sizes or its unmarked lines aren't as many in both copies.
 
 **Panics**
 - No index, sum or conversion in this package can fail, if a call meets its `require`. The two exceptions are a copy of over 2^48 lines, and running out of ids, which takes at least 2^55 new blocks.
@@ -275,7 +277,8 @@ The proofs are checked for lines of Text. They cover any calls in any order, wit
 - That unchanged lines between two changes are left unmarked, and that a comparison marks the fewest lines if at most 2,000 differ.
 - That where no line is repeated, a stretch takes in only the blocks that the edit touches, unless the copies are now equal.
 - That a batch of one edit does what that edit does alone, and that a batch of reverts removes just those blocks.
-- Which neighbors a batch's stretch takes in, how many equal lines it drops at its ends, and that its searches add up to no more than the budget.
+- Which neighbors a stretch takes in, and that a block which no edit touches keeps its place and its id unless fewer lines are marked.
+- How many equal lines a batch's stretch drops at its ends, that its searches add up to no more than the budget, and that the batch keeps to its allowance.
 - That `replace_copy` finds the differences that a new diff would, and gives the blocks that their batch would.
 - Which parts keep their blocks when `recompare_all` changes some.
 - Which refusal `resume` gives in any other case, and that the calls after a restart answer just as they would have without one, given the same budget.

@@ -1,6 +1,6 @@
 #!/bin/sh
-# A new diff of a million lines has to take a second or two at most, whatever they are. Each of these
-# takes under one on an idle machine, so this allows four for a busy one.
+# A new diff of a million lines has to take a second or two at most, whatever they are. Each of
+# these takes about one at most on an idle machine, so this allows four for a busy one.
 set -eu
 
 folder=$(mktemp -d)
