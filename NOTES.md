@@ -4,27 +4,19 @@
 None.
 
 ## Rules that must always hold
+These hold of single edits, of each stretch of a batch or of a replaced copy, and of a resumed diff, whatever list and copies I resumed from.
+
 1. Reverting all the blocks, in any order, gives me exactly what I saved.
-2. No difference is ever hidden: a line with no mark is the same in both copies, however small the budget.
-3. An edit changes just the lines that it names, and one that's refused changes nothing.
-4. A block outside the recompared stretch keeps its identity, and no two blocks ever share one.
+2. No difference is ever hidden: a line with no mark is the same in both copies, however small the budget. There are no blocks exactly when the two copies are equal.
+3. An edit or a batch changes just the lines that it names, and one that's refused changes nothing.
+4. A block outside the recompared stretch keeps its identity, and no two blocks ever share one. An edit never moves a block that it doesn't touch to other lines, or takes its id, unless that marks fewer lines.
 5. The report tells me of every block that came or went, so my own list of marks never goes stale.
-6. A keystroke recompares only the lines near it, unless it leaves the copies equal, and a stretch that's over the budget is one coarse block until I refine it.
+6. A keystroke recompares only the lines near it, unless it leaves the copies equal, and a stretch that's over the budget is one coarse block until I refine it. Replacing a copy does read all of it.
 7. Going to the next change never skips one.
-8. No edit stops or hangs my editor.
-9. I can release a program that imports the package, whatever its items are.
-10. An edit uses one thread, and its time doesn't grow in proportion to the lines that follow it.
-11. There are no blocks exactly when the two copies are equal.
-12. `recompare_all` never marks more lines than before, counting both copies.
-13. A batch is made whole or not at all, and changes just the lines that its edits name.
-14. What holds of an edit holds of a batch and of replacing a copy, stretch by stretch, except that replacing a copy reads all of it.
-15. A batch's time doesn't grow as the number of edits times the number of blocks.
-16. Taking a bookmark changes nothing. With the same copies it gives me back the same blocks and ids, in any later run, and an id that had gone doesn't come back.
-17. These rules hold of a resumed diff too, whatever list and copies I resumed from.
-18. Every comparison marks the fewest lines if at most 2,000 differ, counting both copies.
-19. With the default budget, no batch hangs my editor. 100,000 small edits take about a second at most, whatever the lines are.
-20. An edit never moves a block that it doesn't touch to other lines, or takes its id, unless that marks fewer lines.
-21. A bookmark whose blocks don't add up to its own sizes is refused as damaged, whatever the copies are.
+8. No edit or batch stops or hangs my editor. Each uses one thread. An edit's time doesn't grow in proportion to the lines that follow it, nor a batch's as its edits times the blocks. With the default budget, 100,000 small edits take about a second at most, whatever the lines are.
+9. Every comparison marks the fewest lines if at most 2,000 differ, and `recompare_all` never marks more than before. Both count the lines of both copies.
+10. Taking a bookmark changes nothing. With the same copies it gives me back the same blocks and ids, in any later run, and an id that had gone doesn't come back. One whose blocks don't add up to its own sizes is refused as damaged, whatever the copies are.
+11. I can release a program that imports the package, whatever its items are.
 
 ## Other rules that a user would notice
 - A stretch takes in every block that the edit overlaps or touches. If the edit leaves the copies equal, it reaches just far enough to take in all the others too.
