@@ -2,9 +2,8 @@
 
 import livediff { Diff, Edit, Side }
 import random
-import ../helpers { Letter }
+import ../helpers { Batch, Budget, Letter, Step, without_overlaps }
 import ./plain { PlainDiff }
-import ./sessions { Batch, Budget, Step, without_overlaps }
 
 type Pair<T: Key + Owned + Copy> { tuned: Diff<T>, plain: PlainDiff<T> }
 

@@ -2,9 +2,8 @@
 
 import livediff { BatchRefusal, Diff, Edit, Event, OutOfRange, Region, Side }
 import sim
-import ../helpers { Letter }
-import ./sessions {
-  Batch, Budget, Step, batch_story, diff_of, marks, overlap, regions_of, spans, typed,
+import ../helpers {
+  Batch, Budget, Letter, Step, batch_story, diff_of, marks, overlap, regions_of, spans, typed,
 }
 
 test "distant edits each have a stretch, and the block between them only moves" {

@@ -1,6 +1,7 @@
 import livediff { Diff }
-import ../helpers { Letter, is_short_enough, restored }
-import ./sessions { Budget, Step, diff_of, marks, regions_of, story, typed }
+import ../helpers {
+  Budget, Letter, Step, diff_of, is_short_enough, marks, regions_of, restored, story, typed,
+}
 
 test "a stretch is searched if it just fits the budget, and is coarse if it doesn't" {
   (budget, expected) = each((6, "1:b>X 3:d>Y"), (5, "1:bcd>XcY?"))

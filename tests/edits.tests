@@ -1,6 +1,5 @@
 import livediff { Diff, OutOfRange }
-import ../helpers { Letter, restored }
-import ./sessions { Budget, Step, diff_of, marks, regions_of, typed }
+import ../helpers { Budget, Letter, Step, diff_of, marks, regions_of, restored, typed }
 
 test "a new diff has the blocks of a full comparison" {
   expect marks(diff_of("", "")) == ""

@@ -2,8 +2,7 @@
 
 import livediff { Diff, Edit }
 import random
-import ../helpers { restored }
-import ./sessions { regions_of }
+import ../helpers { regions_of, restored }
 
 test "a keystroke in a long file recompares one line, however many blocks there are" {
   saved = List.filled_by(100_000, line => line)

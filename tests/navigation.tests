@@ -1,6 +1,5 @@
 import livediff { Diff, Side }
-import ../helpers { Letter }
-import ./sessions { diff_of }
+import ../helpers { Letter, diff_of }
 
 test "the next and the previous change are found from any line" {
   diff = diff_of("abcdef", "XXabde")  // Blocks start at lines 0, 4 and 6.

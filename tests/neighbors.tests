@@ -1,11 +1,11 @@
 // A stretch only takes in a neighbor if that marks fewer lines.
 
 import livediff { Block, Diff, Edit, Side }
-import ../helpers { Letter, edit_distance }
-import ./plain { patched }
-import ./sessions {
-  Batch, Budget, Step, batch_story, diff_of, marked_lines, marks, regions_of, spans, story, typed,
+import ../helpers {
+  Batch, Budget, Letter, Step, batch_story, diff_of, edit_distance, marked_lines, marks, regions_of,
+  spans, story, typed,
 }
+import ./plain { patched }
 
 // Makes an edit alone or as a batch of one, and writes its stretch and its events.
 fn told(edit diff: Diff<u8>, change: Edit<u8>, is_batch: Bool) -> Text {

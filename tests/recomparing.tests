@@ -2,8 +2,9 @@
 
 import livediff { Diff, Edit, Region }
 import random
-import ../helpers { Letter, restored }
-import ./sessions { Budget, Step, column, diff_of, marked_lines, marks, regions_of, story, typed }
+import ../helpers {
+  Budget, Letter, Step, column, diff_of, marked_lines, marks, regions_of, restored, story, typed,
+}
 
 test "three good blocks in a long column of numbers stay as they are" {
   set_time_limit(120s)

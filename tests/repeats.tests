@@ -1,8 +1,7 @@
 // Among repeated items, such as blank lines, a change could be marked in more than one place.
 
 import livediff { Diff, Edit, Region }
-import ../helpers { Letter }
-import ./sessions { Budget, Step, batch_story, diff_of, marks, story, typed }
+import ../helpers { Budget, Letter, Step, batch_story, diff_of, marks, story, typed }
 
 test "removing one of several equal lines and adding another leaves no mark" {
   var diff = diff_of("a___b", "a___b")

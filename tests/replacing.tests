@@ -1,8 +1,7 @@
 // Giving a copy all its new lines.
 
 import livediff { Diff, Edit, Replacement, Side }
-import ../helpers { Letter }
-import ./sessions { Batch, Budget, batch_story, diff_of, marks, ranges, regions_of }
+import ../helpers { Batch, Budget, Letter, batch_story, diff_of, marks, ranges, regions_of }
 
 test "reading either copy again keeps the ids" {
   numbers: List<Text> = List.filled_by(3000, line => "{line}")

@@ -1,6 +1,5 @@
 import livediff { Block, BlockId, Diff, Edit, Event, Region, Span }
-import ../helpers { Letter }
-import ./sessions { Batch, Budget, Step, diff_of, marks, story, typed }
+import ../helpers { Batch, Budget, Letter, Step, diff_of, marks, story, typed }
 
 test "a block keeps its id from when it appears until it vanishes" {
   var diff = diff_of("abcde", "abcde")

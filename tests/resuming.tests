@@ -1,8 +1,9 @@
 // Taking a bookmark, and resuming from it.
 
 import livediff { Diff, Edit, ResumeRefusal, Side }
-import ../helpers { Letter, restored }
-import ./sessions { Budget, Step, diff_of, marks, regions_of, restarted, spans, story, typed }
+import ../helpers {
+  Budget, Letter, Step, diff_of, marks, regions_of, restarted, restored, spans, story, typed,
+}
 
 // Editors have bookmarks like this one stored, so its numbers mustn't change.
 const stored: List<Int> = [1, 7, 8, 3, 2, 2, 0, 1, 0, 0, 0, 0, 3, 6, 2, 7, 1]

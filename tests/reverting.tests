@@ -1,7 +1,6 @@
 import livediff { Diff, Event }
 import sim
-import ../helpers { Letter }
-import ./sessions { Budget, Step, diff_of, marks, story, typed }
+import ../helpers { Budget, Letter, Step, diff_of, marks, story, typed }
 
 test "a block's revert edit puts back its saved items, and only those" {
   var diff = diff_of("abcdef", "XXabdeY")

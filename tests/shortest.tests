@@ -2,8 +2,7 @@
 
 import livediff { Diff, Edit, Side }
 import random
-import ../helpers { edit_distance }
-import ./sessions { column, marked_lines, ranges }
+import ../helpers { column, edit_distance, marked_lines, ranges }
 
 // A diff with an `x` in place of line 5, and of every `step`th line after it.
 fn with_marks(lines: List<Text>, step: Int) -> Diff<Text> {

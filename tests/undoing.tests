@@ -2,7 +2,7 @@
 
 import livediff { Diff, Edit, Event, Region, Side }
 import random
-import ./sessions { diff_of, marks, story, typed }
+import ../helpers { diff_of, marks, story, typed }
 
 fn numbered_file() -> List<Text> {
   List.filled_by(3000, line => if line % 10 == 0 { "" } else { "{line}" })
