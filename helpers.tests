@@ -1,5 +1,6 @@
 // What the tests share: models, ways to make diffs and edits, and ways to write down the answers.
 
+import random
 import ./livediff { BatchReport, Diff, Edit, Event, Region, Replacement, Report, Side, Span }
 
 // ---- Models. These are written from the spec, and call none of the package's functions.
@@ -77,6 +78,31 @@ pub fn restarted<T: Key + Owned + Copy>(diff: Diff<T>) -> Diff<T> {
   Diff.resume(diff.saved.list(), diff.current.list(), diff.bookmark())
 }
 
+// The edit that undoes another, which has yet to be made.
+pub fn undo_of<T: Key + Owned + Copy>(change: Edit<T>, diff: Diff<T>) -> Edit<T> {
+  Edit { side, start, end, .. } = change
+  Edit { side, start, end: start + change.items.size, items: diff.items(side).range(start, end) }
+}
+
+// Draws a long copy with few values, and `count` edits to make to it in turn. Two of them are cuts,
+// which are tried both under and over the most lines for which a comparison finds the fewest.
+pub fn long_cuts(variety: Int, count: Int) -> (List<Int>, List<Edit<Int>>) {
+  var rng = random.new(each(0..20))
+  kinds = 2 + rng.below(variety)
+  saved = List.filled_by(5000, _ => rng.below(kinds))
+  cut = each(600, 2100)
+  var edits = List<Edit<Int>>(), size = saved.size
+  for step in 0..count {
+    start = rng.below(size + 1)
+    end = min(start + if step % (count / 2) == 0 { cut } else { rng.below(6) }, size)
+    items = List.filled_by(rng.below(6), _ => rng.below(kinds))
+    size += items.size - (end - start)
+    edits.push(Edit { start, end, items })
+  }
+
+  (saved, edits)
+}
+
 // A generated budget. Small ones make many blocks coarse, and `ample` makes none.
 pub table Budget | size: Size {
   zero           | 0
@@ -125,6 +151,11 @@ pub fn without_overlaps<T: Owned>(take edits: List<Edit<T>>) -> List<Edit<T>> {
 
 pub fn regions_of<T: Key + Owned>(diff: Diff<T>) -> List<Region> {
   diff.blocks.map(block => Region { saved: block.saved, current: block.current })
+}
+
+// Putting back each block's saved items has to give the saved copy.
+pub fn expect_nothing_hidden<T: Key + Owned + Copy>(diff: Diff<T>) {
+  expect restored(diff.saved.list(), diff.current.list(), regions_of(diff)) == diff.saved.list()
 }
 
 pub fn marked_lines<T: Key + Owned>(diff: Diff<T>) -> Int {

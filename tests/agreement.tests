@@ -2,7 +2,7 @@
 
 import livediff { Diff, Edit, Side }
 import random
-import ../helpers { Batch, Budget, Letter, Step, without_overlaps }
+import ../helpers { Batch, Budget, Letter, Step, long_cuts, without_overlaps }
 import ./plain { PlainDiff }
 
 type Pair<T: Key + Owned + Copy> { tuned: Diff<T>, plain: PlainDiff<T> }
@@ -208,17 +208,9 @@ test "a session in a file of many pieces has the plain answers" {
 
 test "long cuts among few values have the plain answers, where a full comparison is worse" {
   set_time_limit(120s)
-  var rng = random.new(each(0..20))
-  kinds = 2 + rng.below(50)
-  saved = List.filled_by(5000, _ => rng.below(kinds))
+  (saved, edits) = long_cuts(variety: 50, count: 60)
   var pair = Pair.new(saved, saved, 4)
-  cut = each(600, 2100)
-  for step in 0..60 {
-    start = rng.below(pair.tuned.current.size + 1)
-    end = min(start + if step % 30 == 0 { cut } else { rng.below(6) }, pair.tuned.current.size)
-    pair.apply(Edit { start, end, items: List.filled_by(rng.below(6), _ => rng.below(kinds)) })
-  }
-
+  for change in edits { pair.apply(change) }
   pair.finish()
 }
 

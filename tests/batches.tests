@@ -4,6 +4,7 @@ import livediff { BatchRefusal, Diff, Edit, Event, OutOfRange, Region, Side }
 import sim
 import ../helpers {
   Batch, Budget, Letter, Step, batch_story, diff_of, marks, overlap, regions_of, spans, typed,
+  undo_of,
 }
 
 test "distant edits each have a stretch, and the block between them only moves" {
@@ -121,10 +122,7 @@ test "a batch of one edit does what that edit does alone" (
   var undo = List<Edit<Letter>>()
   for at in 0..2 * steps.size {
     change = if at < steps.size { steps[at].within(alone) } else { try undo.pop() }
-    removed = alone.items(change.side).range(change.start, change.end)
-    if at < steps.size {
-      undo.push(Edit { ..change, end: change.start + change.items.size, items: removed })
-    }
+    if at < steps.size { undo.push(undo_of(change, alone)) }
 
     report = alone.apply(change)
     expect batched.apply_all([change]).stretches is [only]

@@ -1,6 +1,7 @@
 import livediff { Diff }
 import ../helpers {
-  Budget, Letter, Step, diff_of, is_short_enough, marks, regions_of, restored, story, typed,
+  Budget, Letter, Step, diff_of, expect_nothing_hidden, is_short_enough, marks, regions_of, story,
+  typed,
 }
 
 test "a stretch is searched if it just fits the budget, and is coarse if it doesn't" {
@@ -67,10 +68,10 @@ test "only a stretch over the budget is coarse, and refining ends that" (
 
   for id in diff.blocks.filter(block => block.is_coarse).map(block => block.id) { diff.refine(id) }
   expect not diff.blocks.any(block => block.is_coarse)
-  expect restored(diff.saved.list(), diff.current.list(), regions_of(diff)) == diff.saved.list()
+  expect_nothing_hidden(diff)
 
   diff.recompare_all()
-  expect restored(diff.saved.list(), diff.current.list(), regions_of(diff)) == diff.saved.list()
+  expect_nothing_hidden(diff)
   expect is_short_enough(diff.saved.list(), diff.current.list(), regions_of(diff))
 }
 
@@ -82,7 +83,7 @@ test "a difference too large for the shortest answer is still complete" {
   diff.apply(typed(0, 0, "aaaaaa"))
   diff.recompare_all()
   expect diff.current.size - diff.saved.size > 500
-  expect restored(diff.saved.list(), diff.current.list(), regions_of(diff)) == diff.saved.list()
+  expect_nothing_hidden(diff)
 }
 
 test "the largest budget overflows nothing" {

@@ -1,5 +1,5 @@
 import livediff { Diff, OutOfRange }
-import ../helpers { Budget, Letter, Step, diff_of, marks, regions_of, restored, typed }
+import ../helpers { Budget, Letter, Step, diff_of, expect_nothing_hidden, marks, regions_of, typed }
 
 test "a new diff has the blocks of a full comparison" {
   expect marks(diff_of("", "")) == ""
@@ -54,8 +54,8 @@ test "the blocks always account for every difference" (
     diff.apply(change)
 
     expect diff.saved.list() == saved and diff.current.list() == current
+    expect_nothing_hidden(diff)
     regions = regions_of(diff)
-    expect restored(saved, current, regions) == saved
     for i, region in regions {
       expect region.size() > 0
       if i > 0 { expect regions[i - 1].current.end < region.current.start }

@@ -2,7 +2,7 @@
 
 import livediff { Diff, Edit }
 import random
-import ../helpers { regions_of, restored }
+import ../helpers { expect_nothing_hidden }
 
 test "a keystroke in a long file recompares one line, however many blocks there are" {
   saved = List.filled_by(100_000, line => line)
@@ -32,7 +32,7 @@ test "a long session of large and small edits can be reverted" {
     if step % 50 == 0 and diff.blocks.first_where(block => block.is_coarse) is some(coarse) {
       coarse_count += 1
       diff.refine(coarse.id)
-      expect restored(diff.saved.list(), diff.current.list(), regions_of(diff)) == diff.saved.list()
+      expect_nothing_hidden(diff)
     }
   }
 

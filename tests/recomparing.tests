@@ -1,9 +1,9 @@
 // `recompare_all` only replaces blocks where that gains something.
 
 import livediff { Diff, Edit, Region }
-import random
 import ../helpers {
-  Budget, Letter, Step, column, diff_of, marked_lines, marks, regions_of, restored, story, typed,
+  Budget, Letter, Step, column, diff_of, expect_nothing_hidden, long_cuts, marked_lines, marks,
+  regions_of, story, typed,
 }
 
 test "three good blocks in a long column of numbers stay as they are" {
@@ -76,7 +76,7 @@ fn expect_no_worse_after_recomparing<T: Key + Owned + Copy>(edit diff: Diff<T>) 
   expect marked_lines(diff) <= marked_lines(before)
   expect marked_lines(diff) <= marked_lines(Diff.new(diff.saved.list(), diff.current.list()))
   expect not diff.blocks.any(block => block.is_coarse)
-  expect restored(diff.saved.list(), diff.current.list(), regions_of(diff)) == diff.saved.list()
+  expect_nothing_hidden(diff)
   if marked_lines(diff) == marked_lines(before)
       and not before.blocks.any(block => block.is_coarse) {
     expect diff.blocks == before.blocks
@@ -95,16 +95,8 @@ test "recomparing after any short session leaves the marks no worse" (
 
 test "recomparing after long cuts among few values leaves the marks no worse" {
   set_time_limit(120s)
-  var rng = random.new(each(0..20))
-  kinds = 2 + rng.below(200)
-  saved = List.filled_by(5000, _ => rng.below(kinds))
+  (saved, edits) = long_cuts(variety: 200, count: 20)
   var diff = Diff.new(saved, saved, budget: each(4, livediff.default_budget))
-  cut = each(600, 2100)
-  for step in 0..20 {
-    start = rng.below(diff.current.size + 1)
-    end = min(start + if step % 10 == 0 { cut } else { rng.below(6) }, diff.current.size)
-    diff.apply(Edit { start, end, items: List.filled_by(rng.below(6), _ => rng.below(kinds)) })
-  }
-
+  for change in edits { diff.apply(change) }
   expect_no_worse_after_recomparing(edit diff)
 }

@@ -1,7 +1,7 @@
 // Among repeated items, such as blank lines, a change could be marked in more than one place.
 
 import livediff { Diff, Edit, Region }
-import ../helpers { Budget, Letter, Step, batch_story, diff_of, marks, story, typed }
+import ../helpers { Budget, Letter, Step, batch_story, diff_of, marks, story, typed, undo_of }
 
 test "removing one of several equal lines and adding another leaves no mark" {
   var diff = diff_of("a___b", "a___b")
@@ -94,8 +94,7 @@ test "undoing every edit leaves no mark" (saved: List<Letter>, steps: List<Step>
   var diff = Diff.new(saved, saved, budget.size), undo = List<Edit<Letter>>()
   for step in steps {
     change = step.within(diff)
-    removed = diff.items(change.side).range(change.start, change.end)
-    undo.push(Edit { ..change, end: change.start + change.items.size, items: removed })
+    undo.push(undo_of(change, diff))
     diff.apply(change)
   }
 

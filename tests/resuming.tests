@@ -2,7 +2,7 @@
 
 import livediff { Diff, Edit, ResumeRefusal, Side }
 import ../helpers {
-  Budget, Letter, Step, diff_of, marks, regions_of, restarted, restored, spans, story, typed,
+  Budget, Letter, Step, diff_of, expect_nothing_hidden, marks, restarted, spans, story, typed,
 }
 
 // Editors have bookmarks like this one stored, so its numbers mustn't change.
@@ -182,7 +182,8 @@ test "a refusal says why" {
 fn expect_refused_or_sound(saved: List<Letter>, current: List<Letter>, bookmark: [Int]) {
   var diff = Diff.resume(saved, current, bookmark) catch _ { return }
   expect diff.bookmark() == bookmark
-  expect restored(saved, current, regions_of(diff)) == saved
+  expect diff.saved.list() == saved and diff.current.list() == current
+  expect_nothing_hidden(diff)
   expect diff.blocks.is_empty() == (saved == current)
 
   diff.apply(Edit { start: 0, end: 0, items: [:a] })

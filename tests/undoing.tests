@@ -2,7 +2,7 @@
 
 import livediff { Diff, Edit, Event, Region, Side }
 import random
-import ../helpers { diff_of, marks, story, typed }
+import ../helpers { diff_of, marks, story, typed, undo_of }
 
 fn numbered_file() -> List<Text> {
   List.filled_by(3000, line => if line % 10 == 0 { "" } else { "{line}" })
@@ -57,9 +57,9 @@ test "there are marks exactly when the copies differ, as long pastes are made an
       start = rng.below(size + 1)
       end = min(start + rng.below(2) * rng.below(300), size)
       items = List.filled_by(rng.below(2) * rng.below(300), _ => rng.below(kinds))
-      removed = diff.items(side).range(start, end)
-      undo.push(Edit { side, start, end: start + items.size, items: removed })
-      diff.apply(Edit { side, start, end, items })
+      change = Edit { side, start, end, items }
+      undo.push(undo_of(change, diff))
+      diff.apply(change)
     } else if undo.pop() is some(change) {
       diff.apply(change)
     }
