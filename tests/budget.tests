@@ -42,15 +42,6 @@ test "adding, removing, reverting and saving need no budget" {
   expect marks(diff) == ""
 }
 
-test "a full recomparison finds a shorter answer than the edits did, and keeps the other ids" {
-  var diff = diff_of("abcd-ef", "abcd-eZ")
-  diff.apply(typed(0, 3, ""))
-  diff.apply(typed(1, 1, "abc"))
-  expect marks(diff) == "0:abc> 4:>abc 6:f>Z"
-  diff.recompare_all()
-  expect marks(diff) == "0:>d 3:d> 6:f>Z" and diff.blocks[2].id.number == 0
-}
-
 test "only a stretch over the budget is coarse, and refining ends that" (
   saved: List<Letter>,
   current: List<Letter>,

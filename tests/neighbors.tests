@@ -1,4 +1,4 @@
-// A stretch only takes in a neighbor if that marks fewer lines.
+// Among repeated lines, a stretch takes in a neighbor just when that marks fewer of them.
 
 import livediff { Block, Diff, Edit, Side }
 import ../helpers {
@@ -43,6 +43,29 @@ test "a blank line that's removed and another that's added still cancel out" {
   expect diff.blocks == blocks
 }
 
+test "removing one of several equal lines and adding another leaves no mark" {
+  var diff = diff_of("a___b", "a___b")
+  (removed_at, added_at) = each((1, 3), (3, 1))
+  diff.apply(typed(removed_at, removed_at + 1, ""))
+  expect story(diff.apply(typed(added_at, added_at, "_"))) == "vanished 0"
+}
+
+test "typing on a blank line uses up the one that was marked as added" {
+  var diff = diff_of("a___b", "a____b")
+  expect marks(diff) == "4:>_"
+  diff.apply(typed(1, 2, "X"))
+  expect marks(diff) == "1:>X"
+}
+
+test "a run of repeats that's over the budget stays an anchor" {
+  var diff = diff_of("______ab", "______aZ", 4)
+  diff.apply(typed(0, 1, ""))
+  diff.apply(typed(5, 5, "_"))
+  expect marks(diff) == "0:_> 6:>_ 7:b>Z"
+  diff.recompare_all()
+  expect marks(diff) == "7:b>Z"
+}
+
 // Makes some edits with no budget, so that each has a block of its own.
 fn with_blocks(saved: Str, edits: List<Edit<u8>>) -> Diff<u8> {
   var diff = diff_of(saved, saved, 0)
@@ -67,6 +90,56 @@ test "a neighbor is taken in if the stretch only meets it when compared along wi
   expect marks(diff) == "4:ca> 7:>ca 8:>b"
   _ = told(edit diff, typed(7, 7, "c"), each(false, true))
   expect marked_lines(diff) < 6
+}
+
+test "a batch's stretches that cancel out become one, and have no event" {
+  var diff = diff_of("a___bc", "a___bC")
+  blocks = copy diff.blocks
+  expect batch_story(diff.apply_all([typed(1, 2, ""), typed(4, 4, "_")])) == "1..4/1..4"
+  expect diff.blocks == blocks
+}
+
+test "a batch's stretch takes in an old block on either side" {
+  var diff = diff_of("a___b___c", "a___b___C")
+  diff.apply(typed(1, 2, ""))
+  diff.apply(typed(7, 7, "_"))
+  expect marks(diff) == "1:_> 8:c>_C"
+  report = diff.apply_all([typed(3, 3, "_"), typed(4, 5, "")])
+  expect batch_story(report) == "1..4/1..4 vanished 1; 5..9/5..9 shrank 0"
+  expect marks(diff) == "8:c>C"
+}
+
+test "a stretch with no change doesn't keep two others from canceling out" {
+  var diff = diff_of("a______bc", "a______bC")
+  report = diff.apply_all([typed(1, 2, ""), typed(4, 5, "_"), typed(7, 7, "_")])
+  expect batch_story(report) == "1..7/1..7"
+}
+
+test "a batch's stretches stay apart if neither's budget has room for the other" {
+  (budget, expected) = each((6, "1..4/1..4"), (5, "1..2/1..1 appeared 1; 4..4/3..4 appeared 2"))
+  var diff = diff_of("a___bc", "a___bC", budget)
+  expect batch_story(diff.apply_all([typed(1, 2, ""), typed(4, 4, "_")])) == expected
+}
+
+test "changes still cancel out all through a long batch, after its first ones have cost a lot" {
+  set_time_limit(120s)
+  var saved = List<Int>(), edits = List<Edit<Int>>()
+  for record in 1..=5000 {
+    edits.push(Edit { start: saved.size, end: saved.size + 4, items: [0, record, -1, record] })
+    saved += [record, record, record, 0, 0]
+  }
+
+  saved.push(-2)
+  costly_end = saved.size
+  for pair in 1..=5000 {
+    edits.push(Edit { start: saved.size, end: saved.size + 1, items: [] })
+    edits.push(Edit { start: saved.size + 20, end: saved.size + 20, items: [0] })
+    saved += List.filled(20, 0) + [pair]
+  }
+
+  var diff = Diff.new(saved, saved)
+  diff.apply_all(edits)
+  expect diff.blocks.last() is some(last) and last.saved.end < costly_end
 }
 
 // The indexes of a copy's items that have no mark.

@@ -50,6 +50,15 @@ test "a blank line stays marked where it was typed" {
   expect regions_of(diff_of("a_b", "a__b")) == [Region.of(2, 2, 2, 3)]
 }
 
+test "a full recomparison finds a shorter answer than the edits did, and keeps the other ids" {
+  var diff = diff_of("abcd-ef", "abcd-eZ")
+  diff.apply(typed(0, 3, ""))
+  diff.apply(typed(1, 1, "abc"))
+  expect marks(diff) == "0:abc> 4:>abc 6:f>Z"
+  diff.recompare_all()
+  expect marks(diff) == "0:>d 3:d> 6:f>Z" and diff.blocks[2].id.number == 0
+}
+
 test "one part keeps its block while another gets shorter ones" {
   var diff = diff_of("a_bcdefg", "a_bcdefg")
   diff.apply(typed(1, 1, "_"))

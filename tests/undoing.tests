@@ -2,7 +2,7 @@
 
 import livediff { Diff, Edit, Event, Region, Side }
 import random
-import ../helpers { diff_of, marks, story, typed, undo_of }
+import ../helpers { Budget, Letter, Step, diff_of, marks, story, typed, undo_of }
 
 fn numbered_file() -> List<Text> {
   List.filled_by(3000, line => if line % 10 == 0 { "" } else { "{line}" })
@@ -66,4 +66,37 @@ test "there are marks exactly when the copies differ, as long pastes are made an
 
     expect diff.blocks.is_empty() == (diff.saved.list() == diff.current.list())
   }
+}
+
+test "undoing every edit leaves no mark" (saved: List<Letter>, steps: List<Step>, budget: Budget) {
+  var diff = Diff.new(saved, saved, budget.size), undo = List<Edit<Letter>>()
+  for step in steps {
+    change = step.within(diff)
+    undo.push(undo_of(change, diff))
+    diff.apply(change)
+  }
+
+  for change in reverse undo { diff.apply(change) }
+  expect diff.current.list() == saved and diff.blocks.is_empty()
+}
+
+// Tries every way to add or remove one item, `depth` times over.
+fn explore(diff: Diff<u8>, depth: Int) {
+  expect diff.blocks.is_empty() == (diff.saved.list() == diff.current.list())
+  if depth == 0 { return }
+  for at in 0..=diff.current.size {
+    var changes: List<Edit<u8>> = [typed(at, at, "a"), typed(at, at, "b")]
+    if at < diff.current.size { changes.push(typed(at, at + 1, "")) }
+    for change in changes {
+      var next = copy diff
+      next.apply(change)
+      explore(next, depth - 1)
+    }
+  }
+}
+
+test "there are marks exactly when the copies differ, after any four small edits" {
+  set_time_limit(120s)
+  saved = each("aaa", "aaba", "abab", "abba")
+  explore(diff_of(saved, saved, each(0, livediff.default_budget)), 4)
 }
