@@ -73,6 +73,14 @@ pub fn column(lines: Size, limit: Int) -> List<Text> {
   })
 }
 
+// Changes both ends, so that a comparison can't just drop them, and removes a range.
+pub fn cut(take lines: List<Text>, start: Size, end: Size) -> List<Text> {
+  lines[0] = "first"
+  lines[lines.size - 1] = "last"
+  lines.remove_range(start, end)
+  lines
+}
+
 // Takes a bookmark, and resumes from it and the two copies.
 pub fn restarted<T: Key + Owned + Copy>(diff: Diff<T>) -> Diff<T> {
   Diff.resume(diff.saved.list(), diff.current.list(), diff.bookmark())
@@ -90,11 +98,11 @@ pub fn long_cuts(variety: Int, count: Int) -> (List<Int>, List<Edit<Int>>) {
   var rng = random.new(each(0..20))
   kinds = 2 + rng.below(variety)
   saved = List.filled_by(5000, _ => rng.below(kinds))
-  cut = each(600, 2100)
+  cut_size = each(600, 2100)
   var edits = List<Edit<Int>>(), size = saved.size
   for step in 0..count {
     start = rng.below(size + 1)
-    end = min(start + if step % (count / 2) == 0 { cut } else { rng.below(6) }, size)
+    end = min(start + if step % (count / 2) == 0 { cut_size } else { rng.below(6) }, size)
     items = List.filled_by(rng.below(6), _ => rng.below(kinds))
     size += items.size - (end - start)
     edits.push(Edit { start, end, items })

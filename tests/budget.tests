@@ -1,7 +1,7 @@
-import livediff { Diff }
+import livediff { Diff, Edit }
 import ../helpers {
-  Budget, Letter, Step, diff_of, expect_nothing_hidden, is_short_enough, marks, regions_of, story,
-  typed,
+  Budget, Letter, Step, column, cut, diff_of, edit_distance, expect_nothing_hidden, is_short_enough,
+  marked_lines, marks, regions_of, story, typed,
 }
 
 test "a stretch is searched if it just fits the budget, and is coarse if it doesn't" {
@@ -67,13 +67,14 @@ test "only a stretch over the budget is coarse, and refining ends that" (
 }
 
 test "a difference too large for the shortest answer is still complete" {
-  var diff = diff_of("cac", "aaaaaaaca", 8)
-  diff.apply(typed(6, 6, "aacc"))
-  for _ in 0..161 { diff.apply(typed(7, 8, "accc")) }
-  diff.apply(typed(7, 8, "aaaa"))
-  diff.apply(typed(0, 0, "aaaaaa"))
-  diff.recompare_all()
-  expect diff.current.size - diff.saved.size > 500
+  set_time_limit(120s)
+  saved = column(5000, 200)
+  var diff = Diff.new(saved, saved)
+  diff.apply(Edit { start: 0, end: 5000, items: cut(saved, 1000, 3600) })
+  if each(true, false) { diff.recompare_all() } else { diff.refine(diff.blocks[0].id) }
+
+  fewest = edit_distance(saved, diff.current.list())
+  expect 2000 < fewest < marked_lines(diff) and not diff.blocks.any(block => block.is_coarse)
   expect_nothing_hidden(diff)
 }
 

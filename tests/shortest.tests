@@ -2,7 +2,9 @@
 
 import livediff { Diff, Edit, Side }
 import random
-import ../helpers { column, edit_distance, marked_lines, ranges }
+import ../helpers {
+  column, cut, diff_of, edit_distance, expect_nothing_hidden, marked_lines, ranges, typed,
+}
 
 // A diff with an `x` in place of line 5, and of every `step`th line after it.
 fn with_marks(lines: List<Text>, step: Int) -> Diff<Text> {
@@ -13,14 +15,6 @@ fn with_marks(lines: List<Text>, step: Int) -> Diff<Text> {
 
   expect diff.blocks.size == 100
   diff
-}
-
-// Changes both ends, so that a comparison can't just drop them, and removes a range.
-fn cut(take lines: List<Text>, start: Size, end: Size) -> List<Text> {
-  lines[0] = "first"
-  lines[lines.size - 1] = "last"
-  lines.remove_range(start, end)
-  lines
 }
 
 fn has_coarse_block(diff: Diff<Text>) -> Bool { diff.blocks.any(block => block.is_coarse) }
@@ -73,6 +67,18 @@ test "a batch that only adds blank lines marks only those" {
   }))
 
   expect marked_lines(diff) == 666 and diff.blocks.all(block => block.saved.is_empty())
+}
+
+test "a short copy against one that's over 500 lines longer has just the added lines marked" {
+  var diff = diff_of("cac", "aaaaaaaca", 8)
+  diff.apply(typed(6, 6, "aacc"))
+  for _ in 0..161 { diff.apply(typed(7, 8, "accc")) }
+  diff.apply(typed(7, 8, "aaaa"))
+  diff.apply(typed(0, 0, "aaaaaa"))
+  diff.recompare_all()
+  expect diff.current.size - diff.saved.size > 500
+  expect marked_lines(diff) == diff.current.size - diff.saved.size
+  expect_nothing_hidden(diff)
 }
 
 // The lines that each kind of comparison marks, if it's given the whole of two copies.
