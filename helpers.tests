@@ -182,6 +182,14 @@ pub fn marks(diff: Diff<u8>) -> Text {
   parts.join(" ")
 }
 
+// Writes each block's id and spans, as in "0 at 1..2/1..3". A coarse one ends with "?".
+pub fn places(diff: Diff<u8>) -> Text {
+  parts = diff.blocks.map(
+    block => "{block.id.number} at {spans(block.region())}{if block.is_coarse { "?" } else { "" }}"
+  )
+  parts.join(", ")
+}
+
 // Writes a report's events with the numbers of their ids, as in "shrank 0, split 1 from 0".
 pub fn story(report: Report) -> Text { story_of(report.events) }
 

@@ -3,8 +3,8 @@
 import livediff { BatchRefusal, Diff, Edit, Event, OutOfRange, Region, Side }
 import sim
 import ../helpers {
-  Batch, Budget, Letter, Step, batch_story, diff_of, marks, overlap, regions_of, spans, typed,
-  undo_of,
+  Batch, Budget, Letter, Step, batch_story, diff_of, marks, overlap, places, regions_of, spans,
+  typed, undo_of,
 }
 
 test "distant edits each have a stretch, and the block between them only moves" {
@@ -32,6 +32,15 @@ test "edits that touch share a stretch" {
   report = diff.apply_all([typed(1, 2, "B"), typed(2, 2, "z"), typed(1, 1, "x"), typed(1, 1, "y")])
   expect diff.current.list() == "axyBzc".bytes and marks(diff) == "1:b>xyBz"
   expect batch_story(report) == "1..2/1..5 appeared 0"
+}
+
+test "a batch merges the blocks that its edits join, and another splits them again" {
+  var diff = diff_of("abcde", "AbCdE")
+  expect batch_story(diff.apply_all([typed(1, 2, "B"), typed(3, 4, "D")]))
+    == "0..5/0..5 grew 0, merged 1 into 0, merged 2 into 0"
+  expect batch_story(diff.apply_all([typed(1, 2, "b"), typed(3, 4, "d")]))
+    == "0..5/0..5 shrank 0, split 3 from 0, split 4 from 0"
+  expect places(diff) == "0 at 0..1/0..1, 3 at 2..3/2..3, 4 at 4..5/4..5"
 }
 
 test "a batch that's refused changes nothing" {

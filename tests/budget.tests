@@ -1,7 +1,7 @@
 import livediff { Diff, Edit }
 import ../helpers {
   Budget, Letter, Step, column, cut, diff_of, edit_distance, expect_nothing_hidden, is_short_enough,
-  marked_lines, marks, regions_of, story, typed,
+  marked_lines, marks, places, regions_of, story, typed,
 }
 
 test "a stretch is searched if it just fits the budget, and is coarse if it doesn't" {
@@ -9,6 +9,19 @@ test "a stretch is searched if it just fits the budget, and is coarse if it does
   var diff = diff_of("abcde", "abcde", budget)
   diff.apply(typed(0, 5, "aXcYe"))
   expect marks(diff) == expected
+}
+
+test "a coarse block stays so under a larger budget, until an edit's stretch fits that" {
+  (budget, events, blocks) = each(
+    (6, "shrank 0, split 1 from 0", "0 at 1..2/1..2, 1 at 3..4/3..4"),
+    (5, "updated 0", "0 at 1..4/1..4?"),
+  )
+  var diff = diff_of("abcde", "abcde", 2)
+  diff.apply(typed(1, 4, "BcD"))
+  diff.budget = budget
+  expect places(diff) == "0 at 1..4/1..4?"
+  expect story(diff.apply(typed(1, 2, "X"))) == events
+  expect places(diff) == blocks
 }
 
 test "refining a coarse block splits it, and leaves the other blocks alone" {

@@ -2,8 +2,8 @@
 
 import livediff { Block, Diff, Edit, Side }
 import ../helpers {
-  Batch, Budget, Letter, Step, batch_story, diff_of, edit_distance, marked_lines, marks, regions_of,
-  spans, story, typed,
+  Batch, Budget, Letter, Step, batch_story, diff_of, edit_distance, marked_lines, marks, places,
+  regions_of, spans, story, typed,
 }
 import ./plain { patched }
 
@@ -64,6 +64,27 @@ test "a run of repeats that's over the budget stays an anchor" {
   expect marks(diff) == "0:_> 6:>_ 7:b>Z"
   diff.recompare_all()
   expect marks(diff) == "7:b>Z"
+}
+
+test "refining a block takes in a neighbor that cancels out part of it" {
+  var diff = diff_of("a___bcd", "a___bcd", 0)
+  diff.apply(typed(1, 2, ""))
+  diff.apply(typed(3, 6, "_BcD"))
+  expect places(diff) == "0 at 1..2/1..1, 1 at 4..7/3..7?"
+
+  diff.budget = 2000
+  report = try diff.refine(diff.blocks[1].id)
+  expect spans(report.stretch) == "1..7/1..7"
+  expect story(report) == "vanished 0, shrank 1, split 2 from 1"
+  expect places(diff) == "1 at 4..5/4..5, 2 at 6..7/6..7"
+}
+
+test "removing a blank line from the saved copy cancels out one removed from the current" {
+  is_batch = each(false, true)
+  var diff = diff_of("a___bc", "a___bC")
+  _ = told(edit diff, typed(1, 2, ""), is_batch)
+  expect told(edit diff, typed(3, 4, "", :saved), is_batch) == "1..3/1..3 vanished 1"
+  expect places(diff) == "0 at 4..5/4..5"
 }
 
 // Makes some edits with no budget, so that each has a block of its own.

@@ -1,7 +1,9 @@
 // Giving a copy all its new lines.
 
 import livediff { Diff, Edit, Replacement, Side }
-import ../helpers { Batch, Budget, Letter, batch_story, diff_of, marks, ranges, regions_of }
+import ../helpers {
+  Batch, Budget, Letter, batch_story, diff_of, marks, places, ranges, regions_of, typed,
+}
 
 test "reading either copy again keeps the ids" {
   numbers: List<Text> = List.filled_by(3000, line => "{line}")
@@ -43,6 +45,20 @@ test "saving by replacing the saved copy clears every block, in one stretch" {
   var diff = diff_of("abcde", "XbcdYZ", 0)
   replacement = diff.replace_copy(:saved, diff.current.list())
   expect batch_story(replacement.report) == "0..6/0..6 vanished 0, vanished 1"
+}
+
+test "an empty copy can be replaced, and a copy can be replaced with no lines" {
+  var diff = diff_of("", "")
+  expect diff.replace_copy(:current, copy "ab".bytes).report.events() == [:appeared(diff.blocks[0])]
+  expect places(diff) == "0 at 0..0/0..2" and diff.bookmark() == [1, 0, 2, 1, 1, 0, 0, 0, 0, 2, 0]
+
+  expect diff.replace_copy(:saved, copy "b".bytes).report.events() == [:shrank(diff.blocks[0])]
+  expect places(diff) == "0 at 0..0/0..1"
+
+  emptied = diff.replace_copy(:current, [])
+  expect ranges(emptied) == ["0..2 to 0..0"]
+  expect emptied.report.events() == [:updated(diff.blocks[0])] and places(diff) == "0 at 0..1/0..0"
+  expect diff.revert_edit(diff.blocks[0].id) == typed(0, 0, "b")
 }
 
 test "replacing a copy makes a new diff's differences, as one batch" (

@@ -2,7 +2,8 @@
 
 import livediff { Diff, Edit, ResumeRefusal, Side }
 import ../helpers {
-  Budget, Letter, Step, diff_of, expect_nothing_hidden, marks, restarted, spans, story, typed,
+  Budget, Letter, Step, diff_of, expect_nothing_hidden, marks, places, restarted, spans, story,
+  typed,
 }
 
 // Editors have bookmarks like this one stored, so its numbers mustn't change.
@@ -31,14 +32,6 @@ test "a bookmark's length goes by the blocks, and it says nothing of the lines o
 
 fn resumed(saved: Str, current: Str, bookmark: [Int]) -> Diff<u8> {
   Diff.resume(copy saved.bytes, copy current.bytes, bookmark)
-}
-
-// Writes each block's id and spans, as in "0 at 1..2/1..3". A coarse one ends with "?".
-fn places(diff: Diff<u8>) -> Text {
-  parts = diff.blocks.map(
-    block => "{block.id.number} at {spans(block.region())}{if block.is_coarse { "?" } else { "" }}"
-  )
-  parts.join(", ")
 }
 
 fn changed_d_then_b() -> Diff<u8> {
