@@ -2,13 +2,13 @@
 // microseconds that it took. test/comparisons.sh checks those.
 import livediff { Diff }
 import random
+import ./harness { print_time, time }
 
 const lines = 1_000_000
 
 fn compare(name: Str, take saved: List<Text>, take current: List<Text>) {
-  start = Clock.monotonic()
-  diff = Diff.new(saved, current)
-  Console.print("{name} {(Clock.monotonic() - start).micros()}")
+  var diff = Diff<Text>.new([], [])
+  print_time(name, time(() => { diff = Diff.new(saved.take(), current.take()) }))
   if diff.blocks.is_empty() { panic("the copies differ") }
 }
 

@@ -2,14 +2,14 @@
 // name and the microseconds that 100,000 of its edits took. test/replace_all.sh checks those.
 import livediff { Diff, Edit }
 import random
+import ./harness { apply_all, print_time, time }
 
 const edit_count = 100_000
 
-fn time(name: Str, edit diff: Diff<Text>, take edits: List<Edit<Text>>) {
+fn run_batch(name: Str, edit diff: Diff<Text>, take edits: List<Edit<Text>>) {
   count = max(edits.size, edit_count)
-  start = Clock.monotonic()
-  _ = diff.apply_all(edits) catch _ { panic("they're in range, and apart") }
-  Console.print("{name} {(Clock.monotonic() - start).micros() * edit_count / count}")
+  taken = time(() => apply_all(edit diff, edits.take()))
+  print_time(name, taken * edit_count / count)
 }
 
 // In a double-spaced file, puts a line `above` each one that isn't blank, and a blank one below.
@@ -22,7 +22,7 @@ fn double_spaced(name: Str, count: Size, above: Str, line: fn(Int) -> Text) {
     items: [above, line(i), ""],
   })
 
-  time(name, edit diff, edits)
+  run_batch(name, edit diff, edits)
   if diff.blocks.any(block => block.is_coarse) { panic("no stretch is over the budget") }
   if diff.blocks.sum(block => block.region().size()) != 2 * count {
     panic("just the added lines are marked")
@@ -55,7 +55,7 @@ fn records(seed: Int) {
   }
 
   var diff = Diff.new(saved, saved)
-  time("records_{seed}", edit diff, edits)
+  run_batch("records_{seed}", edit diff, edits)
 
   step = diff.current.size / edit_count
   edits = List.filled_by(edit_count, i => Edit {
@@ -64,7 +64,7 @@ fn records(seed: Int) {
     items: blanks(rng.below(2)),
   })
 
-  time("records_{seed}_again", edit diff, edits)
+  run_batch("records_{seed}_again", edit diff, edits)
 }
 
 // A file of a few kinds of line, in which runs of touching edits have one line between them.
@@ -77,7 +77,7 @@ fn runs(kinds: Int, run_size: Int) {
     Edit { start, end: start + 2, items: drawn_lines(edit rng, 1 + rng.below(3), kinds) }
   })
 
-  time("runs_{kinds}_{run_size}", edit diff, edits)
+  run_batch("runs_{kinds}_{run_size}", edit diff, edits)
 }
 
 // A file that's nearly all blocks, of a few kinds of line. Each edit changes the line between two
@@ -98,8 +98,8 @@ fn joining_blocks() {
   }
 
   var diff = Diff.new(saved, saved)
-  time("making_blocks", edit diff, changes)
-  time("joining_blocks", edit diff, edits)
+  run_batch("making_blocks", edit diff, changes)
+  run_batch("joining_blocks", edit diff, edits)
 }
 
 fn main() {

@@ -2,23 +2,21 @@
 // nanoseconds that a round takes in 10,000 lines and in 1,000,000. test/scaling.sh checks those.
 import livediff { Diff, Edit }
 import random
-
-fn opened(lines: Size) -> Diff<Text> {
-  saved = List.filled_by(lines, line => "line {line}")
-  Diff.new(saved, saved)
-}
+import ./harness { apply, apply_all, numbered, time }
 
 fn replace_lines(edit diff: Diff<Text>, start: Int, end: Int, take items: List<Text>) {
-  _ = diff.apply(Edit { start, end, items }) catch _ { panic("it's in range") }
+  apply(edit diff, Edit { start, end, items })
 }
 
 // Takes the best of five batches, since other programs may be running too.
-fn time(rounds: Int, round: fn()) -> Int {
+fn nanoseconds_each(rounds: Int, round: fn()) -> Int {
   var best = 1h
   for _ in 0..5 {
-    start = Clock.monotonic()
-    for _ in 0..rounds / 5 { round() }
-    best = min(best, Clock.monotonic() - start)
+    taken = time(() => {
+      for _ in 0..rounds / 5 { round() }
+    })
+
+    best = min(best, taken)
   }
 
   1000 * best.micros() / (rounds / 5)
@@ -26,8 +24,8 @@ fn time(rounds: Int, round: fn()) -> Int {
 
 // Adds a line and removes another, and then undoes both.
 fn add_and_remove(lines: Size) -> Int {
-  var diff = opened(lines), rng = random.new(1)
-  time(50_000, () => {
+  var diff = Diff.new(numbered(lines), numbered(lines)), rng = random.new(1)
+  nanoseconds_each(50_000, () => {
     added_at = rng.below(lines + 1)
     removed_at = rng.below(lines + 1)
     replace_lines(edit diff, added_at, added_at, ["new"])
@@ -41,8 +39,8 @@ fn add_and_remove(lines: Size) -> Int {
 
 // Adds a line at each of two cursors that are far apart, and then undoes that, in two batches.
 fn two_cursors(lines: Size) -> Int {
-  var diff = opened(lines), rng = random.new(1)
-  time(25_000, () => {
+  var diff = Diff.new(numbered(lines), numbered(lines)), rng = random.new(1)
+  nanoseconds_each(25_000, () => {
     (high, low) = (rng.below(lines / 4), lines - rng.below(lines / 4))
     added: List<Edit<Text>> = [
       Edit { start: high, end: high, items: ["new"] },
@@ -52,10 +50,7 @@ fn two_cursors(lines: Size) -> Int {
       Edit { start: high, end: high + 1, items: [] },
       Edit { start: low + 1, end: low + 2, items: [] },
     ]
-    for edits in [added, removed] {
-      _ = diff.apply_all(edits) catch _ { panic("they're in range") }
-    }
-
+    for edits in [added, removed] { apply_all(edit diff, edits) }
     if not diff.blocks.is_empty() { panic("the edits were undone") }
   })
 }
@@ -63,7 +58,7 @@ fn two_cursors(lines: Size) -> Int {
 // Cuts a long passage with the blank line below it, and pastes it back with the blank line above
 // it. That leaves two long blocks that cancel out. Only the last line really differs.
 fn with_blocks_that_cancel_out(lines: Size) -> Diff<Text> {
-  var saved: List<Text> = List.filled_by(lines, line => "line {line}")
+  var saved = numbered(lines)
   saved[0] = ""
   saved[lines - 10] = ""
   var diff = Diff.new(saved, saved)
@@ -80,7 +75,7 @@ fn type_and_undo(lines: Size) -> Int {
   var diff = with_blocks_that_cancel_out(lines), rng = random.new(1)
   replace_lines(edit diff, lines - 20, lines - 19, ["hidden"])
   replace_lines(edit diff, lines - 1, lines, ["line {lines - 1}"])
-  time(5000, () => {
+  nanoseconds_each(5000, () => {
     at = lines - 8 + rng.below(8)
     replace_lines(edit diff, at, at + 1, ["typed"])
     replace_lines(edit diff, at, at + 1, ["line {at}"])
@@ -90,7 +85,7 @@ fn type_and_undo(lines: Size) -> Int {
 // Changes a line and then undoes the change before, so that no difference lasts.
 fn type_and_move_on(lines: Size) -> Int {
   var diff = with_blocks_that_cancel_out(lines), last = lines - 1
-  time(5000, () => {
+  nanoseconds_each(5000, () => {
     at = if last == lines - 1 { lines - 5 } else { lines - 1 }
     replace_lines(edit diff, at, at + 1, ["typed"])
     replace_lines(edit diff, last, last + 1, ["line {last}"])

@@ -1,9 +1,14 @@
-// Plays a long editing session in a large source file, as TICKET.md describes it. It prints a
-// digest of every answer, so that two builds can be compared, and logs the time.
+// Plays a long editing session in a large source file, which opens with one line in 100 changed. It
+// prints a digest of every answer, so that two builds can be compared, and logs the time.
+//
+// The cursor drifts by a line, and jumps every 50 edits. Most edits retype, add or remove one line,
+// and the rest paste, or revert or save the next change. After each, the editor asks for the blocks
+// on screen. Now and then a formatter rewrites a long passage, or the file is saved.
 //
 // Its arguments are the numbers of lines and of edits, which are 200,000 and a million by default.
 import livediff { Block, Diff, Edit, Region, Report }
 import random
+import ./harness { time }
 
 data Usage {}
 
@@ -14,22 +19,16 @@ Usage is Shown {
 const screen_height = 60
 const formatted_lines = 5000
 
-// A quarter of the lines are blank or a closing brace, and the rest have about 40 characters.
-fn source_line(edit rng: random.Rng) -> Text {
-  match rng.below(8) {
-    0 => ""
-    1 => "}"
-    else => "    total += weights[{rng.below(1_000_000_000)}] * scale;"
-  }
-}
+// A line that isn't blank or a brace has about 40 characters.
+fn long_line(edit rng: random.Rng) -> Text { harness.source_line(edit rng, " * scale;") }
 
 type Editor { diff: Diff<Text>, rng: random.Rng, cursor: Int = 0, digest: u64 = 0 }
 
 fn Editor.open(lines: Size) -> Editor {
   var rng = random.new(1)
-  saved = List.filled_by(lines, _ => source_line(edit rng))
+  saved = List.filled_by(lines, _ => long_line(edit rng))
   var current = copy saved
-  for _ in 0..lines / 100 { current[rng.below(lines)] = source_line(edit rng) }
+  for _ in 0..lines / 100 { current[rng.below(lines)] = long_line(edit rng) }
   Editor { diff: Diff.new(saved, current), rng }
 }
 
@@ -60,11 +59,11 @@ fn Editor.note_report(edit self, report: Report) {
 }
 
 fn Editor.apply(edit self, take change: Edit<Text>) {
-  @note_report(@diff.apply(change) catch _ { panic("the editor only names lines that it has") })
+  @note_report(harness.apply(edit @diff, change))
 }
 
 fn Editor.type_over(edit self, removed: Int, added: Int) {
-  items = List.filled_by(added, _ => source_line(edit @rng))
+  items = List.filled_by(added, _ => long_line(edit @rng))
   @apply(Edit { start: @cursor, end: min(@cursor + removed, @diff.current.size), items })
 }
 
@@ -134,10 +133,12 @@ fn main() {
   lines = argument(0, 200_000)
   edits = argument(1, 1_000_000)
 
-  start = Clock.monotonic()
-  var editor = Editor.open(lines)
-  opened = Clock.monotonic()
-  for step in 1..=edits { editor.play(step) }
-  Log.line("opened in {opened - start}, and edited in {Clock.monotonic() - opened}")
+  var editor = Editor.open(0)
+  opening = time(() => { editor = Editor.open(lines) })
+  editing = time(() => {
+    for step in 1..=edits { editor.play(step) }
+  })
+
+  Log.line("opened in {opening}, and edited in {editing}")
   Console.print("{editor.diff.current.size} lines, digest {editor.digest.hex(16)}")
 }
