@@ -245,7 +245,7 @@ The proofs are checked for lines of Text. They cover any calls in any order, wit
 - Inside the stretch, ids go by place in the copy that wasn't edited, or in the saved copy for `refine` and `recompare_all`. An old block passes into the first new one that it overlaps or touches, and vanishes if there's none. A new block keeps the id of the first that passed into it.
 - After `recompare_all`, a block with the same saved span as before has the same id.
 - No two blocks share an id, and an id that's gone never comes back.
-- There's one event of the right kind for each block that was or is in the stretch. A caller that moves its later marks and follows the events has exactly the diff's blocks. follower.stet shows how.
+- There's one event of the right kind for each block that was or is in the stretch. A caller that moves its later marks and follows the events has exactly the diff's blocks. proofs/follower.stet shows how.
 - `block` finds the block with an id whenever there is one. `next_change`, `previous_change` and `blocks_touching` never skip a block.
 
 **Batches and replacing a copy**

@@ -2,8 +2,8 @@
 //
 // The blocks are in order, and there's at least one unchanged item between any two of them.
 
-import ./coverage { are_aligned, is_before, is_ordered, is_widening }
 import ./regions { Region, Side, Span }
+import ./proofs/coverage { are_aligned, is_before, is_ordered, is_widening }
 
 // Names a block for as long as it lasts. A diff never uses an id for a second block.
 pub data BlockId { number: Size }

@@ -5,10 +5,10 @@
 // coarse or else 0. Editors have these stored, so any other layout needs a new format.
 
 import ./blocks { Block, BlockId }
-import ./bounds { start_at_changes }
-import ./coverage { blocks_cover, describes, is_ordered }
 import ./identity { has_own_ids }
 import ./regions { Side, Span }
+import ./proofs/bounds { start_at_changes }
+import ./proofs/coverage { blocks_cover, describes, is_ordered }
 
 const format = 1
 const header_size = 5

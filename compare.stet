@@ -1,14 +1,14 @@
 // Finds the differences within one region of the two copies.
 
 import diff
-import ./bounds {
-  are_late, are_tight, differs_at_start, drops_equal_ends, ends_at_change, is_one_sided,
-  search_cost, starts_at_change, total_count,
-}
-import ./coverage { covers, is_before, is_inside, is_same, is_trimmed }
 import ./regions { Region }
 import ./sequence { Sequence }
 import ./shortest
+import ./proofs/bounds {
+  are_late, are_tight, differs_at_start, drops_equal_ends, ends_at_change, is_one_sided,
+  search_cost, starts_at_change, total_count,
+}
+import ./proofs/coverage { covers, is_before, is_inside, is_same, is_trimmed }
 
 // Returns the parts of a region that differ, in order, with at least one equal item between them.
 pub fn differences<T: Key + Owned>(

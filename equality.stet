@@ -2,10 +2,10 @@
 // hold no difference, and others may cancel out however far apart they are.
 
 import ./blocks { Block, Stretch, stretch_of_all }
-import ./coverage { covers, describes, describes_outside }
 import ./recompare { Outcome }
 import ./regions { Region, Span }
 import ./sequence { Sequence }
+import ./proofs/coverage { covers, describes, describes_outside }
 
 // Takes the blocks from before an edit's `outcome` is installed. Any index at which the copies
 // differ settles the question, so this tries the likely ones before it reads them through.

@@ -1,11 +1,11 @@
 // Decides which of a stretch's new blocks carry on its old ones, and says what became of each.
 
 import ./blocks { Block, BlockId, is_moved }
-import ./bounds { blocks_in, item_count, touches }
-import ./coverage { are_in_order }
-import ./events { are_complete, are_true, have_vanished, is_true, tell_so_far, told }
 import ./recompare { Outcome }
 import ./regions { Region, Side }
+import ./proofs/bounds { blocks_in, item_count, touches }
+import ./proofs/coverage { are_in_order }
+import ./proofs/event_rules { are_complete, are_true, have_vanished, is_true, tell_so_far, told }
 
 // What happened to one block. A block's size is the number of its items in both copies together.
 pub type Event =

@@ -4,28 +4,28 @@
 pub module
 
 import diff
-import ./batches { are_made, is_at_fault, is_batch, is_order_of, is_patch }
 import ./blocks { Stretch }
 import ./bookmarks { Bookmark, add_up, is_bookmark_of }
-import ./bounds {
+import ./compare
+import ./equality
+import ./identity {
+  are_apart, has_own_ids, keeps_blocks_outside, keeps_ids, keeps_ids_in, reuses_no_id,
+}
+import ./parts
+import ./patching { are_made, is_at_fault, is_batch, is_order_of, is_patch }
+import ./recompare { Outcome }
+import ./regions
+import ./sections
+import ./sequence
+import ./proofs/batch_rules { are_separate, is_outside, shift_at, tell_of_batch }
+import ./proofs/bounds {
   blocks_in, coarse_count, drops_equal_ends, is_coarse_if_over, is_confined, is_full_comparison,
   is_late, is_late_or_kept, is_one_sided, item_count, marked_count, search_cost, start_at_changes,
   stays_near, total_count,
 }
-import ./compare
-import ./coverage { are_in_order, describes, is_installed, regions_of }
-import ./equality
-import ./events { are_complete, are_true, have_vanished, tell_of }
-import ./identity {
-  are_apart, has_own_ids, keeps_blocks_outside, keeps_ids, keeps_ids_in, reuses_no_id,
-}
-import ./lemmas
-import ./parts
-import ./recompare { Outcome }
-import ./regions
-import ./reports { are_separate, is_outside, shift_at, tell_of_batch }
-import ./sections
-import ./sequence
+import ./proofs/coverage { are_in_order, describes, is_installed, regions_of }
+import ./proofs/event_rules { are_complete, are_true, have_vanished, tell_of }
+import ./proofs/lemmas
 
 pub type Side = regions.Side
 pub type Span = regions.Span
@@ -33,9 +33,9 @@ pub type Region = regions.Region
 pub type Block = blocks.Block
 pub type BlockId = blocks.BlockId
 pub type Event = identity.Event
-pub type BatchRefusal = batches.BatchRefusal
+pub type BatchRefusal = patching.BatchRefusal
 pub type ResumeRefusal = bookmarks.ResumeRefusal
-pub type Difference = batches.Difference
+pub type Difference = patching.Difference
 pub type Sequence<T: Owned> = sequence.Sequence<T>
 
 // Searching this many lines of source code takes about 2 ms at worst.
@@ -372,8 +372,8 @@ pub fn Diff.apply_all(edit self, take edits: List<Edit<T>>) -> ignorable BatchRe
   claim @items(edited.other()).items() == (old self).items(edited.other()).items()
   claim @budget == old @budget
   claim if succeeds {
-    last batches.order_of returned order
-      and last batches.patch returned made
+    last patching.order_of returned order
+      and last patching.patch returned made
       and is_order_of(order, asked)
       and are_made(@items(edited).items(), made, asked, order)
       and is_patch(before, @items(edited).items(), made)
@@ -399,11 +399,11 @@ pub fn Diff.apply_all(edit self, take edits: List<Edit<T>>) -> ignorable BatchRe
   claim before compare.differences(_, _, region) { search_cost(region) <= old @budget }
 
   side: Side = if edits.is_empty() { :current } else { edits[0].side }
-  order = batches.order_of(edits, @items(side).size)
+  order = patching.order_of(edits, @items(side).size)
   was: ProofOnly<List<T>> = proof_only(@items(side).items())
   made = match side {
-    :saved => batches.patch(edit @saved, edits, order)
-    :current => batches.patch(edit @current, edits, order)
+    :saved => patching.patch(edit @saved, edits, order)
+    :current => patching.patch(edit @current, edits, order)
   }
 
   sections.update(
@@ -450,7 +450,7 @@ pub fn Diff.replace_copy(edit self, side: Side, take items: List<T>) -> ignorabl
 
   was: ProofOnly<List<T>> = proof_only(@items(side).items())
   fresh = Sequence.of(items)
-  differences = batches.differences(@items(side), fresh)
+  differences = patching.differences(@items(side), fresh)
   match side {
     :saved => @saved = fresh
     :current => @current = fresh

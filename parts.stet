@@ -2,15 +2,15 @@
 // pair in the same way divide the copies into parts, and each part can have either.
 
 import ./blocks { Block }
-import ./bounds {
+import ./compare
+import ./regions { Region }
+import ./sequence { Sequence }
+import ./proofs/bounds {
   are_late, are_tight, is_late, is_late_or_kept, marked_count, start_at_changes, starts_at_change,
   total_count,
 }
-import ./compare
-import ./coverage { covers, describes, is_before, regions_of }
-import ./lemmas
-import ./regions { Region }
-import ./sequence { Sequence }
+import ./proofs/coverage { covers, describes, is_before, regions_of }
+import ./proofs/lemmas
 
 // A region to mark, which is an old block's or a new one.
 data Choice { region: Region, is_coarse: Bool }

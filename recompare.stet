@@ -1,14 +1,14 @@
 // Recompares a stretch, without going over a budget.
 
 import ./blocks { Block, Stretch }
-import ./bounds {
-  are_late, are_tight, drops_equal_ends, fits_budget, fits_without, item_count, search_cost,
-}
 import ./compare
-import ./coverage { covers, describes_outside, is_before, is_same, is_widening }
 import ./regions { Region, Span }
 import ./sequence { Sequence }
 import ./tries { Tries }
+import ./proofs/bounds {
+  are_late, are_tight, drops_equal_ends, fits_budget, fits_without, item_count, search_cost,
+}
+import ./proofs/coverage { covers, describes_outside, is_before, is_same, is_widening }
 
 // The regions that differ in a stretch. If it's coarse there's just one, which wasn't searched.
 pub data Outcome {

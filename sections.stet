@@ -7,24 +7,26 @@
 part proofs/sections
 
 import ./allowance { Allowance }
-import ./batches { Difference, is_patch }
 import ./blocks { Block, BlockId, Stretch, are_those_touching }
-import ./bounds { are_late, are_tight, item_count, start_at_changes, starts_at_change, touches }
 import ./compare
-import ./coverage { blocks_cover, covers, describes, is_before, is_ordered, is_unchanged }
 import ./equality
-import ./events { are_complete, are_true, have_vanished }
 import ./identity { Succession, has_own_ids, keeps_ids, reuses_no_id }
-import ./lemmas
 import ./livediff { BatchReport, StretchReport }
+import ./patching { Difference, is_patch }
 import ./recompare { Outcome, is_answer }
 import ./regions { Region, Side, Span }
-import ./reports {
+import ./sequence { Sequence }
+import ./tries { Tries }
+import ./proofs/batch_rules {
   are_recompared, are_separate, hold_edits, holds, ids_stay_put, is_marked, is_outside,
   is_recompared, keeps_blocks_between, stay_near, tell_of_batch, was_changed,
 }
-import ./sequence { Sequence }
-import ./tries { Tries }
+import ./proofs/bounds {
+  are_late, are_tight, item_count, start_at_changes, starts_at_change, touches,
+}
+import ./proofs/coverage { blocks_cover, covers, describes, is_before, is_ordered, is_unchanged }
+import ./proofs/event_rules { are_complete, are_true, have_vanished }
+import ./proofs/lemmas
 
 // The blocks from before a batch, and the differences that it made to one copy.
 data Batch { blocks: [Block], side: Side, made: [Difference], budget: Size }

@@ -1,15 +1,15 @@
 // A caller that keeps its own marks, and only ever looks at the reports. This file is only here for
 // its proofs, and users can't import it.
 
-import ./blocks { is_moved }
-import ./bounds { blocks_in, touches }
-import ./events { are_complete, are_true, given_by, is_true, settled_by, tell_of }
-import ./identity { keeps_blocks_outside }
-import ./livediff { BatchReport, Block, BlockId, Diff, Edit, Event, Region, Side, StretchReport }
-import ./reports {
+import ../blocks { is_moved }
+import ../identity { keeps_blocks_outside }
+import ../livediff { BatchReport, Block, BlockId, Diff, Edit, Event, Region, Side, StretchReport }
+import ./batch_rules {
   are_recompared, are_separate, holds, ids_stay_put, is_outside, is_recompared,
   keeps_blocks_between,
 }
+import ./bounds { blocks_in, touches }
+import ./event_rules { are_complete, are_true, given_by, is_true, settled_by, tell_of }
 
 pub type Marks = Map<BlockId, Block>
 

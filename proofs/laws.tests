@@ -1,7 +1,7 @@
 // A law says nothing of a call that panics, so each is run once too.
 
-import ./helpers { lines }
-import ./livediff { Edit }
+import ../helpers { lines }
+import ../livediff { Edit }
 
 test "the laws about reverting and refining run to their ends" {
   var diff = Diff.new(lines("a b c d e f g"), lines("W a b c d e f Z"), budget: 2)

@@ -1,9 +1,9 @@
 // What it means for a block or a stretch to be no larger than it should be. The terms in
 // coverage.stet would allow one that's the whole file. Like those, these are never compiled.
 
-import ./blocks { Block }
+import ../blocks { Block }
+import ../regions { Region, Side, Span }
 import ./coverage { blocks_cover, is_unchanged, regions_of }
-import ./regions { Region, Side, Span }
 
 // The same as `Region.size`, which the claims don't share with the code that they judge.
 pub spec fn item_count(region: Region) -> Int {

@@ -1,4 +1,4 @@
-import ./helpers { lines }
+import ../helpers { lines }
 
 test "the marks follow an edit, a refinement and a full recomparison" {
   var diff = Diff.new(lines("a b c d e f g"), lines("a b c d e f Z"), budget: 2)

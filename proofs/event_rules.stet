@@ -1,10 +1,10 @@
 // What it means for a report's events to be complete and true. The claims in the other modules are
 // written in these terms, which are never compiled.
 
-import ./blocks { Block, BlockId }
+import ../blocks { Block, BlockId }
+import ../identity { Event, Succession, meet }
+import ../regions { Region, Side }
 import ./bounds { blocks_in, item_count, touches }
-import ./identity { Event, Succession, meet }
-import ./regions { Region, Side }
 
 // The block that an event gives the caller, unless it's about one that's gone.
 pub spec fn given_by(event: Event) -> [Block] {

@@ -1,9 +1,9 @@
 // What it means for some regions to account for every difference. The claims in the other modules
 // are written in these terms, which are never compiled.
 
-import ./blocks { Block, Stretch }
-import ./recompare { Outcome }
-import ./regions { Region }
+import ../blocks { Block, Stretch }
+import ../recompare { Outcome }
+import ../regions { Region }
 
 // Whether both copies have the same items from one pair of positions up to another.
 pub spec fn is_unchanged<T: Exact + Equal>(

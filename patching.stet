@@ -2,10 +2,10 @@
 // new items. Nothing here reads a block.
 
 import ./compare
-import ./coverage { is_unchanged }
 import ./livediff { Edit, OutOfRange }
 import ./regions { Region, Span }
 import ./sequence { Sequence }
+import ./proofs/coverage { is_unchanged }
 
 // Why a batch was refused. Each number is an edit's position in the list, counting from 0.
 pub type BatchRefusal =

@@ -1,14 +1,14 @@
 // What it means for a batch's report to be true. The claims in the other modules are written in
 // these terms, which are never compiled.
 
-import ./batches { Difference }
-import ./blocks { Block, is_moved }
+import ../blocks { Block, is_moved }
+import ../identity { keeps_ids, meet }
+import ../livediff { StretchReport }
+import ../patching { Difference }
+import ../regions { Side, Span }
 import ./bounds { blocks_in, is_coarse_if_over, is_late, item_count, touches }
 import ./coverage { blocks_cover, is_before }
-import ./events { are_complete, are_true, have_vanished }
-import ./identity { keeps_ids, meet }
-import ./livediff { StretchReport }
-import ./regions { Side, Span }
+import ./event_rules { are_complete, are_true, have_vanished }
 
 // Whether there's an unchanged item between any two stretches.
 pub spec fn are_separate(stretches: [StretchReport]) -> Bool {

@@ -2,7 +2,10 @@
 // edited, and it's closed again around new blocks. The later lemmas tie that to the report, and
 // the last two are for `recompare_all`.
 
-import ./blocks { Block, Stretch, are_moved, are_those_touching, stretch_around }
+import ../blocks { Block, Stretch, are_moved, are_those_touching, stretch_around }
+import ../identity { are_alike, are_apart, keeps_blocks_outside }
+import ../recompare { Outcome }
+import ../regions { Region, Side, Span }
 import ./bounds {
   are_tight, blocks_in, coarse_count, item_count, start_at_changes, total_count, touches,
 }
@@ -10,9 +13,6 @@ import ./coverage {
   are_aligned, blocks_cover, covers, describes, describes_outside, is_before, is_inside,
   is_installed, is_ordered, is_unchanged, is_widening,
 }
-import ./identity { are_alike, are_apart, keeps_blocks_outside }
-import ./recompare { Outcome }
-import ./regions { Region, Side, Span }
 
 pub proof fn opened<T: Exact + Equal>(
   saved: [T],
