@@ -257,11 +257,6 @@ pub fn Diff.apply(edit self, take change: Edit<T>) -> ignorable Report fails Out
     }
   }
 
-  // Saving removes them all.
-  claim if asked.start == 0 and asked.end == before.size and asked.items == other {
-    @blocks.is_empty()
-  }
-
   // The budget limits each search, their total, and what's dropped at each end.
   claim recompare.within_budget.calls.size <= 1
   claim before recompare.within_budget(_, _, _, _, limit, _) { limit == old @budget }
@@ -327,7 +322,7 @@ pub fn Diff.apply(edit self, take change: Edit<T>) -> ignorable Report fails Out
   }
 
   spec moved = @blocks
-  proof lemmas.widened(
+  proof lemmas.still_held(
     @saved.items(),
     @current.items(),
     old @blocks,

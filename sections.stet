@@ -18,8 +18,8 @@ import ./regions { Region, Side, Span }
 import ./sequence { Sequence }
 import ./tries { Tries }
 import ./proofs/batch_rules {
-  are_recompared, are_separate, hold_edits, holds, ids_stay_put, is_marked, is_outside,
-  is_recompared, keeps_blocks_between, stay_near, tell_of_batch, was_changed,
+  are_compact, are_recompared, are_separate, hold_edits, holds, ids_stay_put, is_in_edit_or_block,
+  is_outside, is_recompared, keeps_blocks_between, tell_of_batch, was_changed,
 }
 import ./proofs/bounds {
   are_late, are_tight, item_count, start_at_changes, starts_at_change, touches,
@@ -131,7 +131,7 @@ fn sections_of<T: Key + Owned>(
   )
   claim divide(saved.items(), current.items(), batch, result)
   claim every section in result {
-    is_sound(saved.items(), current.items(), batch, section) and is_near(batch, section)
+    is_sound(saved.items(), current.items(), batch, section) and is_compact(batch, section)
   }
 
   var sections = List<Section>()
@@ -205,7 +205,7 @@ fn Batch.group_from(self, first_edit: Size, first_block: Size, size: ProofOnly<I
     invariant inserted <= if edit_at == 0 { 0 } else { @made[edit_at - 1].after.end }
     invariant ends_with(self, first_edit, edit_at, first_block, block_at, start, end)
 
-    invariant every at in start..end { is_marked(at, @blocks, @side, @made) }
+    invariant every at in start..end { is_in_edit_or_block(at, @blocks, @side, @made) }
     decreases @made.size + @blocks.size - edit_at - block_at
 
     if edit_at < @made.size and @made[edit_at].before.start <= end {
@@ -282,12 +282,12 @@ fn widened<T: Key + Owned>(
 ) -> List<Section> {
   proved require divide(saved.items(), current.items(), batch, sections)
   proved require every section in sections {
-    is_sound(saved.items(), current.items(), batch, section) and is_near(batch, section)
+    is_sound(saved.items(), current.items(), batch, section) and is_compact(batch, section)
   }
 
   claim divide(saved.items(), current.items(), batch, result)
   claim every section in result {
-    is_sound(saved.items(), current.items(), batch, section) and is_near(batch, section)
+    is_sound(saved.items(), current.items(), batch, section) and is_compact(batch, section)
   }
 
   var done = List<Section>(), next: Size = 0, allowance = Allowance { budget: batch.budget }
@@ -296,7 +296,7 @@ fn widened<T: Key + Owned>(
     invariant follow_on(saved.items(), current.items(), done)
     invariant end_of(done, done.size) == end_of(sections, next)
     invariant every earlier in done {
-      is_sound(saved.items(), current.items(), batch, earlier) and is_near(batch, earlier)
+      is_sound(saved.items(), current.items(), batch, earlier) and is_compact(batch, earlier)
     }
 
     decreases sections.size - next
@@ -312,10 +312,11 @@ fn widened<T: Key + Owned>(
       invariant can_follow(saved.items(), current.items(), done, section)
       invariant end_place(section) == end_of(sections, next)
       invariant every earlier in done {
-        is_sound(saved.items(), current.items(), batch, earlier) and is_near(batch, earlier)
+        is_sound(saved.items(), current.items(), batch, earlier) and is_compact(batch, earlier)
       }
 
-      invariant is_sound(saved.items(), current.items(), batch, section) and is_near(batch, section)
+      invariant is_sound(saved.items(), current.items(), batch, section)
+        and is_compact(batch, section)
       decreases section.room
 
       Neighbor { index, is_earlier } =
@@ -505,8 +506,8 @@ fn settle<T: Equal + Owned>(
     batch.side,
     batch.budget,
   )
-  claim if every section in sections { is_near(batch, section) } {
-    stay_near(result.stretches, batch.blocks, batch.side, batch.made, batch.budget)
+  claim if every section in sections { is_compact(batch, section) } {
+    are_compact(result.stretches, batch.blocks, batch.side, batch.made, batch.budget)
   }
 
   claim if sections is [only] and not only.edits.is_empty() and only.outcome.found.is_empty() {
@@ -545,8 +546,8 @@ fn settle<T: Equal + Owned>(
       side,
       batch.budget,
     )
-    invariant if every other in sections { is_near(batch, other) } {
-      stay_near(settled.stretches, batch.blocks, side, batch.made, batch.budget)
+    invariant if every other in sections { is_compact(batch, other) } {
+      are_compact(settled.stretches, batch.blocks, side, batch.made, batch.budget)
     }
 
     invariant if sections is [only]

@@ -130,16 +130,17 @@ pub spec fn was_changed(
 ) -> Bool {
   opaque
 
-  every at in start..end { is_marked(at, blocks, side, made) }
+  every at in start..end { is_in_edit_or_block(at, blocks, side, made) }
 }
 
-pub spec fn is_marked(at: Int, blocks: [Block], side: Side, made: [Difference]) -> Bool {
+// An edit may have left the item as it was, so this doesn't say that it has a mark.
+pub spec fn is_in_edit_or_block(at: Int, blocks: [Block], side: Side, made: [Difference]) -> Bool {
   (any difference in made { difference.before.start <= at < difference.before.end })
     or any block in blocks { block.on(side).start <= at < block.on(side).end }
 }
 
 // Whether each stretch fits the budget, or else has nothing but edits and the blocks from `before`.
-pub spec fn stay_near(
+pub spec fn are_compact(
   stretches: [StretchReport],
   before: [Block],
   side: Side,
@@ -173,6 +174,6 @@ pub spec fn tell_of_batch<T: Exact + Equal>(
     and if made.size > 0 and saved == current {
       stretches.size == 1 and have_vanished(stretches[0].events, before)
     } else {
-      stay_near(stretches, before, side, made, budget)
+      are_compact(stretches, before, side, made, budget)
     }
 }

@@ -124,10 +124,10 @@ fn follow_batch(
   before: ProofOnly<List<Block>>,
   after: ProofOnly<List<Block>>,
 ) {
-  proved require mirrors(marks, before), have_own_ids(before), have_own_ids(after)
+  proved require mirrors(marks, before), share_no_id(before), share_no_id(after)
   proved require are_separate(report.stretches),
     keeps_blocks_between(before, after, report.stretches, report.side)
-  proved require tell_of_stretches(report, before, after)
+  proved require is_batch_accounted_for(report, before, after)
   claim mirrors(marks, after)
 
   shift_marks(edit marks, report)
@@ -207,7 +207,7 @@ spec fn subject(event: Event) -> BlockId {
   if given_by(event).first() is some(block) { block.id } else { settled_by(event)[0] }
 }
 
-spec fn have_own_ids(blocks: [Block]) -> Bool {
+spec fn share_no_id(blocks: [Block]) -> Bool {
   every j in 0..blocks.size {
     every i in 0..j { blocks[i].id != blocks[j].id }
   }
@@ -251,7 +251,7 @@ proof fn caught_up(
 ) {
   spec steady = side.other()
 
-  require mirrors(stale, before), have_own_ids(before), have_own_ids(after)
+  require mirrors(stale, before), share_no_id(before), share_no_id(after)
   require have_moved(stale, moved, stretch, side, growth), have_followed(moved, marks, events)
   require keeps_blocks_outside(before, after, stretch, side, growth)
   require tell_of(events, stretch, before, after, steady)
@@ -296,7 +296,7 @@ spec fn events_of(report: BatchReport) -> [Event] {
 
 // Whether each block that was or is in a stretch has an event, and each event either gives a block
 // that's in a stretch now, or says that one is gone.
-spec fn tell_of_stretches(report: BatchReport, before: [Block], after: [Block]) -> Bool {
+spec fn is_batch_accounted_for(report: BatchReport, before: [Block], after: [Block]) -> Bool {
   events = events_of(report)
   (every block in before + after {
     is_outside(block, report.stretches, report.side)
@@ -317,9 +317,11 @@ proof fn batch_is_told(
   require are_recompared(saved, current, before, after, report.stretches, report.side, budget)
   require ids_stay_put(before, after, report.side)
 
-  claim tell_of_stretches(report, before, after)
+  claim is_batch_accounted_for(report, before, after)
 
-  prove every stretch in report.stretches { tells_of(stretch, before, after, steady) } by {
+  prove every stretch in report.stretches {
+    is_stretch_accounted_for(stretch, before, after, steady)
+  } by {
     stretch_is_told(saved, current, before, after, stretch, report.side, budget)
   }
 }
@@ -332,7 +334,13 @@ spec fn is_borne_out(event: Event, after: [Block]) -> Bool {
   }
 }
 
-spec fn tells_of(stretch: StretchReport, before: [Block], after: [Block], steady: Side) -> Bool {
+// What `is_batch_accounted_for` says, of just one stretch.
+spec fn is_stretch_accounted_for(
+  stretch: StretchReport,
+  before: [Block],
+  after: [Block],
+  steady: Side,
+) -> Bool {
   (every block in before + after {
     not touches(block.on(steady), stretch.region.on(steady))
       or any event in stretch.events { subject(event) == block.id }
@@ -356,7 +364,7 @@ proof fn stretch_is_told(
   require is_recompared(saved, current, was, now, stretch, side, budget),
     ids_stay_put(before, after, side)
 
-  claim tells_of(stretch, before, after, steady)
+  claim is_stretch_accounted_for(stretch, before, after, steady)
 
   every_block_is_told(stretch.events, was, now, steady)
 

@@ -159,7 +159,7 @@ pub proof fn fewer_coarse(blocks: [Block], outcome: Outcome, installed: [Block],
 // The stretch that was opened for an edit, and then maybe widened, still holds just the blocks that
 // it touches in the copy that wasn't edited. Moving them has changed nothing that their ids rest
 // on.
-pub proof fn widened<T: Exact + Equal>(
+pub proof fn still_held<T: Exact + Equal>(
   saved: [T],
   current: [T],
   blocks: [Block],

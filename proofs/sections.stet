@@ -175,7 +175,7 @@ spec fn is_moved_to(block: Block, region: Region, side: Side, shift: Int) -> Boo
 }
 
 // Whether a section fits the budget, or else has nothing but edits and old blocks.
-spec fn is_near(batch: Batch, section: Section) -> Bool {
+spec fn is_compact(batch: Batch, section: Section) -> Bool {
   opaque
 
   span = section.outcome.stretch.region.on(batch.side)
@@ -322,7 +322,7 @@ proof fn grouped<T: Exact + Equal>(
     is_answer(saved, current, section.outcome, batch.budget)
   }
 
-  claim is_sound(saved, current, batch, section) and is_near(batch, section)
+  claim is_sound(saved, current, batch, section) and is_compact(batch, section)
 
   prove is_placed(batch, section)
 }
@@ -358,7 +358,7 @@ proof fn searched<T: Exact + Equal>(saved: [T], current: [T], batch: Batch, sect
     are_tight(saved, current, found),
     are_late(saved, current, region, found)
 
-  claim is_sound(saved, current, batch, section) and is_near(batch, section)
+  claim is_sound(saved, current, batch, section) and is_compact(batch, section)
 }
 
 // If the copies are equal, one stretch with no change can take the place of all the sections.
@@ -492,9 +492,9 @@ proof fn one_more_stretch<T: Exact + Equal>(
     side,
     batch.budget,
   )
-  claim if is_near(batch, section)
-      and stay_near(stretches, batch.blocks, side, batch.made, batch.budget) {
-    stay_near(stretches + [stretch], batch.blocks, side, batch.made, batch.budget)
+  claim if is_compact(batch, section)
+      and are_compact(stretches, batch.blocks, side, batch.made, batch.budget) {
+    are_compact(stretches + [stretch], batch.blocks, side, batch.made, batch.budget)
   }
 
   answered(saved, current, section.outcome, was, now, stretch, side, batch.budget)
