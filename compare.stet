@@ -69,11 +69,15 @@ internal fn slide_last<T: Equal + Owned>(
   last.current.shift(distance)
 }
 
-// Whether it's quicker to compare every pair of a region's items than to hash them. The diff
-// library gives a shortest answer for up to 500 items, so where there's only one, `only_answer`
-// agrees.
+// A search hashes each item, which takes roughly as long as comparing this many pairs. The number
+// only affects speed, since both ways give the same answer.
+const pairs_per_item = 12
+
+// Whether it's quicker to compare every pair of a region's items than to search them. Within its
+// limit the diff library gives a shortest answer, so where there's only one, `only_answer` agrees.
 fn is_small(region: Region) -> Bool {
-  region.size() <= 500 and region.saved.size() * region.current.size() <= 12 * region.size()
+  region.size() <= shortest.library_limit
+    and region.saved.size() * region.current.size() <= pairs_per_item * region.size()
 }
 
 // Compares every pair of items. If the equal pairs come in the same order in both copies, and no
@@ -138,9 +142,9 @@ pub fn trimmed<T: Equal + Owned>(
   )
 }
 
-// The diff library, or else shortest.stet, says where the copies meet again after each difference.
-// From there, the equal run is followed as far as it goes. That never makes the answer longer, and
-// it means that among repeated items a difference comes as late in the region as it can.
+// The pairs from shortest.stet say where the copies meet again after each difference. From there,
+// the equal run is followed as far as it goes. That never makes the answer longer, and it means
+// that among repeated items a difference comes as late in the region as it can.
 fn search<T: Key + Owned>(
   saved: Sequence<T>,
   current: Sequence<T>,
@@ -156,7 +160,7 @@ fn search<T: Key + Owned>(
   before = saved.view(region.saved.start, region.saved.end)
   after = current.view(region.current.start, region.current.end)
   var found = List<Region>(), rest = region
-  for change in shortest.shortened(before, after, diff.items(before, after)) {
+  for (before_index, after_index) in shortest.pairs(before, after) {
     invariant is_inside(rest, region)
       and rest.saved.end == region.saved.end
       and rest.current.end == region.current.end
@@ -172,7 +176,6 @@ fn search<T: Key + Owned>(
       found,
     )
 
-    :same(before_index, after_index) = change else continue
     if before_index >= before.size or after_index >= after.size {
       panic("a search only pairs items that are there")
     }

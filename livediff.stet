@@ -17,6 +17,7 @@ import ./recompare { Outcome }
 import ./regions
 import ./sections
 import ./sequence
+import ./shortest
 import ./proofs/batch_rules { are_separate, is_outside, shift_at, tell_of_batch }
 import ./proofs/bounds {
   blocks_in, coarse_count, drops_equal_ends, is_coarse_if_over, is_confined, is_full_comparison,
@@ -40,6 +41,9 @@ pub type Sequence<T: Owned> = sequence.Sequence<T>
 
 // Searching this many lines of source code takes about 2 ms at worst.
 pub const default_budget = 2000
+
+// An edit searches no more items than its budget, so with this one it can't miss the fewest marks.
+claim default_budget <= shortest.search_limit
 
 // Replaces the items of one copy from `start` up to but not including `end` with `items`.
 pub data Edit<T: Owned> { side: Side = :current, start: Int, end: Int, items: List<T> }

@@ -1,29 +1,33 @@
-// Finds the fewest items that have to be marked, where the diff library may not. That only promises
-// a shortest answer if at most 500 items differ.
+// Pairs the equal items of two lists, so that as few as possible are left to be marked.
 
-import diff { ItemChange }
+import diff
 
-const library_limit = 500
+// The diff library only promises a shortest answer if at most this many items differ.
+pub const library_limit = 500
 
-// The search's time and memory go with this times the lists' sizes.
-const search_limit = 2000
+// The search here finds one if at most this many do. Its time and memory go with this times the
+// lists' sizes. README.md promises the fewest marks up to it, and `default_budget` mustn't exceed
+// it.
+pub const search_limit = 2000
 
-// Takes the library's answer for two lists. If a shorter one marks at most 2,000 items, this
-// returns just the pairs of a shortest one instead.
-internal fn shortened<T: Key + Copy>(
-  before: [T],
-  after: [T],
-  take proposed: List<ItemChange>,
-) -> List<ItemChange> {
-  marked = proposed.count(change => change is not :same(_, _))
+// Returns the indexes of the items to leave unmarked, as pairs in order. They're the diff
+// library's, unless there's a shorter answer within the `search_limit`.
+internal fn pairs<T: Key + Copy>(before: [T], after: [T]) -> List<(Size, Size)> {
+  proposed = library_pairs(before, after)
+  marked = before.size + after.size - 2 * proposed.size
   if marked <= library_limit { return proposed }
 
   // The items that are removed outnumber those that are added by the difference in size.
   most_removed = (min(marked - 1, search_limit) + before.size - after.size).floor_div(2)
   (these, those) = candidates(before, after, most_removed) else return proposed
   left = most_removed - (before.size - these.numbers.size)
-  pairs = latest_pairs(these.numbers, those.numbers, left) else return proposed
-  pairs.map(((this, that)) => ItemChange.same(these.indexes[this], those.indexes[that]))
+  found = latest_pairs(these.numbers, those.numbers, left) else return proposed
+  found.map(((this, that)) => (these.indexes[this], those.indexes[that]))
+}
+
+fn library_pairs<T: Key>(before: [T], after: [T]) -> List<(Size, Size)> {
+  diff.items(before, after)
+    .filter_map(change => if change is :same(this, that) { (this, that) } else { none })
 }
 
 // Some of a list's items, as numbers that are equal just where the items are, and their indexes.
@@ -87,8 +91,8 @@ fn Candidates.push(edit self, number: Size, index: Size) {
 // 64 items at a time, and then picks the pairs on its way back.
 fn latest_pairs(before: [Size], after: [Size], most_removed: Int) -> List<(Size, Size)>? {
   proved require most_removed <= Size.largest()
-  claim if result is some(pairs) {
-    every pair in pairs { pair.0 < before.size and pair.1 < after.size }
+  claim if result is some(found) {
+    every pair in found { pair.0 < before.size and pair.1 < after.size }
   }
 
   if most_removed < max(before.size - after.size, 0) { return none }
@@ -109,7 +113,7 @@ fn latest_pairs(before: [Size], after: [Size], most_removed: Int) -> List<(Size,
   if removed > most_removed { return none }
 
   // Each item is passed over if it can be, so chance matches don't break up a long cut or paste.
-  var pairs = List<(Size, Size)>(), that = those.size
+  var found = List<(Size, Size)>(), that = those.size
   for strip in reverse strips {
     Strip { start, end, low, high, .. } = strip
     carries = copy strip.carries
@@ -120,11 +124,11 @@ fn latest_pairs(before: [Size], after: [Size], most_removed: Int) -> List<(Size,
       if that <= low or (spare[that - low] & bit) != 0 { continue }
       that -= 1
       while that > low and (spare[that - low] & bit) == 0 { that -= 1 }
-      pairs.push((these.size - 1 - this, those.size - 1 - that))
+      found.push((these.size - 1 - this, those.size - 1 - that))
     }
   }
 
-  pairs
+  found
 }
 
 // The first list's items from `start` to `end` can only be paired with the second's from `low` to
