@@ -2,9 +2,9 @@
 
 import ./blocks { Block, Stretch }
 import ./compare
+import ./neighbors { Row, Widened }
 import ./regions { Region, Span }
 import ./sequence { Sequence }
-import ./tries { Tries }
 import ./proofs/bounds {
   are_late, are_tight, drops_equal_ends, fits_budget, fits_without, item_count, search_cost,
 }
@@ -122,111 +122,25 @@ internal fn within_budget<T: Key + Owned>(
   claim compare.differences.calls.size == result.searched.size
   claim every compare.differences(_, _, region) returned _ { result.searched.has(region) }
 
-  (alone, unspent) = by_itself(saved, current, stretch, budget, inserted)
+  (alone, room) = by_itself(saved, current, stretch, budget, inserted)
   if alone.is_coarse { return alone }
 
-  spec is_clear = alone.found.is_empty()
-  var outcome = alone, left = unspent, tries = Tries {}
-  while widened(saved, current, blocks, outcome, left, tries) is some(wider) {
-    // Each pass leaves a complete answer, so it is safe to stop whenever the budget runs out.
-    invariant covers(saved.items(), current.items(), outcome.stretch.region, outcome.found)
-    invariant are_late(saved.items(), current.items(), outcome.stretch.region, outcome.found)
-    invariant outcome.found.is_empty()
-      or fits_budget(
-        saved.items(),
-        current.items(),
-        outcome.found[0],
-        outcome.found[outcome.found.size - 1],
-        budget,
-      )
-    invariant left <= budget
-    invariant if is_clear { outcome.stretch == stretch and outcome.found.is_empty() }
-    invariant left >= 0 and outcome.searched.sum(region => search_cost(region)) <= budget - left
-    decreases left
-
-    left -= wider.region.size()
-    outcome.searched = proof_only(outcome.searched + [wider.region])
-    found = compare.differences(saved, current, wider.region)
-    prove if found.last() is some(last) {
-      fits_without(saved.items(), current.items(), found[0], last, 0, budget)
-    }
-
-    together = Outcome { stretch: wider, found, searched: outcome.searched }
-    is_earlier = wider.blocks.start < outcome.stretch.blocks.start
-    neighbor = blocks[if is_earlier { wider.blocks.start } else { wider.blocks.end - 1 }]
-    if compare.marked(together.found) < compare.marked(outcome.found) + neighbor.region().size() {
-      outcome = together
-      tries.take_in()
-    } else {
-      tries.leave(is_earlier, widened(saved, current, blocks, together, left, Tries {}) is not none)
-    }
+  held = stretch.blocks
+  row = Row { earlier: blocks[..held.start], own: stretch.region, later: blocks[held.end..] }
+  turn = neighbors.take_turn(saved, current, row, alone.found, room, (_, _, _) => true)
+  searched: ProofOnly<List<Region>> = proof_only(alone.searched + turn.searched)
+  Widened { reach, found } = take turn.widened else return Outcome { ..alone, searched }
+  wider = Stretch {
+    region: reach.region,
+    blocks: Span { start: reach.first, end: held.end + reach.end },
   }
 
-  outcome
+  Outcome { stretch: wider, found, searched }
 }
 
 // Items that were only added, or only removed, have nothing to be compared with.
 fn cost(region: Region) -> Int {
   if region.saved.is_empty() or region.current.is_empty() { 0 } else { region.size() }
-}
-
-// Returns the stretch along with the next neighbor to try, if what lies between them is no real
-// anchor, and the wider stretch has at most `room` items. Without this, removing one blank line
-// and adding another would leave two marks that cancel out.
-fn widened<T: Equal + Owned>(
-  saved: Sequence<T>,
-  current: Sequence<T>,
-  blocks: [Block],
-  outcome: Outcome,
-  room: Int,
-  tries: Tries,
-) -> Stretch? {
-  proved require describes_outside(saved.items(), current.items(), blocks, outcome.stretch)
-  proved require covers(saved.items(), current.items(), outcome.stretch.region, outcome.found)
-  claim if result is some(wider) {
-    describes_outside(saved.items(), current.items(), blocks, wider)
-  }
-
-  claim if result is some(wider) { is_widening(blocks, outcome.stretch, wider) }
-  claim if result is some(wider) { 0 < wider.region.size() <= room }
-
-  first = try outcome.found.first()
-  last = try outcome.found.last()
-  Stretch { region, blocks: held } = outcome.stretch
-  var earlier: Stretch? = none
-  if not tries.has_left_earlier and blocks.get(held.start - 1) is some(block) {
-    wider = block.region().through(region)
-    if wider.size() <= room
-        and (tries.is_loose or can_meet(saved, current, block.region(), first)) {
-      earlier = Stretch { region: wider, blocks: Span { start: held.start - 1, end: held.end } }
-      if not tries.is_later_first { return earlier }
-    }
-  }
-
-  if not tries.has_left_later and blocks.get(held.end) is some(block) {
-    wider = region.through(block.region())
-    if wider.size() <= room and (tries.is_loose or can_meet(saved, current, last, block.region())) {
-      return Stretch { region: wider, blocks: Span { start: held.start, end: held.end + 1 } }
-    }
-  }
-
-  earlier
-}
-
-// Whether either of two changes could just as well be on the far side of the items between them.
-internal fn can_meet<T: Equal + Owned>(
-  saved: Sequence<T>,
-  current: Sequence<T>,
-  earlier: Region,
-  later: Region,
-) -> Bool {
-  proved require later.saved.end <= saved.size, later.current.end <= current.size
-  proved require is_before(earlier, later)
-  proved require later.saved.start - earlier.saved.end == later.current.start - earlier.current.end
-
-  gap = later.saved.start - earlier.saved.end
-  saved.equal_after(earlier.saved.start, current, earlier.current.start, gap) == gap
-    or saved.equal_before(later.saved.end, current, later.current.end, gap) == gap
 }
 
 // Whether an outcome accounts for every difference in its stretch, and is coarse just when that's

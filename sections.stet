@@ -12,11 +12,11 @@ import ./compare
 import ./equality
 import ./identity { Succession, has_own_ids, keeps_ids, reuses_no_id }
 import ./livediff { BatchReport, StretchReport }
+import ./neighbors { Neighbor, Row, Widened }
 import ./patching { Difference, is_patch }
 import ./recompare { Outcome, is_answer }
 import ./regions { Region, Side, Span }
 import ./sequence { Sequence }
-import ./tries { Tries }
 import ./proofs/batch_rules {
   are_compact, are_recompared, are_separate, hold_edits, holds, ids_stay_put, is_in_edit_or_block,
   is_outside, is_recompared, keeps_blocks_between, tell_of_batch, was_changed,
@@ -39,22 +39,21 @@ fn Section.region(self) -> Region { @outcome.stretch.region }
 
 fn Section.held(self) -> Span { @outcome.stretch.blocks }
 
-fn Section.first_change(self) -> Region? {
-  if @edits.is_empty() { @region() } else { @outcome.found.first() }
-}
+Section is Neighbor {
+  fn extent(self) -> Region { @region() }
 
-fn Section.last_change(self) -> Region? {
-  if @edits.is_empty() { @region() } else { @outcome.found.last() }
-}
+  fn first_change(self) -> Region? {
+    if @edits.is_empty() { @region() } else { @outcome.found.first() }
+  }
 
-// How many items its changes have.
-fn Section.marked(self) -> i128 {
-  if @edits.is_empty() { @region().size() } else { compare.marked(@outcome.found) }
-}
+  fn last_change(self) -> Region? {
+    if @edits.is_empty() { @region() } else { @outcome.found.last() }
+  }
 
-// A section that a stretch could take in. It's one of those that have had their turn if it's
-// earlier, and else one of those that are still to come.
-data Neighbor { index: Size, is_earlier: Bool }
+  fn marked(self) -> i128 {
+    if @edits.is_empty() { @region().size() } else { compare.marked(@outcome.found) }
+  }
+}
 
 // Some edits and old blocks that touch, by their indexes. `span` is where they were in the edited
 // copy, and `inserted` is how many new items the edits have.
@@ -101,7 +100,7 @@ internal fn update<T: Key + Owned>(
   if made.is_empty() { return BatchReport { side, stretches: [] } }
 
   batch = Batch { blocks, side, made, budget }
-  sections = widened(saved, current, batch, sections_of(saved, current, batch, was))
+  sections = with_neighbors(saved, current, batch, sections_of(saved, current, batch, was))
   var settled = settle(saved, current, batch, sections, next_id)
   if equality.cancel_out(saved, current, settled.blocks, edit differs_at) {
     whole = joined(sections[0], sections[sections.size - 1])
@@ -274,7 +273,7 @@ fn Batch.lead_after(self, count: Size) -> Int {
 
 // Lets each stretch in turn take in its neighbors among repeated items, as a single edit's does,
 // for as long as the batch's allowance lasts.
-fn widened<T: Key + Owned>(
+fn with_neighbors<T: Key + Owned>(
   saved: Sequence<T>,
   current: Sequence<T>,
   batch: Batch,
@@ -301,169 +300,39 @@ fn widened<T: Key + Owned>(
 
     decreases sections.size - next
 
-    var section = sections[next], tries = Tries {}
-    next += 1
-    spec first_next = next
-    loop {
-      invariant first_next <= next <= sections.size
-
-      // Whether it takes a neighbor in or leaves it, the section fits between the others.
-      invariant follow_on(saved.items(), current.items(), done)
-      invariant can_follow(saved.items(), current.items(), done, section)
-      invariant end_place(section) == end_of(sections, next)
-      invariant every earlier in done {
-        is_sound(saved.items(), current.items(), batch, earlier) and is_compact(batch, earlier)
-      }
-
-      invariant is_sound(saved.items(), current.items(), batch, section)
-        and is_compact(batch, section)
-      decreases section.room
-
-      Neighbor { index, is_earlier } =
-        next_neighbor(saved, current, batch, done, section, sections, next, tries) else break
-      other = if is_earlier { done[index] } else { sections[index] }
-      spec (first, last) = if is_earlier { (other, section) } else { (section, other) }
-      proof spanned(saved.items(), current.items(), batch, first, last)
-      var wider = if is_earlier { joined(other, section) } else { joined(section, other) }
-      size = wider.region().size()
-      marked = section.marked() + other.marked()
-      if not allowance.spend(size, marked, section.edits.end) { break }
-
-      section.room -= size
-      wider.room = section.room
-      wider.outcome.found = compare.differences(saved, current, wider.region())
-      proof searched(saved.items(), current.items(), batch, wider)
-      (count, after) = if is_earlier { (index, next) } else { (done.size, index + 1) }
-      if wider.marked() < marked {
-        section = wider
-        done.truncate(count)
-        next = after
-        tries.take_in()
-      } else {
-        beyond =
-          next_neighbor(saved, current, batch, done[..count], wider, sections, after, Tries {})
-        tries.leave(is_earlier, beyond is not none)
-      }
+    own = sections[next]
+    row = Row { earlier: done[..], own: own.region(), later: sections[next + 1..] }
+    turn = neighbors.take_turn(
+      saved,
+      current,
+      row,
+      own.outcome.found,
+      own.room,
+      (taken, size, marked) => allowance.spend(
+        size,
+        marked,
+        last_of(own, row.later, taken).edits.end,
+      ),
+    )
+    var section = own
+    if take turn.widened is some(Widened { reach, found }) {
+      section = joined(done.get(reach.first) else own, last_of(own, row.later, reach.end))
+      section.outcome.found = found
+      done.truncate(reach.first)
+      next += reach.end
     }
 
     proof one_more(saved.items(), current.items(), done, section)
     done.push(section)
+    next += 1
   }
 
   done
 }
 
-// Returns the neighbor that a section should try next, if there is one.
-fn next_neighbor<T: Equal + Owned>(
-  saved: Sequence<T>,
-  current: Sequence<T>,
-  batch: Batch,
-  earlier: [Section],
-  section: Section,
-  sections: [Section],
-  next: Size,
-  tries: Tries,
-) -> Neighbor? {
-  proved require follow_on(saved.items(), current.items(), earlier)
-  proved require can_follow(saved.items(), current.items(), earlier, section)
-  proved require every other in earlier { is_sound(saved.items(), current.items(), batch, other) }
-  proved require follow_on(saved.items(), current.items(), sections)
-  proved require 0 < next <= sections.size, end_place(section) == end_of(sections, next)
-  proved require every other in sections { is_sound(saved.items(), current.items(), batch, other) }
-  proved require is_sound(saved.items(), current.items(), batch, section)
-  claim if result is some(Neighbor { index, is_earlier }) {
-    not section.edits.is_empty()
-      and if is_earlier {
-        index < earlier.size
-          and comes_before(earlier[index], section)
-          and count_through(earlier[index], section) <= section.room
-      } else {
-        next <= index < sections.size
-          and comes_before(section, sections[index])
-          and count_through(section, sections[index]) <= section.room
-      }
-  }
-
-  var back: Neighbor? = none
-  if not tries.has_left_earlier
-      and reach_back(saved, current, batch, earlier, section, tries.is_loose) is some(index) {
-    back = Neighbor { index, is_earlier: true }
-    if not tries.is_later_first { return back }
-  }
-
-  if not tries.has_left_later
-      and reach_on(saved, current, batch, section, sections, next, tries.is_loose) is some(index) {
-    return Neighbor { index, is_earlier: false }
-  }
-
-  back
-}
-
-// Returns the index of the last of the `earlier` sections that has a change, if a section could
-// take in all of them from there on. Stopping where the room runs out keeps each stretch from
-// looking through all those that have no change.
-fn reach_back<T: Equal + Owned>(
-  saved: Sequence<T>,
-  current: Sequence<T>,
-  batch: Batch,
-  earlier: [Section],
-  section: Section,
-  is_loose: Bool,
-) -> Size? {
-  proved require follow_on(saved.items(), current.items(), earlier)
-  proved require can_follow(saved.items(), current.items(), earlier, section)
-  proved require every other in earlier { is_sound(saved.items(), current.items(), batch, other) }
-  proved require is_sound(saved.items(), current.items(), batch, section)
-  claim if result is some(first) {
-    first < earlier.size
-      and not section.edits.is_empty()
-      and comes_before(earlier[first], section)
-      and count_through(earlier[first], section) <= section.room
-  }
-
-  own = try section.outcome.found.first()
-  for index, neighbor in reverse earlier {
-    invariant lead_at(end_of(earlier, index)) == own.current.start - own.saved.start
-
-    if neighbor.region().through(section.region()).size() > section.room { break }
-    change = neighbor.last_change() else continue
-    return if is_loose or recompare.can_meet(saved, current, change, own) { index } else { none }
-  }
-
-  none
-}
-
-// The same, for the first of the sections from `next` on that has a change.
-fn reach_on<T: Equal + Owned>(
-  saved: Sequence<T>,
-  current: Sequence<T>,
-  batch: Batch,
-  section: Section,
-  sections: [Section],
-  next: Size,
-  is_loose: Bool,
-) -> Size? {
-  proved require follow_on(saved.items(), current.items(), sections)
-  proved require 0 < next <= sections.size, end_place(section) == end_of(sections, next)
-  proved require every other in sections { is_sound(saved.items(), current.items(), batch, other) }
-  proved require is_sound(saved.items(), current.items(), batch, section)
-  claim if result is some(last) {
-    next <= last < sections.size
-      and not section.edits.is_empty()
-      and comes_before(section, sections[last])
-      and count_through(section, sections[last]) <= section.room
-  }
-
-  own = try section.outcome.found.last()
-  for index in next..sections.size {
-    invariant lead_at(end_of(sections, index)) == own.current.end - own.saved.end
-
-    if section.region().through(sections[index].region()).size() > section.room { break }
-    change = sections[index].first_change() else continue
-    return if is_loose or recompare.can_meet(saved, current, own, change) { index } else { none }
-  }
-
-  none
+// The last section in a stretch, once it has taken in `count` of the later ones.
+fn last_of(own: Section, later: [Section], count: Size) -> read Section {
+  later.get(count - 1) else own
 }
 
 // Returns a section that has all from one's start to the end of a later one, and no change yet.
