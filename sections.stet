@@ -31,27 +31,55 @@ import ./proofs/lemmas
 // The blocks from before a batch, and the differences that it made to one copy.
 data Batch { blocks: [Block], side: Side, made: [Difference], budget: Size }
 
-// The region is as it is after the batch, and the indexes are those of the old blocks and of the
-// edits. `room` is what's left of a stretch's budget.
-data Section { outcome: Outcome, edits: Span, room: Int = 0 }
+// The regions are as they are after the batch, and the indexes are those of the old blocks and of
+// the edits.
+type Section =
+  | moved(region: Region, held: Span, edits_before: Size)  // An old block that no edit touches.
+  | edited(outcome: Outcome, edits: Span, room: Int)  // A stretch, and what's left of its budget.
 
-fn Section.region(self) -> Region { @outcome.stretch.region }
+fn Section.region(self) -> Region {
+  match self {
+    :moved(region, _, _) => region
+    :edited(outcome, _, _) => outcome.stretch.region
+  }
+}
 
-fn Section.held(self) -> Span { @outcome.stretch.blocks }
+fn Section.held(self) -> Span {
+  match self {
+    :moved(_, held, _) => held
+    :edited(outcome, _, _) => outcome.stretch.blocks
+  }
+}
+
+fn Section.edits(self) -> Span {
+  match self {
+    :moved(_, _, edits_before) => Span { start: edits_before, end: edits_before }
+    :edited(_, edits, _) => edits
+  }
+}
 
 Section is Neighbor {
   fn extent(self) -> Region { @region() }
 
   fn first_change(self) -> Region? {
-    if @edits.is_empty() { @region() } else { @outcome.found.first() }
+    match self {
+      :moved(region, _, _) => region
+      :edited(outcome, _, _) => outcome.found.first()
+    }
   }
 
   fn last_change(self) -> Region? {
-    if @edits.is_empty() { @region() } else { @outcome.found.last() }
+    match self {
+      :moved(region, _, _) => region
+      :edited(outcome, _, _) => outcome.found.last()
+    }
   }
 
   fn marked(self) -> i128 {
-    if @edits.is_empty() { @region().size() } else { compare.marked(@outcome.found) }
+    match self {
+      :moved(region, _, _) => region.size()
+      :edited(outcome, _, _) => compare.marked(outcome.found)
+    }
   }
 }
 
@@ -103,7 +131,7 @@ internal fn update<T: Key + Owned>(
   sections = with_neighbors(saved, current, batch, sections_of(saved, current, batch, was))
   var settled = settle(saved, current, batch, sections, next_id)
   if equality.cancel_out(saved, current, settled.blocks, edit differs_at) {
-    whole = joined(sections[0], sections[sections.size - 1])
+    whole = joined(sections[0], sections[sections.size - 1], [])
     proof cleared(saved.items(), current.items(), batch, sections, whole)
     settled = settle(saved, current, batch, [whole], next_id)
   }
@@ -170,11 +198,13 @@ fn sections_of<T: Key + Owned>(
       group.span.end,
       group.span.end,
     )
-    stretch = Stretch { region: batch.region_of(group, proof_only(was.size)), blocks: group.blocks }
-    var section = Section { outcome: Outcome { stretch, found: [] }, edits: group.edits }
-    if not group.edits.is_empty() {
+    region = batch.region_of(group, proof_only(was.size))
+    section: Section = if group.edits.is_empty() {
+      :moved(region, group.blocks, group.edits.start)
+    } else {
+      stretch = Stretch { region, blocks: group.blocks }
       (outcome, room) = recompare.by_itself(saved, current, stretch, batch.budget, group.inserted)
-      section = Section { outcome, edits: group.edits, room }
+      :edited(outcome, group.edits, room)
     }
 
     proof grouped(saved.items(), current.items(), was, batch, group, section)
@@ -300,34 +330,39 @@ fn with_neighbors<T: Key + Owned>(
 
     decreases sections.size - next
 
-    own = sections[next]
-    row = Row { earlier: done[..], own: own.region(), later: sections[next + 1..] }
-    turn = neighbors.take_turn(
-      saved,
-      current,
-      row,
-      own.outcome.found,
-      own.room,
-      (taken, size, marked) => allowance.spend(
-        size,
-        marked,
-        last_of(own, row.later, taken).edits.end,
-      ),
-    )
-    var section = own
-    if take turn.widened is some(Widened { reach, found }) {
-      section = joined(done.get(reach.first) else own, last_of(own, row.later, reach.end))
-      section.outcome.found = found
+    var section = sections[next]
+    next += 1
+    later = sections[next..]
+    if widened(saved, current, done, section, later, edit allowance)
+        is some(Widened { reach, found }) {
+      section =
+        joined(done.get(reach.first) else section, last_of(section, later, reach.end), found)
       done.truncate(reach.first)
       next += reach.end
     }
 
     proof one_more(saved.items(), current.items(), done, section)
     done.push(section)
-    next += 1
   }
 
   done
+}
+
+// Gives one section its turn, if it's a stretch. Each of the batch's edits adds to the allowance as
+// soon as a stretch has reached it.
+fn widened<T: Key + Owned>(
+  saved: Sequence<T>,
+  current: Sequence<T>,
+  earlier: [Section],
+  own: Section,
+  later: [Section],
+  edit allowance: Allowance,
+) -> Widened? {
+  :edited(outcome, _, room) = own else return none
+  row = Row { earlier, own: own.region(), later }
+  neighbors.take_turn(saved, current, row, outcome.found, room, (taken, size, marked) => {
+    allowance.spend(size, marked, last_of(own, later, taken).edits().end)
+  }).widened
 }
 
 // The last section in a stretch, once it has taken in `count` of the later ones.
@@ -335,14 +370,15 @@ fn last_of(own: Section, later: [Section], count: Size) -> read Section {
   later.get(count - 1) else own
 }
 
-// Returns a section that has all from one's start to the end of a later one, and no change yet.
-fn joined(first: Section, last: Section) -> Section {
+// Returns a stretch that has all from one section's start to the end of a later one, and has had
+// its turn.
+fn joined(first: Section, last: Section, take found: List<Region>) -> Section {
   proved require first == last or comes_before(first, last)
 
   held = Span { start: first.held().start, end: last.held().end }
   stretch = Stretch { region: first.region().through(last.region()), blocks: held }
-  edits = Span { start: first.edits.start, end: last.edits.end }
-  Section { outcome: Outcome { stretch, found: [] }, edits }
+  edits = Span { start: first.edits().start, end: last.edits().end }
+  :edited(Outcome { stretch, found }, edits, 0)
 }
 
 // Returns the blocks that take the place of the old ones, and what became of those in each stretch.
@@ -379,7 +415,7 @@ fn settle<T: Equal + Owned>(
     are_compact(result.stretches, batch.blocks, batch.side, batch.made, batch.budget)
   }
 
-  claim if sections is [only] and not only.edits.is_empty() and only.outcome.found.is_empty() {
+  claim if is_cleared(sections) {
     result.blocks.is_empty()
       and result.stretches.size == 1
       and have_vanished(result.stretches[0].events, batch.blocks)
@@ -419,9 +455,7 @@ fn settle<T: Equal + Owned>(
       are_compact(settled.stretches, batch.blocks, side, batch.made, batch.budget)
     }
 
-    invariant if sections is [only]
-        and not only.edits.is_empty()
-        and only.outcome.found.is_empty() {
+    invariant if is_cleared(sections) {
       settled.blocks.is_empty()
         and settled.stretches.size == done
         and (done == 0 or have_vanished(settled.stretches[0].events, batch.blocks))
@@ -431,67 +465,71 @@ fn settle<T: Equal + Owned>(
     spec from = end_of(sections, done)
     prove is_placed(batch, section)
     previous = batch.blocks[section.held().start..section.held().end]
-    if section.edits.is_empty() {
-      kept = Block.of(previous[0].id, section.region(), previous[0].is_coarse)
-      proof one_more_kept(
-        saved.items(),
-        current.items(),
-        batch,
-        from,
-        section,
-        before.blocks,
-        before.stretches,
-        kept,
-      )
+    match section {
+      :moved(region, _, _) => {
+        kept = Block.of(previous[0].id, region, previous[0].is_coarse)
+        proof one_more_kept(
+          saved.items(),
+          current.items(),
+          batch,
+          from,
+          section,
+          before.blocks,
+          before.stretches,
+          kept,
+        )
 
-      // A block that's kept has its old id, so it gives out none and moves none.
-      proof more_ids(
-        batch.blocks,
-        section.held(),
-        first_id,
-        before.blocks,
-        before.next_id,
-        [kept],
-        before.next_id,
-      )
-      prove ids_stay_put(batch.blocks, [kept], side)
-      settled.blocks.push(kept)
-    } else {
-      Succession { blocks: now, events } =
-        identity.succeed(previous, section.outcome, batch.side.other(), edit settled.next_id)
-      shift = batch.shift_after(section.edits.end)
-      stretch = StretchReport { region: section.region(), shift, events }
-      proof one_more_stretch(
-        saved.items(),
-        current.items(),
-        batch,
-        from,
-        section,
-        before.blocks,
-        before.stretches,
-        now,
-        stretch,
-      )
-      proof more_ids(
-        batch.blocks,
-        section.held(),
-        first_id,
-        before.blocks,
-        before.next_id,
-        now,
-        settled.next_id,
-      )
-      proof stayed_put(
-        batch.blocks,
-        section.held(),
-        first_id,
-        before.next_id,
-        now,
-        settled.next_id,
-        side,
-      )
-      settled.blocks.extend(now)
-      settled.stretches.push(stretch)
+        // A block that's kept has its old id, so it gives out none and moves none.
+        proof more_ids(
+          batch.blocks,
+          section.held(),
+          first_id,
+          before.blocks,
+          before.next_id,
+          [kept],
+          before.next_id,
+        )
+        prove ids_stay_put(batch.blocks, [kept], side)
+        settled.blocks.push(kept)
+      }
+      :edited(outcome, edits, _) => {
+        Succession { blocks: now, events } =
+          identity.succeed(previous, outcome, batch.side.other(), edit settled.next_id)
+        shift = batch.shift_after(edits.end)
+        stretch = StretchReport { region: section.region(), shift, events }
+        proof one_more_stretch(
+          saved.items(),
+          current.items(),
+          batch,
+          from,
+          section,
+          outcome,
+          before.blocks,
+          before.stretches,
+          now,
+          stretch,
+        )
+        proof more_ids(
+          batch.blocks,
+          section.held(),
+          first_id,
+          before.blocks,
+          before.next_id,
+          now,
+          settled.next_id,
+        )
+        proof stayed_put(
+          batch.blocks,
+          section.held(),
+          first_id,
+          before.next_id,
+          now,
+          settled.next_id,
+          side,
+        )
+        settled.blocks.extend(now)
+        settled.stretches.push(stretch)
+      }
     }
   }
 

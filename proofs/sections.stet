@@ -24,22 +24,22 @@ spec fn is_edited<T: Exact + Equal>(
 spec data Place { saved: Int, current: Int, blocks: Int, edits: Int }
 
 spec fn start_place(section: Section) -> Place {
-  region = section.outcome.stretch.region
+  region = section.region()
   Place {
     saved: region.saved.start,
     current: region.current.start,
-    blocks: section.outcome.stretch.blocks.start,
-    edits: section.edits.start,
+    blocks: section.held().start,
+    edits: section.edits().start,
   }
 }
 
 spec fn end_place(section: Section) -> Place {
-  region = section.outcome.stretch.region
+  region = section.region()
   Place {
     saved: region.saved.end,
     current: region.current.end,
-    blocks: section.outcome.stretch.blocks.end,
-    edits: section.edits.end,
+    blocks: section.held().end,
+    edits: section.edits().end,
   }
 }
 
@@ -52,8 +52,6 @@ spec fn end_of(sections: [Section], count: Int) -> Place {
   }
 }
 
-spec fn lead_at(place: Place) -> Int { place.current - place.saved }
-
 // Whether there's no change, old block or edit from one place to another.
 spec fn is_gap<T: Exact + Equal>(saved: [T], current: [T], from: Place, to: Place) -> Bool {
   is_unchanged(saved, current, from.saved, from.current, to.saved, to.current)
@@ -62,16 +60,9 @@ spec fn is_gap<T: Exact + Equal>(saved: [T], current: [T], from: Place, to: Plac
 }
 
 spec fn comes_before(earlier: Section, later: Section) -> Bool {
-  is_before(earlier.outcome.stretch.region, later.outcome.stretch.region)
-    and earlier.outcome.stretch.blocks.end <= later.outcome.stretch.blocks.start
-    and earlier.edits.end <= later.edits.start
-}
-
-spec fn count_through(first: Section, last: Section) -> Int {
-  end_place(last).saved
-    - start_place(first).saved
-    + end_place(last).current
-    - start_place(first).current
+  is_before(earlier.region(), later.region())
+    and earlier.held().end <= later.held().start
+    and earlier.edits().end <= later.edits().start
 }
 
 // Whether some sections are in order from the start of the copies, with only gaps between them.
@@ -122,19 +113,17 @@ spec fn lead_for(batch: Batch, count: Int) -> Int {
 
 // Whether a section has the old blocks and the edits that it says it has.
 spec fn is_placed(batch: Batch, section: Section) -> Bool {
-  region = section.outcome.stretch.region
+  region = section.region()
   steady = batch.side.other()
-  are_those_touching(batch.blocks, section.outcome.stretch.blocks, steady, region.on(steady))
+  are_those_touching(batch.blocks, section.held(), steady, region.on(steady))
     and (every i, block in batch.blocks {
-      (i < section.outcome.stretch.blocks.start
-          or region.on(steady).start <= block.on(steady).start)
-        and (i >= section.outcome.stretch.blocks.end
-          or block.on(steady).end <= region.on(steady).end)
+      (i < section.held().start or region.on(steady).start <= block.on(steady).start)
+        and (i >= section.held().end or block.on(steady).end <= region.on(steady).end)
     })
-    and section.edits.end <= batch.made.size
+    and section.edits().end <= batch.made.size
     and every i, difference in batch.made {
-      (i < section.edits.start or region.on(batch.side).start <= difference.after.start)
-        and (i >= section.edits.end or difference.after.end <= region.on(batch.side).end)
+      (i < section.edits().start or region.on(batch.side).start <= difference.after.start)
+        and (i >= section.edits().end or difference.after.end <= region.on(batch.side).end)
     }
 }
 
@@ -147,25 +136,33 @@ spec fn is_sound<T: Exact + Equal>(
 ) -> Bool {
   opaque
 
-  region = section.outcome.stretch.region
-  held = section.outcome.stretch.blocks
+  region = section.region()
   is_placed(batch, section)
     and region.saved.end <= saved.size
     and region.current.end <= current.size
-    and 0 <= section.room <= batch.budget
-    and if section.edits.is_empty() {
-      held.end == held.start + 1
-        and section.outcome.found.is_empty()
+    and match section {
+      :moved(_, held, edits_before) => held.end == held.start + 1
         and is_moved_to(
           batch.blocks[held.start],
           region,
           batch.side,
-          shift_for(batch, section.edits.end),
+          shift_for(batch, edits_before),
         )
         and (batch.blocks[held.start].is_coarse or starts_at_change(saved, current, region))
-    } else {
-      is_answer(saved, current, section.outcome, batch.budget)
+      :edited(_, _, _) => is_compared_stretch(saved, current, batch, section)
     }
+}
+
+spec fn is_compared_stretch<T: Exact + Equal>(
+  saved: [T],
+  current: [T],
+  batch: Batch,
+  section: Section,
+) -> Bool {
+  section is :edited(outcome, edits, room)
+    and not edits.is_empty()
+    and 0 <= room <= batch.budget
+    and is_answer(saved, current, outcome, batch.budget)
 }
 
 spec fn is_moved_to(block: Block, region: Region, side: Side, shift: Int) -> Bool {
@@ -178,10 +175,10 @@ spec fn is_moved_to(block: Block, region: Region, side: Side, shift: Int) -> Boo
 spec fn is_compact(batch: Batch, section: Section) -> Bool {
   opaque
 
-  span = section.outcome.stretch.region.on(batch.side)
-  start = span.start - shift_for(batch, section.edits.start)
-  end = span.end - shift_for(batch, section.edits.end)
-  item_count(section.outcome.stretch.region) <= batch.budget
+  span = section.region().on(batch.side)
+  start = span.start - shift_for(batch, section.edits().start)
+  end = span.end - shift_for(batch, section.edits().end)
+  item_count(section.region()) <= batch.budget
     or was_changed(start, end, batch.blocks, batch.side, batch.made)
 }
 
@@ -315,11 +312,10 @@ proof fn grouped<T: Exact + Equal>(
     == place_of(batch, group.edits.start, group.blocks.start, group.span.start)
   require end_place(section) == place_of(batch, group.edits.end, group.blocks.end, group.span.end)
   require end_place(section).saved <= saved.size, end_place(section).current <= current.size
-  require 0 <= section.room <= batch.budget
   require if group.edits.is_empty() {
-    section.outcome.found.is_empty()
+    section is :moved(_, _, _)
   } else {
-    is_answer(saved, current, section.outcome, batch.budget)
+    is_compared_stretch(saved, current, batch, section)
   }
 
   claim is_sound(saved, current, batch, section) and is_compact(batch, section)
@@ -344,21 +340,7 @@ proof fn spanned<T: Exact + Equal>(
   require is_sound(saved, current, batch, first), is_sound(saved, current, batch, last)
   require first == last or comes_before(first, last)
 
-  claim is_placed(batch, joined(first, last))
-}
-
-// A stretch that fits the budget is sound once it has been compared.
-proof fn searched<T: Exact + Equal>(saved: [T], current: [T], batch: Batch, section: Section) {
-  spec region = section.outcome.stretch.region
-  spec found = section.outcome.found
-
-  require is_placed(batch, section), not section.edits.is_empty(), not section.outcome.is_coarse
-  require 0 <= section.room <= batch.budget, item_count(region) <= batch.budget
-  require covers(saved, current, region, found),
-    are_tight(saved, current, found),
-    are_late(saved, current, region, found)
-
-  claim is_sound(saved, current, batch, section) and is_compact(batch, section)
+  claim is_placed(batch, joined(first, last, []))
 }
 
 // If the copies are equal, one stretch with no change can take the place of all the sections.
@@ -372,9 +354,14 @@ proof fn cleared<T: Exact + Equal>(
   require saved == current, batch.made.size > 0, sections.size > 0
   require divide(saved, current, batch, sections)
   require every section in sections { is_sound(saved, current, batch, section) }
-  require whole == joined(sections[0], sections[sections.size - 1])
+  require whole == joined(sections[0], sections[sections.size - 1], [])
 
   claim divide(saved, current, batch, [whole]) and is_sound(saved, current, batch, whole)
+}
+
+// Whether there's just one section, which is a stretch with no change.
+spec fn is_cleared(sections: [Section]) -> Bool {
+  sections is [:edited(outcome, _, _)] and outcome.found.is_empty()
 }
 
 // Whether some blocks account for every difference before a place.
@@ -429,7 +416,7 @@ proof fn one_more_kept<T: Exact + Equal>(
   spec to = end_place(section)
 
   require is_ordered(batch.blocks), is_next(saved, current, batch, from, section, blocks, stretches)
-  require section.edits.is_empty(), kept.region() == section.region()
+  require section is :moved(_, _, _), kept.region() == section.region()
   require batch.blocks.get(from.blocks) is some(was)
     and kept.id == was.id
     and kept.is_coarse == was.is_coarse
@@ -456,6 +443,7 @@ proof fn one_more_stretch<T: Exact + Equal>(
   batch: Batch,
   from: Place,
   section: Section,
+  outcome: Outcome,
   blocks: [Block],
   stretches: [StretchReport],
   now: [Block],
@@ -469,11 +457,11 @@ proof fn one_more_stretch<T: Exact + Equal>(
 
   require is_next(saved, current, batch, from, section, blocks, stretches),
     is_placed(batch, section)
-  require not section.edits.is_empty(), region == section.region()
+  require section is :edited(own, _, _) and own == outcome, region == section.region()
   require stretch.shift == shift_for(batch, to.edits)
-  require now.size == section.outcome.found.size
+  require now.size == outcome.found.size
   require every i, block in now {
-    block.region() == section.outcome.found[i] and block.is_coarse == section.outcome.is_coarse
+    block.region() == outcome.found[i] and block.is_coarse == outcome.is_coarse
   }
 
   require keeps_ids(was, now, steady),
@@ -497,7 +485,7 @@ proof fn one_more_stretch<T: Exact + Equal>(
     are_compact(stretches + [stretch], batch.blocks, side, batch.made, batch.budget)
   }
 
-  answered(saved, current, section.outcome, was, now, stretch, side, batch.budget)
+  answered(saved, current, outcome, was, now, stretch, side, batch.budget)
   reached(saved, current, from, blocks, region, now, to)
   still_recompared(saved, current, batch, blocks, stretches, now)
   lemmas.held_blocks(batch.blocks, from.blocks, to.blocks, region, steady)
