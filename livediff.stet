@@ -4,6 +4,7 @@
 pub module
 
 import diff
+import ./batches
 import ./blocks { Stretch }
 import ./bookmarks { Bookmark, add_up, is_bookmark_of }
 import ./compare
@@ -15,7 +16,6 @@ import ./parts
 import ./patching { are_made, is_at_fault, is_batch, is_order_of, is_patch }
 import ./recompare { Outcome }
 import ./regions
-import ./sections
 import ./sequence
 import ./shortest
 import ./proofs/batch_rules { are_separate, is_outside, shift_at, tell_of_batch }
@@ -405,7 +405,7 @@ pub fn Diff.apply_all(edit self, take edits: List<Edit<T>>) -> ignorable BatchRe
     :current => patching.patch(edit @current, edits, order)
   }
 
-  sections.update(
+  batches.update(
     @saved,
     @current,
     edit @blocks,
@@ -455,7 +455,7 @@ pub fn Diff.replace_copy(edit self, side: Side, take items: List<T>) -> ignorabl
     :current => @current = fresh
   }
 
-  report = sections.update(
+  report = batches.update(
     @saved,
     @current,
     edit @blocks,

@@ -8,7 +8,7 @@ import ./sequence { Sequence }
 import ./proofs/bounds {
   are_late, are_tight, drops_equal_ends, fits_budget, fits_without, item_count, search_cost,
 }
-import ./proofs/coverage { covers, describes_outside, is_before, is_same, is_widening }
+import ./proofs/coverage { covers, describes_outside, is_same, is_widening }
 
 // The regions that differ in a stretch. If it's coarse there's just one, which wasn't searched.
 pub data Outcome {

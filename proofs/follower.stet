@@ -9,7 +9,7 @@ import ./batch_rules {
   keeps_blocks_between,
 }
 import ./bounds { blocks_in, touches }
-import ./event_rules { are_complete, are_true, given_by, is_true, settled_by, tell_of }
+import ./event_rules { are_complete, are_true, given_by, settled_by, tell_of }
 
 pub type Marks = Map<BlockId, Block>
 

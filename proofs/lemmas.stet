@@ -10,8 +10,8 @@ import ./bounds {
   are_tight, blocks_in, coarse_count, item_count, start_at_changes, total_count, touches,
 }
 import ./coverage {
-  are_aligned, blocks_cover, covers, describes, describes_outside, is_before, is_inside,
-  is_installed, is_ordered, is_unchanged, is_widening,
+  blocks_cover, covers, describes, describes_outside, is_before, is_inside, is_installed,
+  is_ordered, is_unchanged, is_widening,
 }
 
 pub proof fn opened<T: Exact + Equal>(
