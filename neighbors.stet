@@ -76,6 +76,7 @@ internal fn take_turn<T: Key + Owned, N: Neighbor>(
     not found.is_empty() and is_compared(saved.items(), current.items(), row, wider, room)
   }
 
+  claim before compare.differences(_, _, region) { search_cost(region) <= room }
   claim result.searched.sum(region => search_cost(region)) <= room
   claim compare.differences.calls.size == result.searched.size
   claim every compare.differences(_, _, region) returned _ { result.searched.has(region) }

@@ -1,10 +1,23 @@
 // Gives each of a batch's stretches its turn to take in neighbors, from the first to the last.
 
+part proofs/turns
+
 import ./allowance { Allowance }
 import ./batches { Batch }
-import ./neighbors { Row, Widened }
-import ./sections { Section, divide, end_of, follow_on, is_compact, is_sound, joined }
+import ./compare
+import ./neighbors { Reach, Row, Widened, holds_its_changes, is_in_line, is_reach }
+import ./regions { Region }
+import ./sections {
+  Section, can_follow, comes_before, divide, end_of, end_place, follow_on, is_compact, is_placed,
+  is_sound, joined,
+}
 import ./sequence { Sequence }
+import ./proofs/bounds { are_late, are_tight, fits_without, item_count, search_cost }
+import ./proofs/coverage { covers }
+
+// A section once it has had its turn. It follows the first `kept` of those that had theirs earlier,
+// and has taken in any later ones up to the index `last`.
+data AfterTurn { section: Section, kept: Size, last: Size }
 
 // Lets each stretch in turn take in its neighbors among repeated items, as a single edit's does,
 // for as long as the batch's allowance lasts.
@@ -35,39 +48,49 @@ internal fn with_neighbors<T: Key + Owned>(
 
     decreases apart.size - next
 
-    var section = apart[next]
-    next += 1
-    later = apart[next..]
-    if widened(saved, current, done, section, later, edit allowance)
-        is some(Widened { reach, found }) {
-      section =
-        joined(done.get(reach.first) else section, last_of(section, later, reach.end), found)
-      done.truncate(reach.first)
-      next += reach.end
-    }
-
+    AfterTurn { section, kept, last } =
+      after_turn(saved, current, batch, done, apart, next, edit allowance)
+    done.truncate(kept)
     proof sections.one_more(saved.items(), current.items(), done, section)
     done.push(section)
+    next = last + 1
   }
 
   done
 }
 
-// Gives one section its turn, if it's a stretch. Each of the batch's edits adds to the allowance as
-// soon as a stretch has reached it.
-fn widened<T: Key + Owned>(
+// Gives the section at an index its turn, if it's a stretch. Those before it have had theirs, and
+// are now the `earlier` ones. An edit adds to the allowance once a stretch has reached it.
+fn after_turn<T: Key + Owned>(
   saved: Sequence<T>,
   current: Sequence<T>,
+  batch: Batch,
   earlier: [Section],
-  own: Section,
-  later: [Section],
+  apart: [Section],
+  at: Size,
   edit allowance: Allowance,
-) -> Widened? {
-  :edited(outcome, _, room) = own else return none
-  row = Row { earlier, own: own.region(), later }
-  neighbors.take_turn(saved, current, row, outcome.found, room, (taken, size, marked) => {
-    allowance.spend(size, marked, last_of(own, later, taken).edits().end)
-  }).widened
+) -> AfterTurn {
+  proved require is_up_next(saved.items(), current.items(), batch, earlier, apart, at)
+  proved require is_compact(batch, apart[at])
+  claim fits_in(saved.items(), current.items(), batch, earlier, apart, result) and result.last >= at
+  claim before compare.differences(_, _, region) { search_cost(region) <= batch.budget }
+
+  own = apart[at]
+  row = Row { earlier, own: own.region(), later: apart[at + 1..] }
+  if own is :edited(outcome, _, room) {
+    proof lined_up(saved.items(), current.items(), batch, row, apart, at)
+    turn = neighbors.take_turn(saved, current, row, outcome.found, room, (taken, size, marked) => {
+      allowance.spend(size, marked, last_of(own, row.later, taken).edits().end)
+    })
+
+    if take turn.widened is some(Widened { reach, found }) {
+      proof taken_in(saved.items(), current.items(), batch, row, apart, at, reach, found)
+      section = joined(earlier.get(reach.first) else own, apart[at + reach.end], found)
+      return AfterTurn { section, kept: reach.first, last: at + reach.end }
+    }
+  }
+
+  AfterTurn { section: own, kept: earlier.size, last: at }
 }
 
 // The last section in a stretch, once it has taken in `count` of the later ones.

@@ -122,6 +122,7 @@ pub proof fn closed<T: Exact + Equal>(
   require is_installed(blocks, outcome, installed)
 
   claim describes(saved, current, installed)
+  claim if installed.size == 0 { saved == current }
   claim start_at_changes(saved, current, installed)
   claim blocks_in(installed, region, steady) == now
   claim blocks_cover(
