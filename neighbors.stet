@@ -6,6 +6,7 @@
 
 part proofs/neighbors
 
+import ./allowance { Allowance }
 import ./blocks { Block }
 import ./compare
 import ./regions { Region }
@@ -19,7 +20,8 @@ pub trait Neighbor {
   extent(self) -> Region
   first_change(self) -> Region?
   last_change(self) -> Region?
-  marked(self) -> i128  // How many items its changes have.
+  marked(self) -> i128              // How many items its changes have.
+  edits_so_far(self) -> Size { 0 }  // How many of a batch's edits are in it or before it.
 }
 
 pub Block is Neighbor {
@@ -41,8 +43,12 @@ pub data Widened { reach: Reach, found: List<Region> }
 // What came of a stretch's turn. `searched` is what was charged to its room.
 pub data Turn { widened: Widened? = none, searched: ProofOnly<List<Region>> = proof_only([]) }
 
-// A reach with one more neighbor that has a change, and how many items that one marks.
-data Attempt { reach: Reach, is_earlier: Bool, marked: i128 }
+// A reach with one more neighbor that has a change. The last two fields are that neighbor's.
+data Attempt { reach: Reach, is_earlier: Bool, marked: i128, edits_so_far: Size }
+
+fn Attempt.of<N: Neighbor>(neighbor: N, reach: Reach, is_earlier: Bool) -> Attempt {
+  Attempt { reach, is_earlier, marked: neighbor.marked(), edits_so_far: neighbor.edits_so_far() }
+}
 
 // What a stretch remembers of the neighbors that it has left.
 data Tries {
@@ -60,15 +66,14 @@ data Tries {
 }
 
 // Lets a stretch try its neighbors, given the regions that were `found` in it alone. Its searches
-// add up to at most `room` items. It also stops unless `pay` agrees to the next one, given how many
-// later neighbors it has taken in, the size of the search and the items that are marked there.
+// add up to at most `room` items. It also stops at the first that the allowance can't pay for.
 internal fn take_turn<T: Key + Owned, N: Neighbor>(
   saved: Sequence<T>,
   current: Sequence<T>,
   row: Row<N>,
   found: [Region],
   room: Int,
-  pay: fn(Size, Int, i128) -> Bool,
+  edit allowance: Allowance,
 ) -> Turn {
   proved require room >= 0, is_in_line(row, saved.size, current.size)
   proved require covers(saved.items(), current.items(), row.own, found)
@@ -101,14 +106,15 @@ internal fn take_turn<T: Key + Owned, N: Neighbor>(
     attempt = next_attempt(saved, current, row, reach, changes, left, tries) else break
     region = attempt.reach.region
     marked_apart = compare.marked(changes) + attempt.marked
-    if not pay(reach.end, region.size(), marked_apart) { break }
+    if not allowance.spend(region.size(), marked_apart) { break }
 
     left -= region.size()
     turn.searched = proof_only(turn.searched + [region])
     together = compare.differences(saved, current, region)
     if compare.marked(together) < marked_apart {
       turn.widened = Widened { reach: attempt.reach, found: together }
-      tries = Tries { is_later_first: tries.is_later_first }
+      allowance.reach(attempt.edits_so_far)
+      tries.take_in()
     } else {
       beyond = next_attempt(saved, current, row, attempt.reach, together, left, Tries {})
       tries.leave(attempt.is_earlier, beyond is not none)
@@ -117,6 +123,8 @@ internal fn take_turn<T: Key + Owned, N: Neighbor>(
 
   turn
 }
+
+fn Tries.take_in(edit self) { self = Tries { is_later_first: @is_later_first } }
 
 fn Tries.leave(edit self, is_earlier: Bool, is_loose: Bool) {
   @is_loose = is_loose
@@ -129,7 +137,7 @@ fn Tries.leave(edit self, is_earlier: Bool, is_loose: Bool) {
 }
 
 // Chooses the neighbor to try next, if a stretch with these changes has one that fits its room.
-fn next_attempt<T: Equal + Owned, N: Neighbor>(
+inline fn next_attempt<T: Equal + Owned, N: Neighbor>(
   saved: Sequence<T>,
   current: Sequence<T>,
   row: Row<N>,
@@ -176,8 +184,7 @@ fn Row.look_back(self, reach: Reach, room: Int) -> (Attempt, Region)? {
     region = neighbor.extent().through(reach.region)
     if region.size() > room { break }
     change = neighbor.last_change() else continue
-    wider = Reach { region, first, end: reach.end }
-    return (Attempt { reach: wider, is_earlier: true, marked: neighbor.marked() }, change)
+    return (Attempt.of(neighbor, Reach { ..reach, region, first }, is_earlier: true), change)
   }
 
   none
@@ -199,8 +206,8 @@ fn Row.look_on(self, reach: Reach, room: Int) -> (Attempt, Region)? {
     region = reach.region.through(neighbor.extent())
     if region.size() > room { break }
     change = neighbor.first_change() else continue
-    wider = Reach { region, first: reach.first, end: last + 1 }
-    return (Attempt { reach: wider, is_earlier: false, marked: neighbor.marked() }, change)
+    wider = Reach { ..reach, region, end: last + 1 }
+    return (Attempt.of(neighbor, wider, is_earlier: false), change)
   }
 
   none

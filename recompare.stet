@@ -1,5 +1,6 @@
 // Recompares a stretch, without going over a budget.
 
+import ./allowance { Allowance }
 import ./blocks { Block, Stretch }
 import ./compare
 import ./neighbors { Row, Widened }
@@ -96,7 +97,7 @@ internal fn within_budget<T: Key + Owned>(
   inserted: Size,
 ) -> Outcome {
   require budget >= 0
-  proved require budget + inserted <= Int.max_value()
+  proved require budget <= 1 << 60
   proved require describes_outside(saved.items(), current.items(), blocks, stretch)
   claim describes_outside(saved.items(), current.items(), blocks, result.stretch)
   claim is_widening(blocks, stretch, result.stretch)
@@ -127,7 +128,8 @@ internal fn within_budget<T: Key + Owned>(
 
   held = stretch.blocks
   row = Row { earlier: blocks[..held.start], own: stretch.region, later: blocks[held.end..] }
-  turn = neighbors.take_turn(saved, current, row, alone.found, room, (_, _, _) => true)
+  var allowance = Allowance { budget }
+  turn = neighbors.take_turn(saved, current, row, alone.found, room, edit allowance)
   searched: ProofOnly<List<Region>> = proof_only(alone.searched + turn.searched)
   Widened { reach, found } = take turn.widened else return Outcome { ..alone, searched }
   wider = Stretch {

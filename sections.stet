@@ -64,6 +64,8 @@ pub Section is Neighbor {
       :edited(outcome, _, _) => compare.marked(outcome.found)
     }
   }
+
+  fn edits_so_far(self) -> Size { @edits().end }
 }
 
 // Returns a stretch that has all from one section's start to the end of a later one, and has had

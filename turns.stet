@@ -38,6 +38,7 @@ internal fn with_neighbors<T: Key + Owned>(
   }
 
   var done = List<Section>(), next: Size = 0, allowance = Allowance { budget: batch.budget }
+  done.reserve(apart.size)
   while next < apart.size {
     invariant next <= apart.size and done.is_empty() == (next == 0)
     invariant follow_on(saved.items(), current.items(), done)
@@ -60,8 +61,8 @@ internal fn with_neighbors<T: Key + Owned>(
 }
 
 // Gives the section at an index its turn, if it's a stretch. Those before it have had theirs, and
-// are now the `earlier` ones. An edit adds to the allowance once a stretch has reached it.
-fn after_turn<T: Key + Owned>(
+// are now the `earlier` ones.
+inline fn after_turn<T: Key + Owned>(
   saved: Sequence<T>,
   current: Sequence<T>,
   batch: Batch,
@@ -77,12 +78,10 @@ fn after_turn<T: Key + Owned>(
 
   own = apart[at]
   row = Row { earlier, own: own.region(), later: apart[at + 1..] }
-  if own is :edited(outcome, _, room) {
+  if own is :edited(outcome, edits, room) {
     proof lined_up(saved.items(), current.items(), batch, row, apart, at)
-    turn = neighbors.take_turn(saved, current, row, outcome.found, room, (taken, size, marked) => {
-      allowance.spend(size, marked, last_of(own, row.later, taken).edits().end)
-    })
-
+    allowance.reach(edits.end)
+    turn = neighbors.take_turn(saved, current, row, outcome.found, room, edit allowance)
     if take turn.widened is some(Widened { reach, found }) {
       proof taken_in(saved.items(), current.items(), batch, row, apart, at, reach, found)
       section = joined(earlier.get(reach.first) else own, apart[at + reach.end], found)
@@ -91,9 +90,4 @@ fn after_turn<T: Key + Owned>(
   }
 
   AfterTurn { section: own, kept: earlier.size, last: at }
-}
-
-// The last section in a stretch, once it has taken in `count` of the later ones.
-fn last_of(own: Section, later: [Section], count: Size) -> read Section {
-  later.get(count - 1) else own
 }

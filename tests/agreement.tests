@@ -119,21 +119,41 @@ test "batches among long runs of repeats have the plain answers" (seed: u32) {
   pair.finish()
 }
 
-test "batches that use up their allowance for neighbors have the plain answers" {
-  set_time_limit(120s)
-  var rng = random.new(each(0..20))
-
-  // Each edit changes a record, adds a blank line above it and removes one below.
+// Draws records, and an edit that changes each, adds a blank line above it and removes one below.
+// Trying their neighbors costs more than they add to a batch's allowance.
+fn costly_records(edit rng: random.Rng, count: Int) -> (List<Int>, List<Edit<Int>>) {
   var saved: List<Int> = [0], edits = List<Edit<Int>>()
-  for _ in 0..120 {
+  for _ in 0..count {
     record = List.filled_by(4, _ => 1 + rng.below(30))
     items = [0, record[0], 1 + rng.below(30), record[3]]
     edits.push(Edit { start: saved.size, end: saved.size + 5, items })
     saved += record + List.filled(2 + rng.below(3), 0)
   }
 
+  (saved, edits)
+}
+
+test "batches that use up their allowance for neighbors have the plain answers" {
+  set_time_limit(120s)
+  var rng = random.new(each(0..20))
+  (saved, edits) = costly_records(edit rng, 120)
   var pair = Pair.new(saved, saved, 60 + rng.below(200))
   pair.apply_all(edits)
+}
+
+test "a stretch can spend what the edits that it takes in add to the allowance" {
+  set_time_limit(120s)
+  var rng = random.new(each(0..5))
+  (records, costly) = costly_records(edit rng, 120)
+  saved = records + [-1] + List.filled(70, 0) + [-2]
+  start = records.size + 1
+  var pair = Pair.new(saved, saved, 160)
+
+  // The removal here takes in the lines that are added next to it, and then the far block.
+  pair.apply(Edit { start: start + 65, end: start + 70, items: [] })
+  added = List.filled(6, Edit<Int> { start: start + 3, end: start + 3, items: [0] })
+  pair.apply_all(costly + [Edit { start, end: start + 1, items: [] }] + added)
+  expect pair.tuned.blocks.all(block => block.saved.start < start)
 }
 
 // A quarter of the lines are blank or a brace, and the rest are one of `kinds` others.
