@@ -5,7 +5,7 @@
 const work_per_edit = 200
 
 // The work starts out as the square of the budget, which is more than any one stretch can spend. So
-// it never stops a single edit, or a batch of one.
+// it never stops a single edit, or a batch of one. The budget is wider than a Size for `refine`.
 pub data Allowance { budget: Int, edit_count: Size = 0, spent: i128 = 0 }
   where 0 <= budget <= 1 << 60 and spent >= 0
 

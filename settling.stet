@@ -77,6 +77,8 @@ internal fn settle<T: Equal + Owned>(
       settled.blocks,
       settled.next_id,
     )
+
+    // What's claimed of the whole holds of the sections so far.
     invariant ids_stay_put(batch.blocks, settled.blocks, side)
     invariant hold_edits(settled.stretches, side, batch.made[..end_of(sections, done).edits])
     invariant keeps_blocks_between(
@@ -94,6 +96,8 @@ internal fn settle<T: Equal + Owned>(
       side,
       batch.budget,
     )
+
+    // A stretch is reported with its section's region, so it's compact if that was.
     invariant if every other in sections { is_compact(batch, other) } {
       are_compact(settled.stretches, batch.blocks, side, batch.made, batch.budget)
     }
@@ -122,7 +126,7 @@ internal fn settle<T: Equal + Owned>(
           kept,
         )
 
-        // A block that's kept has its old id, so it gives out none and moves none.
+        // A block that's kept has its old id, so it gives out none.
         proof more_ids(
           batch.blocks,
           section.held(),
@@ -132,6 +136,8 @@ internal fn settle<T: Equal + Owned>(
           [kept],
           before.next_id,
         )
+
+        // It has only moved along with its items, so it still meets the old block.
         prove ids_stay_put(batch.blocks, [kept], side)
         settled.blocks.push(kept)
       }

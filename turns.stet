@@ -12,7 +12,7 @@ import ./sections {
   is_sound, joined,
 }
 import ./sequence { Sequence }
-import ./proofs/bounds { are_late, are_tight, fits_without, item_count, search_cost }
+import ./proofs/bounds { are_late, are_tight, item_count, search_cost }
 import ./proofs/coverage { covers }
 
 // A section once it has had its turn. It follows the first `kept` of those that had theirs earlier,

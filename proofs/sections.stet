@@ -148,6 +148,7 @@ pub spec fn is_sound<T: Exact + Equal>(
     }
 }
 
+// Whether a section is a stretch with an edit or more, whose outcome is right for the budget.
 pub spec fn is_compared_stretch<T: Exact + Equal>(
   saved: [T],
   current: [T],

@@ -36,7 +36,13 @@ spec fn fits_in<T: Exact + Equal>(
     and is_compact(batch, after.section)
 }
 
-proof fn is_neighbor<T: Exact + Equal>(saved: [T], current: [T], batch: Batch, section: Section) {
+// A sound section has all that a turn asks of a neighbor.
+proof fn makes_a_neighbor<T: Exact + Equal>(
+  saved: [T],
+  current: [T],
+  batch: Batch,
+  section: Section,
+) {
   require is_sound(saved, current, batch, section)
 
   claim holds_its_changes(section)
@@ -58,14 +64,14 @@ proof fn lined_up<T: Exact + Equal>(
   claim is_in_line(row, saved.size, current.size)
 
   prove every section in row.earlier { holds_its_changes(section) } by {
-    is_neighbor(saved, current, batch, section)
+    makes_a_neighbor(saved, current, batch, section)
   }
 
   prove every section in apart { holds_its_changes(section) } by {
-    is_neighbor(saved, current, batch, section)
+    makes_a_neighbor(saved, current, batch, section)
   }
 
-  is_neighbor(saved, current, batch, apart[apart.size - 1])
+  makes_a_neighbor(saved, current, batch, apart[apart.size - 1])
 }
 
 // A stretch that fits the budget is sound once it has been compared along with what it took in.
@@ -93,13 +99,8 @@ proof fn taken_in<T: Exact + Equal>(
     and is_compact(batch, joined(first, last, found))
   claim can_follow(saved, current, row.earlier[..reach.first], joined(first, last, found))
 
-  prove first == last or comes_before(first, last)
   sections.spanned(saved, current, batch, first, last)
   prove joined(first, last, found).region() == reach.region
-  prove not apart[at].edits().is_empty()
   prove not joined(first, last, found).edits().is_empty()
   prove is_placed(batch, joined(first, last, found))
-  prove if found.last() is some(end) {
-    fits_without(saved, current, found[0], end, 0, batch.budget)
-  }
 }
