@@ -21,24 +21,24 @@ release_prints() {
   fi
 }
 
-# Makes one of README.md's examples the program, counting from 1.
-use_example() {
-  awk -v wanted="$1" '/^```$/ { is_in = 0 } is_in; /^```stet$/ { is_in = ++count == wanted }' \
-    "$package/README.md" > src/main.stet
+# Makes one of the examples in demo/ the program.
+use_demo() {
+  sed 's|^import livediff|import local/livediff|' "$package/demo/$1.stet" > src/main.stet
 }
 
-use_example 1
+# README.md's example has to run just as it's shown.
+awk '/^```$/ { is_in = 0 } is_in; /^```stet$/ { is_in = 1 }' "$package/README.md" > src/main.stet
 release_prints "mark lines 1..3
 bread, milk, eggs"
 
-use_example 2
+use_demo batch
 release_prints "marks at [0, 3, 5]"
 
-use_example 3
+use_demo reload
 release_prints "# list, bread, Milk, eggs
 still marked at 2"
 
-use_example 4
+use_demo restart
 release_prints "comment at 3
 starting afresh: the bookmark is empty or has been cut short"
 
